@@ -1,5 +1,5 @@
-import server/scenarios { anonymous, count_writes_containing, kill, start }
-import ./scenes { create_account, enroll, with_server }
+import server/scenarios { TestClient, anonymous, as_user, count_writes_containing, kill, start }
+import ./scenes { admin, create_account, enroll, with_server }
 
 with scenarios
 
@@ -29,5 +29,21 @@ test "a token is never written to the disk" {
   with_server(() => {
     token = create_account("asha", "student").text_at("token")
     expect count_writes_containing("asha") > 0 and count_writes_containing(token) == 0
+  })
+}
+
+// A token that works gets 403 from an admin's route, and one that doesn't gets 401.
+fn is_signed_in(client: TestClient) -> Bool { client.post("/accounts", intruder).status() == 403 }
+
+test "a token stops working once it's replaced or revoked" {
+  with_server(() => {
+    lost = enroll("asha", "student")
+    fresh = as_user("asha").with_login(admin().post("/accounts/asha/token", ""))
+    expect is_signed_in(fresh) and not is_signed_in(lost)
+    expect fresh.post("/accounts/asha/token", "").status() == 403
+
+    expect admin().delete("/accounts/asha/token").status() == 204
+    expect not is_signed_in(fresh)
+    expect admin().delete("/accounts/nobody/token").status() == 404
   })
 }
