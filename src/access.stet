@@ -1,8 +1,10 @@
 // Who is calling, and what they may do. Each handler's first parameter is one of the callers here.
 import codec
+import error
 import keys
 import server/auth
-import server/http
+import server/http { SignedIn }
+import server/verbs
 import ./state { database, Role }
 
 // The library's roles are numbers. The admin's is the highest, and no account can have it.
@@ -28,4 +30,23 @@ pub fn sign_in(admin_token: keys.Key, request: http.SignInRequest) -> auth.SignI
       database.state().accounts.find(it => it.token_hash, codec.hex(hash)) else return :unknown
     :found(id, level(account.role))
   })
+}
+
+// Roles aren't ranked: a teacher can't upload answers, and the admin can't see keys.
+fn require_role(caller: SignedIn<Text>, role: Role) {
+  claim succeeds == (caller.role == level(role))
+
+  if caller.role != level(role) {
+    fail error.forbidden("your role can't do that", code: "wrong_role")
+  }
+}
+
+pub check Teacher { pub readonly caller: SignedIn<Text> }
+
+pub Teacher is verbs.Caller<Text> {
+  checks = ["teacher"]
+  fn admit(take by: SignedIn<Text>, _given: (), edit _tx: verbs.NoDatabase) -> Teacher {
+    require_role(by, :teacher)
+    Teacher { caller: by }
+  }
 }

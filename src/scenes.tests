@@ -1,6 +1,7 @@
 // Helpers for the tests that run the real server on a simulated network, disk and clock.
 import json
-import server/scenarios { Reply, TestClient, as_user }
+import server/scenarios { Reply, TestClient, as_user, checkpoint }
+import ./exam { Question }
 import ./main
 
 const admin_token = "the-admin-token-of-the-tests"
@@ -18,3 +19,16 @@ pub fn create_account(id: Str, role: Str) -> Reply {
 }
 
 pub fn enroll(id: Str, role: Str) -> TestClient { as_user(id).with_login(create_account(id, role)) }
+
+pub fn now() -> Moment { Moment.from_ms(checkpoint().at) }
+
+// The body of a request for an exam that lasts an hour.
+pub fn exam_json(id: Str, starts_at: Moment, questions: [Question]) -> Text {
+  json.object()
+    .put("id", id)
+    .put("title", "Mock {id}")
+    .put("starts_at", starts_at)
+    .put("deadline", starts_at + 1h)
+    .put("questions", questions)
+    .finish()
+}

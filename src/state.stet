@@ -2,6 +2,7 @@
 import error
 import server/saved_state { Tx }
 import server/store
+import ./exam { Exam }
 import ./names { Label }
 
 pub type Role = student | terminal | teacher
@@ -19,20 +20,27 @@ pub AccountIndexes is store.Indexes<Text, Account> {
 
 pub type State {
   pub accounts: store.Table<Text, Account, store.InMemory, AccountIndexes> = store.Table(),
+  pub exams: store.Table<Text, Frozen<Exam>> = store.Table(),
 }
 
 pub State is store.Tables
 
 pub const database = saved_state.Database<State>.new()
 
+pub fn State.exam(self, id: Str) -> Frozen<Exam> {
+  @exams.get(id) else fail error.not_found("there's no such exam")
+}
+
 pub State is saved_state.Stored {
   fn rules(before: State, after: State, edit tx: Tx) {
     // A new table won't compile until it's listed here.
-    State { accounts } = after
+    State { accounts, exams } = after
 
     roles_are_fixed =
       accounts.all_changes(before.accounts, (_, was, now) => was is none or was?.role == now?.role)
     tx.guard_rule("an account stays, and keeps its role", roles_are_fixed)
+
+    tx.guard_rule("an exam never changes", exams.all_old_rows(before.exams, _ => false))
   }
 
   // Stops a write whose token was revoked while it was under way.

@@ -1,9 +1,11 @@
 // These tests break each rule in `State.rules` on purpose. The routes never do, so nothing else
 // would notice if a rule were weakened or removed.
+import ./samples
 
 fn sample_state() -> State {
   var state = State {}
   state.accounts.put("asha", Account { name: "Asha", role: :student, token_hash: "hash" })
+  state.exams.put("week-1", Frozen.of(samples.exam()))
   state
 }
 
@@ -19,4 +21,11 @@ test "an account stays, and keeps its role" {
   expect is_allowed(state => _ = state.accounts.update("asha", row => { row.token_hash = none }))
   expect not is_allowed(state => _ = state.accounts.update("asha", row => { row.role = :teacher }))
   expect not is_allowed(state => state.accounts.remove("asha"))
+}
+
+test "an exam never changes" {
+  later = Frozen.of(Exam { ..samples.exam(), deadline: Moment.epoch() + 2h })
+  expect is_allowed(state => state.exams.put("week-2", later))
+  expect not is_allowed(state => state.exams.put("week-1", later))
+  expect not is_allowed(state => state.exams.remove("week-1"))
 }

@@ -1,0 +1,49 @@
+// An exam as its teacher wrote it. Questions and options are numbered from 1, in that order.
+import json { Json }
+import ./names { Label }
+
+pub const max_questions = 500
+pub const max_options = 10
+
+pub type QuestionNumber = Int where 1 <= it <= max_questions
+pub type OptionNumber = Int where 1 <= it <= max_options
+
+pub type Marks = Decimal(2)
+pub type Award = Marks where 0 < it <= 1_000
+pub type Penalty = Marks where 0 <= it <= 1_000
+
+pub type Wording = Text
+  where not it.is_blank() and it.size <= 20_000, "must be 1 to 20,000 bytes of text"
+
+// A `bonus` question gives everyone its marks, and a `dropped` one is left out of the exam.
+pub type Key = accept(List<OptionNumber>) | bonus | dropped
+pub Key is Json
+
+// Whether the key names at least one option, each just once, and only ones that exist.
+pub fn Key.fits(self, option_count: Int) -> Bool {
+  :accept(options) = self else return true
+  1 <= options.size <= option_count
+    and options.all(option => option <= option_count and options.count(it => it == option) == 1)
+}
+
+pub type Options = List<Wording> where 2 <= it.size <= max_options, "must have 2 to 10 options"
+
+pub data Question {
+  topic: Label,
+  text: Wording,
+  options: Options,
+  key: Key,
+  marks: Award = 4,
+  penalty: Penalty = 1,
+} where key.fits(options.size), "has a key that doesn't fit its options"
+
+pub Question is Json
+
+pub type Questions = List<Question>
+  where 1 <= it.size <= max_questions, "must have 1 to 500 questions"
+
+pub data Exam { title: Label, starts_at: Moment, deadline: Moment, questions: Questions }
+  where starts_at < deadline
+
+expect Key.accept([1, 4]).fits(4) and Key.bonus.fits(2) and Key.dropped.fits(2)
+expect not Key.accept([]).fits(4) and not Key.accept([5]).fits(4) and not Key.accept([2, 2]).fits(4)

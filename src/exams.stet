@@ -1,0 +1,81 @@
+// The routes that set exams and list them.
+import error
+import json { Json }
+import server/http { Request, Response, SignedIn }
+import server/verbs { Verbs }
+import ./access { Teacher }
+import ./exam { Exam, Questions }
+import ./names { Handle, Label }
+import ./state { database }
+
+pub fn add_routes(edit router: http.Router<Text>) {
+  router.with(http.Options { max_body: 4 << 20 }, group => group.write("POST /exams", create))
+  router.read("GET /exams", list)
+  router.read("GET /exams/:exam_id", show)
+}
+
+// What anyone who's signed in may know about an exam.
+data Summary is Json {
+  id: Text,
+  title: Text,
+  starts_at: Moment,
+  deadline: Moment,
+  question_count: Int,
+}
+
+fn summary(id: Str, exam: Exam) -> Summary {
+  Summary {
+    id,
+    title: exam.title,
+    starts_at: exam.starts_at,
+    deadline: exam.deadline,
+    question_count: exam.questions.size,
+  }
+}
+
+data NewExam is Json {
+  id: Handle,
+  title: Label,
+  starts_at: Moment,
+  deadline: Moment,
+  questions: Questions,
+}
+
+fn create(teacher: Teacher, request: Request, new: NewExam) -> Response {
+  NewExam { id, title, starts_at, deadline, questions } = new
+  if deadline <= starts_at {
+    fail error.with_field(error.bad_request("must be after starts_at"), "deadline")
+  }
+
+  exam = Frozen.of(Exam { title, starts_at, deadline, questions })
+  database.write(request, teacher.caller, (state, tx) => {
+    if state.exams.has(id) { fail error.conflict("that id is in use", code: "id_taken") }
+    if deadline <= tx.now {
+      fail error.with_field(error.bad_request("must be in the future"), "deadline")
+    }
+
+    state.exams.insert(id, exam)
+    http.json_of(201, summary(id, exam.value))
+  })
+}
+
+data PageQuery is http.Query { from: Text = "" }
+
+data ExamList { exams: List<Summary>, next: Text? }
+ExamList is Json { writes_null = true }
+
+fn list(_: SignedIn<Text>, request: Request, query: PageQuery) -> ExamList {
+  database.read(request, state => {
+    page = state.exams.all().page(query.from, 200, (id, exam) => summary(id, exam.value))
+    ExamList { exams: page.items, next: page.next }
+  })
+}
+
+data ExamView is Json { exam: Summary, questions: Questions }
+
+fn show(_: Teacher, request: Request, exam_id: Handle) -> ExamView {
+  database.read(request, state => {
+    exam = state.exam(exam_id)
+    ExamView { exam: summary(exam_id, exam.value), questions: exam.questions }
+  })
+}

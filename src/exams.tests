@@ -1,0 +1,45 @@
+import server/scenarios
+import ./samples
+import ./scenes { admin, enroll, exam_json, now, with_server }
+
+with scenarios
+
+test "a teacher sets an exam, and only teachers see its questions" {
+  with_server(() => {
+    teacher = enroll("rao", "teacher")
+    body = exam_json("week-1", now(), samples.questions())
+    expect teacher.post("/exams", body).int_at("question_count") == 3
+    expect teacher.post("/exams", body).text_at("error") == "id_taken"
+    expect teacher.get("/exams/week-1").json_at("questions.1.key") == `{"accept":[2]}`
+    expect teacher.get("/exams/week-2").status() == 404
+
+    for other in [enroll("asha", "student"), enroll("desk-1", "terminal"), admin()] {
+      expect other.get("/exams").text_at("exams.0.title") == "Mock week-1"
+      expect not other.get("/exams").contains("Question")
+      expect other.get("/exams/week-1").status() == 403
+      expect other.post("/exams", body).status() == 403
+    }
+  })
+}
+
+test "an exam that couldn't be marked or sat is refused" {
+  with_server(() => {
+    teacher = enroll("rao", "teacher")
+    starts_at = now()
+    body = exam_json("week-1", starts_at, samples.questions())
+    for bad in [
+      body.replace(`{"accept":[2]}`, `{"accept":[5]}`),
+      body.replace(`{"accept":[2]}`, `{"accept":[]}`),
+      body.replace(`"penalty":1.00`, `"penalty":-1`),
+      body.replace(`"penalty":1.00`, `"penalty":0.333`),
+      body.replace(`"marks":4.00`, `"marks":0`),
+      body.replace("{starts_at}", "{starts_at + 1h}"),
+      exam_json("week-1", starts_at, []),
+      exam_json("week-1", starts_at - 2h, samples.questions()),
+    ] {
+      expect teacher.post("/exams", bad).status() == 400
+    }
+
+    expect teacher.get("/exams").int_at("exams.size") == 0
+  })
+}
