@@ -50,3 +50,13 @@ pub Teacher is verbs.Caller<Text> {
     Teacher { caller: by }
   }
 }
+
+pub check Terminal { pub readonly caller: SignedIn<Text> }
+
+pub Terminal is verbs.Caller<Text> {
+  checks = ["terminal"]
+  fn admit(take by: SignedIn<Text>, _given: (), edit _tx: verbs.NoDatabase) -> Terminal {
+    require_role(by, :terminal)
+    Terminal { caller: by }
+  }
+}

@@ -1,6 +1,7 @@
 // An exam as its teacher wrote it. Questions and options are numbered from 1, in that order.
 import json { Json }
 import ./names { Label }
+import ./shuffle { Version }
 
 pub const max_questions = 500
 pub const max_options = 10
@@ -42,8 +43,17 @@ pub Question is Json
 pub type Questions = List<Question>
   where 1 <= it.size <= max_questions, "must have 1 to 500 questions"
 
-pub data Exam { title: Label, starts_at: Moment, deadline: Moment, questions: Questions }
-  where starts_at < deadline
+pub data Exam {
+  title: Label,
+  starts_at: Moment,
+  deadline: Moment,
+  questions: Questions,
+  versions: List<Version>,
+} where starts_at < deadline and versions.size > 0
+
+pub fn Exam.is_open(self, now: Moment) -> Bool { @starts_at <= now < @deadline }
+
+pub fn Exam.version(self, number: Int) -> read Version { @versions[number - 1] }
 
 expect Key.accept([1, 4]).fits(4) and Key.bonus.fits(2) and Key.dropped.fits(2)
 expect not Key.accept([]).fits(4) and not Key.accept([5]).fits(4) and not Key.accept([2, 2]).fits(4)

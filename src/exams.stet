@@ -1,11 +1,13 @@
 // The routes that set exams and list them.
 import error
 import json { Json }
+import random
 import server/http { Request, Response, SignedIn }
 import server/verbs { Verbs }
 import ./access { Teacher }
 import ./exam { Exam, Questions }
 import ./names { Handle, Label }
+import ./shuffle { Version }
 import ./state { database }
 
 pub fn add_routes(edit router: http.Router<Text>) {
@@ -33,21 +35,32 @@ fn summary(id: Str, exam: Exam) -> Summary {
   }
 }
 
+type VersionCount = Int where 1 <= it <= 50
+
 data NewExam is Json {
   id: Handle,
   title: Label,
   starts_at: Moment,
   deadline: Moment,
   questions: Questions,
+  versions: VersionCount = 4,
+}
+
+fn shuffled_versions(questions: Questions, count: VersionCount) -> List<Version> {
+  var rng = random.new(Random.below(Int.max_value())), versions = List<Version>()
+  option_counts: List<Size> = questions.map(question => question.options.size)
+  for _ in 0..count { versions.push(Version.random(option_counts, edit rng)) }
+  versions
 }
 
 fn create(teacher: Teacher, request: Request, new: NewExam) -> Response {
-  NewExam { id, title, starts_at, deadline, questions } = new
+  NewExam { id, title, starts_at, deadline, questions, .. } = new
   if deadline <= starts_at {
     fail error.with_field(error.bad_request("must be after starts_at"), "deadline")
   }
 
-  exam = Frozen.of(Exam { title, starts_at, deadline, questions })
+  versions = shuffled_versions(questions, new.versions)
+  exam = Frozen.of(Exam { title, starts_at, deadline, questions, versions })
   database.write(request, teacher.caller, (state, tx) => {
     if state.exams.has(id) { fail error.conflict("that id is in use", code: "id_taken") }
     if deadline <= tx.now {
@@ -71,11 +84,17 @@ fn list(_: SignedIn<Text>, request: Request, query: PageQuery) -> ExamList {
   })
 }
 
-data ExamView is Json { exam: Summary, questions: Questions }
+data VersionView { questions: List<Int>, options: List<List<Int>> }
+data ExamView is Json { exam: Summary, questions: Questions, versions: List<VersionView> }
 
 fn show(_: Teacher, request: Request, exam_id: Handle) -> ExamView {
   database.read(request, state => {
     exam = state.exam(exam_id)
-    ExamView { exam: summary(exam_id, exam.value), questions: exam.questions }
+    versions = exam.versions.map(version => VersionView {
+      questions: version.questions.numbers,
+      options: version.options.map(order => order.numbers),
+    })
+
+    ExamView { exam: summary(exam_id, exam.value), questions: exam.questions, versions }
   })
 }

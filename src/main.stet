@@ -7,14 +7,17 @@ import system
 import server/config
 import server/http
 import server/saved_state
+import server/saved_state_disk
 import ./access
 import ./accounts
 import ./exams
+import ./sittings
 import ./state { database }
 
 fn add_routes(edit router: http.Router<Text>) {
   accounts.add_routes(edit router)
   exams.add_routes(edit router)
+  sittings.add_routes(edit router)
   router.health("/healthz", () => true)
 }
 
@@ -31,7 +34,7 @@ fn main() {
 
   // Check the settings first, since opening the data may upgrade it, and that can't be undone.
   http_config.validate(host)
-  with saved_state.Store = database.open() {
+  with saved_state.Store = saved_state_disk.open(database) {
     cores.each(config.core_count(port), _ => {
       http.serve(
         host,

@@ -3,6 +3,7 @@ import json
 import server/scenarios { Reply, TestClient, as_user, checkpoint }
 import ./exam { Question }
 import ./main
+import ./samples
 
 const admin_token = "the-admin-token-of-the-tests"
 
@@ -31,4 +32,25 @@ pub fn exam_json(id: Str, starts_at: Moment, questions: [Question]) -> Text {
     .put("deadline", starts_at + 1h)
     .put("questions", questions)
     .finish()
+}
+
+// The exam "week-1", which has just started.
+pub data Hall { teacher: TestClient, desk: TestClient, starts_at: Moment }
+
+pub fn open_hall(questions: List<Question> = samples.questions()) -> Hall {
+  hall = Hall {
+    teacher: enroll("rao", "teacher"),
+    desk: enroll("desk-1", "terminal"),
+    starts_at: now(),
+  }
+
+  expect hall.teacher.post("/exams", exam_json("week-1", hall.starts_at, questions)).status() == 201
+  hall
+}
+
+pub data Seat { hall: Hall, student: TestClient, path: Text, paper: Reply }
+
+pub fn Hall.seat(self, id: Str) -> Seat {
+  (student, path) = (enroll(id, "student"), "/exams/week-1/sittings/{id}")
+  Seat { hall: self, student, path, paper: @desk.put(path, "") }
 }

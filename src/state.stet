@@ -18,9 +18,15 @@ pub AccountIndexes is store.Indexes<Text, Account> {
   }
 }
 
+// One student at one exam. `terminals` are those that have been given their paper.
+pub data Sitting { version: Int, terminals: List<Text> }
+
+// The tables that grow by thousands of rows each week are on disk.
 pub type State {
   pub accounts: store.Table<Text, Account, store.InMemory, AccountIndexes> = store.Table(),
   pub exams: store.Table<Text, Frozen<Exam>> = store.Table(),
+  // By exam and student.
+  pub sittings: store.Table<(Text, Text), Sitting, store.OnDisk> = store.Table(),
 }
 
 pub State is store.Tables
@@ -34,13 +40,19 @@ pub fn State.exam(self, id: Str) -> Frozen<Exam> {
 pub State is saved_state.Stored {
   fn rules(before: State, after: State, edit tx: Tx) {
     // A new table won't compile until it's listed here.
-    State { accounts, exams } = after
+    State { accounts, exams, sittings } = after
 
     roles_are_fixed =
       accounts.all_changes(before.accounts, (_, was, now) => was is none or was?.role == now?.role)
     tx.guard_rule("an account stays, and keeps its role", roles_are_fixed)
 
     tx.guard_rule("an exam never changes", exams.all_old_rows(before.exams, _ => false))
+
+    versions_are_fixed = sittings.all_changes(
+      before.sittings,
+      (_, was, now) => was is none or was?.version == now?.version,
+    )
+    tx.guard_rule("a sitting stays, and keeps its version", versions_are_fixed)
   }
 
   // Stops a write whose token was revoked while it was under way.

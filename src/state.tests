@@ -2,10 +2,13 @@
 // would notice if a rule were weakened or removed.
 import ./samples
 
+const asha: (Text, Text) = ("week-1", "asha")
+
 fn sample_state() -> State {
   var state = State {}
   state.accounts.put("asha", Account { name: "Asha", role: :student, token_hash: "hash" })
   state.exams.put("week-1", Frozen.of(samples.exam()))
+  state.sittings.put(asha, Sitting { version: 1, terminals: ["desk-1"] })
   state
 }
 
@@ -28,4 +31,10 @@ test "an exam never changes" {
   expect is_allowed(state => state.exams.put("week-2", later))
   expect not is_allowed(state => state.exams.put("week-1", later))
   expect not is_allowed(state => state.exams.remove("week-1"))
+}
+
+test "a sitting stays, and keeps its version" {
+  expect is_allowed(state => _ = state.sittings.update(asha, row => row.terminals.push("desk-2")))
+  expect not is_allowed(state => _ = state.sittings.update(asha, row => { row.version = 2 }))
+  expect not is_allowed(state => state.sittings.remove(asha))
 }

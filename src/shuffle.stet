@@ -1,0 +1,35 @@
+// The shuffled versions of an exam. A student sees positions, and all that's stored and scored goes
+// by the teacher's numbers. Both count from 1.
+import random
+
+// The numbers from 1 to its size, in the order that a student sees them.
+pub data Order { numbers: List<Int> } where is_shuffle(numbers)
+
+fn is_shuffle(numbers: [Int]) -> Bool {
+  numbers.all(number => 1 <= number <= numbers.size and numbers.count(it => it == number) == 1)
+}
+
+fn Order.random(size: Size, edit rng: random.Rng) -> Order {
+  var numbers = List.filled_by(size, index => index + 1)
+  rng.shuffle(edit numbers)
+  Order { numbers }
+}
+
+pub fn Order.number_at(self, position: Int) -> Int? {
+  claim (result is not none) == (1 <= position <= @numbers.size)
+  claim if result is some(number) { number == @numbers[position - 1] }
+
+  if 1 <= position <= @numbers.size { @numbers[position - 1] } else { none }
+}
+
+// `options` has an order for each question, by the question's number.
+pub data Version { questions: Order, options: List<Order> }
+  where options.size == questions.numbers.size
+
+pub fn Version.random(option_counts: [Size], edit rng: random.Rng) -> Version {
+  var options = List<Order>()
+  for count in option_counts { options.push(Order.random(count, edit rng)) }
+  Version { questions: Order.random(option_counts.size, edit rng), options }
+}
+
+pub fn Version.options_of(self, question: Int) -> read Order { @options[question - 1] }

@@ -1,0 +1,54 @@
+// The routes that terminals call while students sit an exam.
+import error
+import json { Json }
+import server/http { Request, Response }
+import server/verbs { Verbs }
+import ./access { Terminal }
+import ./exam { Exam }
+import ./names { Handle }
+import ./paper { ShownQuestion }
+import ./state { database, Sitting, State }
+
+pub fn add_routes(edit router: http.Router<Text>) {
+  router.write("PUT /exams/:exam_id/sittings/:student_id", open)
+}
+
+// `now` lets the terminal set its clock, which decides what was before the deadline.
+data Paper is Json {
+  title: Text,
+  version: Int,
+  now: Moment,
+  deadline: Moment,
+  questions: List<ShownQuestion>,
+}
+
+// Seats a student at this terminal. One who moves to another terminal keeps their version.
+fn open(terminal: Terminal, request: Request, exam_id: Handle, student_id: Handle) -> Response {
+  database.write(request, terminal.caller, (state, tx) => {
+    exam = state.exam(exam_id)
+    if state.accounts.get(student_id)?.role != :student {
+      fail error.not_found("there's no such student")
+    }
+
+    if not exam.value.is_open(tx.now) {
+      fail error.conflict("the exam isn't in progress", code: "not_open")
+    }
+
+    var sitting =
+      state.sittings.get((exam_id, student_id)) else new_sitting(state, exam_id, exam.value)
+    _ = sitting.terminals.push_unique(tx.user_id)
+    state.sittings.put((exam_id, student_id), sitting)
+    http.json_of(200, Paper {
+      title: exam.title,
+      version: sitting.version,
+      now: tx.now,
+      deadline: exam.deadline,
+      questions: paper.questions(exam.value, exam.value.version(sitting.version)),
+    })
+  })
+}
+
+// Versions are dealt in turn, so students who sit down one after another get different ones.
+fn new_sitting(state: State, exam_id: Str, exam: Exam) -> Sitting {
+  Sitting { version: state.sittings.count_under(exam_id) % exam.versions.size + 1, terminals: [] }
+}
