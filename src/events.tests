@@ -1,0 +1,39 @@
+import random
+
+const deadline = Moment.from_seconds(100)
+
+fn event(second: Int, action: Action, sequence: Int = 0) -> Event {
+  Event { at: Moment.from_seconds(second), sequence, action }
+}
+
+test "the last answer or clear stands, and a view leaves it alone" {
+  expect final_response([], deadline) is none
+  expect final_response([event(2, :answer(3)), event(1, :answer(4))], deadline) == 3
+  expect final_response([event(2, :clear), event(1, :answer(4))], deadline) is none
+  expect final_response([event(1, :clear), event(2, :answer(4)), event(3, :view)], deadline) == 4
+}
+
+test "an action at the deadline is too late" {
+  just_in_time = Event { at: deadline - 1us, sequence: 0, action: :answer(1) }
+  late = event(each(100, 101, 99_999_999_999), each(Action.clear, Action.answer(2)))
+  expect final_response([just_in_time, late], deadline) == 1
+}
+
+test "the sequence orders one instant's events, and no others" {
+  expect final_response([event(5, :answer(1), 8), event(5, :answer(2), 7)], deadline) == 1
+  expect final_response([event(5, :answer(1), 8), event(6, :answer(2), 1)], deadline) == 2
+}
+
+// So few values make ties common.
+type Second = Int where 98 <= it <= 101
+type Counter = Int where 0 <= it <= 1
+
+test "shuffled and repeated events give the same response" (
+  drawn: List<(Second, Action, Counter)>,
+  seed: Int,
+) {
+  events = drawn.map(((second, action, sequence)) => event(second, action, sequence))
+  var arrived = events + events, rng = random.new(seed)
+  rng.shuffle(edit arrived)
+  expect final_response(arrived, deadline) == final_response(events, deadline)
+}
