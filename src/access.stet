@@ -5,7 +5,7 @@ import keys
 import server/auth
 import server/http { SignedIn }
 import server/verbs
-import ./state { database, Role }
+import ./state { database, Role, Sitting }
 
 // The library's roles are numbers. The admin's is the highest, and no account can have it.
 pub const admin_level = 3
@@ -58,5 +58,14 @@ pub Terminal is verbs.Caller<Text> {
   fn admit(take by: SignedIn<Text>, _given: (), edit _tx: verbs.NoDatabase) -> Terminal {
     require_role(by, :terminal)
     Terminal { caller: by }
+  }
+}
+
+// A terminal speaks only for the students whose paper it has been given.
+pub fn Terminal.require_seated(self, sitting: Sitting) {
+  claim succeeds == sitting.terminals.has(@caller.id)
+
+  if not sitting.terminals.has(@caller.id) {
+    fail error.forbidden("this terminal didn't seat that student", code: "other_terminal")
   }
 }

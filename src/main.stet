@@ -13,11 +13,13 @@ import ./accounts
 import ./exams
 import ./sittings
 import ./state { database }
+import ./uploads
 
 fn add_routes(edit router: http.Router<Text>) {
   accounts.add_routes(edit router)
   exams.add_routes(edit router)
   sittings.add_routes(edit router)
+  uploads.add_routes(edit router)
   router.health("/healthz", () => true)
 }
 

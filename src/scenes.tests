@@ -54,3 +54,45 @@ pub fn Hall.seat(self, id: Str) -> Seat {
   (student, path) = (enroll(id, "student"), "/exams/week-1/sittings/{id}")
   Seat { hall: self, student, path, paper: @desk.put(path, "") }
 }
+
+// An event's time is in seconds from the start, and it's in the teacher's numbers.
+pub type Act = view(Int, Int) | answer(Int, Int, Int) | clear(Int, Int)
+
+// Finds a question or an option as a student does, by reading the paper.
+fn Seat.position(self, list: Str, field: Str, text: Str) -> Int {
+  for index in 0..@paper.int_at("{list}.size") {
+    if @paper.text_at("{list}.{index}{field}") == text { return index + 1 }
+  }
+
+  panic("that isn't on the paper")
+}
+
+pub fn Seat.question_position(self, question: Int) -> Int {
+  @position("questions", ".text", "Question {question}")
+}
+
+pub fn Seat.option_position(self, question: Int, option: Int) -> Int {
+  @position("questions.{@question_position(question) - 1}.options", "", "Option {option}")
+}
+
+data Posted is json.Json { at: Moment, sequence: Int, kind: Text, question: Int, option: Int? }
+
+pub fn Seat.upload_json(self, acts: [Act]) -> Text {
+  events = acts.map(act => {
+    (second, kind, question, option): (Int, Str, Int, Int?) = match act {
+      :view(second, question) => (second, "view", question, none)
+      :clear(second, question) => (second, "clear", question, none)
+      :answer(second, question, option) =>
+        (second, "answer", question, @option_position(question, option))
+    }
+
+    at = @hall.starts_at + 1s * second
+    Posted { at, sequence: second, kind, question: @question_position(question), option }
+  })
+
+  json.object().put("events", events).finish()
+}
+
+pub fn Seat.upload(self, acts: [Act]) -> Reply {
+  @hall.desk.post("{@path}/events", @upload_json(acts))
+}

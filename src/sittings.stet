@@ -50,5 +50,9 @@ fn open(terminal: Terminal, request: Request, exam_id: Handle, student_id: Handl
 
 // Versions are dealt in turn, so students who sit down one after another get different ones.
 fn new_sitting(state: State, exam_id: Str, exam: Exam) -> Sitting {
-  Sitting { version: state.sittings.count_under(exam_id) % exam.versions.size + 1, terminals: [] }
+  Sitting {
+    version: state.sittings.count_under(exam_id) % exam.versions.size + 1,
+    terminals: [],
+    responses: List.filled(exam.questions.size, none),
+  }
 }

@@ -2,6 +2,7 @@
 import error
 import server/saved_state { Tx }
 import server/store
+import ./events { Event, final_response, Response }
 import ./exam { Exam }
 import ./names { Label }
 
@@ -19,7 +20,16 @@ pub AccountIndexes is store.Indexes<Text, Account> {
 }
 
 // One student at one exam. `terminals` are those that have been given their paper.
-pub data Sitting { version: Int, terminals: List<Text> }
+// `responses` has what each question's trail comes to, so that ranking needn't read any events.
+pub data Sitting {
+  version: Int,
+  terminals: List<Text>,
+  responses: List<Response>,
+  event_count: Int = 0,
+}
+
+// All that one student did on one question. It's a set, so a repeated upload adds nothing.
+pub data Trail { events: Set<Event> }
 
 // The tables that grow by thousands of rows each week are on disk.
 pub type State {
@@ -27,6 +37,8 @@ pub type State {
   pub exams: store.Table<Text, Frozen<Exam>> = store.Table(),
   // By exam and student.
   pub sittings: store.Table<(Text, Text), Sitting, store.OnDisk> = store.Table(),
+  // By exam, student and question.
+  pub trails: store.Table<(Text, Text, Int), Trail, store.OnDisk> = store.Table(),
 }
 
 pub State is store.Tables
@@ -37,10 +49,47 @@ pub fn State.exam(self, id: Str) -> Frozen<Exam> {
   @exams.get(id) else fail error.not_found("there's no such exam")
 }
 
+pub fn State.sitting(self, exam_id: Str, student_id: Str) -> Sitting {
+  @sittings.get((exam_id, student_id)) else fail error.not_found("there's no such sitting")
+}
+
+// Whether a stored response is the one that its trail comes to.
+fn State.follows_trail(
+  self,
+  exam_id: Str,
+  student_id: Str,
+  question: Int,
+  response: Response,
+) -> Bool {
+  exam = @exams.get(exam_id) else return false
+  trail = @trails.get((exam_id, student_id, question)) else return response is none
+  response == final_response(trail.events.keys(), exam.deadline)
+}
+
+// Checks each response whose trail has changed, and then each that has changed itself.
+fn responses_follow_trails(before: State, after: State) -> Bool {
+  after.trails.all_changes(before.trails, ((exam_id, student_id, question), _, _) => {
+    sitting = after.sittings.get((exam_id, student_id)) else return false
+    after.follows_trail(exam_id, student_id, question, sitting.responses[question - 1])
+  })
+    and after.sittings.all_changes(before.sittings, ((exam_id, student_id), was, now) => {
+      sitting = now else return true
+      for index, response in sitting.responses {
+        earlier = if was is some(old_sitting) { old_sitting.responses[index] } else { none }
+        if response != earlier
+            and not after.follows_trail(exam_id, student_id, index + 1, response) {
+          return false
+        }
+      }
+
+      true
+    })
+}
+
 pub State is saved_state.Stored {
   fn rules(before: State, after: State, edit tx: Tx) {
     // A new table won't compile until it's listed here.
-    State { accounts, exams, sittings } = after
+    State { accounts, exams, sittings, trails } = after
 
     roles_are_fixed =
       accounts.all_changes(before.accounts, (_, was, now) => was is none or was?.role == now?.role)
@@ -53,6 +102,14 @@ pub State is saved_state.Stored {
       (_, was, now) => was is none or was?.version == now?.version,
     )
     tx.guard_rule("a sitting stays, and keeps its version", versions_are_fixed)
+
+    trails_grow = trails.all_changes(before.trails, (_, was, now) => {
+      earlier = was else return true
+      now is some(later) and later.events.has_all(earlier.events)
+    })
+
+    tx.guard_rule("no event is ever removed", trails_grow)
+    tx.guard_rule("a response is what its events come to", responses_follow_trails(before, after))
   }
 
   // Stops a write whose token was revoked while it was under way.

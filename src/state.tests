@@ -1,14 +1,34 @@
 // These tests break each rule in `State.rules` on purpose. The routes never do, so nothing else
 // would notice if a rule were weakened or removed.
+import ./events { Action }
 import ./samples
 
 const asha: (Text, Text) = ("week-1", "asha")
+
+// Gives Asha these actions on the first question, a second apart.
+fn set_trail(edit state: State, actions: [Action]) {
+  events = List.filled_by(actions.size, index => {
+    Event { at: Moment.from_seconds(index), sequence: index, action: actions[index] }
+  })
+
+  state.trails.put(("week-1", "asha", 1), Trail { events: Set.of(events) })
+}
+
+fn set_response(edit state: State, question: Int, response: Response) {
+  _ = state.sittings.update(asha, row => { row.responses[question - 1] = response })
+}
 
 fn sample_state() -> State {
   var state = State {}
   state.accounts.put("asha", Account { name: "Asha", role: :student, token_hash: "hash" })
   state.exams.put("week-1", Frozen.of(samples.exam()))
-  state.sittings.put(asha, Sitting { version: 1, terminals: ["desk-1"] })
+  state.sittings.put(asha, Sitting {
+    version: 1,
+    terminals: ["desk-1"],
+    responses: [2, none, none],
+  })
+
+  set_trail(edit state, [:view, :answer(2)])
   state
 }
 
@@ -37,4 +57,19 @@ test "a sitting stays, and keeps its version" {
   expect is_allowed(state => _ = state.sittings.update(asha, row => row.terminals.push("desk-2")))
   expect not is_allowed(state => _ = state.sittings.update(asha, row => { row.version = 2 }))
   expect not is_allowed(state => state.sittings.remove(asha))
+}
+
+test "no event is ever removed" {
+  expect is_allowed(state => set_trail(edit state, [:view, :answer(2), :view]))
+  expect not is_allowed(state => set_trail(edit state, [:answer(2)]))
+}
+
+test "a response is what its events come to" {
+  expect is_allowed(state => {
+    set_trail(edit state, [:view, :answer(2), :clear])
+    set_response(edit state, 1, none)
+  })
+
+  expect not is_allowed(state => set_trail(edit state, [:view, :answer(2), :clear]))
+  expect not is_allowed(state => set_response(edit state, each(1, 2), 3))
 }

@@ -1,0 +1,98 @@
+// The route by which terminals post what students did.
+import error
+import json { Json }
+import server/http { Request, Response }
+import server/verbs { Verbs }
+import ./access { Terminal }
+import ./events { Action, Event, final_response }
+import ./exam { OptionNumber, QuestionNumber }
+import ./names { Handle }
+import ./shuffle { Version }
+import ./state { database, State, Trail }
+
+// Nine a second for three hours. It only keeps a broken terminal from filling the disk.
+const max_events_per_sitting = 100_000
+
+pub fn add_routes(edit router: http.Router<Text>) {
+  router.with(http.Options { max_body: 1 << 20 }, group => {
+    group.write("POST /exams/:exam_id/sittings/:student_id/events", upload)
+  })
+}
+
+type Kind = view | answer | clear
+
+// `question` and `option` are positions on the student's own paper.
+data PostedEvent { at: Moment, sequence: Int, kind: Kind, question: Int, option: Int? = none }
+data Upload is Json { events: List<PostedEvent> }
+
+// Puts an event in the teacher's numbers. Returns none if it can't have happened on this version.
+fn unshuffle(posted: PostedEvent, version: Version) -> (QuestionNumber, Event)? {
+  question = try version.questions.number_at(posted.question)
+  action: Action = match (posted.kind, posted.option) {
+    (:view, none) => :view
+    (:clear, none) => :clear
+    (:answer, some(position)) => :answer(try version.options_of(question).number_at(position))
+    (:view, some(_)) | (:clear, some(_)) | (:answer, none) => return none
+  }
+
+  (question, Event { at: posted.at, sequence: posted.sequence, action })
+}
+
+fn by_question(posted: [PostedEvent], version: Version) -> Map<QuestionNumber, List<Event>> {
+  var groups = Map<QuestionNumber, List<Event>>()
+  for index, each_event in posted {
+    (question, event) = unshuffle(each_event, version) else {
+      reason = error.bad_request(
+        "needs a question of this paper, and one of its options just if it's an answer"
+      )
+      fail error.with_field(reason, "events[{index}]")
+    }
+
+    groups.get_or_insert(question, []).push(event)
+  }
+
+  groups
+}
+
+// Adds the events to their trails, and works out those questions' responses afresh. Returns how
+// many of the events weren't there already.
+fn record(edit state: State, exam_id: Str, student_id: Str, posted: [PostedEvent]) -> Int {
+  exam = state.exam(exam_id)
+  var sitting = state.sitting(exam_id, student_id), added = 0
+  for question, events in by_question(posted, exam.value.version(sitting.version)) {
+    var trail = state.trails.get((exam_id, student_id, question)) else Trail { events: Set() }
+    known = trail.events.size
+    trail.events.extend(events)
+    if trail.events.size == known { continue }
+
+    added += trail.events.size - known
+    sitting.responses[question - 1] = final_response(trail.events.keys(), exam.deadline)
+    state.trails.put((exam_id, student_id, question), trail)
+  }
+
+  sitting.event_count += added
+  if sitting.event_count > max_events_per_sitting {
+    fail error.conflict("a sitting can have at most 100,000 events", code: "too_many_events")
+  }
+
+  if added > 0 { state.sittings.put((exam_id, student_id), sitting) }
+  added
+}
+
+// `late` counts the events that are stamped at or after the deadline. They're kept, but not scored.
+data Receipt is Json { added: Int, late: Int }
+
+fn upload(
+  terminal: Terminal,
+  request: Request,
+  exam_id: Handle,
+  student_id: Handle,
+  body: Upload,
+) -> Response {
+  database.write(request, terminal.caller, (state, _) => {
+    terminal.require_seated(state.sitting(exam_id, student_id))
+    deadline = state.exam(exam_id).deadline
+    added = record(edit state, exam_id, student_id, body.events)
+    http.json_of(200, Receipt { added, late: body.events.count(event => event.at >= deadline) })
+  })
+}
