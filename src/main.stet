@@ -11,6 +11,7 @@ import server/saved_state_disk
 import ./access
 import ./accounts
 import ./exams
+import ./ranking
 import ./sittings
 import ./state { database }
 import ./uploads
@@ -20,6 +21,7 @@ fn add_routes(edit router: http.Router<Text>) {
   exams.add_routes(edit router)
   sittings.add_routes(edit router)
   uploads.add_routes(edit router)
+  ranking.add_routes(edit router)
   router.health("/healthz", () => true)
 }
 

@@ -96,3 +96,13 @@ pub fn Seat.upload_json(self, acts: [Act]) -> Text {
 pub fn Seat.upload(self, acts: [Act]) -> Reply {
   @hall.desk.post("{@path}/events", @upload_json(acts))
 }
+
+// Each student's rank, id, score and percentile.
+pub fn Hall.ranks(self) -> List<Text> {
+  reply = @teacher.get("/exams/week-1/ranks")
+  List.filled_by(reply.int_at("ranks.size"), index => {
+    ["rank", "student", "score", "percentile"]
+      .map(field => reply.text_at("ranks.{index}.{field}"))
+      .join(" ")
+  })
+}

@@ -1,0 +1,21 @@
+// Everyone who sat an exam, with their scores. No score is stored, so none can be out of date.
+import ./exam { Marks }
+import ./scoring { Marking }
+import ./state { Sitting, State }
+
+pub data Candidate { id: Text, sitting: Sitting, score: Marks }
+pub data Cohort { scheme: List<Marking>, candidates: List<Candidate> }
+
+pub fn Cohort.load(state: State, exam_id: Str) -> Cohort {
+  scheme = scoring.markings(state.exam(exam_id).questions)
+  var candidates = List<Candidate>()
+  for row in state.sittings.all().under(exam_id) {
+    sitting = row.value()
+    score = scoring.score(scheme, sitting.responses)
+    candidates.push(Candidate { id: row.key().1, sitting, score })
+  }
+
+  Cohort { scheme, candidates }
+}
+
+pub fn Cohort.scores(self) -> List<Marks> { @candidates.map(candidate => candidate.score) }
