@@ -7,7 +7,7 @@ pub data Candidate { id: Text, sitting: Sitting, score: Marks }
 pub data Cohort { scheme: List<Marking>, candidates: List<Candidate> }
 
 pub fn Cohort.load(state: State, exam_id: Str) -> Cohort {
-  scheme = scoring.markings(state.exam(exam_id).questions)
+  scheme = scoring.markings(state.exam(exam_id).questions, state.corrections_of(exam_id))
   var candidates = List<Candidate>()
   for row in state.sittings.all().under(exam_id) {
     sitting = row.value()

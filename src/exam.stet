@@ -55,5 +55,17 @@ pub fn Exam.is_open(self, now: Moment) -> Bool { @starts_at <= now < @deadline }
 
 pub fn Exam.version(self, number: Int) -> read Version { @versions[number - 1] }
 
+pub type Reason = Text
+  where not it.is_blank() and it.size <= 2_000, "must be 1 to 2,000 bytes of text"
+
+// A new key for one question. The exam keeps its first key, so the whole history can be read.
+pub data Correction is Json {
+  question: QuestionNumber,
+  key: Key,
+  reason: Reason,
+  teacher: Text,
+  at: Moment,
+}
+
 expect Key.accept([1, 4]).fits(4) and Key.bonus.fits(2) and Key.dropped.fits(2)
 expect not Key.accept([]).fits(4) and not Key.accept([5]).fits(4) and not Key.accept([2, 2]).fits(4)

@@ -10,6 +10,7 @@ import server/saved_state
 import server/saved_state_disk
 import ./access
 import ./accounts
+import ./corrections
 import ./exams
 import ./ranking
 import ./sittings
@@ -22,6 +23,7 @@ fn add_routes(edit router: http.Router<Text>) {
   sittings.add_routes(edit router)
   uploads.add_routes(edit router)
   ranking.add_routes(edit router)
+  corrections.add_routes(edit router)
   router.health("/healthz", () => true)
 }
 

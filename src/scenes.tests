@@ -106,3 +106,8 @@ pub fn Hall.ranks(self) -> List<Text> {
       .join(" ")
   })
 }
+
+pub fn Hall.correct(self, question: Int, key_json: Str) -> Reply {
+  body = "\{\"question\":{question},\"key\":{key_json},\"reason\":\"Reviewed\"}"
+  @teacher.post("/exams/week-1/corrections", body)
+}

@@ -1,12 +1,32 @@
 // Turns final responses into marks. Nothing here knows which version a student sat.
 import ./events { Response }
-import ./exam { Award, Key, Marks, Penalty, Question }
+import ./exam { Award, Correction, Key, Marks, Penalty, Question }
 
 // How one question is marked.
 pub data Marking { key: Key, marks: Award, penalty: Penalty }
 
-pub fn markings(questions: [Question]) -> List<Marking> {
-  questions.map(it => Marking { key: it.key, marks: it.marks, penalty: it.penalty })
+// `corrections` are in the order that they were appended.
+fn marking(number: Int, question: Question, corrections: [Correction]) -> Marking {
+  claim result.marks == question.marks and result.penalty == question.penalty
+  claim if corrections.all(it => it.question != number) { result.key == question.key }
+  claim every index, correction in corrections {
+    if correction.question == number
+        and every later in index + 1..corrections.size { corrections[later].question != number } {
+      result.key == correction.key
+    }
+  }
+
+  key = corrections.last_where(it => it.question == number)?.key else question.key
+  Marking { key, marks: question.marks, penalty: question.penalty }
+}
+
+pub fn markings(questions: [Question], corrections: [Correction]) -> List<Marking> {
+  claim result.size == questions.size
+  claim every index, question in questions {
+    result[index] == marking(index + 1, question, corrections)
+  }
+
+  List.filled_by(questions.size, index => marking(index + 1, questions[index], corrections))
 }
 
 pub type Outcome = correct | wrong | blank | bonus | dropped
@@ -57,3 +77,25 @@ pub fn score(scheme: [Marking], responses: [Response]) -> Marks {
 }
 
 pub fn max_score(scheme: [Marking]) -> Marks { scheme.sum(marking => marking.best()) }
+
+// If two schemes differ in one question, a student's two scores differ just by that question's
+// marks. So a correction moves everyone who gave the same response by the same amount.
+pub proof fn correction_moves_one_question(
+  before: [Marking],
+  after: [Marking],
+  changed: Int,
+  responses: [Response],
+) {
+  require before.size == responses.size, after.size == responses.size, 0 <= changed < responses.size
+  require every index in 0..responses.size { index == changed or before[index] == after[index] }
+
+  claim score(after, responses) - score(before, responses)
+    == after[changed].marks_for(responses[changed]) - before[changed].marks_for(responses[changed])
+
+  sum_differs_at(
+    range_list(0, responses.size),
+    changed,
+    i => after[i].marks_for(responses[i]).units,
+    i => before[i].marks_for(responses[i]).units,
+  )
+}

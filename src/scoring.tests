@@ -1,13 +1,13 @@
-fn marking(key: Key) -> Marking { Marking { key, marks: 2, penalty: 0.66 } }
+fn keyed(key: Key) -> Marking { Marking { key, marks: 2, penalty: 0.66 } }
 
 test "a right answer earns the marks, a wrong one costs the penalty, and a blank is free" {
-  scheme = [marking(:accept([1])), marking(:accept([2, 3])), marking(:accept([4]))]
+  scheme = [keyed(:accept([1])), keyed(:accept([2, 3])), keyed(:accept([4]))]
   expect score(scheme, [1, 3, 4]) == 6 and max_score(scheme) == 6
   expect score(scheme, [1, 1, none]) == 1.34
   expect score(scheme, [2, 4, 1]) == -1.98
 }
 
 test "a bonus question pays everyone, and a dropped one nobody" (response: Response) {
-  scheme = [marking(:bonus), marking(:dropped)]
+  scheme = [keyed(:bonus), keyed(:dropped)]
   expect score(scheme, [response, response]) == 2 and max_score(scheme) == 2
 }

@@ -3,7 +3,7 @@ import error
 import server/saved_state { Tx }
 import server/store
 import ./events { Event, final_response, Response }
-import ./exam { Exam }
+import ./exam { Correction, Exam }
 import ./names { Label }
 
 pub type Role = student | terminal | teacher
@@ -35,6 +35,8 @@ pub data Trail { events: Set<Event> }
 pub type State {
   pub accounts: store.Table<Text, Account, store.InMemory, AccountIndexes> = store.Table(),
   pub exams: store.Table<Text, Frozen<Exam>> = store.Table(),
+  // By exam, and then numbered from 1.
+  pub corrections: store.Table<(Text, Int), Correction> = store.Table(),
   // By exam and student.
   pub sittings: store.Table<(Text, Text), Sitting, store.OnDisk> = store.Table(),
   // By exam, student and question.
@@ -47,6 +49,10 @@ pub const database = saved_state.Database<State>.new()
 
 pub fn State.exam(self, id: Str) -> Frozen<Exam> {
   @exams.get(id) else fail error.not_found("there's no such exam")
+}
+
+pub fn State.corrections_of(self, exam_id: Str) -> List<Correction> {
+  @corrections.all().under(exam_id).values()
 }
 
 pub fn State.sitting(self, exam_id: Str, student_id: Str) -> Sitting {
@@ -89,13 +95,20 @@ fn responses_follow_trails(before: State, after: State) -> Bool {
 pub State is saved_state.Stored {
   fn rules(before: State, after: State, edit tx: Tx) {
     // A new table won't compile until it's listed here.
-    State { accounts, exams, sittings, trails } = after
+    State { accounts, exams, corrections, sittings, trails } = after
 
     roles_are_fixed =
       accounts.all_changes(before.accounts, (_, was, now) => was is none or was?.role == now?.role)
     tx.guard_rule("an account stays, and keeps its role", roles_are_fixed)
 
     tx.guard_rule("an exam never changes", exams.all_old_rows(before.exams, _ => false))
+
+    only_appended = corrections.all_changes(before.corrections, ((exam_id, number), was, _) => {
+      was is none
+        and before.corrections.count_under(exam_id) < number <= corrections.count_under(exam_id)
+    })
+
+    tx.guard_rule("corrections are only appended", only_appended)
 
     versions_are_fixed = sittings.all_changes(
       before.sittings,

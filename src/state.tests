@@ -1,6 +1,7 @@
 // These tests break each rule in `State.rules` on purpose. The routes never do, so nothing else
 // would notice if a rule were weakened or removed.
 import ./events { Action }
+import ./exam { Key }
 import ./samples
 
 const asha: (Text, Text) = ("week-1", "asha")
@@ -18,6 +19,18 @@ fn set_response(edit state: State, question: Int, response: Response) {
   _ = state.sittings.update(asha, row => { row.responses[question - 1] = response })
 }
 
+fn put_correction(edit state: State, number: Int, key: Key) {
+  correction = Correction {
+    question: 1,
+    key,
+    reason: "Misprint",
+    teacher: "rao",
+    at: Moment.epoch(),
+  }
+
+  state.corrections.put(("week-1", number), correction)
+}
+
 fn sample_state() -> State {
   var state = State {}
   state.accounts.put("asha", Account { name: "Asha", role: :student, token_hash: "hash" })
@@ -29,6 +42,7 @@ fn sample_state() -> State {
   })
 
   set_trail(edit state, [:view, :answer(2)])
+  put_correction(edit state, 1, :bonus)
   state
 }
 
@@ -72,4 +86,10 @@ test "a response is what its events come to" {
 
   expect not is_allowed(state => set_trail(edit state, [:view, :answer(2), :clear]))
   expect not is_allowed(state => set_response(edit state, each(1, 2), 3))
+}
+
+test "corrections are only appended" {
+  expect is_allowed(state => put_correction(edit state, 2, :dropped))
+  expect not is_allowed(state => put_correction(edit state, each(0, 1, 3), :dropped))
+  expect not is_allowed(state => state.corrections.remove(("week-1", 1)))
 }
