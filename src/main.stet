@@ -15,6 +15,7 @@ import ./exams
 import ./ranking
 import ./sittings
 import ./state { database }
+import ./statistics
 import ./uploads
 
 fn add_routes(edit router: http.Router<Text>) {
@@ -24,6 +25,7 @@ fn add_routes(edit router: http.Router<Text>) {
   uploads.add_routes(edit router)
   ranking.add_routes(edit router)
   corrections.add_routes(edit router)
+  statistics.add_routes(edit router)
   router.health("/healthz", () => true)
 }
 
