@@ -13,6 +13,7 @@ import ./accounts
 import ./corrections
 import ./exams
 import ./ranking
+import ./results
 import ./sittings
 import ./state { database }
 import ./statistics
@@ -26,6 +27,7 @@ fn add_routes(edit router: http.Router<Text>) {
   ranking.add_routes(edit router)
   corrections.add_routes(edit router)
   statistics.add_routes(edit router)
+  results.add_routes(edit router)
   router.health("/healthz", () => true)
 }
 

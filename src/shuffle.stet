@@ -22,6 +22,12 @@ pub fn Order.number_at(self, position: Int) -> Int? {
   if 1 <= position <= @numbers.size { @numbers[position - 1] } else { none }
 }
 
+pub fn Order.position_of(self, number: Int) -> Int {
+  claim @number_at(result) == number
+
+  (@numbers.find(number) else panic("that number isn't in the order")) + 1
+}
+
 // `options` has an order for each question, by the question's number.
 pub data Version { questions: Order, options: List<Order> }
   where options.size == questions.numbers.size
