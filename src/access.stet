@@ -69,3 +69,28 @@ pub fn Terminal.require_seated(self, sitting: Sitting) {
     fail error.forbidden("this terminal didn't seat that student", code: "other_terminal")
   }
 }
+
+// A teacher or a student.
+pub check ResultReader { caller: SignedIn<Text> }
+
+pub ResultReader is verbs.Caller<Text> {
+  checks = ["teacher or student"]
+  fn admit(take by: SignedIn<Text>, _given: (), edit _tx: verbs.NoDatabase) -> ResultReader {
+    if by.role != level(:teacher) { require_role(by, :student) }
+    ResultReader { caller: by }
+  }
+}
+
+// A result shows the keys, so a student sees only their own, and only once it's been released.
+pub fn ResultReader.require_may_see(self, student_id: Str, is_released: Bool) {
+  claim succeeds == (@caller.role == level(:teacher) or (@caller.id == student_id and is_released))
+
+  if @caller.role == level(:teacher) { return }
+  if @caller.id != student_id {
+    fail error.forbidden("those aren't your results", code: "not_yours")
+  }
+
+  if not is_released {
+    fail error.forbidden("the results aren't out yet", code: "not_released")
+  }
+}

@@ -8,7 +8,7 @@ import ./access { Teacher }
 import ./exam { Exam, Questions }
 import ./names { Handle, Label }
 import ./shuffle { Version }
-import ./state { database }
+import ./state { database, State }
 
 pub fn add_routes(edit router: http.Router<Text>) {
   router.with(http.Options { max_body: 4 << 20 }, group => group.write("POST /exams", create))
@@ -23,15 +23,17 @@ data Summary is Json {
   starts_at: Moment,
   deadline: Moment,
   question_count: Int,
+  is_released: Bool,
 }
 
-fn summary(id: Str, exam: Exam) -> Summary {
+fn summary(state: State, id: Str, exam: Exam) -> Summary {
   Summary {
     id,
     title: exam.title,
     starts_at: exam.starts_at,
     deadline: exam.deadline,
     question_count: exam.questions.size,
+    is_released: state.releases.has(id),
   }
 }
 
@@ -68,7 +70,7 @@ fn create(teacher: Teacher, request: Request, new: NewExam) -> Response {
     }
 
     state.exams.insert(id, exam)
-    http.json_of(201, summary(id, exam.value))
+    http.json_of(201, summary(state, id, exam.value))
   })
 }
 
@@ -79,7 +81,7 @@ ExamList is Json { writes_null = true }
 
 fn list(_: SignedIn<Text>, request: Request, query: PageQuery) -> ExamList {
   database.read(request, state => {
-    page = state.exams.all().page(query.from, 200, (id, exam) => summary(id, exam.value))
+    page = state.exams.all().page(query.from, 200, (id, exam) => summary(state, id, exam.value))
     ExamList { exams: page.items, next: page.next }
   })
 }
@@ -95,6 +97,6 @@ fn show(_: Teacher, request: Request, exam_id: Handle) -> ExamView {
       options: version.options.map(order => order.numbers),
     })
 
-    ExamView { exam: summary(exam_id, exam.value), questions: exam.questions, versions }
+    ExamView { exam: summary(state, exam_id, exam.value), questions: exam.questions, versions }
   })
 }

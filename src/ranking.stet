@@ -22,6 +22,7 @@ data Row {
   score: Marks,
   rank: Int,
   percentile: Percentile,
+  changed_after_release: Bool,
 }
 
 data Ranking is Json { candidates: Int, max_score: Marks, ranks: List<Row> }
@@ -39,6 +40,7 @@ fn list(_: Teacher, request: Request, exam_id: Handle, wanted: Wanted) -> Rankin
       score: candidate.score,
       rank: standing.rank(candidate.score, scores),
       percentile: standing.percentile(candidate.score, scores),
+      changed_after_release: candidate.sitting.changed_after_release,
     })
 
     Ranking { candidates: scores.size, max_score: scoring.max_score(cohort.scheme), ranks }

@@ -1,5 +1,5 @@
-import server/scenarios
-import ./scenes { open_hall, Seat, with_server }
+import server/scenarios { move_clock }
+import ./scenes { admin, open_hall, Seat, with_server }
 
 with scenarios
 
@@ -49,5 +49,42 @@ test "a correction reaches the report" {
     report = hall.teacher.get(path)
     expect report.json_at("score") == "8.00" and report.json_at("max_score") == "8.00"
     expect report.int_at("unrewarded_ms") == 15_000 and report.int_at("topics.1.correct") == 2
+  })
+}
+
+test "a student sees their own results once they're released, and nobody else's" {
+  with_server(() => {
+    hall = open_hall()
+    (asha, bala) = (hall.seat("asha"), hall.seat("bala"))
+    sit(asha)
+    expect hall.release().text_at("error") == "not_over"
+
+    move_clock(1h)
+    expect asha.student.post("/exams/week-1/release", "").status() == 403
+    expect asha.student.get(path).text_at("error") == "not_released"
+    expect hall.release().status() == 204 and hall.release().status() == 204
+    expect asha.student.get("/exams").json_at("exams.0.is_released") == "true"
+    expect asha.student.get(path).body == hall.teacher.get(path).body
+    for other in [bala.student, hall.desk, admin()] { expect other.get(path).status() == 403 }
+
+    move_clock(-30m)
+    expect hall.desk.put(asha.path, "").text_at("error") == "not_open"
+  })
+}
+
+test "an upload that arrives after the release is scored, and the ranking shows that it was" {
+  with_server(() => {
+    hall = open_hall()
+    (asha, bala) = (hall.seat("asha"), hall.seat("bala"))
+    move_clock(1h)
+    _ = bala.upload([:answer(9, 1, 2)])
+    _ = hall.release()
+    _ = asha.upload([:answer(9, 1, 1)])
+    _ = bala.upload([:answer(5, 1, 1), :view(20, 2)])
+
+    expect hall.ranks() == ["1 asha 4.00 100.0000000", "2 bala -1.00 50.0000000"]
+    ranking = hall.teacher.get("/exams/week-1/ranks")
+    expect ranking.json_at("ranks.0.changed_after_release") == "true"
+    expect ranking.json_at("ranks.1.changed_after_release") == "false"
   })
 }

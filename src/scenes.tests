@@ -111,3 +111,5 @@ pub fn Hall.correct(self, question: Int, key_json: Str) -> Reply {
   body = "\{\"question\":{question},\"key\":{key_json},\"reason\":\"Reviewed\"}"
   @teacher.post("/exams/week-1/corrections", body)
 }
+
+pub fn Hall.release(self) -> Reply { @teacher.post("/exams/week-1/release", "") }

@@ -30,7 +30,8 @@ fn open(terminal: Terminal, request: Request, exam_id: Handle, student_id: Handl
       fail error.not_found("there's no such student")
     }
 
-    if not exam.value.is_open(tx.now) {
+    // The clock can be set back, but an exam whose keys are out never opens again.
+    if not exam.value.is_open(tx.now) or state.releases.has(exam_id) {
       fail error.conflict("the exam isn't in progress", code: "not_open")
     }
 

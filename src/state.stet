@@ -26,6 +26,7 @@ pub data Sitting {
   terminals: List<Text>,
   responses: List<Response>,
   event_count: Int = 0,
+  changed_after_release: Bool = false,
 }
 
 // All that one student did on one question. It's a set, so a repeated upload adds nothing.
@@ -35,6 +36,8 @@ pub data Trail { events: Set<Event> }
 pub type State {
   pub accounts: store.Table<Text, Account, store.InMemory, AccountIndexes> = store.Table(),
   pub exams: store.Table<Text, Frozen<Exam>> = store.Table(),
+  // When each exam's results were released to its students.
+  pub releases: store.Table<Text, Moment> = store.Table(),
   // By exam, and then numbered from 1.
   pub corrections: store.Table<(Text, Int), Correction> = store.Table(),
   // By exam and student.
@@ -95,13 +98,19 @@ fn responses_follow_trails(before: State, after: State) -> Bool {
 pub State is saved_state.Stored {
   fn rules(before: State, after: State, edit tx: Tx) {
     // A new table won't compile until it's listed here.
-    State { accounts, exams, corrections, sittings, trails } = after
+    State { accounts, exams, releases, corrections, sittings, trails } = after
 
     roles_are_fixed =
       accounts.all_changes(before.accounts, (_, was, now) => was is none or was?.role == now?.role)
     tx.guard_rule("an account stays, and keeps its role", roles_are_fixed)
 
     tx.guard_rule("an exam never changes", exams.all_old_rows(before.exams, _ => false))
+
+    released_once_over = releases.all_changes(before.releases, (exam_id, was, _) => {
+      was is none and exams.get(exam_id) is some(exam) and exam.deadline <= tx.now
+    })
+
+    tx.guard_rule("results are released after the deadline, and for good", released_once_over)
 
     only_appended = corrections.all_changes(before.corrections, ((exam_id, number), was, _) => {
       was is none

@@ -43,12 +43,14 @@ fn sample_state() -> State {
 
   set_trail(edit state, [:view, :answer(2)])
   put_correction(edit state, 1, :bonus)
+  state.exams.put("week-0", Frozen.of(samples.exam()))
+  state.releases.put("week-0", samples.exam().deadline)
   state
 }
 
-fn is_allowed(make_edit: fn(edit State)) -> Bool {
+fn is_allowed(now: Moment = Moment.epoch(), make_edit: fn(edit State)) -> Bool {
   before = sample_state()
-  var after = copy before, tx = saved_state.fake_tx("someone", Moment.epoch())
+  var after = copy before, tx = saved_state.fake_tx("someone", now)
   make_edit(edit after)
   saved_state.run_rules(before, after, edit tx)
   tx.broken_rule is none
@@ -92,4 +94,11 @@ test "corrections are only appended" {
   expect is_allowed(state => put_correction(edit state, 2, :dropped))
   expect not is_allowed(state => put_correction(edit state, each(0, 1, 3), :dropped))
   expect not is_allowed(state => state.corrections.remove(("week-1", 1)))
+}
+
+test "results are released after the deadline, and for good" {
+  deadline = samples.exam().deadline
+  expect is_allowed(deadline, state => state.releases.put("week-1", deadline))
+  expect not is_allowed(deadline - 1ms, state => state.releases.put("week-1", deadline))
+  expect not is_allowed(deadline, state => state.releases.remove("week-0"))
 }

@@ -66,7 +66,12 @@ fn record(edit state: State, exam_id: Str, student_id: Str, posted: [PostedEvent
     if trail.events.size == known { continue }
 
     added += trail.events.size - known
-    sitting.responses[question - 1] = final_response(trail.events.keys(), exam.deadline)
+    response = final_response(trail.events.keys(), exam.deadline)
+    if response != sitting.responses[question - 1] and state.releases.has(exam_id) {
+      sitting.changed_after_release = true
+    }
+
+    sitting.responses[question - 1] = response
     state.trails.put((exam_id, student_id, question), trail)
   }
 
