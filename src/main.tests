@@ -1,0 +1,86 @@
+// Tests of the whole server: races, faults, and who may call what.
+import tasks
+import server/access_test { Customer }
+import server/request_search
+import server/scenarios { move_clock, Reply }
+import ./samples
+import ./scenes { admin, enroll, exam_json, now, open_hall, Seat, with_server }
+
+with scenarios
+
+fn upload_batch(seat: Seat, index: Int) -> Reply {
+  match index {
+    0 => seat.upload([:answer(10, 1, 2), :answer(30, 2, 2)])
+    1 => seat.upload([:answer(20, 1, 1), :answer(15, 3, 1)])
+    else => seat.upload([:clear(40, 3), :answer(25, 2, 4)])
+  }
+}
+
+test "uploads and a correction that race come to one score" {
+  with_server(() => {
+    asha = open_hall().seat("asha")
+    simulate(only: [], () => {
+      _ = tasks.map_index(4, index => {
+        if index < 3 { upload_batch(asha, index) } else { asha.hall.correct(3, `"bonus"`) }
+      })
+    })
+
+    expect asha.hall.ranks() == ["1 asha 12.00 100.0000000"]
+  })
+}
+
+test "whatever fails, an acknowledged upload is kept, and one that's cut off is whole or absent" {
+  set_time_limit(5m)
+  with_server(() => {
+    asha = open_hall().seat("asha")
+    replies = simulate(() => tasks.map_index(3, index => upload_batch(asha, index)))
+    for index, reply in replies {
+      added = upload_batch(asha, index).int_at("added")
+      expect added == 0 or (added == 2 and reply.end is not :status(200))
+    }
+
+    expect asha.hall.ranks() == ["1 asha 8.00 100.0000000"]
+  })
+}
+
+// Each customer is a student who has sat an exam of their own, whose results are out.
+fn set_up_student(name: Str) -> Customer {
+  (teacher, desk) = (enroll("teacher-{name}", "teacher"), enroll("desk-{name}", "terminal"))
+  student = enroll(name, "student")
+  _ = enroll("spare-{name}", "student")
+  _ = admin().post("/accounts/spare-{name}/token", "")
+  _ = admin().delete("/accounts/spare-{name}/token")
+
+  exam = "/exams/of-{name}"
+  _ = teacher.post("/exams", exam_json("of-{name}", now(), samples.questions()))
+  _ = desk.put("{exam}/sittings/{name}", "")
+  event = "\{\"at\":\"{now()}\",\"sequence\":1,\"kind\":\"answer\",\"question\":1,\"option\":1}"
+  _ = desk.post("{exam}/sittings/{name}/events", "\{\"events\":[{event}]}")
+  _ = teacher.post("{exam}/corrections", `{"question":1,"key":{"accept":[2]},"reason":"Misprint"}`)
+  move_clock(1h)
+  _ = teacher.post("{exam}/release", "")
+  expect student.get("{exam}/results/{name}").status() == 200
+
+  // This one is still open, so that generated requests can seat students and release it.
+  _ = teacher.post("/exams", exam_json("next-{name}", now(), samples.questions()))
+  _ = desk.put("/exams/next-{name}/sittings/{name}", "")
+
+  Customer {
+    people: [student],
+    staff: [teacher, desk, admin()],
+    staff_only: [
+      "/accounts/*",
+      "POST /exams",
+      "/exams/:exam_id/* except /exams/:exam_id/results/*",
+    ],
+  }
+}
+
+test "no route shows a student another's data, or lets them do staff's work" {
+  set_time_limit(5m)
+  access_test.run(with_server, set_up_student, [:shared_reply("GET /exams")])
+}
+
+test "no sequence of requests breaks a rule" (seed: request_search.Seed) {
+  request_search.run(with_server, seed, set_up_student)
+}
