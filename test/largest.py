@@ -1,0 +1,47 @@
+#!/usr/bin/env python3
+"""Sends the built server the largest exam, sitting and list of corrections that it allows."""
+import sys, time
+
+sys.dont_write_bytecode = True
+from support.service import call, enroll, running, stamp, timed
+
+START = int(time.time()) * 1000
+
+with running():
+    teacher, desk = enroll("rao", "teacher"), enroll("desk", "terminal")
+    question = {"topic": "t" * 300, "text": "q" * 5_000, "options": ["o" * 290] * 10,
+                "key": {"accept": list(range(1, 11))}, "marks": 1000, "penalty": 1000}
+    exam = {"id": "big", "title": "Big", "starts_at": stamp(START), "deadline": stamp(START + 3600_000),
+            "questions": [question] * 500, "versions": 50}
+    with timed("an exam of 4 MB"):
+        call(teacher, "POST", "/exams", exam, 201)
+        assert len(call(teacher, "GET", "/exams/big")["versions"]) == 50
+
+    for student, spread in [("on-one", 1), ("on-all", 500)]:
+        enroll(student, "student")
+        path = f"/exams/big/sittings/{student}"
+        call(desk, "PUT", path)
+
+        def upload(numbers, status=200):
+            events = [{"at": stamp(START + n), "sequence": n, "kind": "answer", "question": n % spread + 1,
+                       "option": n % 10 + 1} for n in numbers]
+            return call(desk, "POST", f"{path}/events", {"events": events}, status)
+
+        with timed(f"100,000 events {student}"):
+            for first in range(0, 100_000, 5_000):
+                assert upload(range(first, first + 5_000))["added"] == 5_000
+        assert upload([100_000], 409)["error"] == "too_many_events"
+        assert upload(range(9_500))["added"] == 0  # This nearly fills a body.
+        with timed("its report"):
+            report = call(teacher, "GET", f"/exams/big/results/{student}")
+        assert (report["score"], report["time_ms"]) == (1000 * spread, 99_999)
+
+    with timed("2,000 corrections"):
+        for n in range(2_001):
+            correction = {"question": n % 500 + 1, "key": "bonus", "reason": "r" * 2_000}
+            call(teacher, "POST", "/exams/big/corrections", correction, 201 if n < 2_000 else 409)
+
+with running(), timed("reading it all back"):
+    assert len(call(teacher, "GET", "/exams/big/corrections")["corrections"]) == 2_000
+    assert [row["score"] for row in call(teacher, "GET", "/exams/big/ranks")["ranks"]] == [500_000] * 2
+    assert len(call(teacher, "GET", "/exams/big/statistics")["questions"]) == 500
