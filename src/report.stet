@@ -1,9 +1,8 @@
 // One student's results.
 import json { Json }
-import ./cohort { Cohort }
 import ./exam { Exam, Key, Marks }
 import ./paper
-import ./scoring { Outcome }
+import ./scoring { Marking, Outcome }
 import ./shuffle { Order }
 import ./standing { Percentile }
 import ./state { Sitting }
@@ -76,13 +75,19 @@ fn accepted_positions(key: Key, order: Order) -> List<Int> {
   options.map(option => order.position_of(option)).sorted()
 }
 
-// `spent` has the milliseconds for each question, in the teacher's order.
-pub fn Report.new(exam: Exam, cohort: Cohort, sitting: Sitting, spent: [Int]) -> Report {
+// `spent` has the milliseconds for each question, in the teacher's order. `scores` has everyone's.
+pub fn Report.new(
+  exam: Exam,
+  scheme: [Marking],
+  sitting: Sitting,
+  spent: [Int],
+  scores: [Marks],
+) -> Report {
   version = exam.version(sitting.version)
   var lines = List<Line>()
   for index, shown in paper.questions(exam, version) {
     question = version.questions.numbers[index]
-    (marking, response) = (cohort.scheme[question - 1], sitting.responses[question - 1])
+    (marking, response) = (scheme[question - 1], sitting.responses[question - 1])
     order = version.options_of(question)
     lines.push(Line {
       position: index + 1,
@@ -99,10 +104,10 @@ pub fn Report.new(exam: Exam, cohort: Cohort, sitting: Sitting, spent: [Int]) ->
     })
   }
 
-  (score, scores) = (scoring.score(cohort.scheme, sitting.responses), cohort.scores())
+  score = scoring.score(scheme, sitting.responses)
   Report {
     score,
-    max_score: scoring.max_score(cohort.scheme),
+    max_score: scoring.max_score(scheme),
     rank: standing.rank(score, scores),
     percentile: standing.percentile(score, scores),
     candidates: scores.size,

@@ -3,7 +3,7 @@ import error
 import server/http { Request, Response }
 import server/verbs { Verbs }
 import ./access { ResultReader, Teacher }
-import ./cohort { Cohort }
+import ./cohort
 import ./events { Event }
 import ./names { Handle }
 import ./report { Report }
@@ -33,7 +33,8 @@ fn show(reader: ResultReader, request: Request, exam_id: Handle, student_id: Han
     sitting = state.sitting(exam_id, student_id)
     trails = trails_of(state, exam_id, student_id, exam.questions.size)
     spent = timing.time_spent(trails, exam.starts_at, exam.deadline)
-    Report(exam.value, Cohort.load(state, exam_id), sitting, spent)
+    scheme = cohort.current_scheme(state, exam_id)
+    Report(exam.value, scheme, sitting, spent, cohort.load_scores(state, exam_id, scheme))
   })
 }
 
