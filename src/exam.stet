@@ -49,7 +49,16 @@ pub data Exam {
   deadline: Moment,
   questions: Questions,
   versions: List<Version>,
-} where starts_at < deadline and versions.size > 0
+}
+  where starts_at < deadline
+    and versions.size > 0
+    and versions.all(it => is_version_of(it, questions))
+
+pub fn is_version_of(version: Version, questions: [Question]) -> Bool {
+  version.options.size == questions.size and every index, order in version.options {
+    order.numbers.size == questions[index].options.size
+  }
+}
 
 pub fn Exam.is_open(self, now: Moment) -> Bool { @starts_at <= now < @deadline }
 

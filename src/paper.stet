@@ -1,11 +1,25 @@
 // An exam as a student sees it: shuffled, and without its keys.
 import json { Json }
-import ./exam { Exam, Marks }
-import ./shuffle { Version }
+import ./exam { Exam, is_version_of, Marks, Question }
+import ./shuffle { Order, Version }
 
 pub data ShownQuestion is Json { text: Text, options: List<Text>, marks: Marks, penalty: Marks }
 
+spec fn shows(shown: ShownQuestion, question: Question, order: Order) -> Bool {
+  shown.text == question.text
+    and shown.options.size == order.numbers.size
+    and every index, option in order.numbers {
+      shown.options[index] == question.options[option - 1]
+    }
+}
+
 pub fn questions(exam: Exam, version: Version) -> List<ShownQuestion> {
+  require is_version_of(version, exam.questions)
+  claim result.size == version.questions.numbers.size
+  claim every index, number in version.questions.numbers {
+    shows(result[index], exam.questions[number - 1], version.options_of(number))
+  }
+
   version.questions.numbers.map(number => {
     question = exam.questions[number - 1]
     ShownQuestion {

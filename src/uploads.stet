@@ -5,8 +5,9 @@ import server/http { Request, Response }
 import server/verbs { Verbs }
 import ./access { Terminal }
 import ./events { Action, Event, final_response }
-import ./exam { OptionNumber, QuestionNumber }
+import ./exam { Exam, is_version_of, QuestionNumber }
 import ./names { Handle }
+import ./paper { ShownQuestion }
 import ./shuffle { Version }
 import ./state { database, State, Trail }
 
@@ -36,6 +37,23 @@ fn unshuffle(posted: PostedEvent, version: Version) -> (QuestionNumber, Event)? 
   }
 
   (question, Event { at: posted.at, sequence: posted.sequence, action })
+}
+
+// Whatever the shuffle, the answer that's recorded is the one whose words the student chose.
+pub proof fn records_what_was_shown(
+  exam: Exam,
+  version: Version,
+  posted: PostedEvent,
+  shown: [ShownQuestion],
+) {
+  require is_version_of(version, exam.questions), shown == paper.questions(exam, version)
+
+  claim if unshuffle(posted, version) is some((number, event)) and posted.option is some(position) {
+    (seen, question) = (shown[posted.question - 1], exam.questions[number - 1])
+    seen.text == question.text
+      and event.action is :answer(option)
+      and seen.options[position - 1] == question.options[option - 1]
+  }
 }
 
 fn by_question(posted: [PostedEvent], version: Version) -> Map<QuestionNumber, List<Event>> {
