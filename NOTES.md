@@ -24,3 +24,33 @@
 5. Corrections are only ever appended. An exam, and the version that I was given, never change.
 6. No student or terminal sees a key before the results are released, and no student sees another's
    results.
+
+## Other rules
+- An action stamped exactly at the deadline is late. One stamped before the start counts.
+- Events are ordered by `at` and then `sequence`, so a terminal mustn't set its clock back during a
+  sitting. If two actions tie in both, an answer beats a clear, and the teacher's higher option
+  number wins.
+- An upload with one impossible event is refused whole. Its reply counts the events that were new,
+  and those that were late.
+- A paper is handed out only from the start until the deadline. Versions are dealt in turn, and a
+  student who moves to another terminal keeps theirs.
+- Everyone who was handed a paper is ranked, even with no answers. Absent students aren't.
+- Tied students share a rank, and the next ranks are skipped. A percentile is rounded down to seven
+  places.
+- For each question, the strong and weak groups are the top and bottom 27% by their score on the
+  other questions. Each includes all who tie at its edge, so with many ties they can overlap.
+- Facility is the share of all candidates who were right. Discrimination is the share of the strong
+  who were right, less that of the weak.
+- A key is suspect if more of the strong group chose one rejected option than chose accepted ones.
+  That's judged by the key in force, so a mistaken correction is flagged too.
+- A correction may be appended at any time, even after the release, and takes effect at once.
+- Teachers see all exams, keys and results at any time. The admin's own token shows no keys or
+  results, but it can issue anyone's token.
+- Any event puts a student on its question until their next event. Only time between the start and
+  the deadline counts, and none after their last event.
+- A question earned nothing if its marks are zero or less, which includes a dropped one.
+- Topics are grouped by their exact spelling.
+- An exam can't be edited or deleted, and its deadline must be in the future when it's set.
+- An id is 1 to 64 of a-z, 0-9 and -. An exam has up to 500 questions of 2 to 10 options, 50
+  versions, 2,000 corrections and 4 MiB. Marks and penalties go up to 1,000, with two decimal places.
+  An upload is up to 1 MiB, and a sitting has up to 100,000 events.

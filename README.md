@@ -1,4 +1,85 @@
 # Mock exam question analysis
 
-An HTTP service that turns students' timed answer events into ranks and question statistics.
-SPEC.md says what it's for, and NOTES.md has its rules.
+An HTTP service for a coaching institute's mock exams. Teachers set an exam, and the service
+shuffles it into versions. Terminals post every view, answer and clear. From those it works out
+scores, ranks and question statistics, and flags the keys that the strongest students dispute.
+Teachers append corrections, and students see their percentile, their topics and the time that
+earned nothing. NOTES.md has the rules in detail.
+
+## Running it
+
+    stet build
+    export ADMIN_TOKEN=$(python3 -c 'import secrets; print(secrets.token_hex(16))')
+    tmp/main &
+
+It listens on `HOST` and `PORT` (127.0.0.1:8080), and keeps its data in `DATA` (data/). If it's
+reached by a domain name, list that in `HOSTS`. This session sits a one-question exam:
+
+    call() { curl -s -X "$2" "127.0.0.1:8080$3" -H "Authorization: Bearer $1" ${4:+--json "$4"}; echo; }
+    enroll() {
+      call $ADMIN_TOKEN POST /accounts '{"id":"'$1'","name":"'$1'","role":"'$2'"}' |
+        python3 -c 'import json, sys; print(json.load(sys.stdin)["token"])'
+    }
+    at() { date -u -d "$1 seconds" +%FT%TZ; }
+    RAO=$(enroll rao teacher); DESK=$(enroll desk-1 terminal); ASHA=$(enroll asha student)
+
+    call $RAO POST /exams '{"id":"week-1","title":"Week 1","starts_at":"'$(at 0)'","deadline":"'$(at 10)'",
+      "questions":[{"topic":"Optics","text":"Which lens converges light?",
+                    "options":["Concave","Convex"],"key":{"accept":[1]}}]}'
+    call $DESK PUT /exams/week-1/sittings/asha
+    call $DESK POST /exams/week-1/sittings/asha/events '{"events":[
+      {"at":"'$(at 0)'","sequence":1,"kind":"view","question":1},
+      {"at":"'$(at 3)'","sequence":2,"kind":"answer","question":1,"option":2}]}'
+    sleep 10
+    call $RAO GET /exams/week-1/statistics
+    call $RAO POST /exams/week-1/corrections '{"question":1,"key":{"accept":[2]},"reason":"Misprint"}'
+    call $RAO POST /exams/week-1/release
+    call $ASHA GET /exams/week-1/results/asha
+
+## Routes
+
+| Route | Who | What it does |
+|-|-|-|
+| `POST /accounts` | admin | Adds a `student`, `terminal` or `teacher`, and shows its token once |
+| `POST`, `DELETE /accounts/:id/token` | admin | Replaces or revokes the token |
+| `POST /exams` | teacher | Sets an exam, in `versions` shuffles (4). A question has `marks` (4) and a `penalty` (1) |
+| `GET /exams?from=` | any | Lists exams, 200 at a time. Pass `next` as `from` |
+| `GET /exams/:exam` | teacher | The questions with their first keys, and each version's order |
+| `PUT /exams/:exam/sittings/:student` | terminal | Seats a student, and returns their paper and the server's time |
+| `POST /exams/:exam/sittings/:student/events` | terminal | Records `view`, `answer` and `clear` events. It's safe to repeat |
+| `GET /exams/:exam/ranks?offset=&limit=` | teacher | Scores, ranks and percentiles, 100 at a time or up to 10,000 |
+| `GET /exams/:exam/statistics` | teacher | `suspect_questions`, and each question's choices, facility and discrimination |
+| `POST`, `GET /exams/:exam/corrections` | teacher | Appends a correction, or lists them |
+| `POST /exams/:exam/release` | teacher | Lets students see their results, after the deadline |
+| `GET /exams/:exam/results/:student` | teacher, that student | Percentile, topics, each question, and `unrewarded_ms` |
+| `GET /healthz` | anyone | Whether the server is up |
+
+Numbers count from 1. Terminals and students use positions on the student's own paper, and teachers
+use the order that they wrote. A key is `{"accept":[2,3]}` (any one of those is right), `"bonus"`
+(full marks for all) or `"dropped"` (left out). An error is `{"error":"code","message":"…"}`.
+
+## What's proved
+
+- Of a question's events, only the last answer or clear before the deadline gives the response. Their
+  order, repeats, views and late events make no difference.
+- On any version, an answer is translated to the question and option whose words the paper showed.
+- A right answer earns the marks, a wrong one costs the penalty, a blank never costs anything, and a
+  score is the sum. A question is marked by its latest correction, and a change of one key moves a
+  score by just that question's difference.
+- Equal scores have equal ranks and percentiles, and a higher score is ahead in both.
+- The option that's named as disputed is one that the strong group chose most, and is never one that
+  the key accepts.
+- No time spent is negative, and a student's total is at most the exam's length.
+
+Those are about the calculations. That the routes give them the right rows is only tested.
+
+**Checked on every write:** no event is removed, each stored response is what its events come to,
+corrections are only appended, results aren't released early, and an exam, a student's version and
+an account's role never change.
+
+**Only tested:** who may call what, surviving crashes and races, choosing the strong and weak groups,
+discrimination, which question each second goes to, and the topic totals. The scripts in test/ run
+the largest inputs, and check a 1,000-student exam against a separate calculation.
+
+With 10,000 students and 180 questions on four cores, the ranks or the statistics took 0.15 s. The
+server gave about 100 students' reports or took 2,000 single-event uploads a second, in 100 MB.
