@@ -7,6 +7,7 @@ const hundred_percent = 1_000_000_000  // in a Percentile's units
 
 // Those who tie share a rank, and the next ranks are skipped, as in 1, 2, 2, 4.
 pub fn rank(score: Marks, scores: [Marks]) -> Int {
+  claim result == scores.size + 1 - scores.count(other => other <= score)
   claim (result == 1) == every other in scores { other <= score }
 
   1 + scores.count(other => other > score)
@@ -33,4 +34,12 @@ pub proof fn standing_follows_score(a: Marks, b: Marks, scores: [Marks]) {
   claim if a > b {
     rank(a, scores) < rank(b, scores) and percentile(a, scores) > percentile(b, scores)
   }
+}
+
+// A tie never promotes those below it: the next score down is as many ranks behind as there are
+// students in the tie.
+pub proof fn ties_skip_ranks(tied: Marks, next: Marks, scores: [Marks]) {
+  require next < tied, every other in scores { other <= next or other >= tied }
+
+  claim rank(next, scores) == rank(tied, scores) + scores.count(other => other == tied)
 }
