@@ -7,6 +7,8 @@ pub data ShownQuestion is Json { text: Text, options: List<Text>, marks: Marks, 
 
 spec fn shows(shown: ShownQuestion, question: Question, order: Order) -> Bool {
   shown.text == question.text
+    and shown.marks == question.marks
+    and shown.penalty == question.penalty
     and shown.options.size == order.numbers.size
     and every index, option in order.numbers {
       shown.options[index] == question.options[option - 1]

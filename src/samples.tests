@@ -14,6 +14,25 @@ pub fn questions() -> List<Question> {
   [question(1, "Optics", 1), question(2, "Optics", 2), question(3, "Algebra", 3)]
 }
 
+// No two of these have the same marks, penalty or number of options, so a mix-up shows.
+pub fn mixed_questions() -> List<Question> {
+  [
+    Question { ..question(1, "Waves", 1), key: :accept([4, 2]), marks: 2.5, penalty: 0.66 },
+    Question {
+      ..question(2, "Algebra", 1),
+      options: ["Option 1", "Option 2"],
+      marks: 1,
+      penalty: 0,
+    },
+    Question {
+      ..question(3, "Waves", 3),
+      options: ["Option 1", "Option 2", "Option 3"],
+      marks: 1.5,
+      penalty: 2,
+    },
+  ]
+}
+
 pub fn exam(seed: Int = 0) -> Exam {
   var rng = random.new(seed)
   Exam {

@@ -1,3 +1,4 @@
+import json
 import tasks
 import server/scenarios { kill, move_clock, start, wait }
 import ./samples
@@ -22,6 +23,33 @@ test "a paper is handed out only during the exam, to a terminal, for a student" 
 
     move_clock(1h)
     expect desk.put(path, "").text_at("error") == "not_open"
+  })
+}
+
+test "a paper has each question's words, marks and penalty, and nothing else" {
+  with_server(() => {
+    asha = open_hall(samples.mixed_questions()).seat("asha")
+    var shown = List.filled(3, Text(""))
+    for (number, option_count, worth) in [
+      (1, 4, `"marks":2.50,"penalty":0.66`),
+      (2, 2, `"marks":1.00,"penalty":0.00`),
+      (3, 3, `"marks":1.50,"penalty":2.00`),
+    ] {
+      var options = List.filled(option_count, Text(""))
+      for option in 1..=option_count {
+        options[asha.option_position(number, option) - 1] = "Option {option}"
+      }
+
+      shown[asha.question_position(number) - 1] =
+        "\{\"text\":\"Question {number}\",\"options\":{json.encode(options)},{worth}}"
+    }
+
+    handed_at = json.decode<Moment>(asha.paper.json_at("now"))
+    expect asha.hall.starts_at <= handed_at <= now() + 1ms
+    expect asha.paper.body
+      == `{"title":"Mock week-1","version":1,`
+        + "\"now\":{json.encode(handed_at)},\"deadline\":{json.encode(asha.hall.starts_at + 1h)},"
+        + "\"questions\":[{shown.join(",")}]}"
   })
 }
 
