@@ -3,7 +3,7 @@ import json { Json }
 import ./exam { Exam, Key, Marks }
 import ./paper
 import ./scoring { Marking, Outcome }
-import ./shuffle { Order }
+import ./shuffle { Order, order_keeps_sum }
 import ./standing { Percentile }
 import ./state { Sitting }
 
@@ -48,31 +48,113 @@ pub data Report is Json {
   questions: List<Line>,
 }
 
+spec fn time_for_nothing(lines: [Line]) -> Int {
+  lines.filter(line => line.marks <= 0).sum(line => line.time_ms)
+}
+
 fn unrewarded_ms(lines: [Line]) -> Int {
+  claim result == time_for_nothing(lines)
+
   lines.sum(line => if line.marks > 0 { 0 } else { line.time_ms })
 }
 
+spec fn Topic.totals(self, lines: [Line]) -> Bool {
+  @score.units == lines.sum(line => line.marks.units)
+    and @max_score.units == lines.sum(line => line.max_marks.units)
+    and @correct == lines.count(line => line.outcome is :correct)
+    and @wrong == lines.count(line => line.outcome is :wrong)
+    and @blank == lines.count(line => line.outcome is :blank)
+    and @time_ms == lines.sum(line => line.time_ms)
+    and @unrewarded_ms == time_for_nothing(lines)
+}
+
+fn Topic.new(topic: Str, lines: [Line]) -> Topic {
+  claim result.topic == topic and result.totals(lines)
+
+  Topic {
+    topic,
+    score: lines.sum(line => line.marks),
+    max_score: lines.sum(line => line.max_marks),
+    correct: lines.count(line => line.outcome is :correct),
+    wrong: lines.count(line => line.outcome is :wrong),
+    blank: lines.count(line => line.outcome is :blank),
+    time_ms: lines.sum(line => line.time_ms),
+    unrewarded_ms: unrewarded_ms(lines),
+  }
+}
+
+// Each topic has the totals of its own questions, and each question is in just one topic.
+spec fn are_topics_of(found: [Topic], lines: [Line]) -> Bool {
+  (every it in found { it.totals(lines.filter(line => line.topic == it.topic)) })
+    and every line in lines { found.count(it => it.topic == line.topic) == 1 }
+}
+
 fn topics(lines: [Line]) -> List<Topic> {
-  var found = List<Topic>()
-  for topic, group in lines.group_by(line => line.topic) {
-    found.push(Topic {
-      topic,
-      score: group.sum(line => line.marks),
-      max_score: group.sum(line => line.max_marks),
-      correct: group.count(line => line.outcome is :correct),
-      wrong: group.count(line => line.outcome is :wrong),
-      blank: group.count(line => line.outcome is :blank),
-      time_ms: group.sum(line => line.time_ms),
-      unrewarded_ms: unrewarded_ms(group),
-    })
+  claim are_topics_of(result, lines)
+  claim result.sum(it => it.score.units) == lines.sum(line => line.marks.units)
+
+  groups = lines.group_by(line => line.topic)
+  found = groups.entry_list().map(entry => Topic(entry.key, entry.value))
+  proof sum_by_groups(lines, line => line.topic, groups, line => line.marks.units)
+  prove every it in found { it.totals(lines.filter(line => line.topic == it.topic)) }
+  prove every line in lines {
+    groups.entry_list().count(entry => entry.key == line.topic) == 1
   }
 
+  prove every line in lines { found.count(it => it.topic == line.topic) == 1 }
+  prove found.sum(it => it.score.units) == lines.sum(line => line.marks.units)
   found.sorted_by(it => it.topic[..])
 }
 
+// Whether these are the positions on the paper of just the options that the key accepts.
+spec fn are_accepted(positions: [Int], key: Key, order: Order) -> Bool {
+  :accept(options) = key else return positions.size == 0
+  positions.size == options.size and every option in options {
+    any position in positions { order.number_at(position) == option }
+  }
+}
+
 fn accepted_positions(key: Key, order: Order) -> List<Int> {
+  claim are_accepted(result, key, order)
+
   :accept(options) = key else return []
   options.map(option => order.position_of(option)).sorted()
+}
+
+// Whether a line is about the question at this place on the student's paper.
+spec fn Line.is_at(
+  self,
+  index: Int,
+  exam: Exam,
+  scheme: [Marking],
+  sitting: Sitting,
+  spent: [Int],
+) -> Bool {
+  version = exam.versions.get(sitting.version - 1) else return false
+  question = exam.questions.get(@question - 1) else return false
+  order = version.options.get(@question - 1) else return false
+  marking = scheme.get(@question - 1) else return false
+  response = sitting.responses.get(@question - 1) else return false
+  shows_choice = match (@chosen, response) {
+    (some(position), some(option)) => order.number_at(position) == option
+    (none, none) => true
+    else => false
+  }
+
+  @position == index + 1
+    and version.questions.numbers.get(index) == @question
+    and @topic == question.topic
+    and @text == question.text
+    and @options.size == order.numbers.size
+    and (every at, option in order.numbers {
+      question.options.get(option - 1) is some(words) and words == @options[at]
+    })
+    and shows_choice
+    and are_accepted(@accepted, marking.key, order)
+    and @outcome == marking.outcome(response)
+    and @marks == marking.marks_for(response)
+    and @max_marks == marking.best()
+    and spent.get(@question - 1) == @time_ms
 }
 
 // `spent` has the milliseconds for each question, in the teacher's order. `scores` has everyone's.
@@ -83,6 +165,16 @@ pub fn Report.new(
   spent: [Int],
   scores: [Marks],
 ) -> Report {
+  require scheme.size == exam.questions.size, spent.size == exam.questions.size
+  claim result.questions.size == exam.questions.size
+  claim every index, line in result.questions { line.is_at(index, exam, scheme, sitting, spent) }
+  claim are_topics_of(result.topics, result.questions)
+  claim result.unrewarded_ms == time_for_nothing(result.questions)
+
+  // Whatever the shuffle, no marks or time go missing between the parts and the whole.
+  claim result.topics.sum(it => it.score.units) == result.score.units
+  claim result.questions.sum(line => line.time_ms) == result.time_ms
+
   version = exam.version(sitting.version)
   var lines = List<Line>()
   for index, shown in paper.questions(exam, version) {
@@ -105,6 +197,16 @@ pub fn Report.new(
   }
 
   score = scoring.score(scheme, sitting.responses)
+  proof order_keeps_sum(version.questions, index => spent.get(index) else 0)
+  proof order_keeps_sum(
+    version.questions,
+    index => scoring.units_at(scheme, sitting.responses, index),
+  )
+  prove lines.map(line => line.time_ms)
+    == version.questions.numbers.map(number => spent.get(number - 1) else 0)
+  prove lines.map(line => line.marks.units) == version.questions.numbers.map(
+    number => scoring.units_at(scheme, sitting.responses, number - 1)
+  )
   Report {
     score,
     max_score: scoring.max_score(scheme),

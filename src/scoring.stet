@@ -67,9 +67,20 @@ pub fn Marking.best(self) -> Marks {
   if @key is :dropped { 0 } else { @marks }
 }
 
+// What one question earns, in hundredths of a mark.
+pub spec fn units_at(scheme: [Marking], responses: [Response], index: Int) -> Int {
+  if not 0 <= index < min(scheme.size, responses.size) { return 0 }
+  scheme[index].marks_for(responses[index]).units
+}
+
+pub spec fn total_units(scheme: [Marking], responses: [Response]) -> Int {
+  range_list(0, scheme.size).sum(index => units_at(scheme, responses, index))
+}
+
 pub fn score(scheme: [Marking], responses: [Response]) -> Marks {
   require scheme.size == responses.size
   claim result.units == range_list(0, scheme.size).sum(i => scheme[i].marks_for(responses[i]).units)
+  claim result.units == total_units(scheme, responses)
 
   var total: Marks = 0
   for index, marking in scheme { total += marking.marks_for(responses[index]) }

@@ -9,6 +9,34 @@ fn is_shuffle(numbers: [Int]) -> Bool {
   numbers.all(number => 1 <= number <= numbers.size and numbers.count(it => it == number) == 1)
 }
 
+proof fn range_has_each_once(size: Int, index: Int) {
+  require size >= 0
+  claim range_list(0, size).count_of(index) == Int(0 <= index < size)
+
+  if size > 0 {
+    range_has_each_once(size - 1, index)
+    prove range_list(0, size) == range_list(0, size - 1) + [size - 1]
+  }
+}
+
+// A total is the same in any order.
+pub proof fn order_keeps_sum(order: Order, amount: fn(Int) -> Int) {
+  claim order.numbers.sum(number => amount(number - 1))
+    == range_list(0, order.numbers.size).sum(amount)
+
+  (indexes, all) = (order.numbers.map(number => number - 1), range_list(0, order.numbers.size))
+  prove order.numbers.all_distinct(number => number - 1)
+  pigeonhole_in_range(order.numbers, number => number - 1, 0, order.numbers.size)
+  prove every index in all { indexes.has(index) }
+  prove every index in indexes { indexes.count_of(index) == 1 }
+  prove every index in indexes { all.count_of(index) == 1 } by {
+    range_has_each_once(all.size, index)
+  }
+
+  prove is_permutation(indexes, all)
+  permutation_sum(indexes, all, amount)
+}
+
 fn Order.random(size: Size, edit rng: random.Rng) -> Order {
   var numbers = List.filled_by(size, index => index + 1)
   rng.shuffle(edit numbers)
