@@ -20,7 +20,20 @@ fn marking(number: Int, question: Question, corrections: [Correction]) -> Markin
   Marking { key, marks: question.marks, penalty: question.penalty }
 }
 
+// The teacher's marks and penalties, with each question's latest key.
+pub spec fn corrected(questions: [Question], corrections: [Correction]) -> [Marking] {
+  range_list(0, questions.size).map(index => {
+    Question { key, marks, penalty, .. } = questions[index]
+    Marking {
+      key: corrections.last_where(it => it.question == index + 1)?.key else key,
+      marks,
+      penalty,
+    }
+  })
+}
+
 pub fn markings(questions: [Question], corrections: [Correction]) -> List<Marking> {
+  claim result == corrected(questions, corrections)
   claim result.size == questions.size
   claim every index, question in questions {
     result[index] == marking(index + 1, question, corrections)

@@ -4,6 +4,7 @@ import server/saved_state { Tx }
 import server/store
 import ./events { Event, final_response, Response }
 import ./exam { Correction, Exam }
+import ./exam_rows
 import ./names { Label }
 
 pub type Role = student | terminal | teacher
@@ -55,7 +56,9 @@ pub fn State.exam(self, id: Str) -> Frozen<Exam> {
 }
 
 pub fn State.corrections_of(self, exam_id: Str) -> List<Correction> {
-  @corrections.all().under(exam_id).values()
+  claim result == exam_rows.all(@corrections, exam_id).map(row => row.1)
+
+  exam_rows.map(@corrections, exam_id, (_, correction) => correction)
 }
 
 pub fn State.sitting(self, exam_id: Str, student_id: Str) -> Sitting {
