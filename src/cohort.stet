@@ -2,6 +2,7 @@
 import ./exam { Marks }
 import ./exam_rows
 import ./scoring { Marking }
+import ./standing { Percentile }
 import ./state { Sitting, State }
 
 pub data Candidate { id: Text, sitting: Sitting, score: Marks }
@@ -13,9 +14,13 @@ pub spec fn scheme_in_force(state: State, exam_id: Str) -> [Marking] {
   scoring.corrected(exam.questions, exam_rows.all(state.corrections, exam_id).map(row => row.1))
 }
 
+pub spec fn sittings_of(state: State, exam_id: Str) -> [((Text, Text), Sitting)] {
+  exam_rows.all(state.sittings, exam_id)
+}
+
 // The score of each of the exam's stored sittings, in hundredths of a mark.
 pub spec fn totals(state: State, exam_id: Str, scheme: [Marking]) -> [Int] {
-  exam_rows.all(state.sittings, exam_id).map(row => scoring.total_units(scheme, row.1.responses))
+  sittings_of(state, exam_id).map(row => scoring.total_units(scheme, row.1.responses))
 }
 
 pub fn current_scheme(state: State, exam_id: Str) -> List<Marking> {
@@ -34,7 +39,7 @@ pub fn load_scores(state: State, exam_id: Str, scheme: [Marking]) -> List<Marks>
 
 // Whether it has each of the exam's sittings once and no others, all scored by the keys in force.
 pub spec fn Cohort.is_of(self, state: State, exam_id: Str) -> Bool {
-  rows = exam_rows.all(state.sittings, exam_id)
+  rows = sittings_of(state, exam_id)
   @scheme == scheme_in_force(state, exam_id)
     and @candidates.size == rows.size
     and every index, it in @candidates {
@@ -57,3 +62,22 @@ pub fn Cohort.load(state: State, exam_id: Str) -> Cohort {
 }
 
 pub fn Cohort.scores(self) -> List<Marks> { @candidates.map(candidate => candidate.score) }
+
+// Whether these are the score, rank and percentile that the stored rows give this student.
+pub spec fn is_standing_of(
+  state: State,
+  exam_id: Str,
+  student_id: Str,
+  score: Marks,
+  rank: Int,
+  percentile: Percentile,
+) -> Bool {
+  sitting = state.sittings.row((exam_id, student_id)) else return false
+  scheme = scheme_in_force(state, exam_id)
+  everyone = totals(state, exam_id, scheme)
+  score.units == scoring.total_units(scheme, sitting.responses)
+    and rank == 1 + everyone.count(other => other > score.units)
+    and everyone.size > 0
+    and percentile.units
+      == everyone.count(other => other <= score.units) * 1_000_000_000 / everyone.size
+}

@@ -3,12 +3,12 @@ import json { Json }
 import server/http { Request }
 import server/verbs { Verbs }
 import ./access { Teacher }
-import ./cohort { Cohort }
+import ./cohort { Candidate, Cohort, is_standing_of, scheme_in_force, sittings_of, totals }
 import ./exam { Marks }
 import ./names { Handle }
 import ./scoring
 import ./standing { Percentile }
-import ./state { database }
+import ./state { database, State }
 
 pub fn add_routes(edit router: http.Router<Text>) { router.read("GET /exams/:exam_id/ranks", list) }
 
@@ -25,24 +25,76 @@ data Row {
   changed_after_release: Bool,
 }
 
+spec fn Row.is_of(self, state: State, exam_id: Str) -> Bool {
+  sitting = state.sittings.row((exam_id, @student)) else return false
+  account = state.accounts.row(@student) else return false
+  @name == account.name
+    and @version == sitting.version
+    and @changed_after_release == sitting.changed_after_release
+    and is_standing_of(state, exam_id, @student, @score, @rank, @percentile)
+}
+
 data Ranking is Json { candidates: Int, max_score: Marks, ranks: List<Row> }
 
-fn list(_: Teacher, request: Request, exam_id: Handle, wanted: Wanted) -> Ranking {
-  database.read(request, state => {
-    var cohort = Cohort.load(state, exam_id)
-    cohort.candidates.sort_by(candidate => -candidate.score)  // Ties stay in order of id.
-    scores = cohort.scores()
-    page = cohort.candidates[min(wanted.offset, scores.size)..].first_items(wanted.limit)
-    ranks = page.map(candidate => Row {
-      student: candidate.id,
-      name: state.accounts.get(candidate.id)?.name else panic("an account is never removed"),
-      version: candidate.sitting.version,
-      score: candidate.score,
-      rank: standing.rank(candidate.score, scores),
-      percentile: standing.percentile(candidate.score, scores),
-      changed_after_release: candidate.sitting.changed_after_release,
-    })
+// Whether it's a full page of true rows, with the best first and nobody twice.
+spec fn Ranking.is_of(self, state: State, exam_id: Str, wanted: Wanted) -> Bool {
+  @candidates == sittings_of(state, exam_id).size
+    and @max_score.units == scoring.full_units(scheme_in_force(state, exam_id))
+    and @ranks.size == max(0, min(wanted.limit, @candidates - wanted.offset))
+    and (every row in @ranks { row.is_of(state, exam_id) })
+    and every later, row in @ranks {
+      every earlier in 0..later {
+        @ranks[earlier].score >= row.score and @ranks[earlier].student != row.student
+      }
+    }
+}
 
-    Ranking { candidates: scores.size, max_score: scoring.max_score(cohort.scheme), ranks }
+fn Ranking.new(state: State, exam_id: Str, take cohort: Cohort, wanted: Wanted) -> Ranking {
+  proved require cohort.is_of(state, exam_id)
+  claim result.is_of(state, exam_id, wanted)
+
+  spec by_id = cohort.candidates
+  spec everyone = totals(state, exam_id, scheme_in_force(state, exam_id))
+  prove by_id.map(it => it.score.units) == everyone
+  prove every index, it in by_id { sittings_of(state, exam_id)[index].0 == (exam_id, it.id) }
+  prove every it in by_id { state.sittings.row((exam_id, it.id)) == it.sitting }
+  prove by_id.all_distinct(it => it.id)
+
+  cohort.candidates.sort_by(candidate => -candidate.score)  // Ties stay in order of id.
+  scores = cohort.scores()
+  prove cohort.candidates.all_distinct(it => it.id)
+  prove every it in cohort.candidates {
+    scores.count(other => other > it.score) == everyone.count(other => other > it.score.units)
+      and scores.count(other => other <= it.score)
+        == everyone.count(other => other <= it.score.units)
+  }
+
+  prove every it in cohort.candidates {
+    state.sittings.row((exam_id, it.id)) == it.sitting
+      and it.score.units == scoring.total_units(cohort.scheme, it.sitting.responses)
+  }
+
+  page = cohort.candidates[min(wanted.offset, scores.size)..].first_items(wanted.limit)
+  ranks = page.map(candidate => Row {
+    student: candidate.id,
+    name: state.accounts.get(candidate.id)?.name else panic("an account is never removed"),
+    version: candidate.sitting.version,
+    score: candidate.score,
+    rank: standing.rank(candidate.score, scores),
+    percentile: standing.percentile(candidate.score, scores),
+    changed_after_release: candidate.sitting.changed_after_release,
   })
+
+  Ranking { candidates: scores.size, max_score: scoring.max_score(cohort.scheme), ranks }
+}
+
+fn Ranking.load(state: State, exam_id: Str, wanted: Wanted) -> Ranking {
+  claim succeeds == state.exams.has(exam_id)
+  claim if succeeds { result.is_of(state, exam_id, wanted) }
+
+  Ranking(state, exam_id, Cohort.load(state, exam_id), wanted)
+}
+
+fn list(_: Teacher, request: Request, exam_id: Handle, wanted: Wanted) -> Ranking {
+  database.read(request, state => Ranking.load(state, exam_id, wanted))
 }

@@ -100,7 +100,16 @@ pub fn score(scheme: [Marking], responses: [Response]) -> Marks {
   total
 }
 
-pub fn max_score(scheme: [Marking]) -> Marks { scheme.sum(marking => marking.best()) }
+// The marks of all the questions that haven't been dropped, in hundredths.
+pub spec fn full_units(scheme: [Marking]) -> Int {
+  scheme.filter(it => it.key is not :dropped).sum(it => it.marks.units)
+}
+
+pub fn max_score(scheme: [Marking]) -> Marks {
+  claim result.units == full_units(scheme)
+
+  scheme.sum(marking => marking.best())
+}
 
 // If two schemes differ in one question, a student's two scores differ just by that question's
 // marks. So a correction moves everyone who gave the same response by the same amount.
