@@ -82,8 +82,12 @@ pub ResultReader is verbs.Caller<Text> {
 }
 
 // A result shows the keys, so a student sees only their own, and only once it's been released.
+pub spec fn ResultReader.may_see(self, student_id: Str, is_released: Bool) -> Bool {
+  @caller.role == level(:teacher) or (@caller.id == student_id and is_released)
+}
+
 pub fn ResultReader.require_may_see(self, student_id: Str, is_released: Bool) {
-  claim succeeds == (@caller.role == level(:teacher) or (@caller.id == student_id and is_released))
+  claim succeeds == @may_see(student_id, is_released)
 
   if @caller.role == level(:teacher) { return }
   if @caller.id != student_id {

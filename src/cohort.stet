@@ -74,10 +74,6 @@ pub spec fn is_standing_of(
 ) -> Bool {
   sitting = state.sittings.row((exam_id, student_id)) else return false
   scheme = scheme_in_force(state, exam_id)
-  everyone = totals(state, exam_id, scheme)
   score.units == scoring.total_units(scheme, sitting.responses)
-    and rank == 1 + everyone.count(other => other > score.units)
-    and everyone.size > 0
-    and percentile.units
-      == everyone.count(other => other <= score.units) * 1_000_000_000 / everyone.size
+    and standing.stands_at(score.units, totals(state, exam_id, scheme), rank, percentile)
 }

@@ -2,10 +2,11 @@
 import json { Json }
 import server/http { Request }
 import server/verbs { Verbs }
-import ./access { Teacher }
+import ./access { ResultReader, Teacher }
 import ./cohort { Candidate, Cohort, is_standing_of, scheme_in_force, sittings_of, totals }
 import ./exam { Marks }
 import ./names { Handle }
+import ./results
 import ./scoring
 import ./standing { Percentile }
 import ./state { database, State }
@@ -97,4 +98,26 @@ fn Ranking.load(state: State, exam_id: Str, wanted: Wanted) -> Ranking {
 
 fn list(_: Teacher, request: Request, exam_id: Handle, wanted: Wanted) -> Ranking {
   database.read(request, state => Ranking.load(state, exam_id, wanted))
+}
+
+// A student's own report never contradicts the teachers' ranking. This is proved, and never run.
+pub fn agrees_with_report(
+  state: State,
+  reader: ResultReader,
+  exam_id: Str,
+  student_id: Str,
+  offset: Size,
+  limit: Int,
+) -> Bool {
+  claim if succeeds { result }
+
+  ranking =
+    Ranking.load(state, exam_id, Wanted { offset, limit: PageSize.of(limit) else return true })
+  report = results.report_for(state, reader, exam_id, student_id)
+  ranking.candidates == report.candidates and ranking.ranks.all(row => {
+    row.student != student_id
+      or (row.score == report.score
+        and row.rank == report.rank
+        and row.percentile == report.percentile)
+  })
 }

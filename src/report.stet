@@ -157,6 +157,48 @@ spec fn Line.is_at(
     and spent.get(@question - 1) == @time_ms
 }
 
+// A paper has each question once, so its lines add up to the whole exam.
+proof fn lines_add_up(
+  lines: [Line],
+  exam: Exam,
+  scheme: [Marking],
+  sitting: Sitting,
+  spent: [Int],
+) {
+  require lines.size == exam.questions.size, scheme.size == lines.size, spent.size == lines.size
+  require 1 <= sitting.version <= exam.versions.size
+  require every index, line in lines { line.is_at(index, exam, scheme, sitting, spent) }
+
+  claim lines.sum(line => line.time_ms) == spent.sum()
+  claim lines.sum(line => line.marks.units) == scoring.total_units(scheme, sitting.responses)
+
+  order = exam.versions[sitting.version - 1].questions
+  order_keeps_sum(order, index => spent.get(index) else 0)
+  order_keeps_sum(order, index => scoring.units_at(scheme, sitting.responses, index))
+  prove range_list(0, spent.size).map(index => spent.get(index) else 0) == spent
+  prove lines.map(line => line.time_ms) == order.numbers.map(number => spent.get(number - 1) else 0)
+  prove lines.map(line => line.marks.units)
+    == order.numbers.map(number => scoring.units_at(scheme, sitting.responses, number - 1))
+}
+
+// Whether all that's about this student alone is right. Whatever the shuffle, no marks or time go
+// missing between the parts and the whole.
+pub spec fn Report.is_of(
+  self,
+  exam: Exam,
+  scheme: [Marking],
+  sitting: Sitting,
+  spent: [Int],
+) -> Bool {
+  @questions.size == exam.questions.size
+    and (every index, line in @questions { line.is_at(index, exam, scheme, sitting, spent) })
+    and are_topics_of(@topics, @questions)
+    and @unrewarded_ms == time_for_nothing(@questions)
+    and @score.units == @topics.sum(it => it.score.units)
+    and @max_score.units == scoring.full_units(scheme)
+    and @time_ms == @questions.sum(line => line.time_ms)
+}
+
 // `spent` has the milliseconds for each question, in the teacher's order. `scores` has everyone's.
 pub fn Report.new(
   exam: Exam,
@@ -166,18 +208,22 @@ pub fn Report.new(
   scores: [Marks],
 ) -> Report {
   require scheme.size == exam.questions.size, spent.size == exam.questions.size
-  claim result.questions.size == exam.questions.size
-  claim every index, line in result.questions { line.is_at(index, exam, scheme, sitting, spent) }
-  claim are_topics_of(result.topics, result.questions)
-  claim result.unrewarded_ms == time_for_nothing(result.questions)
-
-  // Whatever the shuffle, no marks or time go missing between the parts and the whole.
-  claim result.topics.sum(it => it.score.units) == result.score.units
-  claim result.questions.sum(line => line.time_ms) == result.time_ms
+  claim result.is_of(exam, scheme, sitting, spent)
+  claim result.score.units == scoring.total_units(scheme, sitting.responses)
+  claim result.candidates == scores.size
+  claim standing.stands_at(
+    result.score.units,
+    scores.map(it => it.units),
+    result.rank,
+    result.percentile,
+  )
 
   version = exam.version(sitting.version)
   var lines = List<Line>()
   for index, shown in paper.questions(exam, version) {
+    invariant lines.size == index
+    invariant every at, line in lines { line.is_at(at, exam, scheme, sitting, spent) }
+
     question = version.questions.numbers[index]
     (marking, response) = (scheme[question - 1], sitting.responses[question - 1])
     order = version.options_of(question)
@@ -196,17 +242,8 @@ pub fn Report.new(
     })
   }
 
+  proof lines_add_up(lines, exam, scheme, sitting, spent)
   score = scoring.score(scheme, sitting.responses)
-  proof order_keeps_sum(version.questions, index => spent.get(index) else 0)
-  proof order_keeps_sum(
-    version.questions,
-    index => scoring.units_at(scheme, sitting.responses, index),
-  )
-  prove lines.map(line => line.time_ms)
-    == version.questions.numbers.map(number => spent.get(number - 1) else 0)
-  prove lines.map(line => line.marks.units) == version.questions.numbers.map(
-    number => scoring.units_at(scheme, sitting.responses, number - 1)
-  )
   Report {
     score,
     max_score: scoring.max_score(scheme),

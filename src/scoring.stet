@@ -45,6 +45,11 @@ pub fn markings(questions: [Question], corrections: [Correction]) -> List<Markin
 pub type Outcome = correct | wrong | blank | bonus | dropped
 
 pub fn Marking.outcome(self, response: Response) -> Outcome {
+  claim (result is :bonus) == (@key is :bonus) and (result is :dropped) == (@key is :dropped)
+  claim (result is :blank) == (@key is :accept(_) and response is none)
+  claim (result is :correct)
+    == (@key is :accept(options) and response is some(option) and options.has(option))
+
   match @key {
     :accept(options) => {
       option = response else return :blank

@@ -23,6 +23,13 @@ pub fn percentile(score: Marks, scores: [Marks]) -> Percentile {
   Percentile.units(scores.count(other => other <= score) * hundred_percent / scores.size)
 }
 
+// Whether these are the rank and percentile of one score among everyone's, all in hundredths.
+pub spec fn stands_at(score: Int, everyone: [Int], place: Int, share: Percentile) -> Bool {
+  everyone.size > 0
+    and place == 1 + everyone.count(other => other > score)
+    and share.units == everyone.count(other => other <= score) * 1_000_000_000 / everyone.size
+}
+
 // Seven places tell any two scores apart, unless over a billion students sit one exam.
 pub proof fn standing_follows_score(a: Marks, b: Marks, scores: [Marks]) {
   require scores.has(a), scores.has(b), scores.size <= 1_000_000_000
