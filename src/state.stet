@@ -65,6 +65,10 @@ pub fn State.sitting(self, exam_id: Str, student_id: Str) -> Sitting {
   @sittings.get((exam_id, student_id)) else fail error.not_found("there's no such sitting")
 }
 
+pub spec fn State.has_event(self, key: (Text, Text, Int), event: Event) -> Bool {
+  @trails.row(key) is some(trail) and trail.events.has(event)
+}
+
 // Whether a stored response is the one that its trail comes to.
 fn State.follows_trail(
   self,

@@ -26,8 +26,33 @@ type Kind = view | answer | clear
 data PostedEvent { at: Moment, sequence: Int, kind: Kind, question: Int, option: Int? = none }
 data Upload is Json { events: List<PostedEvent> }
 
+// Whether it names a question of the paper, and one of its options just if it's an answer.
+spec fn is_possible(posted: PostedEvent, version: Version) -> Bool {
+  question = version.questions.numbers.get(posted.question - 1) else return false
+  position = posted.option else return posted.kind is not :answer
+  posted.kind is :answer and 1 <= position <= version.options[question - 1].numbers.size
+}
+
+// Whether this is the posted event, in the teacher's numbers.
+spec fn means(posted: PostedEvent, version: Version, question: Int, event: Event) -> Bool {
+  order = version.options.get(question - 1) else return false
+  version.questions.numbers.get(posted.question - 1) == question
+    and event.at == posted.at
+    and event.sequence == posted.sequence
+    and match event.action {
+      :view => posted.kind is :view
+      :clear => posted.kind is :clear
+      :answer(option) => posted.kind is :answer
+        and posted.option is some(position)
+        and order.numbers.get(position - 1) == option
+    }
+}
+
 // Puts an event in the teacher's numbers. Returns none if it can't have happened on this version.
 fn unshuffle(posted: PostedEvent, version: Version) -> (QuestionNumber, Event)? {
+  claim (result is not none) == is_possible(posted, version)
+  claim if result is some((question, event)) { means(posted, version, question, event) }
+
   question = try version.questions.number_at(posted.question)
   action: Action = match (posted.kind, posted.option) {
     (:view, none) => :view
@@ -56,9 +81,35 @@ pub proof fn records_what_was_shown(
   }
 }
 
+spec fn is_grouped(
+  groups: Map<QuestionNumber, List<Event>>,
+  question: QuestionNumber,
+  event: Event,
+) -> Bool {
+  groups.get(question) is some(events) and events.has(event)
+}
+
 fn by_question(posted: [PostedEvent], version: Version) -> Map<QuestionNumber, List<Event>> {
+  claim succeeds == every it in posted { is_possible(it, version) }
+  claim if succeeds { result.values().sum(events => events.size) == posted.size }
+  claim if succeeds {
+    every question: QuestionNumber {
+      every event: Event {
+        is_grouped(result, question, event)
+          == any it in posted { means(it, version, question, event) }
+      }
+    }
+  }
+
   var groups = Map<QuestionNumber, List<Event>>()
   for index, each_event in posted {
+    invariant every question: QuestionNumber {
+      every event: Event {
+        is_grouped(groups, question, event)
+          == any it in posted[..index] { means(it, version, question, event) }
+      }
+    }
+
     (question, event) = unshuffle(each_event, version) else {
       reason = error.bad_request(
         "needs a question of this paper, and one of its options just if it's an answer"
@@ -72,12 +123,64 @@ fn by_question(posted: [PostedEvent], version: Version) -> Map<QuestionNumber, L
   groups
 }
 
+// Whether the stored events are those that were there before and those that were posted, each under
+// its own exam, student and question.
+spec fn has_recorded(
+  before: State,
+  after: State,
+  exam_id: Str,
+  student_id: Str,
+  posted: [PostedEvent],
+) -> Bool {
+  version = version_given(before, exam_id, student_id) else return false
+  every key: (Text, Text, Int) {
+    every event: Event {
+      after.has_event(key, event)
+        == (before.has_event(key, event)
+          or (key.0 == exam_id
+            and key.1 == student_id
+            and any it in posted { means(it, version, key.2, event) }))
+    }
+  }
+}
+
+spec fn version_given(state: State, exam_id: Str, student_id: Str) -> Version? {
+  (exam, sitting) = (try state.exams.row(exam_id), try state.sittings.row((exam_id, student_id)))
+  exam.versions.get(sitting.version - 1)
+}
+
+spec fn is_acceptable(state: State, exam_id: Str, student_id: Str, posted: [PostedEvent]) -> Bool {
+  version = version_given(state, exam_id, student_id) else return false
+  sitting = state.sittings.row((exam_id, student_id)) else return false
+  sitting.event_count + posted.size <= 100_000 and every it in posted { is_possible(it, version) }
+}
+
 // Adds the events to their trails, and works out those questions' responses afresh. Returns how
 // many of the events weren't there already.
 fn record(edit state: State, exam_id: Str, student_id: Str, posted: [PostedEvent]) -> Int {
+  claim if succeeds { has_recorded(old state, state, exam_id, student_id, posted) }
+
+  // However late it is, an upload of possible events is only refused if the sitting is full.
+  claim if is_acceptable(old state, exam_id, student_id, posted) { succeeds }
+
   exam = state.exam(exam_id)
   var sitting = state.sitting(exam_id, student_id), added = 0
-  for question, events in by_question(posted, exam.value.version(sitting.version)) {
+  groups = by_question(posted, exam.value.version(sitting.version))
+  for question, events in groups {
+    invariant added + _rest.entry_list().sum(entry => entry.value.size) <= posted.size
+    invariant state.sittings.row((exam_id, student_id))?.event_count == sitting.event_count
+    invariant every key: (Text, Text, Int) {
+      every event: Event {
+        state.has_event(key, event)
+          == ((old state).has_event(key, event)
+            or (key.0 == exam_id
+              and key.1 == student_id
+              and QuestionNumber.of(key.2) is some(number)
+              and not _rest.has(number)
+              and is_grouped(groups, number, event)))
+      }
+    }
+
     var trail = state.trails.get((exam_id, student_id, question)) else Trail { events: Set() }
     known = trail.events.size
     trail.events.extend(events)
