@@ -109,35 +109,44 @@ pub State is saved_state.Stored {
 
     roles_are_fixed =
       accounts.all_changes(before.accounts, (_, was, now) => was is none or was?.role == now?.role)
-    tx.guard_rule("an account stays, and keeps its role", roles_are_fixed)
+    kept_roles = tx.keeps_rule("an account stays, and keeps its role", roles_are_fixed)
+    proved require kept_roles
 
-    tx.guard_rule("an exam never changes", exams.all_old_rows(before.exams, _ => false))
+    kept_exams =
+      tx.keeps_rule("an exam never changes", exams.all_old_rows(before.exams, _ => false))
+    proved require kept_exams
 
     released_once_over = releases.all_changes(before.releases, (exam_id, was, _) => {
       was is none and exams.get(exam_id) is some(exam) and exam.deadline <= tx.now
     })
 
-    tx.guard_rule("results are released after the deadline, and for good", released_once_over)
+    kept_releases =
+      tx.keeps_rule("results are released after the deadline, and for good", released_once_over)
+    proved require kept_releases
 
     only_appended = corrections.all_changes(before.corrections, ((exam_id, number), was, _) => {
       was is none
         and before.corrections.count_under(exam_id) < number <= corrections.count_under(exam_id)
     })
 
-    tx.guard_rule("corrections are only appended", only_appended)
+    kept_corrections = tx.keeps_rule("corrections are only appended", only_appended)
+    proved require kept_corrections
 
     versions_are_fixed = sittings.all_changes(
       before.sittings,
       (_, was, now) => was is none or was?.version == now?.version,
     )
-    tx.guard_rule("a sitting stays, and keeps its version", versions_are_fixed)
+    kept_versions = tx.keeps_rule("a sitting stays, and keeps its version", versions_are_fixed)
+    proved require kept_versions
 
     trails_grow = trails.all_changes(before.trails, (_, was, now) => {
       earlier = was else return true
       now is some(later) and later.events.has_all(earlier.events)
     })
 
-    tx.guard_rule("no event is ever removed", trails_grow)
+    kept_events = tx.keeps_rule("no event is ever removed", trails_grow)
+    proved require kept_events
+
     tx.guard_rule("a response is what its events come to", responses_follow_trails(before, after))
   }
 
