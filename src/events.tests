@@ -24,6 +24,13 @@ test "the sequence orders one instant's events, and no others" {
   expect final_response([event(5, :answer(1), 8), event(6, :answer(2), 1)], deadline) == 2
 }
 
+test "if two actions tie in time and sequence, an answer beats a clear or a lower option" {
+  expect final_response(
+    [event(5, :answer(2)), event(5, each(Action.clear, Action.answer(1)))],
+    deadline,
+  ) == 2
+}
+
 // So few values make ties common.
 type Second = Int where 98 <= it <= 101
 type Counter = Int where 0 <= it <= 1

@@ -102,6 +102,31 @@ fn responses_follow_trails(before: State, after: State) -> Bool {
     })
 }
 
+spec fn comes_to(stored: Trail?, deadline: Moment, response: Response) -> Bool {
+  trail = stored else return response is none
+  response == final_response(trail.events.keys(), deadline)
+}
+
+// Whether a sitting has a response for each question, and each is what its stored events come to.
+pub spec fn State.is_up_to_date(self, exam_id: Text, student_id: Text, sitting: Sitting) -> Bool {
+  exam = @exams.row(exam_id) else return false
+  sitting.responses.size == exam.questions.size and every index, response in sitting.responses {
+    comes_to(@trails.row((exam_id, student_id, index + 1)), exam.deadline, response)
+  }
+}
+
+// Scores are worked out from the stored responses, so this is what ties them to the events.
+pub spec fn State.is_valid(self) -> Bool {
+  (every key: (Text, Text) {
+    if @sittings.row(key) is some(sitting) { @is_up_to_date(key.0, key.1, sitting) }
+  })
+    and every key: (Text, Text, Int) {
+      @trails.row(key) is none or @sittings.row((key.0, key.1)) is not none
+    }
+}
+
+pub proof fn new_state_is_valid() { claim State {}.is_valid() }
+
 pub State is saved_state.Stored {
   fn rules(before: State, after: State, edit tx: Tx) {
     // A new table won't compile until it's listed here.
@@ -148,6 +173,9 @@ pub State is saved_state.Stored {
     proved require kept_events
 
     tx.guard_rule("a response is what its events come to", responses_follow_trails(before, after))
+    if not tx.skips_proof {
+      proved require if before.is_valid() { after.is_valid() }
+    }
   }
 
   // Stops a write whose token was revoked while it was under way.

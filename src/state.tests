@@ -78,6 +78,10 @@ test "a sitting stays, and keeps its version" {
 test "no event is ever removed" {
   expect is_allowed(state => set_trail(edit state, [:view, :answer(2), :view]))
   expect not is_allowed(state => set_trail(edit state, [:answer(2)]))
+  expect not is_allowed(state => {
+    state.trails.remove(("week-1", "asha", 1))
+    set_response(edit state, 1, none)
+  })
 }
 
 test "a response is what its events come to" {
@@ -88,6 +92,10 @@ test "a response is what its events come to" {
 
   expect not is_allowed(state => set_trail(edit state, [:view, :answer(2), :clear]))
   expect not is_allowed(state => set_response(edit state, each(1, 2), 3))
+  expect not is_allowed(state => set_response(edit state, 1, none))
+  expect not is_allowed(state => state.trails.put(("week-1", "unseated", 1), Trail {
+    events: Set(),
+  }))
 }
 
 test "corrections are only appended" {

@@ -160,6 +160,8 @@ spec fn is_acceptable(state: State, exam_id: Str, student_id: Str, posted: [Post
 fn record(edit state: State, exam_id: Str, student_id: Str, posted: [PostedEvent]) -> Int {
   claim if succeeds { has_recorded(old state, state, exam_id, student_id, posted) }
 
+  claim if succeeds and (old state).is_valid() { state.is_valid() }
+
   // However late it is, an upload of possible events is only refused if the sitting is full.
   claim if is_acceptable(old state, exam_id, student_id, posted) { succeeds }
 
@@ -167,6 +169,13 @@ fn record(edit state: State, exam_id: Str, student_id: Str, posted: [PostedEvent
   var sitting = state.sitting(exam_id, student_id), added = 0
   groups = by_question(posted, exam.value.version(sitting.version))
   for question, events in groups {
+    invariant every key: (Text, Text, Int) {
+      (key.0 == exam_id and key.1 == student_id)
+        or identical(state.trails.row(key), (old state).trails.row(key))
+    }
+
+    invariant if (old state).is_valid() { state.is_up_to_date(exam_id, student_id, sitting) }
+    invariant added > 0 or (added == 0 and identical(state, old state))
     invariant added + _rest.entry_list().sum(entry => entry.value.size) <= posted.size
     invariant state.sittings.row((exam_id, student_id))?.event_count == sitting.event_count
     invariant every key: (Text, Text, Int) {
@@ -202,6 +211,14 @@ fn record(edit state: State, exam_id: Str, student_id: Str, posted: [PostedEvent
   }
 
   if added > 0 { state.sittings.put((exam_id, student_id), sitting) }
+  prove if (old state).is_valid() {
+    every key: (Text, Text) {
+      if state.sittings.row(key) is some(row) and (key.0 != exam_id or key.1 != student_id) {
+        (old state).is_up_to_date(key.0, key.1, row) and state.is_up_to_date(key.0, key.1, row)
+      }
+    }
+  }
+
   added
 }
 
