@@ -14,7 +14,7 @@ pub fn add_routes(edit router: http.Router<Text>) {
 }
 
 // `now` lets the terminal set its clock, which decides what was before the deadline.
-data Paper is Json {
+pub data Paper is Json {
   title: Text,
   version: Int,
   now: Moment,
@@ -22,31 +22,55 @@ data Paper is Json {
   questions: List<ShownQuestion>,
 }
 
-// Seats a student at this terminal. One who moves to another terminal keeps their version.
 fn open(terminal: Terminal, request: Request, exam_id: Handle, student_id: Handle) -> Response {
   database.write(request, terminal.caller, (state, tx) => {
-    exam = state.exam(exam_id)
-    if state.accounts.get(student_id)?.role != :student {
-      fail error.not_found("there's no such student")
-    }
-
-    // The clock can be set back, but an exam whose keys are out never opens again.
-    if not exam.value.is_open(tx.now) or state.releases.has(exam_id) {
-      fail error.conflict("the exam isn't in progress", code: "not_open")
-    }
-
-    var sitting =
-      state.sittings.get((exam_id, student_id)) else new_sitting(state, exam_id, exam.value)
-    _ = sitting.terminals.push_unique(tx.user_id)
-    state.sittings.put((exam_id, student_id), sitting)
-    http.json_of(200, Paper {
-      title: exam.title,
-      version: sitting.version,
-      now: tx.now,
-      deadline: exam.deadline,
-      questions: paper.questions(exam.value, exam.value.version(sitting.version)),
-    })
+    http.json_of(200, seat(edit state, tx.user_id, exam_id, student_id, tx.now))
   })
+}
+
+// Seats a student at this terminal. One who moves to another terminal keeps their version.
+pub fn seat(
+  edit state: State,
+  terminal_id: Str,
+  exam_id: Str,
+  student_id: Str,
+  now: Moment,
+) -> Paper {
+  // The paper is the version that the student's uploads will be read by.
+  claim if succeeds {
+    state.exams.row(exam_id) is some(stored)
+      and state.version_given(exam_id, student_id) is some(version)
+      and result.questions == paper.questions(stored.value, version)
+  }
+
+  // Nobody gets a paper early, late or once its keys are out, and any student does otherwise.
+  claim succeeds
+    == (state.accounts.row(student_id)?.role == :student
+      and state.releases.row(exam_id) is none
+      and state.exams.row(exam_id) is some(stored)
+      and stored.starts_at <= now < stored.deadline)
+
+  exam = state.exam(exam_id)
+  if state.accounts.get(student_id)?.role != :student {
+    fail error.not_found("there's no such student")
+  }
+
+  // The clock can be set back, but an exam whose keys are out never opens again.
+  if not exam.value.is_open(now) or state.releases.has(exam_id) {
+    fail error.conflict("the exam isn't in progress", code: "not_open")
+  }
+
+  var sitting =
+    state.sittings.get((exam_id, student_id)) else new_sitting(state, exam_id, exam.value)
+  _ = sitting.terminals.push_unique(terminal_id)
+  state.sittings.put((exam_id, student_id), sitting)
+  Paper {
+    title: exam.title,
+    version: sitting.version,
+    now,
+    deadline: exam.deadline,
+    questions: paper.questions(exam.value, exam.value.version(sitting.version)),
+  }
 }
 
 // Versions are dealt in turn, so students who sit down one after another get different ones.

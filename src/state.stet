@@ -6,6 +6,7 @@ import ./events { Event, final_response, Response }
 import ./exam { Correction, Exam }
 import ./exam_rows
 import ./names { Label }
+import ./shuffle { Version }
 
 pub type Role = student | terminal | teacher
 
@@ -63,6 +64,11 @@ pub fn State.corrections_of(self, exam_id: Str) -> List<Correction> {
 
 pub fn State.sitting(self, exam_id: Str, student_id: Str) -> Sitting {
   @sittings.get((exam_id, student_id)) else fail error.not_found("there's no such sitting")
+}
+
+pub spec fn State.version_given(self, exam_id: Str, student_id: Str) -> Version? {
+  (exam, sitting) = (try @exams.row(exam_id), try @sittings.row((exam_id, student_id)))
+  exam.versions.get(sitting.version - 1)
 }
 
 pub spec fn State.has_event(self, key: (Text, Text, Int), event: Event) -> Bool {

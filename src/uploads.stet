@@ -132,7 +132,7 @@ spec fn has_recorded(
   student_id: Str,
   posted: [PostedEvent],
 ) -> Bool {
-  version = version_given(before, exam_id, student_id) else return false
+  version = before.version_given(exam_id, student_id) else return false
   every key: (Text, Text, Int) {
     every event: Event {
       after.has_event(key, event)
@@ -144,13 +144,8 @@ spec fn has_recorded(
   }
 }
 
-spec fn version_given(state: State, exam_id: Str, student_id: Str) -> Version? {
-  (exam, sitting) = (try state.exams.row(exam_id), try state.sittings.row((exam_id, student_id)))
-  exam.versions.get(sitting.version - 1)
-}
-
 spec fn is_acceptable(state: State, exam_id: Str, student_id: Str, posted: [PostedEvent]) -> Bool {
-  version = version_given(state, exam_id, student_id) else return false
+  version = state.version_given(exam_id, student_id) else return false
   sitting = state.sittings.row((exam_id, student_id)) else return false
   sitting.event_count + posted.size <= 100_000 and every it in posted { is_possible(it, version) }
 }
