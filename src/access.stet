@@ -81,6 +81,8 @@ pub ResultReader is verbs.Caller<Text> {
   }
 }
 
+pub spec fn ResultReader.is_student(self) -> Bool { @caller.role == level(:student) }
+
 // A result shows the keys, so a student sees only their own, and only once it's been released.
 pub spec fn ResultReader.may_see(self, student_id: Str, is_released: Bool) -> Bool {
   @caller.role == level(:teacher) or (@caller.id == student_id and is_released)

@@ -17,7 +17,7 @@ pub fn add_routes(edit router: http.Router<Text>) {
 }
 
 // What anyone who's signed in may know about an exam.
-data Summary is Json {
+pub data Summary is Json {
   id: Text,
   title: Text,
   starts_at: Moment,
@@ -26,7 +26,7 @@ data Summary is Json {
   is_released: Bool,
 }
 
-fn summary(state: State, id: Str, exam: Exam) -> Summary {
+pub fn summary(state: State, id: Str, exam: Exam) -> Summary {
   Summary {
     id,
     title: exam.title,

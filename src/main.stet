@@ -12,6 +12,7 @@ import ./access
 import ./accounts
 import ./corrections
 import ./exams
+import ./privacy
 import ./ranking
 import ./results
 import ./sittings

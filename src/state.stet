@@ -34,6 +34,8 @@ pub data Sitting {
 // All that one student did on one question. It's a set, so a repeated upload adds nothing.
 pub data Trail { events: Set<Event> }
 
+pub type Trails = store.Table<(Text, Text, Int), Trail, store.OnDisk>
+
 // The tables that grow by thousands of rows each week are on disk.
 pub type State {
   pub accounts: store.Table<Text, Account, store.InMemory, AccountIndexes> = store.Table(),
@@ -71,8 +73,8 @@ pub spec fn State.version_given(self, exam_id: Str, student_id: Str) -> Version?
   exam.versions.get(sitting.version - 1)
 }
 
-pub spec fn State.has_event(self, key: (Text, Text, Int), event: Event) -> Bool {
-  @trails.row(key) is some(trail) and trail.events.has(event)
+pub spec fn has_event(trails: Trails, key: (Text, Text, Int), event: Event) -> Bool {
+  trails.row(key) is some(trail) and trail.events.has(event)
 }
 
 // Whether a stored response is the one that its trail comes to.
@@ -108,7 +110,7 @@ fn responses_follow_trails(before: State, after: State) -> Bool {
     })
 }
 
-spec fn comes_to(stored: Trail?, deadline: Moment, response: Response) -> Bool {
+pub spec fn comes_to(stored: Trail?, deadline: Moment, response: Response) -> Bool {
   trail = stored else return response is none
   response == final_response(trail.events.keys(), deadline)
 }

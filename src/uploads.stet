@@ -9,7 +9,7 @@ import ./exam { Exam, is_version_of, QuestionNumber }
 import ./names { Handle }
 import ./paper { ShownQuestion }
 import ./shuffle { Version }
-import ./state { database, State, Trail }
+import ./state { comes_to, database, has_event, Sitting, State, Trail, Trails }
 
 // Nine a second for three hours. It only keeps a broken terminal from filling the disk.
 const max_events_per_sitting = 100_000
@@ -20,11 +20,11 @@ pub fn add_routes(edit router: http.Router<Text>) {
   })
 }
 
-type Kind = view | answer | clear
+pub type Kind = view | answer | clear
 
 // `question` and `option` are positions on the student's own paper.
-data PostedEvent { at: Moment, sequence: Int, kind: Kind, question: Int, option: Int? = none }
-data Upload is Json { events: List<PostedEvent> }
+pub data PostedEvent { at: Moment, sequence: Int, kind: Kind, question: Int, option: Int? = none }
+pub data Upload is Json { events: List<PostedEvent> }
 
 // Whether it names a question of the paper, and one of its options just if it's an answer.
 spec fn is_possible(posted: PostedEvent, version: Version) -> Bool {
@@ -135,8 +135,8 @@ spec fn has_recorded(
   version = before.version_given(exam_id, student_id) else return false
   every key: (Text, Text, Int) {
     every event: Event {
-      after.has_event(key, event)
-        == (before.has_event(key, event)
+      has_event(after.trails, key, event)
+        == (has_event(before.trails, key, event)
           or (key.0 == exam_id
             and key.1 == student_id
             and any it in posted { means(it, version, key.2, event) }))
@@ -150,8 +150,123 @@ spec fn is_acceptable(state: State, exam_id: Str, student_id: Str, posted: [Post
   sitting.event_count + posted.size <= 100_000 and every it in posted { is_possible(it, version) }
 }
 
+fn extended(take stored: Trail?, events: [Event]) -> Trail {
+  var trail = stored else Trail { events: Set() }
+  trail.events.extend(events)
+  trail
+}
+
+spec fn count_new(stored: Trail?, events: [Event]) -> Int {
+  extended(stored, events).events.size - (stored?.events.size else 0)
+}
+
+spec fn count_all_new(
+  trails: Trails,
+  exam_id: Str,
+  student_id: Str,
+  groups: [MapEntry<QuestionNumber, List<Event>>],
+) -> Int {
+  groups.sum(group => count_new(trails.row((exam_id, student_id, group.key)), group.value))
+}
+
+spec fn are_in_step(
+  trails: Trails,
+  responses: [events.Response],
+  exam_id: Str,
+  student_id: Str,
+  deadline: Moment,
+) -> Bool {
+  every index, response in responses {
+    comes_to(trails.row((exam_id, student_id, index + 1)), deadline, response)
+  }
+}
+
 // Adds the events to their trails, and works out those questions' responses afresh. Returns how
 // many of the events weren't there already.
+fn extend_trails(
+  edit trails: Trails,
+  edit responses: List<events.Response>,
+  exam_id: Str,
+  student_id: Str,
+  groups: Map<QuestionNumber, List<Event>>,
+  deadline: Moment,
+) -> Int {
+  claim result == count_all_new(old trails, exam_id, student_id, groups.entry_list())
+  claim 0 <= result <= groups.values().sum(group => group.size)
+  claim if result == 0 { identical(trails, old trails) and responses == old responses }
+  claim responses.size == old responses.size
+  claim if are_in_step(old trails, old responses, exam_id, student_id, deadline) {
+    are_in_step(trails, responses, exam_id, student_id, deadline)
+  }
+
+  claim every key: (Text, Text, Int) {
+    (key.0 == exam_id and key.1 == student_id) or identical(trails.row(key), (old trails).row(key))
+  }
+
+  claim every key: (Text, Text, Int) {
+    every event: Event {
+      has_event(trails, key, event)
+        == (has_event(old trails, key, event)
+          or (key.0 == exam_id
+            and key.1 == student_id
+            and QuestionNumber.of(key.2) is some(number)
+            and is_grouped(groups, number, event)))
+    }
+  }
+
+  var added = 0
+  for question, group in groups {
+    invariant every key: (Text, Text, Int) {
+      (key.0 == exam_id and key.1 == student_id)
+        or identical(trails.row(key), (old trails).row(key))
+    }
+
+    invariant every number: QuestionNumber {
+      if _rest.has(number) {
+        identical(
+          trails.row((exam_id, student_id, number)),
+          (old trails).row((exam_id, student_id, number)),
+        )
+      }
+    }
+
+    invariant responses.size == old responses.size
+    invariant if are_in_step(old trails, old responses, exam_id, student_id, deadline) {
+      are_in_step(trails, responses, exam_id, student_id, deadline)
+    }
+
+    invariant added > 0
+      or (added == 0 and identical(trails, old trails) and responses == old responses)
+    invariant added + _rest.entry_list().sum(entry => entry.value.size)
+      <= groups.entry_list().sum(entry => entry.value.size)
+    invariant added + count_all_new(old trails, exam_id, student_id, _rest.entry_list())
+      == count_all_new(old trails, exam_id, student_id, groups.entry_list())
+    invariant every key: (Text, Text, Int) {
+      every event: Event {
+        has_event(trails, key, event)
+          == (has_event(old trails, key, event)
+            or (key.0 == exam_id
+              and key.1 == student_id
+              and QuestionNumber.of(key.2) is some(number)
+              and not _rest.has(number)
+              and is_grouped(groups, number, event)))
+      }
+    }
+
+    stored = trails.get((exam_id, student_id, question))
+    known = stored?.events.size else 0
+    trail = extended(stored, group)
+    if trail.events.size == known { continue }
+
+    added += trail.events.size - known
+    responses[question - 1] = final_response(trail.events.keys(), deadline)
+    trails.put((exam_id, student_id, question), trail)
+  }
+
+  added
+}
+
+// Returns how many of the events weren't there already.
 fn record(edit state: State, exam_id: Str, student_id: Str, posted: [PostedEvent]) -> Int {
   claim if succeeds { has_recorded(old state, state, exam_id, student_id, posted) }
 
@@ -161,43 +276,19 @@ fn record(edit state: State, exam_id: Str, student_id: Str, posted: [PostedEvent
   claim if is_acceptable(old state, exam_id, student_id, posted) { succeeds }
 
   exam = state.exam(exam_id)
-  var sitting = state.sitting(exam_id, student_id), added = 0
+  var sitting = state.sitting(exam_id, student_id)
   groups = by_question(posted, exam.value.version(sitting.version))
-  for question, events in groups {
-    invariant every key: (Text, Text, Int) {
-      (key.0 == exam_id and key.1 == student_id)
-        or identical(state.trails.row(key), (old state).trails.row(key))
-    }
-
-    invariant if (old state).is_valid() { state.is_up_to_date(exam_id, student_id, sitting) }
-    invariant added > 0 or (added == 0 and identical(state, old state))
-    invariant added + _rest.entry_list().sum(entry => entry.value.size) <= posted.size
-    invariant state.sittings.row((exam_id, student_id))?.event_count == sitting.event_count
-    invariant every key: (Text, Text, Int) {
-      every event: Event {
-        state.has_event(key, event)
-          == ((old state).has_event(key, event)
-            or (key.0 == exam_id
-              and key.1 == student_id
-              and QuestionNumber.of(key.2) is some(number)
-              and not _rest.has(number)
-              and is_grouped(groups, number, event)))
-      }
-    }
-
-    var trail = state.trails.get((exam_id, student_id, question)) else Trail { events: Set() }
-    known = trail.events.size
-    trail.events.extend(events)
-    if trail.events.size == known { continue }
-
-    added += trail.events.size - known
-    response = final_response(trail.events.keys(), exam.deadline)
-    if response != sitting.responses[question - 1] and state.releases.has(exam_id) {
-      sitting.changed_after_release = true
-    }
-
-    sitting.responses[question - 1] = response
-    state.trails.put((exam_id, student_id, question), trail)
+  earlier = copy sitting.responses
+  added = extend_trails(
+    edit state.trails,
+    edit sitting.responses,
+    exam_id,
+    student_id,
+    groups,
+    exam.deadline,
+  )
+  if state.releases.has(exam_id) and sitting.responses != earlier {
+    sitting.changed_after_release = true
   }
 
   sitting.event_count += added
@@ -218,7 +309,24 @@ fn record(edit state: State, exam_id: Str, student_id: Str, posted: [PostedEvent
 }
 
 // `late` counts the events that are stamped at or after the deadline. They're kept, but not scored.
-data Receipt is Json { added: Int, late: Int }
+pub data Receipt is Json { added: Int, late: Int }
+
+pub fn receive(
+  edit state: State,
+  terminal: Terminal,
+  exam_id: Str,
+  student_id: Str,
+  body: Upload,
+) -> Receipt {
+  claim if succeeds {
+    has_recorded(old state, state, exam_id, student_id, body.events)
+  }
+
+  terminal.require_seated(state.sitting(exam_id, student_id))
+  deadline = state.exam(exam_id).deadline
+  added = record(edit state, exam_id, student_id, body.events)
+  Receipt { added, late: body.events.count(event => event.at >= deadline) }
+}
 
 fn upload(
   terminal: Terminal,
@@ -228,9 +336,6 @@ fn upload(
   body: Upload,
 ) -> Response {
   database.write(request, terminal.caller, (state, _) => {
-    terminal.require_seated(state.sitting(exam_id, student_id))
-    deadline = state.exam(exam_id).deadline
-    added = record(edit state, exam_id, student_id, body.events)
-    http.json_of(200, Receipt { added, late: body.events.count(event => event.at >= deadline) })
+    http.json_of(200, receive(edit state, terminal, exam_id, student_id, body))
   })
 }

@@ -1,0 +1,107 @@
+// Proves that what students and terminals are sent doesn't depend on the keys or corrections of an
+// exam whose results aren't out. Nothing calls this code. Each function makes one reply, changes a
+// secret, and makes the reply again. Add one for each new route that those callers may use.
+import error
+import ./access { ResultReader, Terminal }
+import ./exam { Correction, Exam, Key, Question }
+import ./exams
+import ./results
+import ./sittings
+import ./state { State }
+import ./uploads { Upload }
+
+// Any keys and corrections can be turned into any others by a series of these changes.
+pub type Secret = first_key(index: Size, key: Key) | correction(number: Int, row: Correction?)
+
+fn changed(state: State, exam_id: Str, secret: Secret) -> State {
+  var other = copy state
+  match secret {
+    :first_key(index, key) => {
+      exam = state.exams.get(exam_id) else return other
+      question = exam.questions.get(index) else return other
+      if not key.fits(question.options.size) { return other }
+      var questions = copy exam.questions
+      questions[index] = Question { ..question, key }
+      other.exams.put(exam_id, Frozen.of(Exam { ..exam.value, questions }))
+    }
+    :correction(number, some(row)) => other.corrections.put((exam_id, number), row)
+    :correction(number, none) => other.corrections.remove((exam_id, number))
+  }
+
+  other
+}
+
+// A refusal can give a key away too, so those are compared as well.
+type Outcome<T> = replied(T) | refused(error.Error)
+
+fn outcome<T>(reply: fn() -> T fails error.Error) -> Outcome<T> {
+  :replied(reply() catch refusal { return :refused(refusal) })
+}
+
+pub fn paper_hides_keys(
+  edit state: State,
+  secret_exam: Str,
+  secret: Secret,
+  terminal_id: Str,
+  exam_id: Str,
+  student_id: Str,
+  now: Moment,
+) -> ProofOnly<Bool> fails nothing {
+  claim result
+
+  var other = changed(state, secret_exam, secret)
+  first = outcome(() => sittings.seat(edit state, terminal_id, exam_id, student_id, now))
+
+  // allow(lost-edit): only the reply is compared.
+  second = outcome(() => sittings.seat(edit other, terminal_id, exam_id, student_id, now))
+  proof_only(identical(first, second))
+}
+
+pub fn receipt_hides_keys(
+  edit state: State,
+  secret_exam: Str,
+  secret: Secret,
+  terminal: Terminal,
+  exam_id: Str,
+  student_id: Str,
+  body: Upload,
+) -> ProofOnly<Bool> fails nothing {
+  claim result
+
+  var other = changed(state, secret_exam, secret)
+  first = outcome(() => uploads.receive(edit state, terminal, exam_id, student_id, body))
+
+  // allow(lost-edit): only the reply is compared.
+  second = outcome(() => uploads.receive(edit other, terminal, exam_id, student_id, body))
+  proof_only(identical(first, second))
+}
+
+pub fn summary_hides_keys(
+  state: State,
+  secret_exam: Str,
+  secret: Secret,
+  exam_id: Str,
+) -> ProofOnly<Bool> fails nothing {
+  claim result
+
+  other = changed(state, secret_exam, secret)
+  first = outcome(() => exams.summary(state, exam_id, state.exam(exam_id).value))
+  second = outcome(() => exams.summary(other, exam_id, other.exam(exam_id).value))
+  proof_only(identical(first, second))
+}
+
+pub fn results_hide_keys(
+  state: State,
+  secret: Secret,
+  reader: ResultReader,
+  exam_id: Str,
+  student_id: Str,
+) -> ProofOnly<Bool> fails nothing {
+  claim result
+
+  if state.releases.has(exam_id) { return proof_only(true) }
+  other = changed(state, exam_id, secret)
+  first = outcome(() => results.report_for(state, reader, exam_id, student_id))
+  second = outcome(() => results.report_for(other, reader, exam_id, student_id))
+  proof_only(not reader.is_student() or identical(first, second))
+}
