@@ -7,7 +7,7 @@ import ./cohort
 import ./events { Event }
 import ./names { Handle }
 import ./report { Report }
-import ./state { database, State, Trail }
+import ./state { database, State, Trail, Trails }
 import ./timing
 
 pub fn add_routes(edit router: http.Router<Text>) {
@@ -36,13 +36,13 @@ pub spec fn is_report_of(found: Report, state: State, exam_id: Str, student_id: 
   sitting = state.sittings.row((exam_id, student_id)) else return false
   cohort.is_standing_of(state, exam_id, student_id, found.score, found.rank, found.percentile)
     and found.candidates == cohort.sittings_of(state, exam_id).size
-    and any trails: List<List<Event>> {
-      any spent: List<Int> {
-        trails.size == exam.questions.size
-          and are_trails_of(trails, state, exam_id, student_id)
-          and timing.are_times(spent, trails, exam.starts_at, exam.deadline)
-          and found.is_of(exam.value, cohort.scheme_in_force(state, exam_id), sitting, spent)
-      }
+    and any spent: List<Int> {
+      timing.are_times(
+        spent,
+        stored_events(state.trails, exam_id, student_id, exam.questions.size),
+        exam.starts_at,
+        exam.deadline,
+      ) and found.is_of(exam.value, cohort.scheme_in_force(state, exam_id), sitting, spent)
     }
 }
 
@@ -56,37 +56,41 @@ pub fn report_for(state: State, reader: ResultReader, exam_id: Str, student_id: 
   exam = state.exam(exam_id)
   reader.require_may_see(student_id, state.releases.has(exam_id))
   sitting = state.sitting(exam_id, student_id)
-  trails = trails_of(state, exam_id, student_id, exam.questions.size)
+  trails = trails_of(state.trails, exam_id, student_id, exam.questions.size)
   spent = timing.time_spent(trails, exam.starts_at, exam.deadline)
   scheme = cohort.current_scheme(state, exam_id)
   Report(exam.value, scheme, sitting, spent, cohort.load_scores(state, exam_id, scheme))
 }
 
-// Whether each list has the events that are stored for the student's question of that number.
-spec fn are_trails_of(trails: [List<Event>], state: State, exam_id: Str, student_id: Str) -> Bool {
-  every index, events in trails {
-    is_trail(events, state.trails.row((exam_id, student_id, index + 1)))
-  }
+spec fn events_in(stored: Trail?) -> List<Event> {
+  trail = stored else return []
+  trail.events.keys()
 }
 
-spec fn is_trail(events: [Event], stored: Trail?) -> Bool {
-  if stored is some(trail) { events == trail.events.keys() } else { events.size == 0 }
+spec fn stored_events(
+  stored: Trails,
+  exam_id: Str,
+  student_id: Str,
+  question_count: Size,
+) -> [List<Event>] {
+  range_list(0, question_count)
+    .map(index => events_in(stored.row((exam_id, student_id, index + 1))))
 }
 
 fn trails_of(
-  state: State,
+  stored: Trails,
   exam_id: Str,
   student_id: Str,
   question_count: Size,
 ) -> List<List<Event>> {
-  claim result.size == question_count and are_trails_of(result, state, exam_id, student_id)
+  claim result == stored_events(stored, exam_id, student_id, question_count)
 
   var trails = List.filled(question_count, List<Event>())
-  for row in state.trails.all().under((exam_id, student_id)) {
+  for row in stored.all().under((exam_id, student_id)) {
     invariant trails.size == question_count
     invariant every index, events in trails {
       key: (Text, Text, Int) = (exam_id, student_id, index + 1)
-      _rest.rows_left().has(key) or is_trail(events, state.trails.row(key))
+      _rest.rows_left().has(key) or events == events_in(stored.row(key))
     }
 
     trails[row.key().2 - 1] = row.value().events.keys()
