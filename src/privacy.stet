@@ -105,3 +105,21 @@ pub fn results_hide_keys(
   second = outcome(() => results.report_for(other, reader, exam_id, student_id))
   proof_only(not reader.is_student() or identical(first, second))
 }
+
+// Whoever may not see a report can't even tell from the refusal whether that student sat the exam.
+pub fn refusal_hides_sittings(
+  edit state: State,
+  elsewhere: State,
+  reader: ResultReader,
+  exam_id: Str,
+  student_id: Str,
+) -> ProofOnly<Bool> fails nothing {
+  claim result
+
+  first = outcome(() => results.report_for(state, reader, exam_id, student_id))
+  state.sittings = copy elsewhere.sittings
+  state.trails = copy elsewhere.trails
+  second = outcome(() => results.report_for(state, reader, exam_id, student_id))
+  is_released = state.releases.has(exam_id)
+  proof_only(reader.may_see(student_id, is_released) or identical(first, second))
+}

@@ -1,0 +1,88 @@
+// Runs the whole server in two worlds that differ only in a secret, and compares every reply. This
+// covers what the proofs leave out: the handlers, the list of exams, another exam's report, and any
+// route that's added later.
+import server/scenarios { anonymous, move_clock, Reply, TestClient }
+import server/two_worlds
+import ./samples
+import ./scenes { admin, enroll, exam_json, now, open_hall, with_server }
+
+with scenarios
+
+fn set_second_exam(teacher: TestClient, starts_at: Moment, keys: [Key]) -> Reply {
+  questions =
+    List.filled_by(keys.size, index => Question { ..samples.questions()[index], key: keys[index] })
+  teacher.post("/exams", exam_json("week-2", starts_at, questions))
+}
+
+fn correct_second_exam(teacher: TestClient) -> Reply {
+  teacher.post("/exams/week-2/corrections", `{"question":1,"key":"dropped","reason":"Misprint"}`)
+}
+
+// Tries each option of each question in turn, as a terminal would that was fishing for the keys.
+fn try_every_answer(desk: TestClient, path: Str, at: Moment) {
+  expect desk.put(path, "").status() == 200
+  for question in 1..=3 {
+    for option in 1..=4 {
+      event = "\{\"at\":\"{at}\",\"sequence\":{option},\"kind\":\"answer\","
+        + "\"question\":{question},\"option\":{option}}"
+      expect desk.post("{path}/events", "\{\"events\":[{event}]}").status() == 200
+    }
+  }
+}
+
+type Hidden = first_keys | correction
+
+test "only teachers can tell what an unreleased exam's keys or corrections are" {
+  set_time_limit(5m)
+  (hidden, is_over) = (each(Hidden.all), each(false, true))
+  two_worlds.run(with_server, worlds => {
+    // Last week's results are out, so Asha has a report that could leak this week's keys.
+    hall = open_hall()
+    asha = hall.seat("asha")
+    _ = asha.upload([:answer(1, 1, 1), :answer(2, 2, 4)])
+    move_clock(1h)
+    expect hall.release().status() == 204
+
+    (teacher, starts_at) = (hall.teacher, now())
+    outsiders = [asha.student, hall.desk, admin(), anonymous()]
+    usual: List<Key> = [:accept([1]), :accept([2]), :accept([3])]
+    match hidden {
+      :first_keys => _ = worlds.secretly_either(
+        teacher,
+        outsiders,
+        () => set_second_exam(teacher, starts_at, usual),
+        () => set_second_exam(teacher, starts_at, [:accept([4, 2]), :bonus, :dropped]),
+      )
+      :correction => {
+        _ = set_second_exam(teacher, starts_at, usual)
+        _ = worlds.secretly(teacher, outsiders, () => correct_second_exam(teacher))
+      }
+    }
+
+    try_every_answer(hall.desk, "/exams/week-2/sittings/asha", starts_at)
+    if is_over { move_clock(2h) }
+    expect asha.student.get("/exams/week-1/results/asha").status() == 200
+    expect asha.student.get("/exams/week-2/results/asha").status() == 403
+  })
+}
+
+// Bala's score is the same in both worlds, since Asha's rank is meant to depend on that.
+test "a student can't tell what another answered, even after the release" {
+  set_time_limit(5m)
+  two_worlds.run(with_server, worlds => {
+    hall = open_hall()
+    (asha, bala) = (hall.seat("asha"), hall.seat("bala"))
+    _ = worlds.secretly_either(
+      bala.student,
+      [asha.student, admin(), anonymous()],
+      () => bala.upload([:answer(1, 1, 1), :answer(9, 2, 4)]),
+      () => bala.upload([:view(3, 2), :answer(20, 3, 3), :answer(50, 1, 2)]),
+    )
+
+    move_clock(1h)
+    expect hall.release().status() == 204
+    expect asha.student.get("/exams/week-1/results/asha").status() == 200
+    expect asha.student.get("/exams/week-1/results/bala").status() == 403
+    expect bala.student.get("/exams/week-1/results/bala").status() == 200
+  })
+}
