@@ -1,91 +1,131 @@
-// Compares the whole server with a plain model that's written from SPEC.md, and calls none of its
-// code. Students find their questions and options by reading their own shuffled papers.
-import server/scenarios
-import ./scenes { Act, open_hall, with_server }
+// Compares the whole server's replies with those of the plain model in plain_exam.tests. Students
+// find their questions and options by reading their own shuffled papers.
+import json
+import server/scenarios { move_clock, power_loss, start, TestClient }
+import ./exam { Key, OptionNumber }
+import ./plain_exam { PlainExam, Sitter }
+import ./samples
+import ./scenes { Act, enroll, Hall, open_hall, Seat, with_server }
 
 with scenarios
 
 // So few values make steps meet. The deadline is at second 3,600.
-type Student = Int where 0 <= it <= 2
+type Student = Int where 0 <= it <= 4
 type Question = Int where 1 <= it <= 3
 type Choice = Int where 1 <= it <= 4
 type Second = Int where 3_595 <= it <= 3_601
 
 type Deed = view | answer(Choice) | clear
-type NewKey = one(Choice) | bonus | dropped
-data Done { student: Student, second: Second, question: Question, deed: Deed }
-type Step = upload(Done) | correct(Question, NewKey)
+type Batch = List<(Second, Question, Deed)>
+type NewKey = one(Choice) | either(Choice, Choice) | bonus | dropped
 
-fn model_score(student: Int, log: [Done], keys: [NewKey]) -> Int {
-  var score = 0
-  for question in 1..=3 {
-    var chosen = 0
-    for second in 3_595..3_600 {
-      for done in log {
-        if (done.student, done.question, done.second) != (student, question, second) { continue }
-        match done.deed {
-          :answer(choice) => chosen = choice
-          :clear => chosen = 0
-          :view => {}
-        }
-      }
-    }
+// One exam's id begins with the other's.
+type Week = first | tenth
+type Step = upload(Week, Student, Batch) | correct(Week, Question, NewKey) | release(Week) | crash
 
-    score += match keys[question - 1] {
-      :one(right) => if chosen == right { 4 } else if chosen == 0 { 0 } else { -1 }
-      :bonus => 4
-      :dropped => 0
-    }
-  }
+// One exam, on the server and in the model.
+data Pair { hall: Hall, model: PlainExam }
 
-  score
+// Some questions have fewer than four options.
+fn Pair.option(self, question: Question, choice: Choice) -> OptionNumber {
+  (choice - 1) % @model.questions[question - 1].options.size + 1
 }
 
-fn model_ranks(log: [Done], keys: [NewKey]) -> List<Text> {
-  scores = [0, 1, 2].map(student => model_score(student, log, keys))
-  lines = [0, 1, 2].map(student => {
-    above = scores.count(other => other > scores[student])
-    percentile = ["100.0000000", "66.6666666", "33.3333333"][above]
-    "{above + 1} s{student} {scores[student]}.00 {percentile}"
+// Seats the student, unless they've been seated already or it's too late.
+fn Pair.seat(edit self, id: Str, student: TestClient, is_over: Bool) {
+  path = "/exams/{@hall.exam_id}/sittings/{id}"
+  paper = @hall.desk.put(path, "")
+  expect paper.status() == if is_over { 409 } else { 200 }
+  if is_over or @model.sitters.any(it => it.id == id) { return }
+
+  expect paper.int_at("version") == @model.sitters.size % 4 + 1
+  @model.sitters.push(Sitter { id, seat: Seat { hall: @hall, student, path, paper } })
+}
+
+fn Pair.upload(edit self, id: Str, batch: Batch) {
+  index = @model.sitters.find_where(it => it.id == id) else return
+  acts: List<Act> = batch.map(((second, question, deed)) => match deed {
+    :view => :view(second, question)
+    :answer(choice) => :answer(second, question, @option(question, choice))
+    :clear => :clear(second, question)
   })
 
-  lines.sorted()
+  receipt = @model.sitters[index].upload(acts, @model.is_released)
+  expect @model.sitters[index].seat.upload(acts).body == receipt
 }
 
-test "the ranks agree with the model after any uploads and corrections" (steps: List<Step>) {
+fn Pair.correct(edit self, question: Question, new_key: NewKey) {
+  key: Key = match new_key {
+    :one(right) => :accept([@option(question, right)])
+    :either(a, b) => :accept(Set.of([@option(question, a), @option(question, b)]).keys())
+    :bonus => :bonus
+    :dropped => :dropped
+  }
+
+  expect @hall.correct(question, json.encode(key)).status() == 201
+  @model.corrections.push((question, key))
+}
+
+fn Pair.release(edit self, is_over: Bool) {
+  expect @hall.release().status() == if is_over { 204 } else { 409 }
+  @model.is_released = is_over
+}
+
+fn Pair.compare(self) {
+  (teacher, path) = (@hall.teacher, "/exams/{@hall.exam_id}")
+  expect teacher.get("{path}/ranks").body == @model.ranking(0, 100)
+  expect teacher.get("{path}/ranks?offset=1&limit=2").body == @model.ranking(1, 2)
+  expect teacher.get("{path}/statistics").body == @model.statistics()
+}
+
+// An option for each question, or a blank. Steps alone seldom give enough answers to dispute a key.
+type Sheet = [Choice?; 3]
+
+test "every result agrees with the model, whatever happens during two exams and after them" (
+  sheets: [Sheet?; 5],
+  during: List<Step>,
+  afterward: List<Step>,
+) {
   set_time_limit(5m)
   with_server(() => {
-    hall = open_hall()
-    seats = ["s0", "s1", "s2"].map(id => hall.seat(id))
-    var log = List<Done>(), keys: List<NewKey> = [:one(1), :one(2), :one(3)]
-    for step in steps {
-      match step {
-        :upload(done) => {
-          // The spec doesn't order two different actions at one instant. events.tests tries those.
-          is_ambiguous = log.any(it => it != done and Done { ..it, deed: done.deed } == done)
-          if is_ambiguous { continue }
-          act: Act = match done.deed {
-            :view => :view(done.second, done.question)
-            :answer(choice) => :answer(done.second, done.question, choice)
-            :clear => :clear(done.second, done.question)
-          }
+    hall = open_hall(samples.mixed_questions())
+    other_hall = Hall { ..hall, exam_id: "week-10" }
+    other_hall.set_exam(samples.questions())
+    students = [0, 1, 2, 3, 4].map(student => enroll("s{student}", "student"))
+    var pairs = [
+      Pair { hall, model: PlainExam { questions: samples.mixed_questions() } },
+      Pair { hall: other_hall, model: PlainExam { questions: samples.questions() } },
+    ]
 
-          expect seats[done.student].upload([act]).status() == 200
-          log.push(done)
-        }
-        :correct(question, key) => {
-          key_json = match key {
-            :one(right) => "\{\"accept\":[{right}]}"
-            :bonus => `"bonus"`
-            :dropped => `"dropped"`
-          }
+    var opening = List<Step>()
+    for student, sheet in reverse sheets {
+      choices = sheet else continue
+      batch: Batch = List.filled_by(3, index => {
+        deed: Deed = if choices[index] is some(choice) { :answer(choice) } else { :view }
+        (Second(3_595 + index), Question(index + 1), deed)
+      })
 
-          expect hall.correct(question, key_json).status() == 201
-          keys[question - 1] = key
-        }
-      }
+      opening.push(:upload(:first, student, batch))
     }
 
-    expect hall.ranks() == model_ranks(log, keys)
+    for (steps, is_over) in [(opening + during, false), (afterward, true)] {
+      if is_over { move_clock(1h) }
+      for step in steps {
+        match step {
+          :upload(week, student, batch) => {
+            pairs[Int(week)].seat("s{student}", students[student], is_over)
+            pairs[Int(week)].upload("s{student}", batch)
+          }
+          :correct(week, question, key) => pairs[Int(week)].correct(question, key)
+          :release(week) => pairs[Int(week)].release(is_over)
+          :crash => {
+            power_loss()
+            start([])
+          }
+        }
+      }
+
+      for pair in pairs { pair.compare() }
+    }
   })
 }

@@ -15,8 +15,13 @@ pub fn admin() -> TestClient {
   as_user("admin").with_header("authorization", "Bearer {admin_token}")
 }
 
+pub fn name_of(id: Str) -> Text { "Name of {id}" }
+
 pub fn create_account(id: Str, role: Str) -> Reply {
-  admin().post("/accounts", json.object().put("id", id).put("name", id).put("role", role).finish())
+  admin().post(
+    "/accounts",
+    json.object().put("id", id).put("name", name_of(id)).put("role", role).finish(),
+  )
 }
 
 pub fn enroll(id: Str, role: Str) -> TestClient { as_user(id).with_login(create_account(id, role)) }
@@ -34,24 +39,25 @@ pub fn exam_json(id: Str, starts_at: Moment, questions: [Question]) -> Text {
     .finish()
 }
 
-// The exam "week-1", which has just started.
-pub data Hall { teacher: TestClient, desk: TestClient, starts_at: Moment }
+// An exam, with its teacher and a terminal.
+pub data Hall { exam_id: Text, teacher: TestClient, desk: TestClient, starts_at: Moment }
 
+// Sets the exam "week-1", which starts now.
 pub fn open_hall(questions: List<Question> = samples.questions()) -> Hall {
-  hall = Hall {
-    teacher: enroll("rao", "teacher"),
-    desk: enroll("desk-1", "terminal"),
-    starts_at: now(),
-  }
-
-  expect hall.teacher.post("/exams", exam_json("week-1", hall.starts_at, questions)).status() == 201
+  (teacher, desk) = (enroll("rao", "teacher"), enroll("desk-1", "terminal"))
+  hall = Hall { exam_id: "week-1", teacher, desk, starts_at: now() }
+  hall.set_exam(questions)
   hall
+}
+
+pub fn Hall.set_exam(self, questions: [Question]) {
+  expect @teacher.post("/exams", exam_json(@exam_id, @starts_at, questions)).status() == 201
 }
 
 pub data Seat { hall: Hall, student: TestClient, path: Text, paper: Reply }
 
 pub fn Hall.seat(self, id: Str) -> Seat {
-  (student, path) = (enroll(id, "student"), "/exams/week-1/sittings/{id}")
+  (student, path) = (enroll(id, "student"), "/exams/{@exam_id}/sittings/{id}")
   Seat { hall: self, student, path, paper: @desk.put(path, "") }
 }
 
@@ -99,7 +105,7 @@ pub fn Seat.upload(self, acts: [Act]) -> Reply {
 
 // Each student's rank, id, score and percentile.
 pub fn Hall.ranks(self) -> List<Text> {
-  reply = @teacher.get("/exams/week-1/ranks")
+  reply = @teacher.get("/exams/{@exam_id}/ranks")
   List.filled_by(reply.int_at("ranks.size"), index => {
     ["rank", "student", "score", "percentile"]
       .map(field => reply.text_at("ranks.{index}.{field}"))
@@ -109,7 +115,7 @@ pub fn Hall.ranks(self) -> List<Text> {
 
 pub fn Hall.correct(self, question: Int, key_json: Str) -> Reply {
   body = "\{\"question\":{question},\"key\":{key_json},\"reason\":\"Reviewed\"}"
-  @teacher.post("/exams/week-1/corrections", body)
+  @teacher.post("/exams/{@exam_id}/corrections", body)
 }
 
-pub fn Hall.release(self) -> Reply { @teacher.post("/exams/week-1/release", "") }
+pub fn Hall.release(self) -> Reply { @teacher.post("/exams/{@exam_id}/release", "") }

@@ -1,0 +1,202 @@
+// A slow, plain model of one exam, written from SPEC.md and NOTES.md. It keeps a log of all that
+// happened, and works each reply out afresh with none of the server's functions.
+import json { Json }
+import ./exam { Key, Marks, Question }
+import ./scenes { Act, Seat }
+
+// `option` is 0 for a clear, and none for a view.
+data Done { second: Int, question: Int, option: Int? }
+
+// `seat` has the paper that the student read.
+pub data Sitter { id: Text, seat: Seat, log: List<Done> = [], changed_after_release: Bool = false }
+
+// `sitters` are in the order that they sat down. The deadline is at second 3,600.
+pub data PlainExam {
+  questions: List<Question>,
+  corrections: List<(Int, Key)> = [],
+  sitters: List<Sitter> = [],
+  is_released: Bool = false,
+}
+
+// The option that's scored, or 0 for a blank.
+fn Sitter.choice(self, question: Int) -> Int {
+  var last = (Int.min_value(), 0)
+  for done in @log {
+    action = (done.second, done.option else continue)
+    if done.question == question and done.second < 3_600 and action > last { last = action }
+  }
+
+  last.1
+}
+
+// Returns the receipt.
+pub fn Sitter.upload(edit self, acts: [Act], is_released: Bool) -> Text {
+  before = copy self
+  batch = acts.map(act => match act {
+    :view(second, question) => Done { second, question, option: none }
+    :clear(second, question) => Done { second, question, option: 0 }
+    :answer(second, question, option) => Done { second, question, option }
+  })
+
+  for done in batch { _ = @log.push_unique(done) }
+  if is_released and batch.any(done => @choice(done.question) != before.choice(done.question)) {
+    @changed_after_release = true
+  }
+
+  late = batch.count(done => done.second >= 3_600)
+  json.object().put("added", @log.size - before.log.size).put("late", late).finish()
+}
+
+fn one_to(last: Size) -> List<Int> { List.filled_by(last, index => index + 1) }
+
+fn PlainExam.key(self, question: Int) -> Key {
+  var key = copy @questions[question - 1].key
+  for (corrected, new_key) in @corrections {
+    if corrected == question { key = new_key }
+  }
+
+  key
+}
+
+fn PlainExam.accepts(self, question: Int, option: Int) -> Bool {
+  @key(question) is :accept(options) and options.any(it => it == option)
+}
+
+// The outcome's name, and its marks.
+fn PlainExam.mark(self, sitter: Sitter, question: Int) -> (Text, Marks) {
+  (marks, penalty) =
+    (Marks(@questions[question - 1].marks), Marks(@questions[question - 1].penalty))
+  if @key(question) is :bonus { return ("bonus", marks) }
+  if @key(question) is :dropped { return ("dropped", 0) }
+  if sitter.choice(question) == 0 { return ("blank", 0) }
+  if @accepts(question, sitter.choice(question)) { ("correct", marks) } else { ("wrong", -penalty) }
+}
+
+fn PlainExam.score(self, sitter: Sitter, without: Int? = none) -> Marks {
+  one_to(@questions.size).filter(it => without != it).sum(question => @mark(sitter, question).1)
+}
+
+fn PlainExam.max_marks(self, question: Int) -> Marks {
+  if @key(question) is :dropped { 0 } else { @questions[question - 1].marks }
+}
+
+fn PlainExam.max_score(self) -> Marks { one_to(@questions.size).sum(it => @max_marks(it)) }
+
+fn PlainExam.best_first(self) -> List<Sitter> { @sitters.sorted_by(it => (-@score(it), it.id[..])) }
+
+// Everyone in a tie gets the place of its first member.
+fn PlainExam.rank(self, sitter: Sitter) -> Int {
+  1 + (@best_first().find_where(it => @score(it) == @score(sitter)) else panic("they didn't sit"))
+}
+
+type Percentile = Decimal(7)
+
+fn PlainExam.percentile(self, sitter: Sitter) -> Percentile {
+  Percentile.units((@sitters.size + 1 - @rank(sitter)) * 1_000_000_000 / @sitters.size)
+}
+
+data Row {
+  student: Text,
+  name: Text,
+  version: Int,
+  score: Marks,
+  rank: Int,
+  percentile: Percentile,
+  changed_after_release: Bool,
+}
+
+data Ranking is Json { candidates: Int, max_score: Marks, ranks: List<Row> }
+
+pub fn PlainExam.ranking(self, offset: Int, limit: Size) -> Text {
+  rows = @best_first().map(sitter => Row {
+    student: sitter.id,
+    name: scenes.name_of(sitter.id),
+    version: sitter.seat.paper.int_at("version"),
+    score: @score(sitter),
+    rank: @rank(sitter),
+    percentile: @percentile(sitter),
+    changed_after_release: sitter.changed_after_release,
+  })
+
+  ranks = rows[min(offset, rows.size)..].first_items(limit)
+  json.encode(Ranking { candidates: rows.size, max_score: @max_score(), ranks })
+}
+
+data Tally { students: Int, blank: Int, chose: List<Int> }
+type Share = Decimal(3)
+
+data Figures {
+  question: Int,
+  topic: Text,
+  key: Key,
+  corrections: Int,
+  everyone: Tally,
+  strong: Tally,
+  weak: Tally,
+  facility: Share?,
+  discrimination: Share?,
+  disputed_option: Int?,
+}
+
+Figures is Json { writes_null = true }
+
+// Takes students from the front until it has 27% of them, and then any who tie with the last. Each
+// is their marks on the other questions and their choice, and it returns the choices.
+fn leading_group(students: [(Marks, Int)]) -> List<Int> {
+  var choices = List<Int>()
+  for index, (marks, choice) in students {
+    if 100 * index >= 27 * students.size and marks != students[index - 1].0 { break }
+    choices.push(choice)
+  }
+
+  choices
+}
+
+fn PlainExam.figures(self, question: Int) -> Figures {
+  students = @sitters.map(it => (@score(it, without: question), it.choice(question))).sorted()
+  groups = [students.map(it => it.1), leading_group(students.reversed()), leading_group(students)]
+  options = one_to(@questions[question - 1].options.size)
+  tallies = groups.map(choices => Tally {
+    students: choices.size,
+    blank: choices.count(it => it == 0),
+    chose: options.map(option => choices.count(it => it == option)),
+  })
+
+  (everyone, strong, weak) = (tallies[0], tallies[1], tallies[2])
+  right = groups.map(choices => choices.count(it => @accepts(question, it)))
+  lead = right[1] * weak.students - right[2] * strong.students
+  rivals = options.filter(it => not @accepts(question, it) and strong.chose[it - 1] > right[1])
+  is_measured = @key(question) is :accept(_) and students.size > 0
+  Figures {
+    question,
+    topic: @questions[question - 1].topic,
+    key: @key(question),
+    corrections: @corrections.count(it => it.0 == question),
+    everyone,
+    strong,
+    weak,
+    facility: if is_measured {
+      Share.from_ratio(right[0], students.size, :half_even)
+    } else {
+      none
+    },
+    discrimination: if is_measured {
+      Share.from_ratio(lead, strong.students * weak.students, :half_even)
+    } else {
+      none
+    },
+    disputed_option: if is_measured {
+      rivals.min_by(it => (-strong.chose[it - 1], it))
+    } else {
+      none
+    },
+  }
+}
+
+data Statistics is Json { candidates: Int, suspect_questions: List<Int>, questions: List<Figures> }
+
+pub fn PlainExam.statistics(self) -> Text {
+  questions = one_to(@questions.size).map(question => @figures(question))
+  suspect_questions = questions.filter(it => it.disputed_option is not none).map(it => it.question)
+  json.encode(Statistics { candidates: @sitters.size, suspect_questions, questions })
+}
