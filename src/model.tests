@@ -76,6 +76,12 @@ fn Pair.compare(self) {
   expect teacher.get("{path}/ranks").body == @model.ranking(0, 100)
   expect teacher.get("{path}/ranks?offset=1&limit=2").body == @model.ranking(1, 2)
   expect teacher.get("{path}/statistics").body == @model.statistics()
+  for sitter in @model.sitters {
+    (results, report) = ("{path}/results/{sitter.id}", @model.report(sitter))
+    expect teacher.get(results).body == report
+    own = sitter.seat.student.get(results)
+    expect if @model.is_released { own.body == report } else { own.status() == 403 }
+  }
 }
 
 // An option for each question, or a blank. Steps alone seldom give enough answers to dispute a key.

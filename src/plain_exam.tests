@@ -200,3 +200,104 @@ pub fn PlainExam.statistics(self) -> Text {
   suspect_questions = questions.filter(it => it.disputed_option is not none).map(it => it.question)
   json.encode(Statistics { candidates: @sitters.size, suspect_questions, questions })
 }
+
+data Line {
+  position: Int,
+  question: Int,
+  topic: Text,
+  text: Text,
+  options: List<Text>,
+  chosen: Int?,
+  accepted: List<Int>,
+  outcome: Text,
+  marks: Marks,
+  max_marks: Marks,
+  time_ms: Int,
+}
+
+Line is Json { writes_null = true }
+
+// Goes through the exam, and finds which question the student was on in each second.
+fn Sitter.time_ms(self, question: Int) -> Int {
+  visits = @log.map(done => (done.second, done.question)).sorted()
+  (first, last) = (visits.first() else return 0, visits.last() else return 0)
+  var total = 0
+  for second in max(first.0, 0)..min(last.0, 3_600) {
+    if visits.last_where(visit => visit.0 <= second)?.1 == question { total += 1_000 }
+  }
+
+  total
+}
+
+fn PlainExam.line(self, sitter: Sitter, question: Int) -> Line {
+  written = @questions[question - 1]
+  shown = one_to(written.options.size).sorted_by(it => sitter.seat.option_position(question, it))
+  (outcome, marks) = @mark(sitter, question)
+  Line {
+    position: sitter.seat.question_position(question),
+    question,
+    topic: written.topic,
+    text: written.text,
+    options: shown.map(option => Text(written.options[option - 1])),
+    chosen: shown.find(sitter.choice(question)).map(index => index + 1),
+    accepted: one_to(shown.size).filter(position => @accepts(question, shown[position - 1])),
+    outcome,
+    marks,
+    max_marks: @max_marks(question),
+    time_ms: sitter.time_ms(question),
+  }
+}
+
+data Topic {
+  topic: Text,
+  score: Marks = 0,
+  max_score: Marks = 0,
+  correct: Int = 0,
+  wrong: Int = 0,
+  blank: Int = 0,
+  time_ms: Int = 0,
+  unrewarded_ms: Int = 0,
+}
+
+fn Topic.add(edit self, line: Line) {
+  @score += line.marks
+  @max_score += line.max_marks
+  @correct += Int(line.outcome == "correct")
+  @wrong += Int(line.outcome == "wrong")
+  @blank += Int(line.outcome == "blank")
+  @time_ms += line.time_ms
+  if line.outcome != "correct" and line.outcome != "bonus" { @unrewarded_ms += line.time_ms }
+}
+
+data Report is Json {
+  score: Marks,
+  max_score: Marks,
+  rank: Int,
+  percentile: Percentile,
+  candidates: Int,
+  time_ms: Int,
+  unrewarded_ms: Int,
+  topics: List<Topic>,
+  questions: List<Line>,
+}
+
+pub fn PlainExam.report(self, sitter: Sitter) -> Text {
+  lines = one_to(@questions.size).map(question => @line(sitter, question))
+  var by_name = Map<Text, Topic>()
+  for line in lines {
+    by_name.get_or_insert(line.topic, Topic { topic: line.topic }).add(line)
+  }
+
+  topics = by_name.values().sorted_by(it => it.topic[..])
+  json.encode(Report {
+    score: @score(sitter),
+    max_score: @max_score(),
+    rank: @rank(sitter),
+    percentile: @percentile(sitter),
+    candidates: @sitters.size,
+    time_ms: topics.sum(it => it.time_ms),
+    unrewarded_ms: topics.sum(it => it.unrewarded_ms),
+    topics,
+    questions: lines.sorted_by(line => line.position),
+  })
+}
