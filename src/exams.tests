@@ -1,6 +1,6 @@
 import server/scenarios
 import ./samples
-import ./scenes { admin, enroll, exam_json, now, with_server }
+import ./scenes { admin, enroll, exam_json, now, open_hall, with_server }
 
 with scenarios
 
@@ -41,5 +41,38 @@ test "an exam that couldn't be marked or sat is refused" {
     }
 
     expect teacher.get("/exams").int_at("exams.size") == 0
+  })
+}
+
+test "a teacher is shown the order that each version's papers have" {
+  with_server(() => {
+    hall = open_hall()
+    exam = hall.teacher.get("/exams/week-1")
+    for index, seat in ["a", "b", "c", "d"].map(id => hall.seat(id)) {
+      for question in 1..=3 {
+        expect exam.int_at("versions.{index}.questions.{seat.question_position(question) - 1}")
+          == question
+        options = "versions.{index}.options.{question - 1}"
+        for option in 1..=4 {
+          expect exam.int_at("{options}.{seat.option_position(question, option) - 1}") == option
+        }
+      }
+    }
+  })
+}
+
+test "exams are listed 200 at a time, with just their summaries" {
+  with_server(() => {
+    (teacher, starts_at) = (enroll("rao", "teacher"), now())
+    for number in 100..=300 {
+      _ = teacher.post("/exams", exam_json("e{number}", starts_at, samples.questions()))
+    }
+
+    page = teacher.get("/exams")
+    expect page.int_at("exams.size") == 200
+    expect teacher.get("/exams?from={page.text_at("next").percent_encode()}").body
+      == `{"exams":[{"id":"e300","title":"Mock e300",`
+        + "\"starts_at\":\"{starts_at}\",\"deadline\":\"{starts_at + 1h}\","
+        + `"question_count":3,"is_released":false}],"next":null}`
   })
 }

@@ -43,6 +43,43 @@ test "whatever fails, an acknowledged upload is kept, and one that's cut off is 
   })
 }
 
+test "each route refuses every role but its own" {
+  with_server(() => {
+    hall = open_hall()
+    asha = hall.seat("asha")
+    move_clock(1h)
+    _ = hall.release()
+    _ = enroll("spare", "student")
+
+    exam = "/exams/week-1"
+    for (role, client) in [
+      ("admin", admin()),
+      ("teacher", hall.teacher),
+      ("terminal", hall.desk),
+      ("student", asha.student),
+    ] {
+      for (allowed, reply) in [
+        ("admin", client.post("/accounts", "\{}")),
+        ("admin", client.post("/accounts/spare/token", "")),
+        ("admin", client.delete("/accounts/spare/token")),
+        ("admin teacher terminal student", client.get("/exams")),
+        ("teacher", client.post("/exams", "\{}")),
+        ("teacher", client.get(exam)),
+        ("teacher", client.get("{exam}/ranks")),
+        ("teacher", client.get("{exam}/statistics")),
+        ("teacher", client.get("{exam}/corrections")),
+        ("teacher", client.post("{exam}/corrections", "\{}")),
+        ("teacher", client.post("{exam}/release", "")),
+        ("teacher student", client.get("{exam}/results/asha")),
+        ("terminal", client.put(asha.path, "")),
+        ("terminal", client.post("{asha.path}/events", "\{}")),
+      ] {
+        expect (reply.status() != 403) == allowed.contains(role)
+      }
+    }
+  })
+}
+
 // Each customer is a student who has sat an exam of their own, whose results are out.
 fn set_up_student(name: Str) -> Customer {
   (teacher, desk) = (enroll("teacher-{name}", "teacher"), enroll("desk-{name}", "terminal"))

@@ -1,5 +1,8 @@
+import json
+import tasks
 import server/scenarios { power_loss, start }
-import ./scenes { enroll, open_hall, with_server }
+import ./samples
+import ./scenes { admin, enroll, exam_json, open_hall, with_server }
 
 with scenarios
 
@@ -46,5 +49,47 @@ test "an upload with an impossible event is refused whole" {
     }
 
     expect asha.hall.desk.post("{asha.path}/events", "\{\"events\":[{good}]}").int_at("added") == 1
+  })
+}
+
+test "a stamp is late by its instant, whatever its zone or its number of places" {
+  with_server(() => {
+    asha = open_hall().seat("asha")
+    exam = exam_json("week-2", asha.hall.starts_at, samples.questions())
+      .replace("{asha.hall.starts_at + 1h}", "2027-03-01T12:00:00Z")
+    _ = asha.hall.teacher.post("/exams", exam)
+    path = "/exams/week-2/sittings/asha"
+    _ = asha.hall.desk.put(path, "")
+    for (stamp, late) in [
+      ("2027-03-01T11:59:59.999999999Z", 0),
+      ("2027-03-01T17:29:59+05:30", 0),
+      ("0001-01-01T00:00:00Z", 0),
+      ("2027-03-01T17:30:00+05:30", 1),
+      ("2027-03-01T07:00:00-05:00", 1),
+      ("9999-12-31T23:59:59Z", 1),
+    ] {
+      event = "\{\"at\":\"{stamp}\",\"sequence\":1,\"kind\":\"clear\",\"question\":1}"
+      expect asha.hall.desk.post("{path}/events", "\{\"events\":[{event}]}").int_at("late") == late
+    }
+
+    length = json.decode<Moment>(`"2027-03-01T12:00:00Z"`) - asha.hall.starts_at
+    expect asha.hall.teacher.get("/exams/week-2/results/asha").int_at("time_ms") == length.ms()
+  })
+}
+
+test "an upload that races its token's revocation is kept just if it's acknowledged" {
+  with_server(() => {
+    asha = open_hall().seat("asha")
+    replies = simulate(only: [], () => tasks.map_index(2, index => {
+      if index == 0 {
+        admin().delete("/accounts/desk-1/token")
+      } else {
+        asha.upload([:answer(1, 1, 1)])
+      }
+    }))
+
+    score = asha.hall.teacher.get("/exams/week-1/ranks").json_at("ranks.0.score")
+    expect (replies[1].status(), score[..]) is (200, "4.00") | (401, "0.00")
+    expect replies[0].status() == 204 and asha.upload([:clear(2, 1)]).status() == 401
   })
 }
