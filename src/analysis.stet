@@ -166,8 +166,6 @@ proof fn dispute_follows_tally(found: Tally, strong: [Attempt], accepted: [Optio
   prove every option in 1..=found.chose.size {
     found.chose[option - 1] == strong.count(it => it.response == option)
   }
-
-  prove found.chose.all(count => count >= 0)
 }
 
 // What each figure means, in terms of the students' attempts alone.
@@ -200,16 +198,15 @@ pub fn analyze(attempts: [Attempt], key: Key, option_count: Size) -> Analysis {
   :accept(accepted) = key else return Analysis { everyone, strong, weak }
   if attempts.is_empty() { return Analysis { everyone, strong, weak } }
 
-  proof correct_counts_each_once(everyone, attempts, accepted)
+  // The code counts who was right from each tally, and the claim from the attempts themselves.
   proof correct_counts_each_once(strong, strong_attempts, accepted)
+  proof correct_counts_each_once(everyone, attempts, accepted)
   proof correct_counts_each_once(weak, weak_attempts, accepted)
   proof dispute_follows_tally(strong, strong_attempts, accepted)
   lead = strong.correct(accepted) * weak.students - weak.correct(accepted) * strong.students
   prove lead
     == count_right(strong_attempts, accepted) * weak_attempts.size
       - count_right(weak_attempts, accepted) * strong_attempts.size
-  prove strong.students * weak.students == strong_among(attempts).size * weak_among(attempts).size
-  prove strong.students * weak.students > 0
   Analysis {
     facility: share(everyone.correct(accepted), everyone.students),
     discrimination: share(lead, strong.students * weak.students),

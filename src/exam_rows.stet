@@ -80,8 +80,5 @@ proof fn walk_gives_all<K: store.SavedKey + Ordered, V: Copy + Owned, In: store.
   stored = all(table, exam_id)
   prove are_all(table, exam_id, stored)
   (a, b) = (seen.map(row => row.0), stored.map(row => row.0))
-  prove every key in a { b.has(key) }
-  prove every key in b { a.has(key) }
   same_members_sorted(a, b, (x, y) => x < y)
-  prove every i in 0..seen.size { seen[i].0 == a[i] and stored[i].0 == b[i] }
 }

@@ -13,10 +13,7 @@ proof fn range_has_each_once(size: Int, index: Int) {
   require size >= 0
   claim range_list(0, size).count_of(index) == Int(0 <= index < size)
 
-  if size > 0 {
-    range_has_each_once(size - 1, index)
-    prove range_list(0, size) == range_list(0, size - 1) + [size - 1]
-  }
+  if size > 0 { range_has_each_once(size - 1, index) }
 }
 
 // A total is the same in any order.
@@ -25,7 +22,6 @@ pub proof fn order_keeps_sum(order: Order, amount: fn(Int) -> Int) {
     == range_list(0, order.numbers.size).sum(amount)
 
   (indexes, all) = (order.numbers.map(number => number - 1), range_list(0, order.numbers.size))
-  prove order.numbers.all_distinct(number => number - 1)
   pigeonhole_in_range(order.numbers, number => number - 1, 0, order.numbers.size)
   prove every index in all { indexes.has(index) }
   prove every index in indexes { indexes.count_of(index) == 1 }
@@ -33,7 +29,6 @@ pub proof fn order_keeps_sum(order: Order, amount: fn(Int) -> Int) {
     range_has_each_once(all.size, index)
   }
 
-  prove is_permutation(indexes, all)
   permutation_sum(indexes, all, amount)
 }
 

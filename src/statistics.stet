@@ -105,7 +105,6 @@ fn Statistics.load(state: State, exam_id: Str) -> Statistics {
   var questions = List<QuestionReport>(), suspect_questions = List<Int>()
   for index in 0..exam.questions.size {
     invariant questions.size == index
-    invariant every at, it in questions { it.is_at(at, exam.value, cohort) }
     invariant suspect_questions
       == questions
         .filter(it => it.analysis.value.disputed_option is not none)

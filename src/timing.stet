@@ -48,7 +48,6 @@ pub fn time_spent(trails: [List<Event>], starts_at: Moment, deadline: Moment) ->
   steps = timeline(trails)
   var spent = List.filled(trails.size, 0), since: Int = starts_at.ms(), current: Int? = none
   for done, (at, _, index) in steps {
-    invariant spent.size == trails.size
     invariant if done == 0 {
       current is none and since == starts_at.ms()
     } else {
@@ -59,15 +58,12 @@ pub fn time_spent(trails: [List<Event>], starts_at: Moment, deadline: Moment) ->
       ms == time_on(question, steps[..done], starts_at, deadline)
     }
 
-    prove done == 0 or steps[done - 1].0 <= at
     until = Int(at.ms()).clamp(since, deadline.ms())
-    prove until == during(at, starts_at, deadline)
     if current is some(shown) { spent[shown] += until - since }
     since = until
     current = index
   }
 
-  prove steps[..steps.size] == steps
   spent
 }
 
@@ -78,12 +74,7 @@ fn timeline(trails: [List<Event>]) -> List<Step> {
   for index, events in trails {
     invariant steps == steps_of(trails, index)
 
-    for done, event in events {
-      invariant steps
-        == steps_of(trails, index) + events[..done].map(it => (it.at, it.sequence, index))
-
-      steps.push((event.at, event.sequence, index))
-    }
+    for event in events { steps.push((event.at, event.sequence, index)) }
   }
 
   steps.sort()
