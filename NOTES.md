@@ -35,19 +35,21 @@
 - A paper is handed out only from the start until the deadline. Versions are dealt in turn, and a
   student who moves to another terminal keeps theirs.
 - Everyone who was handed a paper is ranked, even with no answers. Absent students aren't.
-- Tied students share a rank, and the next ranks are skipped. A percentile is rounded down to seven
-  places.
+- Tied students share a rank and are listed by id, and the next ranks are skipped. A percentile is
+  rounded down to seven places.
 - For each question, the strong and weak groups are the top and bottom 27% by their score on the
   other questions. Each includes all who tie at its edge, so with many ties they can overlap.
 - Facility is the share of all candidates who were right. Discrimination is the share of the strong
   who were right, less that of the weak.
 - A key is suspect if more of the strong group chose one rejected option than chose accepted ones.
-  That's judged by the key in force, so a mistaken correction is flagged too.
+  That's judged by the key in force, so a mistaken correction is flagged too. If two such options
+  tie, the lower number is named.
 - A correction may be appended at any time, even after the release, and takes effect at once.
 - Teachers see all exams, keys and results at any time. The admin's own token shows no keys or
   results, but it can issue anyone's token.
 - Any event puts a student on its question until their next event. Only time between the start and
-  the deadline counts, and none after their last event.
+  the deadline counts, and none after their last event. If events on two questions tie in `at` and
+  `sequence`, the student ends up on the teacher's higher number.
 - A question earned nothing if its marks are zero or less, which includes a dropped one.
 - Topics are grouped by their exact spelling.
 - An exam can't be edited or deleted, and its deadline must be in the future when it's set.

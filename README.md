@@ -60,26 +60,61 @@ use the order that they wrote. A key is `{"accept":[2,3]}` (any one of those is 
 
 ## What's proved
 
+**Every route, including any that's added later,** keeps these. They're checked on each write too.
+- No event is removed, and corrections are only appended. An exam, a student's version and an
+  account's role never change. Results are only released from the deadline on, and for good.
+- Each stored response is what that question's stored events come to, starting from an empty store.
+
+**Sitting an exam**
+- A student gets a paper just while the exam is open and unreleased. It's their stored version, with
+  each question's own words, marks and penalty.
+- An upload stores each of its events under the question and option whose words the paper showed,
+  and stores no others. If its events are all possible and the sitting has room, recording them
+  isn't refused.
 - Of a question's events, only the last answer or clear before the deadline gives the response. Their
   order, repeats, views and late events make no difference.
-- On any version, an answer is translated to the question and option whose words the paper showed.
+
+**Results,** which are worked out from all of that exam's stored sittings and corrections:
 - A right answer earns the marks, a wrong one costs the penalty, a blank never costs anything, and a
   score is the sum. A question is marked by its latest correction, and a change of one key moves a
   score by just that question's difference.
-- Equal scores have equal ranks and percentiles, and a higher score is ahead in both.
-- The option that's named as disputed is one that the strong group chose most, and is never one that
-  the key accepts.
-- No time spent is negative, and a student's total is at most the exam's length.
+- Equal scores have equal ranks and percentiles, a higher score is ahead in both, and ranks go
+  1, 2, 2, 4.
+- A page of the ranking has the best first and nobody twice, each with their own name, version,
+  score, rank and percentile. A student's report gives the same score, rank and percentile.
+- A report's lines follow the student's paper. Each topic totals its own questions, the topics add
+  up to the score, and `unrewarded_ms` is the time on the questions that earned zero or less.
+- The time from each event to the next goes to the first one's question. None is negative, and a
+  student's total is at most the exam's length.
+- A student is strong for a question if fewer than 27% did better on the others, and weak if fewer
+  than 27% did worse. Facility and discrimination are as NOTES.md says, to the nearest thousandth.
+- A question is suspect just if more of the strong chose one rejected option than were right. The
+  option that's named is one that they chose most.
 
-Those are about the calculations. That the routes give them the right rows is only tested.
+**Secrets**
+- A paper, an upload's receipt and an exam's summary don't depend on any key or correction, and nor
+  does a refusal of one.
+- A student gets a report only if it's their own and it's been released. The refusal doesn't depend
+  on who sat the exam or what they did, or before the release on its keys or corrections.
 
-**Checked on every write:** no event is removed, each stored response is what its events come to,
-corrections are only appended, results aren't released early, and an exam, a student's version and
-an account's role never change.
+**Where the proofs stop.** Those about a reply cover the function that makes it from the stored
+rows, and the calls of it that return. They don't rule out a panic, or a leak through how long a
+reply takes. They take the store's word that it keeps and returns its rows.
 
-**Only tested:** who may call what, surviving crashes and races, choosing the strong and weak groups,
-discrimination, which question each second goes to, and the topic totals. The scripts in test/ run
-the largest inputs, and check a 1,000-student exam against a separate calculation.
+**Only tested**
+- That each handler passes its request to that function and sends the answer. The whole server's
+  receipts, rankings, statistics and reports are compared with a plain model's, over two exams.
+- Signing in, which roles may call which routes, and surviving crashes and races.
+- That keys don't leak in another way, as through the list of exams, another exam's report or a
+  series of requests, and that a student's own report doesn't show another's answers. Two servers
+  that differ only in the secret have to send outsiders the same bytes.
+- Which page of the ranking a student is on, and the order within a tie. Which of two actions wins
+  if they have the same time and sequence.
+- Dealing versions in turn, a receipt's counts, setting `changed_after_release`, and that an exam or
+  a correction is saved as it was posted.
+
+The scripts in test/ run the largest inputs, and check a 1,000-student exam against a separate
+calculation.
 
 With 10,000 students and 180 questions on four cores, the ranks or the statistics took 0.15 s. The
 server gave about 100 students' reports or took 2,000 single-event uploads a second, in 100 MB.
