@@ -34,7 +34,7 @@ pub fn current_scheme(state: State, exam_id: Str) -> List<Marking> {
 pub fn load_scores(state: State, exam_id: Str, scheme: [Marking]) -> List<Marks> {
   claim result.map(score => score.units) == totals(state, exam_id, scheme)
 
-  exam_rows.map(state.sittings, exam_id, (_, sitting) => scoring.score(scheme, sitting.responses))
+  exam_rows.map(state.sittings, exam_id, sitting => scoring.score(scheme, sitting.responses))
 }
 
 // Whether it has each of the exam's sittings once and no others, all scored by the keys in force.
@@ -54,9 +54,11 @@ pub fn Cohort.load(state: State, exam_id: Str) -> Cohort {
   claim if succeeds { result.is_of(state, exam_id) }
 
   scheme = current_scheme(state, exam_id)
-  candidates = exam_rows.map(state.sittings, exam_id, (id, sitting) => {
-    Candidate { id, sitting, score: scoring.score(scheme, sitting.responses) }
-  })
+  var candidates = List<Candidate>()
+  for (key, sitting) in take exam_rows.list(state.sittings, exam_id) {
+    score = scoring.score(scheme, sitting.responses)
+    candidates.push(Candidate { id: key.1, sitting, score })
+  }
 
   Cohort { scheme, candidates }
 }

@@ -9,14 +9,25 @@ pub spec fn all<K: store.SavedKey + Ordered, V: Copy + Owned, In: store.Place<V>
   table.entries().filter(row => row.0.0 == exam_id)
 }
 
-// Calls `f` with the rest of each row's key, and the row. It holds just one row at a time.
+pub fn list<K: store.SavedKey + Ordered, V: Copy + Owned, In: store.Place<V>>(
+  table: store.Table<(Text, K), V, In>,
+  exam_id: Str,
+) -> List<((Text, K), V)> {
+  claim identical(result, all(table, exam_id))
+
+  rows = table.all().under(exam_id).to_list()
+  proof walk_gives_all(table, exam_id, rows)
+  rows
+}
+
+// Calls `f` on each row. It holds just one at a time, and doesn't decode their keys.
 pub inline fn map<K: store.SavedKey + Ordered, V: Copy + Owned, In: store.Place<V>, T: Owned>(
   table: store.Table<(Text, K), V, In>,
   exam_id: Str,
-  f: fn(K, V) -> T,
+  f: fn(V) -> T,
 ) -> List<T> {
   claim result.size == all(table, exam_id).size
-  claim every index, row in all(table, exam_id) { identical(result[index], f(row.0.1, row.1)) }
+  claim every index, row in all(table, exam_id) { identical(result[index], f(row.1)) }
 
   var found = List<T>()
   spec var seen: List<((Text, K), V)> = []
@@ -36,11 +47,11 @@ pub inline fn map<K: store.SavedKey + Ordered, V: Copy + Owned, In: store.Place<
     }
 
     invariant found.size == seen.size
-    invariant every index, it in seen { identical(found[index], f(it.0.1, it.1)) }
+    invariant every index, it in seen { identical(found[index], f(it.1)) }
 
-    (key, value) = (row.key(), row.value())
-    found.push(f(key.1, value))
-    spec seen = seen + [(key, value)]
+    value = row.value()
+    found.push(f(value))
+    spec seen = seen + [(row.key(), value)]
   }
 
   proof walk_gives_all(table, exam_id, seen)

@@ -61,7 +61,7 @@ pub fn State.exam(self, id: Str) -> Frozen<Exam> {
 pub fn State.corrections_of(self, exam_id: Str) -> List<Correction> {
   claim result == exam_rows.all(@corrections, exam_id).map(row => row.1)
 
-  exam_rows.map(@corrections, exam_id, (_, correction) => correction)
+  exam_rows.map(@corrections, exam_id, correction => correction)
 }
 
 pub fn State.sitting(self, exam_id: Str, student_id: Str) -> Sitting {
