@@ -67,6 +67,17 @@ test "versions are dealt in turn, and a student keeps theirs at another terminal
   })
 }
 
+test "a student who moves to another terminal keeps their answers" {
+  with_server(() => {
+    asha = open_hall().seat("asha")
+    _ = asha.upload([:answer(1, 1, 1)])
+    spare = enroll("desk-2", "terminal")
+    expect spare.put(asha.path, "").status() == 200
+    _ = spare.post("{asha.path}/events", asha.upload_json([:answer(2, 2, 2)]))
+    expect asha.hall.ranks() == ["1 asha 8.00 100.0000000"]
+  })
+}
+
 test "two terminals that seat one student at once get the same version" {
   with_server(() => {
     desks = [open_hall().desk, enroll("desk-2", "terminal")]
