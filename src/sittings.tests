@@ -89,3 +89,19 @@ test "two terminals that seat one student at once get the same version" {
     expect versions == [1, 1]
   })
 }
+
+test "a seating that's retried under its idempotency key gives the time of the retry" {
+  with_server(() => {
+    desk = open_hall().desk.with_header("idempotency-key", "seat-asha-at-week-1")
+    _ = enroll("asha", "student")
+    path = "/exams/week-1/sittings/asha"
+    expect desk.put(path, "").status() == 200
+
+    move_clock(10m)
+    asked_at = now()
+    expect json.decode<Moment>(desk.put(path, "").json_at("now")) >= asked_at
+
+    move_clock(1h)
+    expect desk.put(path, "").status() == 409
+  })
+}
