@@ -23,6 +23,9 @@ pub data Paper is Json {
 }
 
 fn open(terminal: Terminal, request: Request, exam_id: Handle, student_id: Handle) -> Response {
+  // No reply is an earlier request's, whose time would be out of date.
+  claim if succeeds { seat returned _ }
+
   database.write(request, terminal.caller, (state, tx) => {
     http.json_of(200, seat(edit state, tx.user_id, exam_id, student_id, tx.now))
   })
@@ -41,6 +44,11 @@ pub fn seat(
     state.exams.row(exam_id) is some(stored)
       and state.version_given(exam_id, student_id) is some(version)
       and result.questions == paper.questions(stored.value, version)
+  }
+
+  // The terminal counts down from the present to the deadline that it will be scored by.
+  claim if succeeds {
+    result.now == now and state.exams.row(exam_id)?.deadline == result.deadline
   }
 
   // Nobody gets a paper early, late or once its keys are out, and any student does otherwise.

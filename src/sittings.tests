@@ -105,3 +105,26 @@ test "a seating that's retried under its idempotency key gives the time of the r
     expect desk.put(path, "").status() == 409
   })
 }
+
+type Minutes = Int where 0 <= it <= 40
+type RetryKey = first | second
+
+test "a terminal is told the present time, or is refused, however it repeats a seating" (
+  tries: List<(Minutes, RetryKey?)>,
+) {
+  with_server(() => {
+    hall = open_hall()
+    asha = hall.seat("asha")
+    for (minutes, key) in tries {
+      move_clock(1m * minutes)
+      asked_at = now()
+      paper = hall.desk.with_header("idempotency-key", key?.name else "").put(asha.path, "")
+      if asked_at < hall.starts_at + 1h {
+        expect asked_at <= json.decode<Moment>(paper.json_at("now")) <= now() + 1ms
+        expect paper.json_at("questions") == asha.paper.json_at("questions")
+      } else {
+        expect paper.text_at("error") == "not_open"
+      }
+    }
+  })
+}
