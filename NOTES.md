@@ -34,6 +34,8 @@
   and those that were late.
 - A paper is handed out only from the start until the deadline. Versions are dealt in turn, and a
   student who moves to another terminal keeps theirs.
+- A write that's repeated within a day under the same `idempotency-key` header isn't done again.
+  Seating ignores that header, so that a paper always has the present time.
 - Everyone who was handed a paper is ranked, even with no answers. Absent students aren't.
 - Tied students share a rank and are listed by id, and the next ranks are skipped. A percentile is
   rounded down to seven places.

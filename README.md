@@ -67,7 +67,8 @@ use the order that they wrote. A key is `{"accept":[2,3]}` (any one of those is 
 
 **Sitting an exam**
 - A student gets a paper just while the exam is open and unreleased. It's their stored version, with
-  each question's own words, marks and penalty.
+  each question's own words, marks and penalty. It's made afresh for each request, even a repeated
+  one, and has the exam's own deadline.
 - An upload stores each of its events under the question and option whose words the paper showed,
   and stores no others. If its events are all possible and the sitting has room, recording them
   isn't refused.

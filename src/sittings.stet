@@ -1,7 +1,7 @@
 // The routes that terminals call while students sit an exam.
 import error
 import json { Json }
-import server/http { Request, Response }
+import server/http
 import server/verbs { Verbs }
 import ./access { Terminal }
 import ./exam { Exam }
@@ -22,12 +22,15 @@ pub data Paper is Json {
   questions: List<ShownQuestion>,
 }
 
-fn open(terminal: Terminal, request: Request, exam_id: Handle, student_id: Handle) -> Response {
+// Seating is safe to repeat, so it doesn't use `database.write`, which can replay an old reply.
+fn open(terminal: Terminal, exam_id: Handle, student_id: Handle) -> Paper {
   // No reply is an earlier request's, whose time would be out of date.
-  claim if succeeds { seat returned _ }
+  claim if succeeds {
+    any seat(_, _, _, _, _) returned made { made == result }
+  }
 
-  database.write(request, terminal.caller, (state, tx) => {
-    http.json_of(200, seat(edit state, tx.user_id, exam_id, student_id, tx.now))
+  database.change(terminal.caller, (state, tx) => {
+    seat(edit state, tx.user_id, exam_id, student_id, tx.now)
   })
 }
 
