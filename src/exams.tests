@@ -1,4 +1,5 @@
 import server/scenarios
+import ./exam { Question }
 import ./samples
 import ./scenes { admin, enroll, exam_json, now, open_hall, with_server }
 
@@ -74,5 +75,14 @@ test "exams are listed 200 at a time, with just their summaries" {
       == `{"exams":[{"id":"e300","title":"Mock e300",`
         + "\"starts_at\":\"{starts_at}\",\"deadline\":\"{starts_at + 1h}\","
         + `"question_count":3,"is_released":false}],"next":null}`
+  })
+}
+
+test "an exam is refused if a question has the same option twice" {
+  with_server(() => {
+    var questions = samples.questions()
+    questions[1] = Question { ..questions[1], options: ["4 m", "2 m", "8 m", "2 m"] }
+    reply = enroll("rao", "teacher").post("/exams", exam_json("week-1", now(), questions))
+    expect reply.status() == 400 and reply.text_at("field") == "questions[1].options"
   })
 }
