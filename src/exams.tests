@@ -1,7 +1,8 @@
+import json
 import server/scenarios
-import ./exam { Question }
+import ./exam { Options, Question, Wording }
 import ./samples
-import ./scenes { admin, enroll, exam_json, now, open_hall, with_server }
+import ./scenes { admin, enroll, exam_json, Hall, now, open_hall, with_server }
 
 with scenarios
 
@@ -84,5 +85,50 @@ test "an exam is refused if a question has the same option twice" {
     questions[1] = Question { ..questions[1], options: ["4 m", "2 m", "8 m", "2 m"] }
     reply = enroll("rao", "teacher").post("/exams", exam_json("week-1", now(), questions))
     expect reply.status() == 400 and reply.text_at("field") == "questions[1].options"
+  })
+}
+
+// Capitals matter, as in a genotype, but a student can't see the spaces around an option.
+table Words | text: Str {
+  dominant  | "TT"
+  hybrid    | "Tt"
+  recessive | "tt"
+  tall      | "लंबा"
+}
+
+table Padding | text: Str {
+  bare        | ""
+  space       | " "
+  line        | "\n"
+  no_break    | "\u{a0}"
+}
+
+type DrawnOptions = List<(Words, Padding)> where 2 <= it.size <= 4
+
+test "in any exam that's set, choosing the key's words earns its marks on every version" (
+  drawn: DrawnOptions,
+) {
+  with_server(() => {
+    options: Options = drawn.map(((words, pad)) => Wording("{pad.text}{words.text}{pad.text}"))
+    question = Question { ..samples.question(1, "Genetics", 1), options }
+    (teacher, desk) = (enroll("rao", "teacher"), enroll("desk-1", "terminal"))
+    hall = Hall { exam_id: "week-1", teacher, desk, starts_at: now() }
+    reply = teacher.post("/exams", exam_json(hall.exam_id, hall.starts_at, [question]))
+    if reply.status() != 201 {
+      expect reply.status() == 400 and Set.of(drawn.map(it => it.0)).size < drawn.size
+      return
+    }
+
+    for id in ["a", "b", "c", "d"] {
+      seat = hall.seat(id)
+      shown = json.decode<List<Text>>(seat.paper.json_at("questions.0.options"))
+      for index, option in shown {
+        if not option.contains(drawn[0].0.text) { continue }
+        event = "\{\"at\":\"{now()}\",\"sequence\":{index},\"kind\":\"answer\","
+          + "\"question\":1,\"option\":{index + 1}}"
+        _ = desk.post("{seat.path}/events", "\{\"events\":[{event}]}")
+        expect teacher.get("/exams/week-1/results/{id}").json_at("score") == "4.00"
+      }
+    }
   })
 }
