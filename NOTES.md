@@ -55,6 +55,8 @@
 - A question earned nothing if its marks are zero or less, which includes a dropped one.
 - Topics are grouped by their exact spelling.
 - An exam can't be edited or deleted, and its deadline must be in the future when it's set.
+- A new exam is refused if two options of a question are the same, apart from the spaces around
+  them. Capitals count as a difference.
 - An id is 1 to 64 of a-z, 0-9 and -. An exam has up to 500 questions of 2 to 10 options, 50
   versions, 2,000 corrections and 4 MiB. Marks and penalties go up to 1,000, with two decimal places.
   An upload is up to 1 MiB, and a sitting has up to 100,000 events.

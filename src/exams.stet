@@ -2,6 +2,7 @@
 import error
 import json { Json }
 import random
+import unicode
 import server/http { Request, Response, SignedIn }
 import server/verbs { Verbs }
 import ./access { Teacher }
@@ -55,12 +56,24 @@ fn shuffled_versions(questions: Questions, count: VersionCount) -> List<Version>
   versions
 }
 
+// Once they're shuffled, only its words tell a student which option is which. This isn't a rule of
+// Question, because a saved exam has to stay readable even if it breaks it.
+fn require_distinct_options(questions: Questions) {
+  for index, question in questions {
+    wordings = Set.of(question.options.map(option => Text(unicode.trim(option))))
+    if wordings.size < question.options.size {
+      fail error.with_field(error.bad_request("must all differ"), "questions[{index}].options")
+    }
+  }
+}
+
 fn create(teacher: Teacher, request: Request, new: NewExam) -> Response {
   NewExam { id, title, starts_at, deadline, questions, .. } = new
   if deadline <= starts_at {
     fail error.with_field(error.bad_request("must be after starts_at"), "deadline")
   }
 
+  require_distinct_options(questions)
   versions = shuffled_versions(questions, new.versions)
   exam = Frozen.of(Exam { title, starts_at, deadline, questions, versions })
   database.write(request, teacher.caller, (state, tx) => {

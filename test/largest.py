@@ -9,7 +9,7 @@ START = int(time.time()) * 1000
 
 with running():
     teacher, desk = enroll("rao", "teacher"), enroll("desk", "terminal")
-    question = {"topic": "t" * 300, "text": "q" * 5_000, "options": ["o" * 290] * 10,
+    question = {"topic": "t" * 300, "text": "q" * 5_000, "options": [str(n) * 290 for n in range(10)],
                 "key": {"accept": list(range(1, 11))}, "marks": 1000, "penalty": 1000}
     exam = {"id": "big", "title": "Big", "starts_at": stamp(START), "deadline": stamp(START + 3600_000),
             "questions": [question] * 500, "versions": 50}
