@@ -70,8 +70,10 @@ use the order that they wrote. A key is `{"accept":[2,3]}` (any one of those is 
   each question's own words, marks and penalty. It's made afresh for each request, even a repeated
   one, and has the exam's own deadline.
 - An upload stores each of its events under the question and option whose words the paper showed,
-  and stores no others. If its events are all possible and the sitting has room, recording them
-  isn't refused.
+  and stores no others.
+- An upload is refused unless its terminal seated the student. From one that did, it's accepted if
+  its events are all possible and the sitting has room. Seating a student again shuts out no earlier
+  terminal. Any terminal may seat any student, so this doesn't stop a dishonest one (see NOTES.md).
 - Of a question's events, only the last answer or clear before the deadline gives the response. Their
   order, repeats, views and late events make no difference.
 
@@ -111,8 +113,9 @@ reply takes. They take the store's word that it keeps and returns its rows.
   that differ only in the secret have to send outsiders the same bytes.
 - Which page of the ranking a student is on, and the order within a tie. Which of two actions wins
   if they have the same time and sequence.
-- Dealing versions in turn, a receipt's counts, setting `changed_after_release`, and that an exam or
-  a correction is saved as it was posted.
+- Dealing versions in turn, a receipt's counts, that a repeated event takes up no room in a sitting,
+  setting `changed_after_release`, and that an exam or a correction is saved as it was posted.
+- That no question of a new exam has two options that read alike.
 
 The scripts in test/ run the largest inputs, and check a 1,000-student exam against a separate
 calculation.

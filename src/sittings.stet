@@ -54,6 +54,18 @@ pub fn seat(
     result.now == now and state.exams.row(exam_id)?.deadline == result.deadline
   }
 
+  // This terminal may now upload for the student. So may their earlier ones, which could still hold
+  // answers, and nobody else gains that right.
+  claim if succeeds {
+    every key: (Text, Text) {
+      every id: Text {
+        state.is_seated_at(key, id)
+          == ((old state).is_seated_at(key, id)
+            or (key.0 == exam_id and key.1 == student_id and id == terminal_id))
+      }
+    }
+  }
+
   // Nobody gets a paper early, late or once its keys are out, and any student does otherwise.
   claim succeeds
     == (state.accounts.row(student_id)?.role == :student

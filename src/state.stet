@@ -73,6 +73,11 @@ pub spec fn State.version_given(self, exam_id: Str, student_id: Str) -> Version?
   exam.versions.get(sitting.version - 1)
 }
 
+// Whether this terminal has been given the paper of the sitting with this key.
+pub spec fn State.is_seated_at(self, key: (Text, Text), terminal_id: Str) -> Bool {
+  @sittings.row(key) is some(sitting) and sitting.terminals.has(terminal_id)
+}
+
 pub spec fn has_event(trails: Trails, key: (Text, Text, Int), event: Event) -> Bool {
   trails.row(key) is some(trail) and trail.events.has(event)
 }

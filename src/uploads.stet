@@ -272,6 +272,11 @@ fn record(edit state: State, exam_id: Str, student_id: Str, posted: [PostedEvent
 
   claim if succeeds and (old state).is_valid() { state.is_valid() }
 
+  // Only the events that were added use up the sitting's room.
+  claim if succeeds and (old state).sittings.row((exam_id, student_id)) is some(before) {
+    state.sittings.row((exam_id, student_id))?.event_count == before.event_count + result
+  }
+
   // However late it is, an upload of possible events is only refused if the sitting is full.
   claim if is_acceptable(old state, exam_id, student_id, posted) { succeeds }
 
@@ -320,6 +325,16 @@ pub fn receive(
 ) -> Receipt {
   claim if succeeds {
     has_recorded(old state, state, exam_id, student_id, body.events)
+  }
+
+  // A terminal that didn't seat the student is always refused, and one that did needs nothing more.
+  claim if succeeds {
+    (old state).is_seated_at((exam_id, student_id), terminal.caller.id)
+  }
+
+  claim if (old state).is_seated_at((exam_id, student_id), terminal.caller.id)
+      and is_acceptable(old state, exam_id, student_id, body.events) {
+    succeeds
   }
 
   terminal.require_seated(state.sitting(exam_id, student_id))
