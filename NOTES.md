@@ -1,11 +1,37 @@
 # Notes
 
 ## Open questions about the spec
+- **May any terminal take over any student?** Here it may, just by asking for their paper during the
+  exam. So one stolen terminal token can clear anyone's answers, or seat absent students, which
+  raises others' percentiles. Teachers can't see which terminals spoke for a student. The
+  alternative is to need the student's token to seat them, or a teacher's consent to move them.
 - **May an upload arrive too late to count?** The spec says that the order of uploads doesn't
-  matter, so no: an action that's stamped before the deadline is scored whenever it arrives. That
-  trusts the terminals' clocks and keys. So only a terminal that gave a student their paper may
-  upload for them, and the ranking marks a student whose responses changed after the results were
-  released.
+  matter, so no: an action that's stamped before the deadline is scored whenever it arrives. So a
+  terminal can backdate right answers once the keys are out. The ranking marks a student whose
+  responses changed after the release, but not between the deadline and the release. The
+  alternative is to close uploads at the release.
+- **How far is a terminal's clock trusted?** Here, fully. If it's set back, an answer can beat the
+  one that replaced it. If it's slow, the student gets extra time. If it sends Indian time as UTC,
+  all its answers are late, and only its receipts say so. The alternative is to flag or refuse
+  stamps that are before the start or ahead of the server's clock.
+- **May options such as "None of the above" or "Both (1) and (2)" stay in place?** Here every option
+  is shuffled, so those lose their meaning, and teachers have to spell them out. The alternative is
+  a setting that keeps a question's order of options.
+- **Does time after a student's last event count?** Here it doesn't, since they may have left. So
+  twenty minutes stuck on the last question show as none, unless the terminal posts a closing view.
+  The alternative is to count up to the deadline, or to an event for handing in.
+- **How strong a dispute makes a key suspect?** Here one rejected option has to beat the key among
+  the strong. So a split of 51 for the key and 49 for a rival isn't flagged, and one wrong answer
+  among 99 blanks is. The alternative is a threshold on the rival's share.
+- **May an exam be edited?** Here it can't, so a power cut can't extend a deadline, a mistyped year
+  holds back the release, and "Optics" and "optics" stay two topics. The alternative is to allow
+  edits before the start, and a later deadline.
+- **How many students must get their reports at once?** Each report rescores the whole exam. On four
+  cores, 10,000 students who asked within a minute each waited under 0.3 s. Within ten seconds, half
+  waited over 17 s, and 7% got 503. The alternative is to cache or store the scores.
+- **Is 100,000 events a sitting too generous?** An upload rewrites all of its question's events. A
+  broken terminal with 90,000 on one question cut the others from 10,000 uploads a second to 500,
+  though none waited over 50 ms. The alternative is a lower limit, or one for each question.
 - **Is a view an action that replaces an answer?** Here it isn't. Only an answer or a clear does.
 - **Which percentile?** The one that India's National Testing Agency uses: the share of those who
   sat the exam whose score is the same or lower.
