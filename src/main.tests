@@ -4,7 +4,7 @@ import server/access_test { Customer }
 import server/request_search
 import server/scenarios { move_clock, Reply }
 import ./samples
-import ./scenes { admin, enroll, exam_json, now, open_hall, Seat, with_server }
+import ./scenes { admin, enroll, exam_json, now, open_hall, Seat, signed_in_at, with_server }
 
 with scenarios
 
@@ -71,7 +71,7 @@ test "each route refuses every role but its own" {
         ("teacher", client.post("{exam}/corrections", "\{}")),
         ("teacher", client.post("{exam}/release", "")),
         ("teacher student", client.get("{exam}/results/asha")),
-        ("terminal", client.put(asha.path, "")),
+        ("terminal", signed_in_at(client, asha.student).put(asha.path, "")),
         ("terminal", client.post("{asha.path}/events", "\{}")),
       ] {
         expect (reply.status() != 403) == allowed.contains(role)
@@ -82,8 +82,8 @@ test "each route refuses every role but its own" {
 
 // Each customer is a student who has sat an exam of their own, whose results are out.
 fn set_up_student(name: Str) -> Customer {
-  (teacher, desk) = (enroll("teacher-{name}", "teacher"), enroll("desk-{name}", "terminal"))
-  student = enroll(name, "student")
+  (teacher, student) = (enroll("teacher-{name}", "teacher"), enroll(name, "student"))
+  desk = signed_in_at(enroll("desk-{name}", "terminal"), student)
   _ = enroll("spare-{name}", "student")
   _ = admin().post("/accounts/spare-{name}/token", "")
   _ = admin().delete("/accounts/spare-{name}/token")

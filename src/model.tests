@@ -5,7 +5,7 @@ import server/scenarios { move_clock, power_loss, start, TestClient }
 import ./exam { Key, OptionNumber }
 import ./plain_exam { PlainExam, Sitter }
 import ./samples
-import ./scenes { Act, enroll, Hall, open_hall, Seat, with_server }
+import ./scenes { Act, enroll, Hall, open_hall, Seat, signed_in_at, with_server }
 
 with scenarios
 
@@ -34,7 +34,7 @@ fn Pair.option(self, question: Question, choice: Choice) -> OptionNumber {
 // Seats the student, unless they've been seated already or it's too late.
 fn Pair.seat(edit self, id: Str, student: TestClient, is_over: Bool) {
   path = "/exams/{@hall.exam_id}/sittings/{id}"
-  paper = @hall.desk.put(path, "")
+  paper = signed_in_at(@hall.desk, student).put(path, "")
   expect paper.status() == if is_over { 409 } else { 200 }
   if is_over or @model.sitters.any(it => it.id == id) { return }
 

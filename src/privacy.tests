@@ -4,7 +4,7 @@
 import server/scenarios { anonymous, move_clock, Reply, TestClient }
 import server/two_worlds
 import ./samples
-import ./scenes { admin, enroll, exam_json, now, open_hall, with_server }
+import ./scenes { admin, enroll, exam_json, now, open_hall, signed_in_at, with_server }
 
 with scenarios
 
@@ -44,7 +44,8 @@ test "only teachers can tell what an unreleased exam's keys or corrections are" 
     expect hall.release().status() == 204
 
     (teacher, starts_at) = (hall.teacher, now())
-    outsiders = [asha.student, hall.desk, admin(), anonymous()]
+    desk = signed_in_at(hall.desk, asha.student)
+    outsiders = [asha.student, desk, admin(), anonymous()]
     usual: List<Key> = [:accept([1]), :accept([2]), :accept([3])]
     match hidden {
       :first_keys => _ = worlds.secretly_either(
@@ -59,7 +60,7 @@ test "only teachers can tell what an unreleased exam's keys or corrections are" 
       }
     }
 
-    try_every_answer(hall.desk, "/exams/week-2/sittings/asha", starts_at)
+    try_every_answer(desk, "/exams/week-2/sittings/asha", starts_at)
     if is_over { move_clock(2h) }
     expect asha.student.get("/exams/week-1/results/asha").status() == 200
     expect asha.student.get("/exams/week-2/results/asha").status() == 403

@@ -1,6 +1,6 @@
 import server/scenarios { move_clock }
 import ./samples
-import ./scenes { enroll, exam_json, now, open_hall, with_server }
+import ./scenes { enroll, exam_json, now, open_hall, signed_in_at, with_server }
 
 with scenarios
 
@@ -43,8 +43,8 @@ test "one exam's students aren't ranked in another" {
     hall = open_hall()
     _ = hall.teacher.post("/exams", exam_json("week-10", now(), samples.questions()))
     _ = hall.seat("asha")
-    _ = enroll("bala", "student")
-    expect hall.desk.put("/exams/week-10/sittings/bala", "").int_at("version") == 1
+    desk = signed_in_at(hall.desk, enroll("bala", "student"))
+    expect desk.put("/exams/week-10/sittings/bala", "").int_at("version") == 1
     expect hall.ranks() == ["1 asha 0.00 100.0000000"]
   })
 }

@@ -1,5 +1,5 @@
 import server/scenarios { move_clock }
-import ./scenes { admin, open_hall, Seat, with_server }
+import ./scenes { admin, open_hall, signed_in_at, Seat, with_server }
 
 with scenarios
 
@@ -68,7 +68,7 @@ test "a student sees their own results once they're released, and nobody else's"
     for other in [bala.student, hall.desk, admin()] { expect other.get(path).status() == 403 }
 
     move_clock(-30m)
-    expect hall.desk.put(asha.path, "").text_at("error") == "not_open"
+    expect signed_in_at(hall.desk, asha.student).put(asha.path, "").text_at("error") == "not_open"
   })
 }
 

@@ -26,6 +26,17 @@ pub fn create_account(id: Str, role: Str) -> Reply {
 
 pub fn enroll(id: Str, role: Str) -> TestClient { as_user(id).with_login(create_account(id, role)) }
 
+pub fn token_of(client: TestClient) -> Text {
+  header =
+    client.headers.first_where(it => it.0 == "authorization") else panic("they have no token")
+  header.1.trim_prefix("Bearer ")
+}
+
+// The terminal, with this student signed in at it.
+pub fn signed_in_at(desk: TestClient, student: TestClient) -> TestClient {
+  desk.with_header("student-token", token_of(student))
+}
+
 pub fn now() -> Moment { Moment.from_ms(checkpoint().at) }
 
 // The body of a request for an exam that lasts an hour.
@@ -58,7 +69,7 @@ pub data Seat { hall: Hall, student: TestClient, path: Text, paper: Reply }
 
 pub fn Hall.seat(self, id: Str) -> Seat {
   (student, path) = (enroll(id, "student"), "/exams/{@exam_id}/sittings/{id}")
-  Seat { hall: self, student, path, paper: @desk.put(path, "") }
+  Seat { hall: self, student, path, paper: signed_in_at(@desk, student).put(path, "") }
 }
 
 // An event's time is in seconds from the start, and it's in the teacher's numbers.

@@ -1,21 +1,24 @@
 import json
 import tasks
-import server/scenarios { kill, move_clock, start, wait }
+import server/scenarios { as_user, kill, move_clock, Reply, start, wait }
 import ./samples
-import ./scenes { enroll, exam_json, now, open_hall, with_server }
+import ./scenes { admin, enroll, exam_json, now, open_hall, signed_in_at, token_of, with_server }
 
 with scenarios
 
 test "a paper is handed out only during the exam, to a terminal, for a student" {
   with_server(() => {
-    (teacher, desk) = (enroll("rao", "teacher"), enroll("desk-1", "terminal"))
-    asha = enroll("asha", "student")
+    (teacher, asha) = (enroll("rao", "teacher"), enroll("asha", "student"))
+    desk = signed_in_at(enroll("desk-1", "terminal"), asha)
     _ = teacher.post("/exams", exam_json("week-1", now() + 1m, samples.questions()))
     path = "/exams/week-1/sittings/asha"
     expect desk.put(path, "").text_at("error") == "not_open"
 
     wait(1m)
-    expect asha.put(path, "").status() == 403 and teacher.put(path, "").status() == 403
+    for other in [asha, teacher] {
+      expect signed_in_at(other, asha).put(path, "").status() == 403
+    }
+
     expect desk.put("/exams/week-1/sittings/rao", "").status() == 404
     expect desk.put("/exams/week-1/sittings/nobody", "").status() == 404
     paper = desk.put(path, "")
@@ -56,13 +59,14 @@ test "a paper has each question's words, marks and penalty, and nothing else" {
 test "versions are dealt in turn, and a student keeps theirs at another terminal" {
   with_server(() => {
     hall = open_hall()
-    papers = ["a", "b", "c", "d", "e"].map(id => hall.seat(id).paper)
+    seats = ["a", "b", "c", "d", "e"].map(id => hall.seat(id))
+    papers = seats.map(seat => seat.paper)
     expect papers.map(paper => paper.int_at("version")) == [1, 2, 3, 4, 1]
     expect papers[0].json_at("questions") != papers[1].json_at("questions")
 
     kill()
     start([])
-    again = enroll("desk-2", "terminal").put("/exams/week-1/sittings/b", "")
+    again = signed_in_at(enroll("desk-2", "terminal"), seats[1].student).put(seats[1].path, "")
     expect again.json_at("questions") == papers[1].json_at("questions")
   })
 }
@@ -72,7 +76,7 @@ test "a student who moves to another terminal keeps their answers" {
     asha = open_hall().seat("asha")
     _ = asha.upload([:answer(1, 1, 1)])
     spare = enroll("desk-2", "terminal")
-    expect spare.put(asha.path, "").status() == 200
+    expect signed_in_at(spare, asha.student).put(asha.path, "").status() == 200
     _ = spare.post("{asha.path}/events", asha.upload_json([:answer(2, 2, 2)]))
     expect asha.hall.ranks() == ["1 asha 8.00 100.0000000"]
   })
@@ -80,8 +84,8 @@ test "a student who moves to another terminal keeps their answers" {
 
 test "two terminals that seat one student at once get the same version" {
   with_server(() => {
-    desks = [open_hall().desk, enroll("desk-2", "terminal")]
-    _ = enroll("asha", "student")
+    asha = enroll("asha", "student")
+    desks = [open_hall().desk, enroll("desk-2", "terminal")].map(desk => signed_in_at(desk, asha))
     versions = simulate(only: [], () => {
       tasks.map(desks, desk => desk.put("/exams/week-1/sittings/asha", "").int_at("version"))
     })
@@ -92,8 +96,8 @@ test "two terminals that seat one student at once get the same version" {
 
 test "a seating that's retried under its idempotency key gives the time of the retry" {
   with_server(() => {
-    desk = open_hall().desk.with_header("idempotency-key", "seat-asha-at-week-1")
-    _ = enroll("asha", "student")
+    desk = signed_in_at(open_hall().desk, enroll("asha", "student"))
+      .with_header("idempotency-key", "seat-asha-at-week-1")
     path = "/exams/week-1/sittings/asha"
     expect desk.put(path, "").status() == 200
 
@@ -115,10 +119,11 @@ test "a terminal is told the present time, or is refused, however it repeats a s
   with_server(() => {
     hall = open_hall()
     asha = hall.seat("asha")
+    desk = signed_in_at(hall.desk, asha.student)
     for (minutes, key) in tries {
       move_clock(1m * minutes)
       asked_at = now()
-      paper = hall.desk.with_header("idempotency-key", key?.name else "").put(asha.path, "")
+      paper = desk.with_header("idempotency-key", key?.name else "").put(asha.path, "")
       if asked_at < hall.starts_at + 1h {
         expect asked_at <= json.decode<Moment>(paper.json_at("now")) <= now() + 1ms
         expect paper.json_at("questions") == asha.paper.json_at("questions")
@@ -126,5 +131,70 @@ test "a terminal is told the present time, or is refused, however it repeats a s
         expect paper.text_at("error") == "not_open"
       }
     }
+  })
+}
+
+fn is_wrong_token(reply: Reply) -> Bool {
+  reply.status() == 403
+    and reply.text_at("error") == "wrong_student_token"
+    and not reply.contains("Question")
+}
+
+test "a terminal can't take a student over unless they sign in there" {
+  with_server(() => {
+    hall = open_hall()
+    (asha, spare) = (hall.seat("asha"), enroll("desk-2", "terminal"))
+    _ = asha.upload([:answer(1, 1, 1), :answer(2, 2, 2), :answer(3, 3, 3)])
+    expect is_wrong_token(spare.put(asha.path, ""))
+    for other in [enroll("bala", "student"), hall.teacher, admin(), spare] {
+      expect is_wrong_token(signed_in_at(spare, other).put(asha.path, ""))
+    }
+
+    events = "{asha.path}/events"
+    wipe = spare.post(events, asha.upload_json([:clear(4, 1), :clear(5, 2), :clear(6, 3)]))
+    expect wipe.status() == 403 and wipe.text_at("error") == "other_terminal"
+    expect hall.ranks() == ["1 asha 12.00 100.0000000"]
+
+    paper = signed_in_at(spare, asha.student).put(asha.path, "")
+    expect paper.int_at("version") == asha.paper.int_at("version")
+    expect spare.post(events, asha.upload_json([:clear(7, 1)])).status() == 200
+    expect hall.ranks() == ["1 asha 8.00 100.0000000"]
+    expect asha.upload([:view(8, 2)]).int_at("added") == 1
+  })
+}
+
+test "an absent student can't be seated, and the token is checked after the ids and before the time" {
+  with_server(() => {
+    hall = open_hall()
+    (bala, path) = (enroll("bala", "student"), "/exams/week-1/sittings/bala")
+    with_asha = signed_in_at(hall.desk, enroll("asha", "student"))
+    expect is_wrong_token(with_asha.put(path, ""))
+    expect hall.teacher.get("/exams/week-1/ranks").int_at("candidates") == 0
+    expect hall.seat("chitra").paper.int_at("version") == 1
+    for desk in [hall.desk, with_asha] {
+      expect desk.put("/exams/week-1/sittings/nobody", "").status() == 404
+      expect desk.put("/exams/week-2/sittings/bala", "").status() == 404
+    }
+
+    move_clock(1h)
+    too_late = signed_in_at(hall.desk, bala).put(path, "")
+    expect too_late.status() == 409 and too_late.text_at("error") == "not_open"
+    expect is_wrong_token(hall.desk.put(path, ""))
+  })
+}
+
+test "a replaced or revoked token seats nobody, but the student's terminal may still upload" {
+  with_server(() => {
+    hall = open_hall()
+    asha = hall.seat("asha")
+    renewed = as_user("asha").with_login(admin().post("/accounts/asha/token", ""))
+    expect is_wrong_token(signed_in_at(hall.desk, asha.student).put(asha.path, ""))
+    expect signed_in_at(hall.desk, renewed).put(asha.path, "").status() == 200
+
+    expect admin().delete("/accounts/asha/token").status() == 204
+    expect is_wrong_token(signed_in_at(hall.desk, renewed).put(asha.path, ""))
+    expect is_wrong_token(hall.desk.put(asha.path, ""))
+    expect asha.upload([:answer(1, 1, 1)]).status() == 200
+    expect hall.ranks() == ["1 asha 4.00 100.0000000"]
   })
 }

@@ -2,7 +2,7 @@ import json
 import tasks
 import server/scenarios { power_loss, start }
 import ./samples
-import ./scenes { admin, enroll, exam_json, open_hall, with_server }
+import ./scenes { admin, enroll, exam_json, open_hall, signed_in_at, with_server }
 
 with scenarios
 
@@ -26,7 +26,7 @@ test "only a terminal that seated the student may upload for them" {
 
     spare = enroll("desk-2", "terminal")
     expect spare.post(path, body).text_at("error") == "other_terminal"
-    _ = spare.put(asha.path, "")
+    _ = signed_in_at(spare, asha.student).put(asha.path, "")
     expect spare.post(path, body).int_at("added") == 1
     expect asha.hall.desk.post(path, body).int_at("added") == 0
   })
@@ -59,7 +59,7 @@ test "a stamp is late by its instant, whatever its zone or its number of places"
       .replace("{asha.hall.starts_at + 1h}", "2027-03-01T12:00:00Z")
     _ = asha.hall.teacher.post("/exams", exam)
     path = "/exams/week-2/sittings/asha"
-    _ = asha.hall.desk.put(path, "")
+    _ = signed_in_at(asha.hall.desk, asha.student).put(path, "")
     for (stamp, late) in [
       ("2027-03-01T11:59:59.999999999Z", 0),
       ("2027-03-01T17:29:59+05:30", 0),

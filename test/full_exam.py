@@ -4,7 +4,7 @@ ranks, statistics and reports against a plain calculation. STUDENTS sets how man
 import concurrent.futures, fractions, os, random, sys, time
 
 sys.dont_write_bytecode = True
-from support.service import call, enroll, running, stamp, timed
+from support.service import call, enroll, running, seat, stamp, timed
 
 STUDENTS, QUESTIONS = int(os.environ.get("STUDENTS", 1000)), 180
 START = int(time.time()) * 1000
@@ -18,14 +18,14 @@ def sit(student):
     """Returns the student's final responses, and their milliseconds on each question."""
     rng = random.Random(student)
     ability = rng.uniform(0.2, 0.95)
-    enroll(f"s{student}", "student")
+    token = enroll(f"s{student}", "student")
     path = f"/exams/mock/sittings/s{student}"
     responses, spent, events, now = [None] * QUESTIONS, [0] * QUESTIONS, [], START
 
     def post(at, kind, **more):
         events.append(dict(at=stamp(at), sequence=len(events), kind=kind, question=position, **more))
 
-    for position, shown in enumerate(call(desk, "PUT", path)["questions"], 1):
+    for position, shown in enumerate(seat(desk, token, path)["questions"], 1):
         index = int(shown["text"])
         post(now, "view")
         spent[index] = rng.randint(2_000, 50_000)

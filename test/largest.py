@@ -3,7 +3,7 @@
 import sys, time
 
 sys.dont_write_bytecode = True
-from support.service import call, enroll, running, stamp, timed
+from support.service import call, enroll, running, seat, stamp, timed
 
 START = int(time.time()) * 1000
 
@@ -18,9 +18,8 @@ with running():
         assert len(call(teacher, "GET", "/exams/big")["versions"]) == 50
 
     for student, spread in [("on-one", 1), ("on-all", 500)]:
-        enroll(student, "student")
         path = f"/exams/big/sittings/{student}"
-        call(desk, "PUT", path)
+        seat(desk, enroll(student, "student"), path)
 
         def upload(numbers, status=200):
             events = [{"at": stamp(START + n), "sequence": n, "kind": "answer", "question": n % spread + 1,

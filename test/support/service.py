@@ -20,10 +20,10 @@ def running():
         server.wait()
 
 
-def call(token, method, path, body=None, status=200):
+def call(token, method, path, body=None, status=200, more_headers={}):
     if not hasattr(connections, "own"):
         connections.own = http.client.HTTPConnection("127.0.0.1", int(os.environ["PORT"]), timeout=120)
-    headers = {"authorization": f"Bearer {token}", "content-type": "application/json"}
+    headers = {"authorization": f"Bearer {token}", "content-type": "application/json", **more_headers}
     connections.own.request(method, path, body and json.dumps(body).encode(), headers)
     reply = connections.own.getresponse()
     text = reply.read()
@@ -33,6 +33,11 @@ def call(token, method, path, body=None, status=200):
 
 def enroll(id, role):
     return call(ADMIN, "POST", "/accounts", {"id": id, "name": id, "role": role}, 201)["token"]
+
+
+def seat(desk, student, path):
+    """Signs in with the student's token at this terminal, and returns their paper."""
+    return call(desk, "PUT", path, more_headers={"student-token": student})
 
 
 def stamp(ms):
