@@ -1,10 +1,6 @@
 # Notes
 
 ## Open questions about the spec
-- **May any terminal take over any student?** Here it may, just by asking for their paper during the
-  exam. So one stolen terminal token can clear anyone's answers, or seat absent students, which
-  raises others' percentiles. Teachers can't see which terminals spoke for a student. The
-  alternative is to need the student's token to seat them, or a teacher's consent to move them.
 - **May an upload arrive too late to count?** The spec says that the order of uploads doesn't
   matter, so no: an action that's stamped before the deadline is scored whenever it arrives. So a
   terminal can backdate right answers once the keys are out. The ranking marks a student whose
@@ -50,6 +46,8 @@
 5. Corrections are only ever appended. An exam, and the version that I was given, never change.
 6. No student or terminal sees a key before the results are released, and no student sees another's
    results.
+7. No terminal newly gets my paper, or the right to answer for me, unless I sign in there. The token
+   that I sign in with is never saved, logged or sent back.
 
 ## Other rules
 - An action stamped exactly at the deadline is late. One stamped before the start counts.
@@ -60,6 +58,11 @@
   and those that were late.
 - A paper is handed out only from the start until the deadline. Versions are dealt in turn, and a
   student who moves to another terminal keeps theirs.
+- Every seating, even a repeated one, needs the student's current token. It's checked after the 404s
+  for an unknown exam or student, and before `not_open`. A `student-token` header that's sent twice
+  is a malformed request, and gets 400.
+- A terminal that has seated a student may go on uploading for them, even once they've moved or
+  their token has been replaced or revoked.
 - A write that's repeated within a day under the same `idempotency-key` header isn't done again.
   Seating ignores that header, so that a paper always has the present time.
 - Everyone who was handed a paper is ranked, even with no answers. Absent students aren't.

@@ -26,7 +26,8 @@ reached by a domain name, list that in `HOSTS`. This session sits a one-question
     call $RAO POST /exams '{"id":"week-1","title":"Week 1","starts_at":"'$(at 0)'","deadline":"'$(at 10)'",
       "questions":[{"topic":"Optics","text":"Which lens converges light?",
                     "options":["Concave","Convex"],"key":{"accept":[1]}}]}'
-    call $DESK PUT /exams/week-1/sittings/asha
+    curl -s -X PUT 127.0.0.1:8080/exams/week-1/sittings/asha \
+      -H "Authorization: Bearer $DESK" -H "student-token: $ASHA"; echo
     call $DESK POST /exams/week-1/sittings/asha/events '{"events":[
       {"at":"'$(at 0)'","sequence":1,"kind":"view","question":1},
       {"at":"'$(at 3)'","sequence":2,"kind":"answer","question":1,"option":2}]}'
@@ -45,7 +46,7 @@ reached by a domain name, list that in `HOSTS`. This session sits a one-question
 | `POST /exams` | teacher | Sets an exam, in `versions` shuffles (4). A question has `marks` (4) and a `penalty` (1) |
 | `GET /exams?from=` | any | Lists exams, 200 at a time. Pass `next` as `from` |
 | `GET /exams/:exam` | teacher | The questions with their first keys, and each version's order |
-| `PUT /exams/:exam/sittings/:student` | terminal | Seats a student, and returns their paper and the server's time |
+| `PUT /exams/:exam/sittings/:student` | terminal | Seats a student, whose token goes in a `student-token` header. Returns their paper and the server's time |
 | `POST /exams/:exam/sittings/:student/events` | terminal | Records `view`, `answer` and `clear` events. It's safe to repeat |
 | `GET /exams/:exam/ranks?offset=&limit=` | teacher | Scores, ranks and percentiles, 100 at a time or up to 10,000 |
 | `GET /exams/:exam/statistics` | teacher | `suspect_questions`, and each question's choices, facility and discrimination |
@@ -58,6 +59,10 @@ Numbers count from 1. Terminals and students use positions on the student's own 
 use the order that they wrote. A key is `{"accept":[2,3]}` (any one of those is right), `"bonus"`
 (full marks for all) or `"dropped"` (left out). An error is `{"error":"code","message":"…"}`.
 
+### For terminals
+- Have the student sign in, and send their token in `student-token` with every seating, beside your
+  own. Without their current one, the reply is 403 `wrong_student_token`. Uploads don't need it.
+
 ## What's proved
 
 **Every route, including any that's added later,** keeps these. They're checked on each write too.
@@ -66,14 +71,16 @@ use the order that they wrote. A key is `{"accept":[2,3]}` (any one of those is 
 - Each stored response is what that question's stored events come to, starting from an empty store.
 
 **Sitting an exam**
-- A student gets a paper just while the exam is open and unreleased. It's their stored version, with
-  each question's own words, marks and penalty. It's made afresh for each request, even a repeated
-  one, and has the exam's own deadline.
+- A student is seated just if the terminal gives their current token while the exam is open and
+  unreleased. That lets no other terminal upload, and a refusal stores nothing. Reading the token
+  from its header and hashing it are only tested.
+- A paper is the student's stored version, with each question's own words, marks and penalty. It's
+  made afresh for each request, even a repeated one, and has the exam's own deadline.
 - An upload stores each of its events under the question and option whose words the paper showed,
   and stores no others.
 - An upload is refused unless its terminal seated the student. From one that did, it's accepted if
   its events are all possible and the sitting has room. Seating a student again shuts out no earlier
-  terminal. Any terminal may seat any student, so this doesn't stop a dishonest one (see NOTES.md).
+  terminal.
 - Of a question's events, only the last answer or clear before the deadline gives the response. Their
   order, repeats, views and late events make no difference.
 
@@ -108,6 +115,7 @@ reply takes. They take the store's word that it keeps and returns its rows.
 - That each handler passes its request to that function and sends the answer. The whole server's
   receipts, rankings, statistics and reports are compared with a plain model's, over two exams.
 - Signing in, which roles may call which routes, and surviving crashes and races.
+- The order of a seating's refusals, and that a student's token isn't saved, logged or sent back.
 - That keys don't leak in another way, as through the list of exams, another exam's report or a
   series of requests, and that a student's own report doesn't show another's answers. Two servers
   that differ only in the secret have to send outsiders the same bytes.

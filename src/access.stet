@@ -2,10 +2,11 @@
 import codec
 import error
 import keys
+import sha256
 import server/auth
-import server/http { SignedIn }
+import server/http { Request, SignedIn }
 import server/verbs
-import ./state { database, Role, Sitting }
+import ./state { Account, database, Role, Sitting }
 
 // The library's roles are numbers. The admin's is the highest, and no account can have it.
 pub const admin_level = 3
@@ -68,6 +69,26 @@ pub fn Terminal.require_seated(self, sitting: Sitting) {
   if not sitting.terminals.has(@caller.id) {
     fail error.forbidden("this terminal didn't seat that student", code: "other_terminal")
   }
+}
+
+// What a student signed in with at a terminal. It's hashed as it's read, so that the token itself
+// isn't passed to code that could save, log or send it.
+pub type StudentToken { hash: Text }
+
+pub fn student_token(request: Request) -> StudentToken? {
+  token = try request.header_bytes("student-token")
+  StudentToken { hash: codec.hex(sha256.sha256(token)) }
+}
+
+pub spec fn is_current_token(token: StudentToken?, student: Account) -> Bool {
+  token is some(given) and student.token_hash is some(current) and given.hash == current
+}
+
+pub fn require_signed_in(student: Account, token: StudentToken?) {
+  claim succeeds == is_current_token(token, student)
+
+  if token is some(given) and student.token_hash == given.hash { return }
+  fail error.forbidden("the student has to sign in here", code: "wrong_student_token")
 }
 
 // A teacher or a student.

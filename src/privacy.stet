@@ -2,7 +2,7 @@
 // exam whose results aren't out. Nothing calls this code. Each function makes one reply, changes a
 // secret, and makes the reply again. Add one for each new route that those callers may use.
 import error
-import ./access { ResultReader, Terminal }
+import ./access { ResultReader, StudentToken, Terminal }
 import ./exam { Correction, Exam, Key, Question }
 import ./exams
 import ./results
@@ -45,15 +45,16 @@ pub fn paper_hides_keys(
   terminal_id: Str,
   exam_id: Str,
   student_id: Str,
+  token: StudentToken?,
   now: Moment,
 ) -> ProofOnly<Bool> fails nothing {
   claim result
 
   var other = changed(state, secret_exam, secret)
-  first = outcome(() => sittings.seat(edit state, terminal_id, exam_id, student_id, now))
+  first = outcome(() => sittings.seat(edit state, terminal_id, exam_id, student_id, token, now))
 
   // allow(lost-edit): only the reply is compared.
-  second = outcome(() => sittings.seat(edit other, terminal_id, exam_id, student_id, now))
+  second = outcome(() => sittings.seat(edit other, terminal_id, exam_id, student_id, token, now))
   proof_only(identical(first, second))
 }
 

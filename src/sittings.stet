@@ -1,9 +1,9 @@
 // The routes that terminals call while students sit an exam.
 import error
 import json { Json }
-import server/http
+import server/http { Request }
 import server/verbs { Verbs }
-import ./access { Terminal }
+import ./access { StudentToken, Terminal }
 import ./exam { Exam }
 import ./names { Handle }
 import ./paper { ShownQuestion }
@@ -23,23 +23,25 @@ pub data Paper is Json {
 }
 
 // Seating is safe to repeat, so it doesn't use `database.write`, which can replay an old reply.
-fn open(terminal: Terminal, exam_id: Handle, student_id: Handle) -> Paper {
+fn open(terminal: Terminal, request: Request, exam_id: Handle, student_id: Handle) -> Paper {
   // No reply is an earlier request's, whose time would be out of date.
   claim if succeeds {
-    any seat(_, _, _, _, _) returned made { made == result }
+    any seat(_, _, _, _, _, _) returned made { made == result }
   }
 
+  token = access.student_token(request)
   database.change(terminal.caller, (state, tx) => {
-    seat(edit state, tx.user_id, exam_id, student_id, tx.now)
+    seat(edit state, tx.user_id, exam_id, student_id, token, tx.now)
   })
 }
 
-// Seats a student at this terminal. One who moves to another terminal keeps their version.
+// Seats a student who has signed in at this terminal. One who moves to another keeps their version.
 pub fn seat(
   edit state: State,
   terminal_id: Str,
   exam_id: Str,
   student_id: Str,
+  token: StudentToken?,
   now: Moment,
 ) -> Paper {
   // The paper is the version that the student's uploads will be read by.
@@ -66,17 +68,21 @@ pub fn seat(
     }
   }
 
-  // Nobody gets a paper early, late or once its keys are out, and any student does otherwise.
+  // A refusal stores nothing, so it neither ranks an absent student nor uses up a version.
+  claim if fails { identical(state, old state) }
+
+  // Nobody gets a paper without signing in, or early, late or once its keys are out. Any student
+  // does otherwise.
   claim succeeds
-    == (state.accounts.row(student_id)?.role == :student
+    == (state.accounts.row(student_id) is some(account)
+      and account.role == :student
+      and access.is_current_token(token, account)
       and state.releases.row(exam_id) is none
       and state.exams.row(exam_id) is some(stored)
       and stored.starts_at <= now < stored.deadline)
 
   exam = state.exam(exam_id)
-  if state.accounts.get(student_id)?.role != :student {
-    fail error.not_found("there's no such student")
-  }
+  access.require_signed_in(state.student(student_id), token)
 
   // The clock can be set back, but an exam whose keys are out never opens again.
   if not exam.value.is_open(now) or state.releases.has(exam_id) {

@@ -198,3 +198,20 @@ test "a replaced or revoked token seats nobody, but the student's terminal may s
     expect hall.ranks() == ["1 asha 4.00 100.0000000"]
   })
 }
+
+test "a seating that races the revocation of its student's token is stored just if it's granted" {
+  with_server(() => {
+    hall = open_hall()
+    desk = signed_in_at(hall.desk, enroll("asha", "student"))
+    replies = simulate(only: [], () => tasks.map_index(2, index => {
+      if index == 0 {
+        admin().delete("/accounts/asha/token")
+      } else {
+        desk.put("/exams/week-1/sittings/asha", "")
+      }
+    }))
+
+    expect replies[0].status() == 204
+    expect (replies[1].status(), hall.ranks().size) is (200, 1) | (403, 0)
+  })
+}

@@ -58,6 +58,11 @@ pub fn State.exam(self, id: Str) -> Frozen<Exam> {
   @exams.get(id) else fail error.not_found("there's no such exam")
 }
 
+pub fn State.student(self, id: Str) -> Account {
+  if @accounts.get(id) is some(account) and account.role == :student { return account }
+  fail error.not_found("there's no such student")
+}
+
 pub fn State.corrections_of(self, exam_id: Str) -> List<Correction> {
   claim result == exam_rows.all(@corrections, exam_id).map(row => row.1)
 
