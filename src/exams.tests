@@ -132,3 +132,53 @@ test "in any exam that's set, choosing the key's words earns its marks on every 
     }
   })
 }
+
+const mammals: List<Text> = ["Whale", "Bat", "Shark", "Both (1) and (2)"]
+
+// An exam of 50 versions, whose first question has these options and this `keep_order`.
+fn mammal_exam(options: [Text], keep_order_json: Str) -> Text {
+  mammal = "\{\"topic\":\"Biology\",\"text\":\"Question 1\",\"options\":{json.encode(options)},"
+    + "\"key\":\{\"accept\":[4]},\"keep_order\":{keep_order_json}}"
+  ordinary = `{"topic":"Algebra","text":"Question 2","key":{"accept":[1]},`
+    + `"options":["0","1","2","3","4","5","6","7","8","9"]}`
+  exam_json("week-1", now(), [])
+    .replace(`"questions":[]`, "\"versions\":50,\"questions\":[{mammal},{ordinary}]")
+}
+
+test "a question that keeps its order shows its options as written, wherever it is on the paper" {
+  with_server(() => {
+    (teacher, desk) = (enroll("rao", "teacher"), enroll("desk-1", "terminal"))
+    hall = Hall { exam_id: "week-1", teacher, desk, starts_at: now() }
+    expect teacher.post("/exams", mammal_exam(mammals, "true")).status() == 201
+
+    var places = Set<Int>(), other_orders = Set<Text>()
+    for number in 1..=50 {
+      seat = hall.seat("s{number}")
+      (place, other_place) = (seat.question_position(1), seat.question_position(2))
+      expect seat.paper.json_at("questions.{place - 1}.options") == json.encode(mammals)
+      _ = places.add(place)
+      _ = other_orders.add(seat.paper.json_at("questions.{other_place - 1}.options"))
+      event =
+        "\{\"at\":\"{now()}\",\"sequence\":1,\"kind\":\"answer\",\"question\":{place},\"option\":4}"
+      expect desk.post("{seat.path}/events", "\{\"events\":[{event}]}").status() == 200
+    }
+
+    expect places.size == 2 and other_orders.size > 1
+    expect hall.ranks().count(row => row.contains(" 4.00 ")) == 50
+    expect hall.correct(1, `{"accept":[1]}`).status() == 201
+    expect hall.ranks().count(row => row.contains(" -1.00 ")) == 50
+
+    view = teacher.get("/exams/week-1")
+    expect view.json_at("questions.0.keep_order") == "true"
+    expect view.json_at("questions.1.keep_order") == "false"
+  })
+}
+
+test "keep_order has to be true or false, and doesn't excuse options that read alike" {
+  with_server(() => {
+    teacher = enroll("rao", "teacher")
+    expect teacher.post("/exams", mammal_exam(mammals, `"yes"`)).status() == 400
+    twins = teacher.post("/exams", mammal_exam(["2 m", "4 m", "2 m", "8 m"], "true"))
+    expect twins.status() == 400 and twins.text_at("field") == "questions[0].options"
+  })
+}
