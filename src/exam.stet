@@ -29,6 +29,7 @@ pub fn Key.fits(self, option_count: Int) -> Bool {
 
 pub type Options = List<Wording> where 2 <= it.size <= max_options, "must have 2 to 10 options"
 
+// `keep_order` is for options that refer to each other, such as "Both (1) and (2)".
 pub data Question {
   topic: Label,
   text: Wording,
@@ -36,6 +37,7 @@ pub data Question {
   key: Key,
   marks: Award = 4,
   penalty: Penalty = 1,
+  keep_order: Bool = false,
 } where key.fits(options.size), "has a key that doesn't fit its options"
 
 pub Question is Json
@@ -57,6 +59,7 @@ pub data Exam {
 pub fn is_version_of(version: Version, questions: [Question]) -> Bool {
   version.options.size == questions.size and every index, order in version.options {
     order.numbers.size == questions[index].options.size
+      and (not questions[index].keep_order or order.is_as_written())
   }
 }
 

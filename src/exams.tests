@@ -182,3 +182,27 @@ test "keep_order has to be true or false, and doesn't excuse options that read a
     expect twins.status() == 400 and twins.text_at("field") == "questions[0].options"
   })
 }
+
+type OptionCount = Int where 2 <= it <= 10
+type Shapes = List<(OptionCount, Bool)> where 1 <= it.size <= 6
+
+test "in any exam, each question that keeps its order is as written on every paper" (
+  shapes: Shapes,
+) {
+  with_server(() => {
+    questions = List.filled_by(shapes.size, index => {
+      (count, keep_order) = shapes[index]
+      options: Options = List.filled_by(count, option => Wording("Option {option + 1}"))
+      Question { ..samples.question(index + 1, "Logic", 1), options, keep_order }
+    })
+
+    hall = open_hall(questions)
+    expect hall.teacher.get("/exams/week-1").json_at("questions") == json.encode(questions)
+    for seat in ["a", "b", "c", "d"].map(id => hall.seat(id)) {
+      for index, question in questions {
+        shown = seat.paper.json_at("questions.{seat.question_position(index + 1) - 1}.options")
+        if question.keep_order { expect shown == json.encode(question.options) }
+      }
+    }
+  })
+}

@@ -22,6 +22,15 @@ pub fn questions(exam: Exam, version: Version) -> List<ShownQuestion> {
     shows(result[index], exam.questions[number - 1], version.options_of(number))
   }
 
+  // No shuffle changes what an option such as "Both (1) and (2)" refers to.
+  claim every index, number in version.questions.numbers {
+    if exam.questions[number - 1].keep_order {
+      every place, option in exam.questions[number - 1].options {
+        result[index].options[place] == option
+      }
+    }
+  }
+
   version.questions.numbers.map(number => {
     question = exam.questions[number - 1]
     ShownQuestion {

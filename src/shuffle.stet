@@ -38,6 +38,10 @@ fn Order.random(size: Size, edit rng: random.Rng) -> Order {
   Order { numbers }
 }
 
+pub fn Order.is_as_written(self) -> Bool {
+  every index, number in @numbers { number == index + 1 }
+}
+
 pub fn Order.number_at(self, position: Int) -> Int? {
   claim (result is not none) == (1 <= position <= @numbers.size)
   claim if result is some(number) { number == @numbers[position - 1] }
