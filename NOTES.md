@@ -10,9 +10,6 @@
   one that replaced it. If it's slow, the student gets extra time. If it sends Indian time as UTC,
   all its answers are late, and only its receipts say so. The alternative is to flag or refuse
   stamps that are before the start or ahead of the server's clock.
-- **May options such as "None of the above" or "Both (1) and (2)" stay in place?** Here every option
-  is shuffled, so those lose their meaning, and teachers have to spell them out. The alternative is
-  a setting that keeps a question's order of options.
 - **Does time after a student's last event count?** Here it doesn't, since they may have left. So
   twenty minutes stuck on the last question show as none, unless the terminal posts a closing view.
   The alternative is to count up to the deadline, or to an event for handing in.
@@ -48,6 +45,7 @@
    results.
 7. No terminal newly gets my paper, or the right to answer for me, unless I sign in there. The token
    that I sign in with is never saved, logged or sent back.
+8. A question that's marked `keep_order` shows its options as written on every version.
 
 ## Other rules
 - An action stamped exactly at the deadline is late. One stamped before the start counts.
@@ -84,6 +82,8 @@
 - A question earned nothing if its marks are zero or less, which includes a dropped one.
 - Topics are grouped by their exact spelling.
 - An exam can't be edited or deleted, and its deadline must be in the future when it's set.
+- Only `keep_order` keeps a question's options in order, whatever their wording. Its place on the
+  paper is still shuffled.
 - A new exam is refused if two options of a question are the same, apart from the spaces around
   them. Capitals count as a difference.
 - An id is 1 to 64 of a-z, 0-9 and -. An exam has up to 500 questions of 2 to 10 options, 50

@@ -43,7 +43,7 @@ reached by a domain name, list that in `HOSTS`. This session sits a one-question
 |-|-|-|
 | `POST /accounts` | admin | Adds a `student`, `terminal` or `teacher`, and shows its token once |
 | `POST`, `DELETE /accounts/:id/token` | admin | Replaces or revokes the token |
-| `POST /exams` | teacher | Sets an exam, in `versions` shuffles (4). A question has `marks` (4) and a `penalty` (1) |
+| `POST /exams` | teacher | Sets an exam, in `versions` shuffles (4). A question has `marks` (4), a `penalty` (1) and `keep_order` (false) |
 | `GET /exams?from=` | any | Lists exams, 200 at a time. Pass `next` as `from` |
 | `GET /exams/:exam` | teacher | The questions with their first keys, and each version's order |
 | `PUT /exams/:exam/sittings/:student` | terminal | Seats a student, whose token goes in a `student-token` header. Returns their paper and the server's time |
@@ -58,6 +58,11 @@ reached by a domain name, list that in `HOSTS`. This session sits a one-question
 Numbers count from 1. Terminals and students use positions on the student's own paper, and teachers
 use the order that they wrote. A key is `{"accept":[2,3]}` (any one of those is right), `"bonus"`
 (full marks for all) or `"dropped"` (left out). An error is `{"error":"code","message":"…"}`.
+
+### For teachers
+- Set `"keep_order": true` on a question if any option depends on where the others are, such as
+  "Both (1) and (2)" or "None of the above", or if its text refers to options by number. They then
+  stand as written on every version. The service never guesses this, and an exam can't be edited.
 
 ### For terminals
 - Have the student sign in, and send their token in `student-token` with every seating, beside your
@@ -76,6 +81,8 @@ use the order that they wrote. A key is `{"accept":[2,3]}` (any one of those is 
   from its header and hashing it are only tested.
 - A paper is the student's stored version, with each question's own words, marks and penalty. It's
   made afresh for each request, even a repeated one, and has the exam's own deadline.
+- A paper shows the options of a `keep_order` question as written. That rests on a check of the
+  versions, which is made whenever an exam is set.
 - An upload stores each of its events under the question and option whose words the paper showed,
   and stores no others.
 - An upload is refused unless its terminal seated the student. From one that did, it's accepted if
@@ -123,7 +130,8 @@ reply takes. They take the store's word that it keeps and returns its rows.
   if they have the same time and sequence.
 - Dealing versions in turn, a receipt's counts, that a repeated event takes up no room in a sitting,
   setting `changed_after_release`, and that an exam or a correction is saved as it was posted.
-- That no question of a new exam has two options that read alike.
+- That no question of a new exam has two options that read alike, and that whatever isn't marked
+  `keep_order` is shuffled.
 
 The scripts in test/ run the largest inputs, and check a 1,000-student exam against a separate
 calculation.

@@ -1,7 +1,8 @@
 // An exam as its teacher wrote it. Questions and options are numbered from 1, in that order.
 import json { Json }
+import random
 import ./names { Label }
-import ./shuffle { Version }
+import ./shuffle { Order, Version }
 
 pub const max_questions = 500
 pub const max_options = 10
@@ -61,6 +62,18 @@ pub fn is_version_of(version: Version, questions: [Question]) -> Bool {
     order.numbers.size == questions[index].options.size
       and (not questions[index].keep_order or order.is_as_written())
   }
+}
+
+pub fn random_version(questions: [Question], edit rng: random.Rng) -> Version {
+  var options = List<Order>()
+  for question in questions {
+    count = question.options.size
+    options.push(
+      if question.keep_order { Order.as_written(count) } else { Order.random(count, edit rng) }
+    )
+  }
+
+  Version { questions: Order.random(questions.size, edit rng), options }
 }
 
 pub fn Exam.is_open(self, now: Moment) -> Bool { @starts_at <= now < @deadline }

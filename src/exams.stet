@@ -6,7 +6,7 @@ import unicode
 import server/http { Request, Response, SignedIn }
 import server/verbs { Verbs }
 import ./access { Teacher }
-import ./exam { Exam, Questions }
+import ./exam { Exam, Questions, random_version }
 import ./names { Handle, Label }
 import ./shuffle { Version }
 import ./state { database, State }
@@ -51,8 +51,7 @@ data NewExam is Json {
 
 fn shuffled_versions(questions: Questions, count: VersionCount) -> List<Version> {
   var rng = random.new(Random.below(Int.max_value())), versions = List<Version>()
-  option_counts: List<Size> = questions.map(question => question.options.size)
-  for _ in 0..count { versions.push(Version.random(option_counts, edit rng)) }
+  for _ in 0..count { versions.push(random_version(questions, edit rng)) }
   versions
 }
 

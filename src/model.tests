@@ -96,11 +96,13 @@ test "every result agrees with the model, whatever happens during two exams and 
   with_server(() => {
     hall = open_hall(samples.mixed_questions())
     other_hall = Hall { ..hall, exam_id: "week-10" }
-    other_hall.set_exam(samples.questions())
+    var other_questions = samples.questions()
+    other_questions[1].keep_order = true
+    other_hall.set_exam(other_questions)
     students = [0, 1, 2, 3, 4].map(student => enroll("s{student}", "student"))
     var pairs = [
       Pair { hall, model: PlainExam { questions: samples.mixed_questions() } },
-      Pair { hall: other_hall, model: PlainExam { questions: samples.questions() } },
+      Pair { hall: other_hall, model: PlainExam { questions: other_questions } },
     ]
 
     var opening = List<Step>()

@@ -231,7 +231,11 @@ fn Sitter.time_ms(self, question: Int) -> Int {
 
 fn PlainExam.line(self, sitter: Sitter, question: Int) -> Line {
   written = @questions[question - 1]
-  shown = one_to(written.options.size).sorted_by(it => sitter.seat.option_position(question, it))
+  var shown = one_to(written.options.size)
+  if not written.keep_order {
+    shown.sort_by(it => sitter.seat.option_position(question, it))
+  }
+
   (outcome, marks) = @mark(sitter, question)
   Line {
     position: sitter.seat.question_position(question),

@@ -1,7 +1,6 @@
 // A small exam that several files' tests share.
 import random
-import ./exam { Exam, OptionNumber, Options, Question }
-import ./shuffle { Version }
+import ./exam { Exam, OptionNumber, Options, Question, random_version }
 
 // Each text has its number in it, so that a test can find it on a shuffled paper.
 pub fn question(number: Int, topic: Str, correct: OptionNumber) -> Question {
@@ -40,6 +39,6 @@ pub fn exam(seed: Int = 0) -> Exam {
     starts_at: Moment.epoch(),
     deadline: Moment.epoch() + 1h,
     questions: questions(),
-    versions: [Version.random([4, 4, 4], edit rng)],
+    versions: [random_version(questions(), edit rng)],
   }
 }

@@ -32,8 +32,12 @@ pub proof fn order_keeps_sum(order: Order, amount: fn(Int) -> Int) {
   permutation_sum(indexes, all, amount)
 }
 
-fn Order.random(size: Size, edit rng: random.Rng) -> Order {
-  var numbers = List.filled_by(size, index => index + 1)
+pub fn Order.as_written(size: Size) -> Order {
+  Order { numbers: List.filled_by(size, index => index + 1) }
+}
+
+pub fn Order.random(size: Size, edit rng: random.Rng) -> Order {
+  var numbers = Order.as_written(size).numbers
   rng.shuffle(edit numbers)
   Order { numbers }
 }
@@ -58,11 +62,5 @@ pub fn Order.position_of(self, number: Int) -> Int {
 // `options` has an order for each question, by the question's number.
 pub data Version { questions: Order, options: List<Order> }
   where options.size == questions.numbers.size
-
-pub fn Version.random(option_counts: [Size], edit rng: random.Rng) -> Version {
-  var options = List<Order>()
-  for count in option_counts { options.push(Order.random(count, edit rng)) }
-  Version { questions: Order.random(option_counts.size, edit rng), options }
-}
 
 pub fn Version.options_of(self, question: Int) -> read Order { @options[question - 1] }

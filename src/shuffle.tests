@@ -1,8 +1,11 @@
+import ./exam { random_version }
+import ./samples
+
 test "a version shows each question and each option once" (seed: Int) {
   var rng = random.new(seed)
-  version = Version.random([2, 4, 3], edit rng)
+  version = random_version(samples.mixed_questions(), edit rng)
   expect version.questions.numbers.sorted() == [1, 2, 3]
-  expect version.options.map(order => order.numbers.sorted()) == [[1, 2], [1, 2, 3, 4], [1, 2, 3]]
+  expect version.options.map(order => order.numbers.sorted()) == [[1, 2, 3, 4], [1, 2], [1, 2, 3]]
 }
 
 test "positions count from 1" {
