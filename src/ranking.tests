@@ -1,6 +1,7 @@
-import server/scenarios { move_clock }
+import json
+import server/scenarios { move_clock, power_loss, start }
 import ./samples
-import ./scenes { enroll, exam_json, now, open_hall, signed_in_at, with_server }
+import ./scenes { Act, enroll, exam_json, now, open_hall, Seat, signed_in_at, with_server }
 
 with scenarios
 
@@ -46,5 +47,73 @@ test "one exam's students aren't ranked in another" {
     desk = signed_in_at(hall.desk, enroll("bala", "student"))
     expect desk.put("/exams/week-10/sittings/bala", "").int_at("version") == 1
     expect hall.ranks() == ["1 asha 0.00 100.0000000"]
+  })
+}
+
+test "answers and clears that are stamped outside the exam are counted, however they arrive" {
+  is_piecemeal = each(false, true)
+  with_server(() => {
+    bala = open_hall().seat("bala")
+    acts: List<Act> = [
+      :answer(-1, 1, 1),
+      :answer(0, 2, 2),
+      :clear(3_600, 2),
+      :view(7_200, 3),
+      :answer(7_200, 3, 3),
+    ]
+    batches: List<List<Act>> = if is_piecemeal {
+      acts.reversed().flat_map(act => [[act], [act]])
+    } else {
+      [acts]
+    }
+
+    starts_at = bala.hall.starts_at
+    for batch in batches {
+      // The first answer is only just early.
+      body = bala.upload_json(batch).replace("{starts_at - 1s}", "{starts_at - 1ms}")
+      expect bala.hall.desk.post("{bala.path}/events", body).status() == 200
+    }
+
+    expect bala.ranked("score") == "8.00" and bala.ranked("mistimed") == "3"
+  })
+}
+
+// Expects the upload to set the student's `last_changed_at` to the present, and returns that.
+fn upload_change(seat: Seat, acts: [Act]) -> Text {
+  sent_at = now()
+  expect seat.upload(acts).status() == 200
+  answered_at = now()
+  changed_at = seat.ranked("last_changed_at")
+  expect sent_at <= json.decode<Moment>(changed_at) <= answered_at + 1ms
+  changed_at
+}
+
+test "the ranking shows when an upload last changed a student's responses" {
+  with_server(() => {
+    chitra = open_hall().seat("chitra")
+    expect chitra.ranked("mistimed") == "0" and chitra.ranked("last_changed_at") == "null"
+    _ = chitra.upload([:view(1, 1), :view(2, 2)])
+    expect chitra.ranked("last_changed_at") == "null"
+
+    move_clock(10m)
+    first = upload_change(chitra, [:answer(10, 1, 1)])
+    idle: List<Act> = [:answer(10, 1, 1), :answer(20, 1, 1), :answer(5, 1, 2), :answer(3_600, 1, 2)]
+    for act in idle {
+      move_clock(1m)
+      expect chitra.upload([act]).status() == 200 and chitra.ranked("last_changed_at") == first
+    }
+
+    expect chitra.hall.correct(1, `"bonus"`).status() == 201
+    expect chitra.ranked("last_changed_at") == first
+
+    move_clock(1h)
+    backdated = upload_change(chitra, [:answer(30, 2, 2)])
+    expect json.decode<Moment>(backdated) > chitra.hall.starts_at + 1h
+    expect chitra.ranked("score") == "8.00" and chitra.ranked("changed_after_release") == "false"
+
+    ranking = chitra.hall.teacher.get("/exams/week-1/ranks").body
+    power_loss()
+    start([])
+    expect chitra.hall.teacher.get("/exams/week-1/ranks").body == ranking
   })
 }

@@ -124,6 +124,18 @@ pub fn Hall.ranks(self) -> List<Text> {
   })
 }
 
+// A field of the student's row in the ranking, as JSON.
+pub fn Seat.ranked(self, field: Str) -> Text {
+  reply = @hall.teacher.get("/exams/{@hall.exam_id}/ranks")
+  for index in 0..reply.int_at("ranks.size") {
+    if reply.text_at("ranks.{index}.student") == @student.name {
+      return reply.json_at("ranks.{index}.{field}")
+    }
+  }
+
+  panic("they aren't ranked")
+}
+
 pub fn Hall.correct(self, question: Int, key_json: Str) -> Reply {
   body = "\{\"question\":{question},\"key\":{key_json},\"reason\":\"Reviewed\"}"
   @teacher.post("/exams/{@exam_id}/corrections", body)
