@@ -1,11 +1,12 @@
 // Compares the whole server's replies with those of the plain model in plain_exam.tests. Students
 // find their questions and options by reading their own shuffled papers.
 import json
+import random
 import server/scenarios { move_clock, power_loss, start, TestClient }
 import ./exam { Key, OptionNumber }
 import ./plain_exam { PlainExam, Sitter }
 import ./samples
-import ./scenes { Act, enroll, Hall, open_hall, Seat, signed_in_at, with_server }
+import ./scenes { Act, enroll, Hall, now, open_hall, Seat, signed_in_at, with_server }
 
 with scenarios
 
@@ -42,6 +43,17 @@ fn Pair.seat(edit self, id: Str, student: TestClient, is_over: Bool) {
   @model.sitters.push(Sitter { id, seat: Seat { hall: @hall, student, path, paper } })
 }
 
+fn upload_to_both(edit sitter: Sitter, acts: [Act], is_released: Bool) {
+  sent_at = now()
+  receipt = sitter.seat.upload(acts).body
+  answered_at = now() + 1ms
+
+  // Only the server knows the exact instant, so take its word for one that's during the request.
+  shown = json.decode<Moment?>(sitter.seat.ranked("last_changed_at")) else sent_at
+  received_at = if sent_at <= shown <= answered_at { shown } else { sent_at }
+  expect receipt == sitter.upload(acts, is_released, received_at)
+}
+
 fn Pair.upload(edit self, id: Str, batch: Batch) {
   index = @model.sitters.find_where(it => it.id == id) else return
   acts: List<Act> = batch.map(((second, question, deed)) => match deed {
@@ -50,8 +62,7 @@ fn Pair.upload(edit self, id: Str, batch: Batch) {
     :clear => :clear(second, question)
   })
 
-  receipt = @model.sitters[index].upload(acts, @model.is_released)
-  expect @model.sitters[index].seat.upload(acts).body == receipt
+  upload_to_both(edit @model.sitters[index], acts, @model.is_released)
 }
 
 fn Pair.correct(edit self, question: Question, new_key: NewKey) {
@@ -135,5 +146,46 @@ test "every result agrees with the model, whatever happens during two exams and 
 
       for pair in pairs { pair.compare() }
     }
+  })
+}
+
+table Stamp   | second: Int {
+  early       | -1
+  at_start    | 0
+  in_time     | 3_599
+  at_deadline | 3_600
+  hours_late  | 19_800
+}
+
+type StampedDeeds = List<(Stamp, Question, Deed)> where it.size <= 12
+
+test "whatever a terminal's clock says, and however its events arrive, the rows agree with the model" (
+  drawn: StampedDeeds,
+  seed: Int,
+) {
+  set_time_limit(5m)
+  with_server(() => {
+    hall = open_hall()
+    var model = PlainExam {
+      questions: samples.questions(),
+      sitters: ["whole", "piecemeal"].map(id => Sitter { id, seat: hall.seat(id) }),
+    }
+
+    acts: List<Act> = drawn.map(((stamp, question, deed)) => match deed {
+      :view => :view(stamp.second, question)
+      :answer(option) => :answer(stamp.second, question, option)
+      :clear => :clear(stamp.second, question)
+    })
+
+    upload_to_both(edit model.sitters[0], acts, false)
+
+    var repeated = acts + acts, rng = random.new(seed)
+    rng.shuffle(edit repeated)
+    for batch in repeated.chunks(1 + rng.below(3)) {
+      upload_to_both(edit model.sitters[1], batch, false)
+    }
+
+    expect hall.teacher.get("/exams/week-1/ranks").body == model.ranking(0, 100)
+    expect model.sitters[0].seat.ranked("mistimed") == model.sitters[1].seat.ranked("mistimed")
   })
 }

@@ -8,7 +8,13 @@ import ./scenes { Act, Seat }
 data Done { second: Int, question: Int, option: Int? }
 
 // `seat` has the paper that the student read.
-pub data Sitter { id: Text, seat: Seat, log: List<Done> = [], changed_after_release: Bool = false }
+pub data Sitter {
+  id: Text,
+  seat: Seat,
+  log: List<Done> = [],
+  changed_after_release: Bool = false,
+  last_changed_at: Moment? = none,
+}
 
 // `sitters` are in the order that they sat down. The deadline is at second 3,600.
 pub data PlainExam {
@@ -29,8 +35,12 @@ fn Sitter.choice(self, question: Int) -> Int {
   last.1
 }
 
+fn Sitter.mistimed(self) -> Int {
+  @log.count(done => done.option is not none and done.second is not 0..=3_599)
+}
+
 // Returns the receipt.
-pub fn Sitter.upload(edit self, acts: [Act], is_released: Bool) -> Text {
+pub fn Sitter.upload(edit self, acts: [Act], is_released: Bool, received_at: Moment) -> Text {
   before = copy self
   batch = acts.map(act => match act {
     :view(second, question) => Done { second, question, option: none }
@@ -39,8 +49,9 @@ pub fn Sitter.upload(edit self, acts: [Act], is_released: Bool) -> Text {
   })
 
   for done in batch { _ = @log.push_unique(done) }
-  if is_released and batch.any(done => @choice(done.question) != before.choice(done.question)) {
-    @changed_after_release = true
+  if batch.any(done => @choice(done.question) != before.choice(done.question)) {
+    @last_changed_at = received_at
+    if is_released { @changed_after_release = true }
   }
 
   late = batch.count(done => done.second >= 3_600)
@@ -103,7 +114,11 @@ data Row {
   rank: Int,
   percentile: Percentile,
   changed_after_release: Bool,
+  mistimed: Int,
+  last_changed_at: Moment?,
 }
+
+Row is Json { writes_null = true }
 
 data Ranking is Json { candidates: Int, max_score: Marks, ranks: List<Row> }
 
@@ -116,6 +131,8 @@ pub fn PlainExam.ranking(self, offset: Int, limit: Size) -> Text {
     rank: @rank(sitter),
     percentile: @percentile(sitter),
     changed_after_release: sitter.changed_after_release,
+    mistimed: sitter.mistimed(),
+    last_changed_at: sitter.last_changed_at,
   })
 
   ranks = rows[min(offset, rows.size)..].first_items(limit)
