@@ -46,6 +46,7 @@
 7. No terminal newly gets my paper, or the right to answer for me, unless I sign in there. The token
    that I sign in with is never saved, logged or sent back.
 8. A question that's marked `keep_order` shows its options as written on every version.
+9. My `mistimed` doesn't depend on the order of uploads or on repeats.
 
 ## Other rules
 - An action stamped exactly at the deadline is late. One stamped before the start counts.
@@ -64,6 +65,10 @@
 - A write that's repeated within a day under the same `idempotency-key` header isn't done again.
   Seating ignores that header, so that a paper always has the present time.
 - Everyone who was handed a paper is ranked, even with no answers. Absent students aren't.
+- `last_changed_at` moves only if an upload as a whole leaves some final response different. So an
+  answer and its clear that arrive together don't move it, and nor does a correction.
+- For a sitting that was saved before it had `mistimed` and `last_changed_at`, they cover only later
+  uploads, and a repeat of an earlier event isn't counted.
 - Tied students share a rank and are listed by id, and the next ranks are skipped. A percentile is
   rounded down to seven places.
 - For each question, the strong and weak groups are the top and bottom 27% by their score on the

@@ -48,7 +48,7 @@ reached by a domain name, list that in `HOSTS`. This session sits a one-question
 | `GET /exams/:exam` | teacher | The questions with their first keys, and each version's order |
 | `PUT /exams/:exam/sittings/:student` | terminal | Seats a student, whose token goes in a `student-token` header. Returns their paper and the server's time |
 | `POST /exams/:exam/sittings/:student/events` | terminal | Records `view`, `answer` and `clear` events. It's safe to repeat |
-| `GET /exams/:exam/ranks?offset=&limit=` | teacher | Scores, ranks and percentiles, 100 at a time or up to 10,000 |
+| `GET /exams/:exam/ranks?offset=&limit=` | teacher | Scores, ranks, percentiles and signs of clock trouble, 100 at a time or up to 10,000 |
 | `GET /exams/:exam/statistics` | teacher | `suspect_questions`, and each question's choices, facility and discrimination |
 | `POST`, `GET /exams/:exam/corrections` | teacher | Appends a correction, or lists them |
 | `POST /exams/:exam/release` | teacher | Lets students see their results, after the deadline |
@@ -63,6 +63,12 @@ use the order that they wrote. A key is `{"accept":[2,3]}` (any one of those is 
 - Set `"keep_order": true` on a question if any option depends on where the others are, such as
   "Both (1) and (2)" or "None of the above", or if its text refers to options by number. They then
   stand as written on every version. The service never guesses this, and an exam can't be edited.
+- Before you release results, look at these in the ranking. They don't affect any score.
+  - `mistimed` counts the student's answers and clears that are stamped before the start, or at or
+    after the deadline. Many of them suggest a wrong clock. The late ones weren't scored.
+  - `last_changed_at` is the server's time at the latest upload that changed any of their final
+    responses, or null. If it's well after the deadline, the terminal was offline or backdated them.
+    `changed_after_release` says whether such an upload came after the release.
 
 ### For terminals
 - Have the student sign in, and send their token in `student-token` with every seating, beside your
@@ -90,6 +96,9 @@ use the order that they wrote. A key is `{"accept":[2,3]}` (any one of those is 
   terminal.
 - Of a question's events, only the last answer or clear before the deadline gives the response. Their
   order, repeats, views and late events make no difference.
+- An upload raises `mistimed` by just as much as it raises the number of the student's stored answers
+  and clears from outside the exam's time. It sets `last_changed_at` just if it changes a response.
+  They start at 0 and null, and seating the student again leaves them alone.
 
 **Results,** which are worked out from all of that exam's stored sittings and corrections:
 - A right answer earns the marks, a wrong one costs the penalty, a blank never costs anything, and a
@@ -98,7 +107,8 @@ use the order that they wrote. A key is `{"accept":[2,3]}` (any one of those is 
 - Equal scores have equal ranks and percentiles, a higher score is ahead in both, and ranks go
   1, 2, 2, 4.
 - A page of the ranking has the best first and nobody twice, each with their own name, version,
-  score, rank and percentile. A student's report gives the same score, rank and percentile.
+  score, rank, percentile, `mistimed` and `last_changed_at`. A student's report gives the same score,
+  rank and percentile.
 - A report's lines follow the student's paper. Each topic totals its own questions, the topics add
   up to the score, and `unrewarded_ms` is the time on the questions that earned zero or less.
 - The time from each event to the next goes to the first one's question. None is negative, and a
@@ -130,6 +140,7 @@ reply takes. They take the store's word that it keeps and returns its rows.
   if they have the same time and sequence.
 - Dealing versions in turn, a receipt's counts, that a repeated event takes up no room in a sitting,
   setting `changed_after_release`, and that an exam or a correction is saved as it was posted.
+- That `last_changed_at` is by the server's clock, and that a correction doesn't move it.
 - That no question of a new exam has two options that read alike, and that whatever isn't marked
   `keep_order` is shuffled.
 

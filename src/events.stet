@@ -17,6 +17,11 @@ fn Action.response(self) -> Response {
   }
 }
 
+// A sign that the terminal's clock is wrong. A view earns nothing, so its time doesn't matter here.
+pub fn Event.is_mistimed(self, starts_at: Moment, deadline: Moment) -> Bool {
+  @action is not :view and not (starts_at <= @at < deadline)
+}
+
 // A faulty terminal can give two events one time and sequence. The option's number then decides, so
 // that the order of arrival never does.
 fn Event.is_later_than(self, other: Event) -> Bool {

@@ -66,14 +66,15 @@ pub fn receipt_hides_keys(
   exam_id: Str,
   student_id: Str,
   body: Upload,
+  now: Moment,
 ) -> ProofOnly<Bool> fails nothing {
   claim result
 
   var other = changed(state, secret_exam, secret)
-  first = outcome(() => uploads.receive(edit state, terminal, exam_id, student_id, body))
+  first = outcome(() => uploads.receive(edit state, terminal, exam_id, student_id, body, now))
 
   // allow(lost-edit): only the reply is compared.
-  second = outcome(() => uploads.receive(edit other, terminal, exam_id, student_id, body))
+  second = outcome(() => uploads.receive(edit other, terminal, exam_id, student_id, body, now))
   proof_only(identical(first, second))
 }
 

@@ -24,7 +24,11 @@ data Row {
   rank: Int,
   percentile: Percentile,
   changed_after_release: Bool,
+  mistimed: Int,
+  last_changed_at: Moment?,
 }
+
+Row is Json { writes_null = true }
 
 spec fn Row.is_of(self, state: State, exam_id: Str) -> Bool {
   sitting = state.sittings.row((exam_id, @student)) else return false
@@ -32,6 +36,8 @@ spec fn Row.is_of(self, state: State, exam_id: Str) -> Bool {
   @name == account.name
     and @version == sitting.version
     and @changed_after_release == sitting.changed_after_release
+    and @mistimed == sitting.mistimed
+    and @last_changed_at == sitting.last_changed_at
     and is_standing_of(state, exam_id, @student, @score, @rank, @percentile)
 }
 
@@ -84,6 +90,8 @@ fn Ranking.new(state: State, exam_id: Str, take cohort: Cohort, wanted: Wanted) 
     rank: standing.rank(candidate.score, scores),
     percentile: standing.percentile(candidate.score, scores),
     changed_after_release: candidate.sitting.changed_after_release,
+    mistimed: candidate.sitting.mistimed,
+    last_changed_at: candidate.sitting.last_changed_at,
   })
 
   Ranking { candidates: scores.size, max_score: scoring.max_score(cohort.scheme), ranks }

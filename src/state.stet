@@ -23,12 +23,16 @@ pub AccountIndexes is store.Indexes<Text, Account> {
 
 // One student at one exam. `terminals` are those that have been given their paper.
 // `responses` has what each question's trail comes to, so that ranking needn't read any events.
+// For the same reason, `mistimed` counts the trails' answers and clears from outside the exam's
+// time.
 pub data Sitting {
   version: Int,
   terminals: List<Text>,
   responses: List<Response>,
   event_count: Int = 0,
   changed_after_release: Bool = false,
+  mistimed: Int = 0,
+  last_changed_at: Moment? = none,  // by the server's clock
 }
 
 // All that one student did on one question. It's a set, so a repeated upload adds nothing.

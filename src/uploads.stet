@@ -181,20 +181,59 @@ spec fn are_in_step(
   }
 }
 
-// Adds the events to their trails, and works out those questions' responses afresh. Returns how
-// many of the events weren't there already.
+spec fn mistimed_in(stored: Trail?, starts_at: Moment, deadline: Moment) -> Int {
+  trail = stored else return 0
+  trail.events.count(event => {
+    event.action is :answer(_) | :clear and (event.at < starts_at or event.at >= deadline)
+  })
+}
+
+// How many of a student's stored answers and clears are stamped outside the exam.
+spec fn count_mistimed(
+  trails: Trails,
+  exam_id: Str,
+  student_id: Str,
+  question_count: Int,
+  starts_at: Moment,
+  deadline: Moment,
+) -> Int {
+  range_list(0, question_count)
+    .sum(index => mistimed_in(trails.row((exam_id, student_id, index + 1)), starts_at, deadline))
+}
+
+// Whether a sitting's `mistimed` has moved with its stored events, and its `last_changed_at` with
+// its responses. One that was saved before it had those may have events that it never counted.
+spec fn has_noted(before: State, after: State, exam_id: Str, student_id: Str, now: Moment) -> Bool {
+  exam = before.exams.row(exam_id) else return false
+  was = before.sittings.row((exam_id, student_id)) else return false
+  sitting = after.sittings.row((exam_id, student_id)) else return false
+  (size, starts_at, deadline) = (was.responses.size, exam.starts_at, exam.deadline)
+  sitting.mistimed - was.mistimed
+      == count_mistimed(after.trails, exam_id, student_id, size, starts_at, deadline)
+        - count_mistimed(before.trails, exam_id, student_id, size, starts_at, deadline)
+    and sitting.last_changed_at
+      == if sitting.responses == was.responses { was.last_changed_at } else { some(now) }
+}
+
+// Adds the events to their trails, works out those questions' responses afresh, and adds the new
+// events that are mistimed to that count. Returns how many of the events weren't there already.
 fn extend_trails(
   edit trails: Trails,
   edit responses: List<events.Response>,
+  edit mistimed: Int,
   exam_id: Str,
   student_id: Str,
   groups: Map<QuestionNumber, List<Event>>,
+  starts_at: Moment,
   deadline: Moment,
 ) -> Int {
   claim result == count_all_new(old trails, exam_id, student_id, groups.entry_list())
   claim 0 <= result <= groups.values().sum(group => group.size)
   claim if result == 0 { identical(trails, old trails) and responses == old responses }
   claim responses.size == old responses.size
+  claim mistimed - old mistimed
+    == count_mistimed(trails, exam_id, student_id, responses.size, starts_at, deadline)
+      - count_mistimed(old trails, exam_id, student_id, responses.size, starts_at, deadline)
   claim if are_in_step(old trails, old responses, exam_id, student_id, deadline) {
     are_in_step(trails, responses, exam_id, student_id, deadline)
   }
@@ -231,6 +270,9 @@ fn extend_trails(
     }
 
     invariant responses.size == old responses.size
+    invariant mistimed - old mistimed
+      == count_mistimed(trails, exam_id, student_id, responses.size, starts_at, deadline)
+        - count_mistimed(old trails, exam_id, student_id, responses.size, starts_at, deadline)
     invariant if are_in_step(old trails, old responses, exam_id, student_id, deadline) {
       are_in_step(trails, responses, exam_id, student_id, deadline)
     }
@@ -255,20 +297,36 @@ fn extend_trails(
 
     stored = trails.get((exam_id, student_id, question))
     known = stored?.events.size else 0
+    counted = stored?.events.count(event => event.is_mistimed(starts_at, deadline)) else 0
     trail = extended(stored, group)
     if trail.events.size == known { continue }
 
     added += trail.events.size - known
+    mistimed += trail.events.count(event => event.is_mistimed(starts_at, deadline)) - counted
     responses[question - 1] = final_response(trail.events.keys(), deadline)
+    spec before = trails
     trails.put((exam_id, student_id, question), trail)
+    proof sum_differs_at(
+      range_list(0, responses.size),
+      question - 1,
+      index => mistimed_in(before.row((exam_id, student_id, index + 1)), starts_at, deadline),
+      index => mistimed_in(trails.row((exam_id, student_id, index + 1)), starts_at, deadline),
+    )
   }
 
   added
 }
 
 // Returns how many of the events weren't there already.
-fn record(edit state: State, exam_id: Str, student_id: Str, posted: [PostedEvent]) -> Int {
+fn record(
+  edit state: State,
+  exam_id: Str,
+  student_id: Str,
+  posted: [PostedEvent],
+  now: Moment,
+) -> Int {
   claim if succeeds { has_recorded(old state, state, exam_id, student_id, posted) }
+  claim if succeeds { has_noted(old state, state, exam_id, student_id, now) }
 
   claim if succeeds and (old state).is_valid() { state.is_valid() }
 
@@ -287,13 +345,16 @@ fn record(edit state: State, exam_id: Str, student_id: Str, posted: [PostedEvent
   added = extend_trails(
     edit state.trails,
     edit sitting.responses,
+    edit sitting.mistimed,
     exam_id,
     student_id,
     groups,
+    exam.starts_at,
     exam.deadline,
   )
-  if state.releases.has(exam_id) and sitting.responses != earlier {
-    sitting.changed_after_release = true
+  if sitting.responses != earlier {
+    sitting.last_changed_at = now
+    if state.releases.has(exam_id) { sitting.changed_after_release = true }
   }
 
   sitting.event_count += added
@@ -322,9 +383,11 @@ pub fn receive(
   exam_id: Str,
   student_id: Str,
   body: Upload,
+  now: Moment,
 ) -> Receipt {
   claim if succeeds {
     has_recorded(old state, state, exam_id, student_id, body.events)
+      and has_noted(old state, state, exam_id, student_id, now)
   }
 
   // A terminal that didn't seat the student is always refused, and one that did needs nothing more.
@@ -339,7 +402,7 @@ pub fn receive(
 
   terminal.require_seated(state.sitting(exam_id, student_id))
   deadline = state.exam(exam_id).deadline
-  added = record(edit state, exam_id, student_id, body.events)
+  added = record(edit state, exam_id, student_id, body.events, now)
   Receipt { added, late: body.events.count(event => event.at >= deadline) }
 }
 
@@ -350,7 +413,7 @@ fn upload(
   student_id: Handle,
   body: Upload,
 ) -> Response {
-  database.write(request, terminal.caller, (state, _) => {
-    http.json_of(200, receive(edit state, terminal, exam_id, student_id, body))
+  database.write(request, terminal.caller, (state, tx) => {
+    http.json_of(200, receive(edit state, terminal, exam_id, student_id, body, tx.now))
   })
 }

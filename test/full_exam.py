@@ -63,6 +63,7 @@ def check_results(suspects):
     assert len(ranks) == min(STUDENTS, 10_000)
     for row in ranks:
         check_standing(int(row["student"][1:]), row)
+        assert row["mistimed"] == 1 and row["last_changed_at"], row  # Each answered once at the deadline.
 
     with timed("statistics"):
         statistics = call(teacher, "GET", "/exams/mock/statistics")
