@@ -73,6 +73,19 @@ use the order that they wrote. A key is `{"accept":[2,3]}` (any one of those is 
 ### For terminals
 - Have the student sign in, and send their token in `student-token` with every seating, beside your
   own. Without their current one, the reply is 403 `wrong_student_token`. Uploads don't need it.
+- Set your clock by the paper's `now`, since your stamps are trusted.
+- Post a closing `view` of the question on the screen when the student hands in or time runs out. No
+  time counts after their last event, so without it their time on that question is lost.
+
+### How many reports at once
+Each report rescores the whole exam. With 10,000 students and 180 questions on four cores, more than
+about 100 requests a second is too many, so announce results to a batch of students at a time.
+
+| 10,000 students ask within | What we measured |
+|-|-|
+| Two minutes | Each waits under 0.2 s |
+| One minute | All are answered, but on a slower machine some wait nearly 20 s |
+| Ten seconds | Most wait over 15 s, and from 7% to half get 503 and have to ask again |
 
 ## What's proved
 
@@ -144,8 +157,8 @@ reply takes. They take the store's word that it keeps and returns its rows.
 - That no question of a new exam has two options that read alike, and that whatever isn't marked
   `keep_order` is shuffled.
 
-The scripts in test/ run the largest inputs, and check a 1,000-student exam against a separate
-calculation.
+The scripts in test/ run the largest inputs, check a 1,000-student exam against a separate
+calculation, and open data that an earlier build saved.
 
 With 10,000 students and 180 questions on four cores, the ranks or the statistics took 0.15 s. The
 server gave about 100 students' reports or took 2,000 single-event uploads a second, in 100 MB.
