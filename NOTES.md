@@ -55,7 +55,8 @@ None.
   There's no threshold, so 51 for the key and 49 for a rival isn't flagged, and one wrong answer
   among 99 blanks is. It's judged by the key in force, so a mistaken correction is flagged too. If
   two such options tie, the lower number is named.
-- Students see their results once a teacher releases them, so that suspect keys can be reviewed first.
+- Students see their results once a teacher releases them, so that suspect keys can be reviewed
+  first.
 - Each report rescores the whole exam, and that's fast enough. README.md says how many are too many.
 - A correction may be appended at any time, even after the release, and takes effect at once.
 - Teachers see all exams, keys and results at any time. The admin's own token shows no keys or
@@ -73,4 +74,4 @@ None.
   them. Capitals count as a difference.
 - An id is 1 to 64 of a-z, 0-9 and -. An exam has up to 500 questions of 2 to 10 options, 50
   versions, 2,000 corrections and 4 MiB. Marks and penalties go up to 1,000, with two decimal places.
-  An upload is up to 1 MiB, and a sitting has up to 100,000 events, with no lower limit for a question.
+  An upload is up to 1 MiB, and a sitting has up to 100,000 events, even on one question.

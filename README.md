@@ -72,7 +72,8 @@ use the order that they wrote. A key is `{"accept":[2,3]}` (any one of those is 
 
 ### For terminals
 - Have the student sign in, and send their token in `student-token` with every seating, beside your
-  own. Without their current one, the reply is 403 `wrong_student_token`. Uploads don't need it.
+  own. Without their current one, the reply is 403 `wrong_student_token`. Uploads don't need it,
+  so don't keep it: it also opens their results and their later exams.
 - Set your clock by the paper's `now`, since your stamps are trusted.
 - Post a closing `view` of the question on the screen when the student hands in or time runs out. No
   time counts after their last event, so without it their time on that question is lost.

@@ -159,7 +159,7 @@ table Stamp   | second: Int {
 
 type StampedDeeds = List<(Stamp, Question, Deed)> where it.size <= 12
 
-test "whatever a terminal's clock says, and however its events arrive, the rows agree with the model" (
+test "the ranking agrees with the model, whatever the stamps and however the events arrive" (
   drawn: StampedDeeds,
   seed: Int,
 ) {

@@ -215,3 +215,18 @@ test "a seating that races the revocation of its student's token is stored just 
     expect (replies[1].status(), hall.ranks().size) is (200, 1) | (403, 0)
   })
 }
+
+test "a seating that offers two students' tokens is malformed" {
+  with_server(() => {
+    hall = open_hall()
+    (asha, bala) = (enroll("asha", "student"), enroll("bala", "student"))
+
+    // A TestClient sends a header only once, so this is written by hand.
+    request = "PUT /exams/week-1/sittings/asha HTTP/1.1\r\nhost: 127.0.0.1\r\n"
+      + "authorization: Bearer {token_of(hall.desk)}\r\ncontent-length: 0\r\n"
+      + "student-token: {token_of(asha)}\r\nstudent-token: {token_of(bala)}\r\n\r\n"
+    scenarios.connect_to("desk", scenarios.port)
+    reply = scenarios.write_bytes("desk", request, 1s)
+    expect reply.bytes().starts_with("HTTP/1.1 400") and hall.ranks() == []
+  })
+}
