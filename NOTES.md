@@ -9,8 +9,9 @@ None.
 2. An event that the service has acknowledged is never lost.
 3. If we have the same score, we have the same rank and percentile, and a higher score is always
    ahead in both.
-4. The shuffle that I was given makes no difference to my marks, before or after a correction. A
-   correction rescores everyone alike, and changes no other question's marks.
+4. On every kind of question, neither the shuffle that I was given nor the order of my uploads makes
+   a difference to my marks, before or after a correction. A correction rescores everyone alike, and
+   changes no other question's marks.
 5. Corrections are only ever appended. An exam, and the version that I was given, never change.
 6. No student or terminal sees a key before the results are released, and no student sees another's
    results.
@@ -18,6 +19,9 @@ None.
    that I sign in with is never saved, logged or sent back.
 8. A question that's marked `keep_order` shows its options as written on every version.
 9. My `mistimed` doesn't depend on the order of uploads or on repeats.
+10. On a multiple question, only the whole key earns full marks, unless it's a `bonus`. Ticking one
+    more right option never lowers my marks.
+11. How I write an answer (2.5 or 2.50, [1,3] or [3,1]) changes nothing.
 
 ## Other rules
 - An upload counts whenever it arrives, even after the deadline or the release.
@@ -26,8 +30,18 @@ None.
 - A view replaces nothing. Only an answer or a clear does.
 - An action stamped exactly at the deadline is late. One stamped before the start counts.
 - Events are ordered by `at` and then `sequence`, so a terminal mustn't set its clock back during a
-  sitting. If two actions tie in both, an answer beats a clear, and the teacher's higher option
-  number wins.
+  sitting. If two actions tie in both, an answer beats a clear, and the higher answer wins.
+- The higher of two answers is the teacher's higher option number, the greater value, or the
+  selection that has the highest teacher's option on which they differ.
+- An answer has just the field of its question's kind: `option`, `options` or `value`. A selection
+  has at least one option and none twice, and replaces the earlier one whole.
+- On a multiple question, exactly the key earns `marks`, and any tick outside it costs `penalty`.
+  Otherwise each tick earns `partial`, and the outcome is `partial` even if that's 0.
+- Only a multiple question may have `partial`, so another kind is refused even with a `partial` of 0.
+  Multiplied by one less than the number of options, it has to be below `marks`.
+- A numerical answer is right if it's in any of the key's ranges, which include both ends and may
+  overlap. Nothing is rounded: a seventh decimal place is refused, unless it's a trailing zero.
+- A key, first or corrected, is `bonus`, `dropped` or one of its question's kind.
 - An upload with one impossible event is refused whole. Its reply counts the events that were new,
   and those that were late.
 - A paper is handed out only from the start until the deadline. The service shuffles the versions and
@@ -50,11 +64,15 @@ None.
 - For each question, the strong and weak groups are the top and bottom 27% by their score on the
   other questions. Each includes all who tie at its edge, so with many ties they can overlap.
 - Facility is the share of all candidates who were right. Discrimination is the share of the strong
-  who were right, less that of the weak.
-- A key is suspect if more of the strong group chose one rejected option than chose accepted ones.
-  There's no threshold, so 51 for the key and 49 for a rival isn't flagged, and one wrong answer
-  among 99 blanks is. It's judged by the key in force, so a mistaken correction is flagged too. If
-  two such options tie, the lower number is named.
+  who were right, less that of the weak. A partial answer isn't right.
+- A key is suspect if more of the strong group gave one and the same answer that isn't fully right
+  than were fully right. There's no threshold, so 51 for the key and 49 for a rival isn't flagged,
+  and one wrong answer among 99 blanks is. It's judged by the key in force, so a mistaken correction
+  is flagged too. The commonest such answer is named, and the lower in a tie.
+- `common_answers` has a multiple or numerical question's five commonest answers, the lower first in
+  a tie, even if it's `bonus` or `dropped`. Blanks aren't listed.
+- In reports and statistics, a field that's for another kind of question is null or empty. So a
+  single question has no `answer`, `ranges`, `common_answers` or `disputed_answer`.
 - Students see their results once a teacher releases them, so that suspect keys can be reviewed
   first.
 - Each report rescores the whole exam, and that's fast enough. README.md says how many are too many.
@@ -72,6 +90,8 @@ None.
   paper is still shuffled.
 - A new exam is refused if two options of a question are the same, apart from the spaces around
   them. Capitals count as a difference.
-- An id is 1 to 64 of a-z, 0-9 and -. An exam has up to 500 questions of 2 to 10 options, 50
-  versions, 2,000 corrections and 4 MiB. Marks and penalties go up to 1,000, with two decimal places.
-  An upload is up to 1 MiB, and a sitting has up to 100,000 events, even on one question.
+- An id is 1 to 64 of a-z, 0-9 and -. An exam has up to 500 questions, 50 versions, 2,000 corrections
+  and 4 MiB. A question has 2 to 10 options, or none if it's numerical, and then its key has 1 to 10
+  ranges. Marks and penalties go up to 1,000, and they and `partial` have two decimal places. Values
+  and the ends of ranges are strictly between -1,000,000,000 and 1,000,000,000, with six. An upload
+  is up to 1 MiB, and a sitting has up to 100,000 events, even on one question.
