@@ -8,6 +8,10 @@ import ./exam { Key, Marks, OptionNumber }
 // wrong key would otherwise push the very students who dispute it out of the strong group.
 pub data Attempt { response: Response, other_marks: Marks }
 
+fn Attempt.chose(self, option: Int) -> Bool {
+  @response is some(:option(chosen)) and chosen == option
+}
+
 // Kelley's 27%, the usual size of the upper and lower groups.
 const group_percent = 27
 
@@ -18,7 +22,7 @@ spec fn Tally.is_of(self, attempts: [Attempt], option_count: Int) -> Bool {
   @students == attempts.size
     and @blank == attempts.count(it => it.response is none)
     and @chose.size == option_count
-    and every index, count in @chose { count == attempts.count(it => it.response == index + 1) }
+    and every index, count in @chose { count == attempts.count(it => it.chose(index + 1)) }
 }
 
 fn tally(attempts: [Attempt], option_count: Size) -> Tally {
@@ -27,7 +31,7 @@ fn tally(attempts: [Attempt], option_count: Size) -> Tally {
   Tally {
     students: attempts.size,
     blank: attempts.count(it => it.response is none),
-    chose: List.filled_by(option_count, index => attempts.count(it => it.response == index + 1)),
+    chose: List.filled_by(option_count, index => attempts.count(it => it.chose(index + 1))),
   }
 }
 
@@ -36,7 +40,7 @@ fn Tally.correct(self, accepted: [OptionNumber]) -> Int {
 }
 
 spec fn count_right(attempts: [Attempt], accepted: [OptionNumber]) -> Int {
-  attempts.count(it => it.response is some(option) and accepted.has(option))
+  attempts.count(it => it.response is some(:option(option)) and accepted.has(option))
 }
 
 // A key names no option twice, so adding up its options' counts takes in nobody twice.
@@ -147,14 +151,13 @@ spec fn is_disputed(
   option_count: Int,
 ) -> Bool {
   right = count_right(strong, accepted)
-  rival = disputed else return every option in 1..=option_count {
-    strong.count(it => it.response == option) <= right
-  }
+  rival = disputed
+    else return every option in 1..=option_count { strong.count(it => it.chose(option)) <= right }
 
-  backers = strong.count(it => it.response == rival)
+  backers = strong.count(it => it.chose(rival))
   backers > right
     and accepted.all(it => it != rival)
-    and every option in 1..=option_count { strong.count(it => it.response == option) <= backers }
+    and every option in 1..=option_count { strong.count(it => it.chose(option)) <= backers }
 }
 
 proof fn dispute_follows_tally(found: Tally, strong: [Attempt], accepted: [OptionNumber]) {
@@ -164,7 +167,7 @@ proof fn dispute_follows_tally(found: Tally, strong: [Attempt], accepted: [Optio
   claim is_disputed(disputed_option(found, accepted), strong, accepted, found.chose.size)
 
   prove every option in 1..=found.chose.size {
-    found.chose[option - 1] == strong.count(it => it.response == option)
+    found.chose[option - 1] == strong.count(it => it.chose(option))
   }
 }
 

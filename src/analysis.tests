@@ -1,7 +1,9 @@
-// The responses go from the strongest student to the weakest, and none of them tie.
-fn ranked(responses: [Response]) -> List<Attempt> {
-  List.filled_by(responses.size, i => Attempt {
-    response: responses[i],
+import ./answer { Answer }
+
+// The options go from the strongest student to the weakest, and none of them tie.
+fn ranked(options: [OptionNumber?]) -> List<Attempt> {
+  List.filled_by(options.size, i => Attempt {
+    response: options[i].map(option => Answer.option(option)),
     other_marks: Marks.units(-i),
   })
 }
@@ -36,7 +38,7 @@ test "each group is 27% of the students, rounded up" {
 }
 
 test "if everyone ties, the question separates nobody" {
-  attempts = [1, 2, 2, 1].map(option => Attempt { response: option, other_marks: 7 })
+  attempts = [1, 2, 2, 1].map(option => Attempt { response: :option(option), other_marks: 7 })
   found = analyze(attempts, first, 2)
   expect found.strong.students == 4 and found.discrimination == 0
 }

@@ -1,18 +1,18 @@
 // What a student did on one question, and the final response that it comes to.
-import ./exam { OptionNumber }
+import ./answer { Answer }
 
-pub type Action = view | answer(OptionNumber) | clear
+pub type Action = view | answer(Answer) | clear
 
 // `at` is by the terminal's clock, and `sequence` is its counter, which orders one instant's
 // events.
 pub data Event { at: Moment, sequence: Int, action: Action }
 
-// The option that's chosen, or none for a blank.
-pub type Response = OptionNumber?
+// The answer that stands, or none for a blank.
+pub type Response = Answer?
 
 fn Action.response(self) -> Response {
   match self {
-    :answer(option) => option
+    :answer(given) => given
     :view | :clear => none
   }
 }
@@ -22,12 +22,12 @@ pub fn Event.is_mistimed(self, starts_at: Moment, deadline: Moment) -> Bool {
   @action is not :view and not (starts_at <= @at < deadline)
 }
 
-// A faulty terminal can give two events one time and sequence. The option's number then decides, so
+// A faulty terminal can give two events one time and sequence. The higher answer then wins, so
 // that the order of arrival never does.
 fn Event.is_later_than(self, other: Event) -> Bool {
   if @at != other.at { return @at > other.at }
   if @sequence != other.sequence { return @sequence > other.sequence }
-  (@action.response() else 0) > (other.action.response() else 0)
+  (@action.response()?.code() else 0) > (other.action.response()?.code() else 0)
 }
 
 spec fn counts(event: Event, deadline: Moment) -> Bool {
@@ -61,10 +61,10 @@ fn last_action(events: [Event], deadline: Moment) -> Event? {
 }
 
 pub fn final_response(events: [Event], deadline: Moment) -> Response {
-  // An option is scored only if choosing it was the last action before the deadline.
-  claim if result is some(option) {
+  // An answer is scored only if giving it was the last action before the deadline.
+  claim if result is some(given) {
     any event in events {
-      event.action == :answer(option) and is_last(event, events, deadline)
+      event.action == :answer(given) and is_last(event, events, deadline)
     }
   }
 

@@ -14,6 +14,10 @@ pub type Marks = Decimal(2)
 pub type Award = Marks where 0 < it <= 1_000
 pub type Penalty = Marks where 0 <= it <= 1_000
 
+// A numerical answer, or an end of a key's range.
+pub type Number = Decimal(6)
+pub type Value = Number where -1_000_000_000 < it < 1_000_000_000
+
 pub type Wording = Text
   where not it.is_blank() and it.size <= 20_000, "must be 1 to 20,000 bytes of text"
 

@@ -136,7 +136,7 @@ spec fn Line.is_at(
   marking = scheme.get(@question - 1) else return false
   response = sitting.responses.get(@question - 1) else return false
   shows_choice = match (@chosen, response) {
-    (some(position), some(option)) => order.number_at(position) == option
+    (some(position), some(:option(option))) => order.number_at(position) == option
     (none, none) => true
     else => false
   }
@@ -233,7 +233,7 @@ pub fn Report.new(
       topic: exam.questions[question - 1].topic,
       text: shown.text,
       options: shown.options,
-      chosen: response.map(option => order.position_of(option)),
+      chosen: if response is some(:option(option)) { order.position_of(option) } else { none },
       accepted: accepted_positions(marking.key, order),
       outcome: marking.outcome(response),
       marks: marking.marks_for(response),

@@ -48,12 +48,12 @@ pub fn Marking.outcome(self, response: Response) -> Outcome {
   claim (result is :bonus) == (@key is :bonus) and (result is :dropped) == (@key is :dropped)
   claim (result is :blank) == (@key is :accept(_) and response is none)
   claim (result is :correct)
-    == (@key is :accept(options) and response is some(option) and options.has(option))
+    == (@key is :accept(options) and response is some(:option(option)) and options.has(option))
 
   match @key {
     :accept(options) => {
-      option = response else return :blank
-      if options.has(option) { :correct } else { :wrong }
+      given = response else return :blank
+      if given is :option(option) and options.has(option) { :correct } else { :wrong }
     }
     :bonus => :bonus
     :dropped => :dropped
@@ -61,7 +61,7 @@ pub fn Marking.outcome(self, response: Response) -> Outcome {
 }
 
 pub fn Marking.marks_for(self, response: Response) -> Marks {
-  claim if @key is :accept(options) and response is some(option) {
+  claim if @key is :accept(options) and response is some(:option(option)) {
     result == if options.has(option) { Marks(@marks) } else { -Marks(@penalty) }
   }
 

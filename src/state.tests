@@ -38,10 +38,10 @@ fn sample_state() -> State {
   state.sittings.put(asha, Sitting {
     version: 1,
     terminals: ["desk-1"],
-    responses: [2, none, none],
+    responses: [:option(2), none, none],
   })
 
-  set_trail(edit state, [:view, :answer(2)])
+  set_trail(edit state, [:view, :answer(:option(2))])
   put_correction(edit state, 1, :bonus)
   state.exams.put("week-0", Frozen.of(samples.exam()))
   state.releases.put("week-0", samples.exam().deadline)
@@ -76,8 +76,8 @@ test "a sitting stays, and keeps its version" {
 }
 
 test "no event is ever removed" {
-  expect is_allowed(state => set_trail(edit state, [:view, :answer(2), :view]))
-  expect not is_allowed(state => set_trail(edit state, [:answer(2)]))
+  expect is_allowed(state => set_trail(edit state, [:view, :answer(:option(2)), :view]))
+  expect not is_allowed(state => set_trail(edit state, [:answer(:option(2))]))
   expect not is_allowed(state => {
     state.trails.remove(("week-1", "asha", 1))
     set_response(edit state, 1, none)
@@ -86,12 +86,12 @@ test "no event is ever removed" {
 
 test "a response is what its events come to" {
   expect is_allowed(state => {
-    set_trail(edit state, [:view, :answer(2), :clear])
+    set_trail(edit state, [:view, :answer(:option(2)), :clear])
     set_response(edit state, 1, none)
   })
 
-  expect not is_allowed(state => set_trail(edit state, [:view, :answer(2), :clear]))
-  expect not is_allowed(state => set_response(edit state, each(1, 2), 3))
+  expect not is_allowed(state => set_trail(edit state, [:view, :answer(:option(2)), :clear]))
+  expect not is_allowed(state => set_response(edit state, each(1, 2), :option(3)))
   expect not is_allowed(state => set_response(edit state, 1, none))
   expect not is_allowed(state => state.trails.put(("week-1", "unseated", 1), Trail {
     events: Set(),

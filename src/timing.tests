@@ -20,7 +20,7 @@ test "nothing counts after the last event" { expect seconds_spent([[110], [120]]
 
 test "the sequence says which question a student moved on to within one instant" {
   (start, end) = (Moment.from_seconds(100), Moment.from_seconds(200))
-  answered = Event { at: start, sequence: 1, action: :answer(1) }
+  answered = Event { at: start, sequence: 1, action: :answer(:option(1)) }
   viewed = Event { at: start, sequence: 2, action: :view }
   cleared = Event { at: start + 5s, sequence: 3, action: :clear }
   expect time_spent([[viewed, cleared], [answered]], start, end) == [5_000, 0]

@@ -42,7 +42,8 @@ spec fn means(posted: PostedEvent, version: Version, question: Int, event: Event
     and match event.action {
       :view => posted.kind is :view
       :clear => posted.kind is :clear
-      :answer(option) => posted.kind is :answer
+      :answer(given) => posted.kind is :answer
+        and given is :option(option)
         and posted.option is some(position)
         and order.numbers.get(position - 1) == option
     }
@@ -57,7 +58,8 @@ fn unshuffle(posted: PostedEvent, version: Version) -> (QuestionNumber, Event)? 
   action: Action = match (posted.kind, posted.option) {
     (:view, none) => :view
     (:clear, none) => :clear
-    (:answer, some(position)) => :answer(try version.options_of(question).number_at(position))
+    (:answer, some(position)) =>
+      :answer(:option(try version.options_of(question).number_at(position)))
     (:view, some(_)) | (:clear, some(_)) | (:answer, none) => return none
   }
 
@@ -76,7 +78,7 @@ pub proof fn records_what_was_shown(
   claim if unshuffle(posted, version) is some((number, event)) and posted.option is some(position) {
     (seen, question) = (shown[posted.question - 1], exam.questions[number - 1])
     seen.text == question.text
-      and event.action is :answer(option)
+      and event.action is :answer(:option(option))
       and seen.options[position - 1] == question.options[option - 1]
   }
 }
