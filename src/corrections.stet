@@ -24,6 +24,10 @@ fn append(teacher: Teacher, request: Request, exam_id: Handle, new: NewCorrectio
     exam = state.exam(exam_id)
     question = exam.questions.get(new.question - 1)
       else fail error.with_field(error.bad_request("isn't in this exam"), "question")
+    if not new.key.is_for(question.kind) {
+      fail error.with_field(error.bad_request("is for another kind of question"), "key")
+    }
+
     if not new.key.fits(question.options.size) {
       fail error.with_field(error.bad_request("doesn't fit the question's options"), "key")
     }

@@ -21,29 +21,49 @@ pub type Value = Number where -1_000_000_000 < it < 1_000_000_000
 pub type Wording = Text
   where not it.is_blank() and it.size <= 20_000, "must be 1 to 20,000 bytes of text"
 
+pub type QuestionKind = single | numerical
+
+// It includes both ends.
+pub data Range { from: Value, to: Value } where from <= to, "can't end before it starts"
+pub type Ranges = List<Range> where 1 <= it.size <= 10, "must have 1 to 10 ranges"
+
 // A `bonus` question gives everyone its marks, and a `dropped` one is left out of the exam.
-pub type Key = accept(List<OptionNumber>) | bonus | dropped
+pub type Key = accept(List<OptionNumber>) | ranges(Ranges) | bonus | dropped
 pub Key is Json
 
-// Whether the key names at least one option, each just once, and only ones that exist.
+pub fn Key.is_for(self, kind: QuestionKind) -> Bool {
+  match self {
+    :accept(_) => kind is :single
+    :ranges(_) => kind is :numerical
+    :bonus | :dropped => true
+  }
+}
+
+// Whether a key of options names at least one, each just once, and only ones that exist.
 pub fn Key.fits(self, option_count: Int) -> Bool {
   :accept(options) = self else return true
   1 <= options.size <= option_count
     and options.all(option => option <= option_count and options.count(it => it == option) == 1)
 }
 
-pub type Options = List<Wording> where 2 <= it.size <= max_options, "must have 2 to 10 options"
+// A numerical question has none.
+pub type Options = List<Wording>
+  where it.is_empty() or 2 <= it.size <= max_options, "must have 2 to 10 options"
 
 // `keep_order` is for options that refer to each other, such as "Both (1) and (2)".
 pub data Question {
   topic: Label,
   text: Wording,
-  options: Options,
+  kind: QuestionKind = :single,
+  options: Options = [],
   key: Key,
   marks: Award = 4,
   penalty: Penalty = 1,
   keep_order: Bool = false,
-} where key.fits(options.size), "has a key that doesn't fit its options"
+}
+  where options.is_empty() == (kind is :numerical), "must have options just if it isn't numerical",
+    key.is_for(kind), "has a key for another kind of question",
+    key.fits(options.size), "has a key that doesn't fit its options"
 
 pub Question is Json
 
@@ -81,6 +101,8 @@ pub fn random_version(questions: [Question], edit rng: random.Rng) -> Version {
 }
 
 pub fn Exam.is_open(self, now: Moment) -> Bool { @starts_at <= now < @deadline }
+
+pub fn Exam.kinds(self) -> List<QuestionKind> { @questions.map(question => question.kind) }
 
 pub fn Exam.version(self, number: Int) -> read Version { @versions[number - 1] }
 

@@ -1,12 +1,19 @@
 // An exam as a student sees it: shuffled, and without its keys.
 import json { Json }
-import ./exam { Exam, is_version_of, Marks, Question }
+import ./exam { Exam, is_version_of, Marks, Question, QuestionKind }
 import ./shuffle { Order, Version }
 
-pub data ShownQuestion is Json { text: Text, options: List<Text>, marks: Marks, penalty: Marks }
+pub data ShownQuestion is Json {
+  text: Text,
+  kind: QuestionKind,
+  options: List<Text>,
+  marks: Marks,
+  penalty: Marks,
+}
 
 spec fn shows(shown: ShownQuestion, question: Question, order: Order) -> Bool {
   shown.text == question.text
+    and shown.kind == question.kind
     and shown.marks == question.marks
     and shown.penalty == question.penalty
     and shown.options.size == order.numbers.size
@@ -35,6 +42,7 @@ pub fn questions(exam: Exam, version: Version) -> List<ShownQuestion> {
     question = exam.questions[number - 1]
     ShownQuestion {
       text: question.text,
+      kind: question.kind,
       options: version.options_of(number).numbers.map(option => Text(question.options[option - 1])),
       marks: question.marks,
       penalty: question.penalty,

@@ -1,11 +1,24 @@
 // A slow, plain model of one exam, written from SPEC.md and NOTES.md. It keeps a log of all that
 // happened, and works each reply out afresh with none of the server's functions.
 import json { Json }
-import ./exam { Key, Marks, Question }
+import ./exam { Key, Marks, Question, Value }
 import ./scenes { Act, Seat }
 
-// `option` is 0 for a clear, and none for a view.
-data Done { second: Int, question: Int, option: Int? }
+type Choice = blank | option(Int) | value(Value)
+
+// The higher of two choices has the greater list, and a blank is the lowest.
+fn Choice.height(self) -> List<Int> {
+  match self {
+    :blank => []
+    :option(option) => [option]
+    :value(value) => [value.units]
+  }
+}
+
+fn Choice.has(self, option: Int) -> Bool { self == :option(option) }
+
+// `choice` is a blank for a clear, and none for a view.
+data Done { second: Int, question: Int, choice: Choice? }
 
 // `seat` has the paper that the student read.
 pub data Sitter {
@@ -24,28 +37,32 @@ pub data PlainExam {
   is_released: Bool = false,
 }
 
-// The option that's scored, or 0 for a blank.
-fn Sitter.choice(self, question: Int) -> Int {
-  var last = (Int.min_value(), 0)
+// The choice that's scored.
+fn Sitter.choice(self, question: Int) -> Choice {
+  var last = (Int.min_value(), Choice.blank)
   for done in @log {
-    action = (done.second, done.option else continue)
-    if done.question == question and done.second < 3_600 and action > last { last = action }
+    choice = done.choice else continue
+    is_later = (done.second, choice.height()) > (last.0, last.1.height())
+    if done.question == question and done.second < 3_600 and is_later {
+      last = (done.second, choice)
+    }
   }
 
   last.1
 }
 
 fn Sitter.mistimed(self) -> Int {
-  @log.count(done => done.option is not none and done.second is not 0..=3_599)
+  @log.count(done => done.choice is not none and done.second is not 0..=3_599)
 }
 
 // Returns the receipt.
 pub fn Sitter.upload(edit self, acts: [Act], is_released: Bool, received_at: Moment) -> Text {
   before = copy self
   batch = acts.map(act => match act {
-    :view(second, question) => Done { second, question, option: none }
-    :clear(second, question) => Done { second, question, option: 0 }
-    :answer(second, question, option) => Done { second, question, option }
+    :view(second, question) => Done { second, question, choice: none }
+    :clear(second, question) => Done { second, question, choice: :blank }
+    :answer(second, question, option) => Done { second, question, choice: :option(option) }
+    :enter(second, question, value) => Done { second, question, choice: :value(value) }
   })
 
   for done in batch { _ = @log.push_unique(done) }
@@ -73,14 +90,27 @@ fn PlainExam.accepts(self, question: Int, option: Int) -> Bool {
   @key(question) is :accept(options) and options.any(it => it == option)
 }
 
+fn PlainExam.is_right(self, question: Int, choice: Choice) -> Bool {
+  match choice {
+    :blank => false
+    :option(option) => @accepts(question, option)
+    :value(value) => @key(question) is :ranges(ranges)
+      and not ranges.all(range => value < range.from or value > range.to)
+  }
+}
+
 // The outcome's name, and its marks.
 fn PlainExam.mark(self, sitter: Sitter, question: Int) -> (Text, Marks) {
   (marks, penalty) =
     (Marks(@questions[question - 1].marks), Marks(@questions[question - 1].penalty))
   if @key(question) is :bonus { return ("bonus", marks) }
   if @key(question) is :dropped { return ("dropped", 0) }
-  if sitter.choice(question) == 0 { return ("blank", 0) }
-  if @accepts(question, sitter.choice(question)) { ("correct", marks) } else { ("wrong", -penalty) }
+  if sitter.choice(question) is :blank { return ("blank", 0) }
+  if @is_right(question, sitter.choice(question)) {
+    ("correct", marks)
+  } else {
+    ("wrong", -penalty)
+  }
 }
 
 fn PlainExam.score(self, sitter: Sitter, without: Int? = none) -> Marks {
@@ -159,8 +189,8 @@ Figures is Json { writes_null = true }
 
 // Takes students from the front until it has 27% of them, and then any who tie with the last. Each
 // is their marks on the other questions and their choice, and it returns the choices.
-fn leading_group(students: [(Marks, Int)]) -> List<Int> {
-  var choices = List<Int>()
+fn leading_group(students: [(Marks, Choice)]) -> List<Choice> {
+  var choices = List<Choice>()
   for index, (marks, choice) in students {
     if 100 * index >= 27 * students.size and marks != students[index - 1].0 { break }
     choices.push(choice)
@@ -170,17 +200,18 @@ fn leading_group(students: [(Marks, Int)]) -> List<Int> {
 }
 
 fn PlainExam.figures(self, question: Int) -> Figures {
-  students = @sitters.map(it => (@score(it, without: question), it.choice(question))).sorted()
+  students =
+    @sitters.map(it => (@score(it, without: question), it.choice(question))).sorted_by(it => it.0)
   groups = [students.map(it => it.1), leading_group(students.reversed()), leading_group(students)]
   options = one_to(@questions[question - 1].options.size)
   tallies = groups.map(choices => Tally {
     students: choices.size,
-    blank: choices.count(it => it == 0),
-    chose: options.map(option => choices.count(it => it == option)),
+    blank: choices.count(it => it is :blank),
+    chose: options.map(option => choices.count(it => it.has(option))),
   })
 
   (everyone, strong, weak) = (tallies[0], tallies[1], tallies[2])
-  right = groups.map(choices => choices.count(it => @accepts(question, it)))
+  right = groups.map(choices => choices.count(it => @is_right(question, it)))
   lead = right[1] * weak.students - right[2] * strong.students
   rivals = options.filter(it => not @accepts(question, it) and strong.chose[it - 1] > right[1])
   is_measured = @key(question) is :accept(_) and students.size > 0
@@ -260,7 +291,7 @@ fn PlainExam.line(self, sitter: Sitter, question: Int) -> Line {
     topic: written.topic,
     text: written.text,
     options: shown.map(option => Text(written.options[option - 1])),
-    chosen: shown.find(sitter.choice(question)).map(index => index + 1),
+    chosen: shown.find_where(it => sitter.choice(question) == :option(it)).map(index => index + 1),
     accepted: one_to(shown.size).filter(position => @accepts(question, shown[position - 1])),
     outcome,
     marks,

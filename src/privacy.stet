@@ -19,7 +19,7 @@ fn changed(state: State, exam_id: Str, secret: Secret) -> State {
     :first_key(index, key) => {
       exam = state.exams.get(exam_id) else return other
       question = exam.questions.get(index) else return other
-      if not key.fits(question.options.size) { return other }
+      if not (key.is_for(question.kind) and key.fits(question.options.size)) { return other }
       var questions = copy exam.questions
       questions[index] = Question { ..question, key }
       other.exams.put(exam_id, Frozen.of(Exam { ..exam.value, questions }))

@@ -151,7 +151,7 @@ spec fn Line.is_at(
     })
     and shows_choice
     and are_accepted(@accepted, marking.key, order)
-    and @outcome == marking.outcome(response)
+    and @outcome == scoring.outcome_by(marking.key, response)
     and @marks == marking.marks_for(response)
     and @max_marks == marking.best()
     and spent.get(@question - 1) == @time_ms
@@ -235,7 +235,7 @@ pub fn Report.new(
       options: shown.options,
       chosen: if response is some(:option(option)) { order.position_of(option) } else { none },
       accepted: accepted_positions(marking.key, order),
-      outcome: marking.outcome(response),
+      outcome: scoring.outcome_by(marking.key, response),
       marks: marking.marks_for(response),
       max_marks: marking.best(),
       time_ms: spent[question - 1],

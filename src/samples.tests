@@ -1,6 +1,6 @@
 // A small exam that several files' tests share.
 import random
-import ./exam { Exam, OptionNumber, Options, Question, random_version }
+import ./exam { Exam, OptionNumber, Options, Question, random_version, Range }
 
 // Each text has its number in it, so that a test can find it on a shuffled paper.
 pub fn question(number: Int, topic: Str, correct: OptionNumber) -> Question {
@@ -28,6 +28,20 @@ pub fn mixed_questions() -> List<Question> {
       options: ["Option 1", "Option 2", "Option 3"],
       marks: 1.5,
       penalty: 2,
+    },
+  ]
+}
+
+// A question of each kind, all in one topic and worth 4 marks.
+pub fn jee_questions() -> List<Question> {
+  [
+    question(1, "Mechanics", 2),
+    question(2, "Mechanics", 1),
+    Question {
+      topic: "Mechanics",
+      text: "Question 3",
+      kind: :numerical,
+      key: :ranges([Range { from: 2.45, to: 2.55 }]),
     },
   ]
 }

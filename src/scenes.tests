@@ -1,7 +1,7 @@
 // Helpers for the tests that run the real server on a simulated network, disk and clock.
 import json
 import server/scenarios { Reply, TestClient, as_user, checkpoint }
-import ./exam { Question }
+import ./exam { Question, Value }
 import ./main
 import ./samples
 
@@ -73,7 +73,7 @@ pub fn Hall.seat(self, id: Str) -> Seat {
 }
 
 // An event's time is in seconds from the start, and it's in the teacher's numbers.
-pub type Act = view(Int, Int) | answer(Int, Int, Int) | clear(Int, Int)
+pub type Act = view(Int, Int) | answer(Int, Int, Int) | enter(Int, Int, Value) | clear(Int, Int)
 
 // Finds a question or an option as a student does, by reading the paper.
 fn Seat.position(self, list: Str, field: Str, text: Str) -> Int {
@@ -92,19 +92,29 @@ pub fn Seat.option_position(self, question: Int, option: Int) -> Int {
   @position("questions.{@question_position(question) - 1}.options", "", "Option {option}")
 }
 
-data Posted is json.Json { at: Moment, sequence: Int, kind: Text, question: Int, option: Int? }
+data Posted is json.Json {
+  at: Moment,
+  sequence: Int,
+  kind: Text,
+  question: Int,
+  option: Int? = none,
+  value: Value? = none,
+}
+
+fn Seat.posted(self, kind: Str, second: Int, question: Int) -> Posted {
+  at = @hall.starts_at + 1s * second
+  Posted { at, sequence: second, kind, question: @question_position(question) }
+}
 
 pub fn Seat.upload_json(self, acts: [Act]) -> Text {
-  events = acts.map(act => {
-    (second, kind, question, option): (Int, Str, Int, Int?) = match act {
-      :view(second, question) => (second, "view", question, none)
-      :clear(second, question) => (second, "clear", question, none)
-      :answer(second, question, option) =>
-        (second, "answer", question, @option_position(question, option))
+  events = acts.map(act => match act {
+    :view(second, question) => @posted("view", second, question)
+    :clear(second, question) => @posted("clear", second, question)
+    :answer(second, question, option) => Posted {
+      ..@posted("answer", second, question),
+      option: @option_position(question, option),
     }
-
-    at = @hall.starts_at + 1s * second
-    Posted { at, sequence: second, kind, question: @question_position(question), option }
+    :enter(second, question, value) => Posted { ..@posted("answer", second, question), value }
   })
 
   json.object().put("events", events).finish()

@@ -1,4 +1,5 @@
 // Turns final responses into marks. Nothing here knows which version a student sat.
+import ./answer { Answer }
 import ./events { Response }
 import ./exam { Award, Correction, Key, Marks, Penalty, Question }
 
@@ -44,28 +45,37 @@ pub fn markings(questions: [Question], corrections: [Correction]) -> List<Markin
 
 pub type Outcome = correct | wrong | blank | bonus | dropped
 
-pub fn Marking.outcome(self, response: Response) -> Outcome {
-  claim (result is :bonus) == (@key is :bonus) and (result is :dropped) == (@key is :dropped)
-  claim (result is :blank) == (@key is :accept(_) and response is none)
-  claim (result is :correct)
-    == (@key is :accept(options) and response is some(:option(option)) and options.has(option))
+// Whether an answer is fully right by this key.
+pub spec fn is_right(given: Answer, key: Key) -> Bool {
+  match key {
+    :accept(options) => given is :option(option) and options.has(option)
+    :ranges(ranges) => given is :value(value) and any it in ranges { it.from <= value <= it.to }
+    :bonus | :dropped => false
+  }
+}
 
-  match @key {
-    :accept(options) => {
-      given = response else return :blank
-      if given is :option(option) and options.has(option) { :correct } else { :wrong }
-    }
-    :bonus => :bonus
-    :dropped => :dropped
+pub fn outcome_by(key: Key, response: Response) -> Outcome {
+  claim (result is :bonus) == (key is :bonus) and (result is :dropped) == (key is :dropped)
+  claim (result is :blank) == (key is not :bonus | :dropped and response is none)
+  claim (result is :correct) == (response is some(given) and is_right(given, key))
+
+  match (key, response) {
+    (:bonus, _) => :bonus
+    (:dropped, _) => :dropped
+    (_, none) => :blank
+    (:accept(options), some(:option(option))) if options.has(option) => :correct
+    (:ranges(ranges), some(:value(value))) if ranges.any(it => it.from <= value <= it.to) =>
+      :correct
+    (:accept(_) | :ranges(_), some(_)) => :wrong
   }
 }
 
 pub fn Marking.marks_for(self, response: Response) -> Marks {
-  claim if @key is :accept(options) and response is some(:option(option)) {
-    result == if options.has(option) { Marks(@marks) } else { -Marks(@penalty) }
+  claim if @key is :accept(_) | :ranges(_) and response is some(given) {
+    result == if is_right(given, @key) { Marks(@marks) } else { -Marks(@penalty) }
   }
 
-  claim if @key is :accept(_) and response is none { result == 0 }
+  claim if @key is not :bonus and response is none { result == 0 }
   claim if @key is :bonus { result == @marks }
   claim if @key is :dropped { result == 0 }
 
@@ -73,7 +83,7 @@ pub fn Marking.marks_for(self, response: Response) -> Marks {
   claim if response is none { result >= 0 }
   claim result <= @best()
 
-  match @outcome(response) {
+  match outcome_by(@key, response) {
     :correct | :bonus => @marks
     :wrong => -Marks(@penalty)
     :blank | :dropped => 0

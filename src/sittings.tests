@@ -43,8 +43,7 @@ test "a paper has each question's words, marks and penalty, and nothing else" {
         options[asha.option_position(number, option) - 1] = "Option {option}"
       }
 
-      shown[asha.question_position(number) - 1] =
-        "\{\"text\":\"Question {number}\",\"options\":{json.encode(options)},{worth}}"
+      shown[asha.question_position(number) - 1] = "\{\"text\":\"Question {number}\",\"kind\":\"single\",\"options\":{json.encode(options)},{worth}}"
     }
 
     handed_at = json.decode<Moment>(asha.paper.json_at("now"))

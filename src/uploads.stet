@@ -4,11 +4,12 @@ import json { Json }
 import server/http { Request, Response }
 import server/verbs { Verbs }
 import ./access { Terminal }
+import ./answer { Answer }
 import ./events { Action, Event, final_response }
-import ./exam { Exam, is_version_of, QuestionNumber }
+import ./exam { Exam, is_version_of, QuestionKind, QuestionNumber, Value }
 import ./names { Handle }
 import ./paper { ShownQuestion }
-import ./shuffle { Version }
+import ./shuffle { Order, Version }
 import ./state { comes_to, database, has_event, Sitting, State, Trail, Trails }
 
 // Nine a second for three hours. It only keeps a broken terminal from filling the disk.
@@ -23,14 +24,36 @@ pub fn add_routes(edit router: http.Router<Text>) {
 pub type Kind = view | answer | clear
 
 // `question` and `option` are positions on the student's own paper.
-pub data PostedEvent { at: Moment, sequence: Int, kind: Kind, question: Int, option: Int? = none }
+pub data PostedEvent {
+  at: Moment,
+  sequence: Int,
+  kind: Kind,
+  question: Int,
+  option: Int? = none,
+  value: Value? = none,
+}
+
 pub data Upload is Json { events: List<PostedEvent> }
 
-// Whether it names a question of the paper, and one of its options just if it's an answer.
-spec fn is_possible(posted: PostedEvent, version: Version) -> Bool {
+// Whether it names a question of the paper, and has an answer to that just if it's an answer event.
+// `kinds` has each question's kind, in the teacher's order.
+spec fn is_possible(posted: PostedEvent, version: Version, kinds: [QuestionKind]) -> Bool {
   question = version.questions.numbers.get(posted.question - 1) else return false
-  position = posted.option else return posted.kind is not :answer
-  posted.kind is :answer and 1 <= position <= version.options[question - 1].numbers.size
+  kind = kinds.get(question - 1) else return false
+  option_count = version.options[question - 1].numbers.size
+  is_answer = posted.kind is :answer
+  (posted.option is not none) == (is_answer and kind is :single)
+    and (posted.value is not none) == (is_answer and kind is :numerical)
+    and (if posted.option is some(position) { 1 <= position <= option_count })
+}
+
+// Whether this is the posted answer, in the teacher's numbers.
+spec fn gives(posted: PostedEvent, order: Order, given: Answer) -> Bool {
+  match given {
+    :option(option) => posted.option is some(position) and order.numbers.get(position - 1) == option
+    :options(_) => false
+    :value(value) => posted.value == value
+  }
 }
 
 // Whether this is the posted event, in the teacher's numbers.
@@ -42,25 +65,27 @@ spec fn means(posted: PostedEvent, version: Version, question: Int, event: Event
     and match event.action {
       :view => posted.kind is :view
       :clear => posted.kind is :clear
-      :answer(given) => posted.kind is :answer
-        and given is :option(option)
-        and posted.option is some(position)
-        and order.numbers.get(position - 1) == option
+      :answer(given) => posted.kind is :answer and gives(posted, order, given)
     }
 }
 
 // Puts an event in the teacher's numbers. Returns none if it can't have happened on this version.
-fn unshuffle(posted: PostedEvent, version: Version) -> (QuestionNumber, Event)? {
-  claim (result is not none) == is_possible(posted, version)
+fn unshuffle(
+  posted: PostedEvent,
+  version: Version,
+  kinds: [QuestionKind],
+) -> (QuestionNumber, Event)? {
+  claim (result is not none) == is_possible(posted, version, kinds)
   claim if result is some((question, event)) { means(posted, version, question, event) }
 
   question = try version.questions.number_at(posted.question)
-  action: Action = match (posted.kind, posted.option) {
-    (:view, none) => :view
-    (:clear, none) => :clear
-    (:answer, some(position)) =>
-      :answer(:option(try version.options_of(question).number_at(position)))
-    (:view, some(_)) | (:clear, some(_)) | (:answer, none) => return none
+  order = version.options_of(question)
+  action: Action = match (posted.kind, kinds[question - 1], posted.option, posted.value) {
+    (:view, _, none, none) => :view
+    (:clear, _, none, none) => :clear
+    (:answer, :single, some(position), none) => :answer(:option(try order.number_at(position)))
+    (:answer, :numerical, none, some(value)) => :answer(:value(value))
+    else => return none
   }
 
   (question, Event { at: posted.at, sequence: posted.sequence, action })
@@ -75,7 +100,8 @@ pub proof fn records_what_was_shown(
 ) {
   require is_version_of(version, exam.questions), shown == paper.questions(exam, version)
 
-  claim if unshuffle(posted, version) is some((number, event)) and posted.option is some(position) {
+  claim if unshuffle(posted, version, exam.kinds()) is some((number, event))
+      and posted.option is some(position) {
     (seen, question) = (shown[posted.question - 1], exam.questions[number - 1])
     seen.text == question.text
       and event.action is :answer(:option(option))
@@ -91,8 +117,12 @@ spec fn is_grouped(
   groups.get(question) is some(events) and events.has(event)
 }
 
-fn by_question(posted: [PostedEvent], version: Version) -> Map<QuestionNumber, List<Event>> {
-  claim succeeds == every it in posted { is_possible(it, version) }
+fn by_question(
+  posted: [PostedEvent],
+  version: Version,
+  kinds: [QuestionKind],
+) -> Map<QuestionNumber, List<Event>> {
+  claim succeeds == every it in posted { is_possible(it, version, kinds) }
   claim if succeeds { result.values().sum(events => events.size) == posted.size }
   claim if succeeds {
     every question: QuestionNumber {
@@ -112,9 +142,9 @@ fn by_question(posted: [PostedEvent], version: Version) -> Map<QuestionNumber, L
       }
     }
 
-    (question, event) = unshuffle(each_event, version) else {
+    (question, event) = unshuffle(each_event, version, kinds) else {
       reason = error.bad_request(
-        "needs a question of this paper, and one of its options just if it's an answer"
+        "needs a question of this paper, and an answer that fits it just if it's an answer event"
       )
       fail error.with_field(reason, "events[{index}]")
     }
@@ -149,7 +179,10 @@ spec fn has_recorded(
 spec fn is_acceptable(state: State, exam_id: Str, student_id: Str, posted: [PostedEvent]) -> Bool {
   version = state.version_given(exam_id, student_id) else return false
   sitting = state.sittings.row((exam_id, student_id)) else return false
-  sitting.event_count + posted.size <= 100_000 and every it in posted { is_possible(it, version) }
+  exam = state.exams.row(exam_id) else return false
+  kinds = exam.questions.map(question => question.kind)
+  sitting.event_count + posted.size <= 100_000
+    and every it in posted { is_possible(it, version, kinds) }
 }
 
 fn extended(take stored: Trail?, events: [Event]) -> Trail {
@@ -342,7 +375,7 @@ fn record(
 
   exam = state.exam(exam_id)
   var sitting = state.sitting(exam_id, student_id)
-  groups = by_question(posted, exam.value.version(sitting.version))
+  groups = by_question(posted, exam.value.version(sitting.version), exam.value.kinds())
   earlier = copy sitting.responses
   added = extend_trails(
     edit state.trails,

@@ -1,7 +1,8 @@
 #!/usr/bin/env python3
 """Starts the built server on data that commit 4c938a3 saved in the middle of an exam, before there
-was `keep_order`, `mistimed` or a student's sign-in. support/old_data.json has the tokens that it
-issued, what desk-1 uploaded, and its replies. The exam is open until 2999."""
+was `keep_order`, `mistimed`, a student's sign-in or kinds of question.
+support/old_data.json has the tokens that it issued, what desk-1 uploaded, and its replies.
+The exam is open until 2999."""
 import decimal, json, os, pathlib, sys, zipfile
 
 sys.dont_write_bytecode = True
@@ -14,7 +15,10 @@ os.umask(0o077)
 zipfile.ZipFile(support / "old_data.zip").extractall(os.environ.get("DATA", "data"))
 
 for question in replies["/exams/week-1"]["questions"]:
-    question["keep_order"] = False
+    question.update(keep_order=False, kind="single")
+for paper in old["papers"].values():
+    for question in paper["questions"]:
+        question.update(kind="single")
 for row in replies["/exams/week-1/ranks"]["ranks"]:
     row.update(mistimed=0, last_changed_at=None)
 
