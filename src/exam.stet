@@ -13,6 +13,7 @@ pub type OptionNumber = Int where 1 <= it <= max_options
 pub type Marks = Decimal(2)
 pub type Award = Marks where 0 < it <= 1_000
 pub type Penalty = Marks where 0 <= it <= 1_000
+pub type Partial = Marks where 0 <= it <= 1_000
 
 // A numerical answer, or an end of a key's range.
 pub type Number = Decimal(6)
@@ -21,19 +22,26 @@ pub type Value = Number where -1_000_000_000 < it < 1_000_000_000
 pub type Wording = Text
   where not it.is_blank() and it.size <= 20_000, "must be 1 to 20,000 bytes of text"
 
-pub type QuestionKind = single | numerical
+pub type QuestionKind = single | multiple | numerical
 
 // It includes both ends.
 pub data Range { from: Value, to: Value } where from <= to, "can't end before it starts"
 pub type Ranges = List<Range> where 1 <= it.size <= 10, "must have 1 to 10 ranges"
 
 // A `bonus` question gives everyone its marks, and a `dropped` one is left out of the exam.
-pub type Key = accept(List<OptionNumber>) | ranges(Ranges) | bonus | dropped
+pub type Key =
+  | accept(List<OptionNumber>)
+  | all(List<OptionNumber>)
+  | ranges(Ranges)
+  | bonus
+  | dropped
+
 pub Key is Json
 
 pub fn Key.is_for(self, kind: QuestionKind) -> Bool {
   match self {
     :accept(_) => kind is :single
+    :all(_) => kind is :multiple
     :ranges(_) => kind is :numerical
     :bonus | :dropped => true
   }
@@ -41,7 +49,7 @@ pub fn Key.is_for(self, kind: QuestionKind) -> Bool {
 
 // Whether a key of options names at least one, each just once, and only ones that exist.
 pub fn Key.fits(self, option_count: Int) -> Bool {
-  :accept(options) = self else return true
+  :accept(options) | :all(options) = self else return true
   1 <= options.size <= option_count
     and options.all(option => option <= option_count and options.count(it => it == option) == 1)
 }
@@ -50,7 +58,8 @@ pub fn Key.fits(self, option_count: Int) -> Bool {
 pub type Options = List<Wording>
   where it.is_empty() or 2 <= it.size <= max_options, "must have 2 to 10 options"
 
-// `keep_order` is for options that refer to each other, such as "Both (1) and (2)".
+// `keep_order` is for options that refer to each other, such as "Both (1) and (2)". `partial` is
+// what each tick earns if a student ticks only some of a multiple question's key.
 pub data Question {
   topic: Label,
   text: Wording,
@@ -59,11 +68,14 @@ pub data Question {
   key: Key,
   marks: Award = 4,
   penalty: Penalty = 1,
+  partial: Partial? = none,
   keep_order: Bool = false,
 }
   where options.is_empty() == (kind is :numerical), "must have options just if it isn't numerical",
     key.is_for(kind), "has a key for another kind of question",
-    key.fits(options.size), "has a key that doesn't fit its options"
+    key.fits(options.size), "has a key that doesn't fit its options",
+    partial is none or kind is :multiple, "can only have a partial if it's multiple",
+    (partial else 0) * (options.size - 1) < marks, "has a partial that could reach its marks"
 
 pub Question is Json
 

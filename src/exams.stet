@@ -6,7 +6,7 @@ import unicode
 import server/http { Request, Response, SignedIn }
 import server/verbs { Verbs }
 import ./access { Teacher }
-import ./exam { Exam, Questions, random_version }
+import ./exam { Exam, Question, Questions, random_version }
 import ./names { Handle, Label }
 import ./shuffle { Version }
 import ./state { database, State }
@@ -66,12 +66,19 @@ fn require_distinct_options(questions: Questions) {
   }
 }
 
+// The field has no default of its own, since the other kinds mustn't have it.
+fn with_default_partial(question: Question) -> Question {
+  if question.kind is not :multiple { return question }
+  Question { ..question, partial: question.partial else 0 }
+}
+
 fn create(teacher: Teacher, request: Request, new: NewExam) -> Response {
-  NewExam { id, title, starts_at, deadline, questions, .. } = new
+  NewExam { id, title, starts_at, deadline, .. } = new
   if deadline <= starts_at {
     fail error.with_field(error.bad_request("must be after starts_at"), "deadline")
   }
 
+  questions: Questions = new.questions.map(question => with_default_partial(question))
   require_distinct_options(questions)
   versions = shuffled_versions(questions, new.versions)
   exam = Frozen.of(Exam { title, starts_at, deadline, questions, versions })

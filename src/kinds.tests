@@ -1,9 +1,9 @@
 // Runs the whole server on a paper that has each kind of question.
 import json
-import server/scenarios { kill, start }
+import server/scenarios { kill, move_clock, start }
 import ./exam { Marks, Value }
 import ./samples { jee_questions }
-import ./scenes { enroll, exam_json, now, open_hall, Seat, with_server }
+import ./scenes { enroll, exam_json, Hall, now, open_hall, Seat, with_server }
 
 with scenarios
 
@@ -38,6 +38,76 @@ test "a value in any range earns the marks, by the key in force and after a rest
   })
 }
 
+// A field of this question's line in the student's report, as JSON.
+fn reported(seat: Seat, question: Int, field: Str) -> Text {
+  seat.hall.teacher.get("/exams/week-1/results/{seat.student.name}")
+    .json_at("questions.{seat.question_position(question) - 1}.{field}")
+}
+
+fn tick_in_five_ways(hall: Hall) -> List<Seat> {
+  (a, b, c, d, e) = (hall.seat("a"), hall.seat("b"), hall.seat("c"), hall.seat("d"), hall.seat("e"))
+  _ = a.upload([:tick(1, 2, [1, 3, 4])])
+  _ = b.upload([:tick(1, 2, [4, 1])])
+  _ = c.upload([:tick(1, 2, [3])])
+  _ = d.upload([:tick(1, 2, [1, 2, 3, 4])])
+  _ = e.upload([:tick(1, 2, [1, 3]), :tick(2, 2, [4])])
+  seats: List<Seat> = [a, b, c, d, e]
+  expect seats.map(seat => reported(seat, 2, "outcome")).join(",")
+    == `"correct","partial","partial","wrong","partial"`
+  seats
+}
+
+test "the whole key earns the marks, part of it earns by the tick, and any other tick costs" {
+  with_server(() => {
+    hall = open_hall(jee_questions())
+    _ = tick_in_five_ways(hall)
+    expect hall.ranks() == [
+      "1 a 4.00 100.0000000",
+      "2 b 2.00 80.0000000",
+      "3 c 1.00 60.0000000",
+      "3 e 1.00 60.0000000",
+      "5 d -2.00 20.0000000",
+    ]
+
+    expect hall.correct(2, `{"all":[1,4]}`).status() == 201
+    expect hall.ranks() == [
+      "1 b 4.00 100.0000000",
+      "2 e 1.00 80.0000000",
+      "3 a -2.00 60.0000000",
+      "3 c -2.00 60.0000000",
+      "3 d -2.00 60.0000000",
+    ]
+  })
+}
+
+test "without a `partial`, part of the key earns nothing" {
+  with_server(() => {
+    var questions = jee_questions()
+    questions[1].partial = none
+    seats = tick_in_five_ways(open_hall(questions))
+    expect scores(seats) == [4, 0, 0, -2, 0]
+    expect seats[0].paper.json_at("questions.{seats[0].question_position(2) - 1}.partial") == "0.00"
+    expect seats[0].hall.teacher.get("/exams/week-1").json_at("questions.1.partial") == "0.00"
+  })
+}
+
+test "an answer that's written another way is the same answer" {
+  with_server(() => {
+    bala = open_hall(jee_questions()).seat("bala")
+    expect bala.upload([:enter(1, 3, 2.5), :tick(1, 2, [1, 3])]).int_at("added") == 2
+    changed_at = bala.ranked("last_changed_at")
+    for (second, added) in [(1, 0), (2, 2)] {
+      move_clock(1m)
+      body = bala.upload_json([:enter(second, 3, 2.5), :tick(second, 2, [3, 1])])
+      receipt = bala.hall.desk.post("{bala.path}/events", body.replace(":2.500000", ":2.50"))
+      expect receipt.int_at("added") == added and bala.ranked("last_changed_at") == changed_at
+    }
+
+    expect bala.upload([:enter(3_600, 3, 9)]).body == `{"added":1,"late":1}`
+    expect scores([bala]) == [6] and bala.ranked("mistimed") == "1"
+  })
+}
+
 // An event on a question, whose last fields are written out.
 fn event_json(seat: Seat, kind: Str, question: Int, fields: Str) -> Text {
   "\{\"at\":\"{seat.hall.starts_at}\",\"sequence\":1,\"kind\":\"{kind}\","
@@ -53,6 +123,19 @@ test "an upload is refused whole if an event doesn't fit its question's kind" {
       ("answer", 3, `,"option":1`),
       ("answer", 3, `,"option":1,"value":2.5`),
       ("answer", 1, `,"value":2.5`),
+      ("answer", 2, ""),
+      ("answer", 2, `,"option":1`),
+      ("answer", 2, `,"value":2.5`),
+      ("answer", 1, `,"options":[1]`),
+      ("answer", 3, `,"options":[1]`),
+      ("answer", 2, `,"options":[]`),
+      ("answer", 2, `,"options":[1,1]`),
+      ("answer", 2, `,"options":[5]`),
+      ("answer", 2, `,"options":[1,0]`),
+      ("answer", 1, `,"option":1,"options":[1]`),
+      ("answer", 2, `,"option":1,"options":[1]`),
+      ("clear", 2, `,"options":[1]`),
+      ("view", 2, `,"options":[1]`),
       ("view", 3, `,"value":2.5`),
       ("clear", 3, `,"value":2.5`),
       ("answer", 3, `,"value":0.0000001`),
@@ -83,6 +166,7 @@ fn ranges_key(count: Size) -> Text {
 }
 
 const four_options = `"options":["a","b","c","d"]`
+const multiple = `"kind":"multiple","options":["a","b","c","d"]`
 
 test "an exam is refused if a question's options or key don't fit its kind" {
   with_server(() => {
@@ -98,6 +182,14 @@ test "an exam is refused if a question's options or key don't fit its kind" {
       [numerical, `"key":{"ranges":[{"from":3,"to":2}]}`].join(","),
       [numerical, `"key":{"ranges":[{"from":2,"to":2.0000001}]}`].join(","),
       [numerical, `"key":{"ranges":[{"from":2,"to":1000000000}]}`].join(","),
+      [numerical, `"key":"bonus","partial":0`].join(","),
+      [four_options, `"key":{"all":[1]}`].join(","),
+      [four_options, `"key":{"accept":[1]},"partial":1`].join(","),
+      [multiple, `"key":{"accept":[1]}`].join(","),
+      [multiple, `"key":{"all":[]}`].join(","),
+      [multiple, `"key":{"all":[1,1]}`].join(","),
+      [multiple, `"key":{"all":[5]}`].join(","),
+      `"kind":"multiple","key":"bonus"`,
       "{numerical},{ranges_key(0)}",
       "{numerical},{ranges_key(11)}",
     ] {
@@ -117,11 +209,36 @@ test "an exam is refused if a question's options or key don't fit its kind" {
   })
 }
 
+test "a `partial` can't be negative, be rounded or add up to the marks" {
+  with_server(() => {
+    teacher = enroll("rao", "teacher")
+    five_options = multiple.replace(`"d"`, `"d","e"`)
+    for index, (options, partial, status) in [
+      (multiple, "1.33", 201),
+      (multiple, "1.34", 400),
+      (multiple, "-0.01", 400),
+      (multiple, "0.001", 400),
+      (five_options[..], "0.99", 201),
+      (five_options[..], "1", 400),
+    ] {
+      fields = "{options},\"key\":\{\"all\":[1,3,4]},\"partial\":{partial}"
+      expect teacher.post("/exams", exam_with("e{index}", fields)).status() == status
+    }
+  })
+}
+
 test "a correction's key has to be of its question's kind" {
   with_server(() => {
     hall = open_hall(jee_questions())
     for (question, key) in [
       (1, `{"ranges":[{"from":2,"to":3}]}`),
+      (1, `{"all":[1]}`),
+      (2, `{"accept":[1]}`),
+      (2, `{"ranges":[{"from":2,"to":3}]}`),
+      (2, `{"all":[]}`),
+      (2, `{"all":[1,1]}`),
+      (2, `{"all":[5]}`),
+      (3, `{"all":[1]}`),
       (3, `{"accept":[1]}`),
       (3, `{"ranges":[]}`),
       (3, `{"ranges":[{"from":3,"to":2}]}`),

@@ -1,6 +1,6 @@
 // An exam as a student sees it: shuffled, and without its keys.
 import json { Json }
-import ./exam { Exam, is_version_of, Marks, Question, QuestionKind }
+import ./exam { Exam, is_version_of, Marks, Partial, Question, QuestionKind }
 import ./shuffle { Order, Version }
 
 pub data ShownQuestion is Json {
@@ -9,6 +9,7 @@ pub data ShownQuestion is Json {
   options: List<Text>,
   marks: Marks,
   penalty: Marks,
+  partial: Partial?,
 }
 
 spec fn shows(shown: ShownQuestion, question: Question, order: Order) -> Bool {
@@ -16,6 +17,7 @@ spec fn shows(shown: ShownQuestion, question: Question, order: Order) -> Bool {
     and shown.kind == question.kind
     and shown.marks == question.marks
     and shown.penalty == question.penalty
+    and shown.partial == question.partial
     and shown.options.size == order.numbers.size
     and every index, option in order.numbers {
       shown.options[index] == question.options[option - 1]
@@ -46,6 +48,7 @@ pub fn questions(exam: Exam, version: Version) -> List<ShownQuestion> {
       options: version.options_of(number).numbers.map(option => Text(question.options[option - 1])),
       marks: question.marks,
       penalty: question.penalty,
+      partial: question.partial,
     }
   })
 }

@@ -4,18 +4,22 @@ import json { Json }
 import ./exam { Key, Marks, Question, Value }
 import ./scenes { Act, Seat }
 
-type Choice = blank | option(Int) | value(Value)
+// Ticked options are in ascending order.
+type Choice = blank | option(Int) | options(List<Int>) | value(Value)
 
 // The higher of two choices has the greater list, and a blank is the lowest.
 fn Choice.height(self) -> List<Int> {
   match self {
     :blank => []
     :option(option) => [option]
+    :options(ticked) => ticked.reversed()
     :value(value) => [value.units]
   }
 }
 
-fn Choice.has(self, option: Int) -> Bool { self == :option(option) }
+fn Choice.has(self, option: Int) -> Bool {
+  self == :option(option) or (self is :options(ticked) and ticked.has(option))
+}
 
 // `choice` is a blank for a clear, and none for a view.
 data Done { second: Int, question: Int, choice: Choice? }
@@ -62,6 +66,7 @@ pub fn Sitter.upload(edit self, acts: [Act], is_released: Bool, received_at: Mom
     :view(second, question) => Done { second, question, choice: none }
     :clear(second, question) => Done { second, question, choice: :blank }
     :answer(second, question, option) => Done { second, question, choice: :option(option) }
+    :tick(second, question, ticked) => Done { second, question, choice: :options(ticked.sorted()) }
     :enter(second, question, value) => Done { second, question, choice: :value(value) }
   })
 
@@ -87,13 +92,15 @@ fn PlainExam.key(self, question: Int) -> Key {
 }
 
 fn PlainExam.accepts(self, question: Int, option: Int) -> Bool {
-  @key(question) is :accept(options) and options.any(it => it == option)
+  @key(question) is :accept(options) | :all(options) and options.any(it => it == option)
 }
 
 fn PlainExam.is_right(self, question: Int, choice: Choice) -> Bool {
   match choice {
     :blank => false
     :option(option) => @accepts(question, option)
+    :options(ticked) =>
+      @key(question) is :all(options) and options.map(it => Int(it)).sorted() == ticked
     :value(value) => @key(question) is :ranges(ranges)
       and not ranges.all(range => value < range.from or value > range.to)
   }
@@ -106,11 +113,12 @@ fn PlainExam.mark(self, sitter: Sitter, question: Int) -> (Text, Marks) {
   if @key(question) is :bonus { return ("bonus", marks) }
   if @key(question) is :dropped { return ("dropped", 0) }
   if sitter.choice(question) is :blank { return ("blank", 0) }
-  if @is_right(question, sitter.choice(question)) {
-    ("correct", marks)
-  } else {
-    ("wrong", -penalty)
+  if @is_right(question, sitter.choice(question)) { return ("correct", marks) }
+  if sitter.choice(question) is :options(ticked) and ticked.all(it => @accepts(question, it)) {
+    return ("partial", ticked.sum(_ => Marks(@questions[question - 1].partial else 0)))
   }
+
+  ("wrong", -penalty)
 }
 
 fn PlainExam.score(self, sitter: Sitter, without: Int? = none) -> Marks {

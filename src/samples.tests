@@ -36,7 +36,13 @@ pub fn mixed_questions() -> List<Question> {
 pub fn jee_questions() -> List<Question> {
   [
     question(1, "Mechanics", 2),
-    question(2, "Mechanics", 1),
+    Question {
+      ..question(2, "Mechanics", 1),
+      kind: :multiple,
+      key: :all([1, 3, 4]),
+      penalty: 2,
+      partial: 1,
+    },
     Question {
       topic: "Mechanics",
       text: "Question 3",

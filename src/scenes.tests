@@ -73,7 +73,12 @@ pub fn Hall.seat(self, id: Str) -> Seat {
 }
 
 // An event's time is in seconds from the start, and it's in the teacher's numbers.
-pub type Act = view(Int, Int) | answer(Int, Int, Int) | enter(Int, Int, Value) | clear(Int, Int)
+pub type Act =
+  | view(Int, Int)
+  | answer(Int, Int, Int)
+  | tick(Int, Int, List<Int>)
+  | enter(Int, Int, Value)
+  | clear(Int, Int)
 
 // Finds a question or an option as a student does, by reading the paper.
 fn Seat.position(self, list: Str, field: Str, text: Str) -> Int {
@@ -98,6 +103,7 @@ data Posted is json.Json {
   kind: Text,
   question: Int,
   option: Int? = none,
+  options: List<Int>? = none,
   value: Value? = none,
 }
 
@@ -113,6 +119,10 @@ pub fn Seat.upload_json(self, acts: [Act]) -> Text {
     :answer(second, question, option) => Posted {
       ..@posted("answer", second, question),
       option: @option_position(question, option),
+    }
+    :tick(second, question, options) => Posted {
+      ..@posted("answer", second, question),
+      options: options.map(option => @option_position(question, option)),
     }
     :enter(second, question, value) => Posted { ..@posted("answer", second, question), value }
   })

@@ -1,14 +1,16 @@
 // Turns final responses into marks. Nothing here knows which version a student sat.
 import ./answer { Answer }
 import ./events { Response }
-import ./exam { Award, Correction, Key, Marks, Penalty, Question }
+import ./selection { Selection }
+import ./exam { Award, Correction, Key, Marks, OptionNumber, Partial, Penalty, Question }
 
 // How one question is marked.
-pub data Marking { key: Key, marks: Award, penalty: Penalty }
+pub data Marking { key: Key, marks: Award, penalty: Penalty, partial: Partial = 0 }
 
 // `corrections` are in the order that they were appended.
 fn marking(number: Int, question: Question, corrections: [Correction]) -> Marking {
   claim result.marks == question.marks and result.penalty == question.penalty
+  claim result.partial == (question.partial else 0)
   claim if corrections.all(it => it.question != number) { result.key == question.key }
   claim every index, correction in corrections {
     if correction.question == number
@@ -18,17 +20,23 @@ fn marking(number: Int, question: Question, corrections: [Correction]) -> Markin
   }
 
   key = corrections.last_where(it => it.question == number)?.key else question.key
-  Marking { key, marks: question.marks, penalty: question.penalty }
+  Marking {
+    key,
+    marks: question.marks,
+    penalty: question.penalty,
+    partial: question.partial else 0,
+  }
 }
 
 // The teacher's marks and penalties, with each question's latest key.
 pub spec fn corrected(questions: [Question], corrections: [Correction]) -> [Marking] {
   range_list(0, questions.size).map(index => {
-    Question { key, marks, penalty, .. } = questions[index]
+    Question { key, marks, penalty, partial, .. } = questions[index]
     Marking {
       key: corrections.last_where(it => it.question == index + 1)?.key else key,
       marks,
       penalty,
+      partial: partial else 0,
     }
   })
 }
@@ -43,48 +51,79 @@ pub fn markings(questions: [Question], corrections: [Correction]) -> List<Markin
   List.filled_by(questions.size, index => marking(index + 1, questions[index], corrections))
 }
 
-pub type Outcome = correct | wrong | blank | bonus | dropped
+pub type Outcome = correct | partial | wrong | blank | bonus | dropped
 
 // Whether an answer is fully right by this key.
 pub spec fn is_right(given: Answer, key: Key) -> Bool {
   match key {
     :accept(options) => given is :option(option) and options.has(option)
+    :all(options) => given is :options(ticked)
+      and every option: OptionNumber { ticked.has(option) == options.has(option) }
     :ranges(ranges) => given is :value(value) and any it in ranges { it.from <= value <= it.to }
     :bonus | :dropped => false
   }
+}
+
+// Whether an answer ticks only some of a multiple question's key, and nothing else.
+spec fn is_partial(given: Answer, key: Key) -> Bool {
+  key is :all(options)
+    and given is :options(ticked)
+    and (every option: OptionNumber {
+      if ticked.has(option) { options.has(option) }
+    })
+    and any option in options { not ticked.has(option) }
 }
 
 pub fn outcome_by(key: Key, response: Response) -> Outcome {
   claim (result is :bonus) == (key is :bonus) and (result is :dropped) == (key is :dropped)
   claim (result is :blank) == (key is not :bonus | :dropped and response is none)
   claim (result is :correct) == (response is some(given) and is_right(given, key))
+  claim (result is :partial) == (response is some(given) and is_partial(given, key))
 
   match (key, response) {
     (:bonus, _) => :bonus
     (:dropped, _) => :dropped
     (_, none) => :blank
     (:accept(options), some(:option(option))) if options.has(option) => :correct
+    (:all(options), some(:options(ticked))) if ticked.is_within(options) => if options.all(
+      option => ticked.has(option)
+    ) {
+      :correct
+    } else {
+      :partial
+    }
     (:ranges(ranges), some(:value(value))) if ranges.any(it => it.from <= value <= it.to) =>
       :correct
-    (:accept(_) | :ranges(_), some(_)) => :wrong
+    (:accept(_) | :all(_) | :ranges(_), some(_)) => :wrong
   }
 }
 
 pub fn Marking.marks_for(self, response: Response) -> Marks {
-  claim if @key is :accept(_) | :ranges(_) and response is some(given) {
+  claim if @key is not :bonus | :dropped
+      and response is some(given)
+      and not is_partial(given, @key) {
     result == if is_right(given, @key) { Marks(@marks) } else { -Marks(@penalty) }
+  }
+
+  claim if response is some(:options(ticked)) and is_partial(:options(ticked), @key) {
+    result.units == @partial.units * ticked.size()
   }
 
   claim if @key is not :bonus and response is none { result == 0 }
   claim if @key is :bonus { result == @marks }
   claim if @key is :dropped { result == 0 }
 
-  // Nobody loses marks for a blank, or gets more than the question offers.
+  // Nobody loses marks for a blank, or gets more than the question offers. For a multiple question
+  // that rests on its limit on `partial`, so `only_whole_key_earns_full_marks` says it.
   claim if response is none { result >= 0 }
-  claim result <= @best()
+  claim if @key is not :all(_) { result <= @best() }
 
   match outcome_by(@key, response) {
     :correct | :bonus => @marks
+    :partial => {
+      some(:options(ticked)) = response else panic("only a selection can be partial")
+      Marks(@partial) * ticked.size()
+    }
     :wrong => -Marks(@penalty)
     :blank | :dropped => 0
   }
@@ -93,6 +132,41 @@ pub fn Marking.marks_for(self, response: Response) -> Marks {
 // The most that the question can earn.
 pub fn Marking.best(self) -> Marks {
   if @key is :dropped { 0 } else { @marks }
+}
+
+// This holds for any key that the question could be given, first or corrected.
+pub proof fn only_whole_key_earns_full_marks(
+  question: Question,
+  scheme: Marking,
+  response: Response,
+) {
+  require scheme.key is :all(_), scheme.key.fits(question.options.size)
+  require scheme.marks == question.marks, scheme.partial == (question.partial else 0)
+
+  claim scheme.marks_for(response) <= question.marks
+  claim (scheme.marks_for(response) == question.marks)
+    == (response is some(given) and is_right(given, scheme.key))
+}
+
+spec fn has_ticked(response: Response, option: OptionNumber) -> Bool {
+  response is some(:options(ticked)) and ticked.has(option)
+}
+
+// It covers the first tick too, when `before` is a blank.
+pub proof fn right_tick_never_costs(
+  question: Question,
+  scheme: Marking,
+  before: Response,
+  added: OptionNumber,
+  after: Selection,
+) {
+  require scheme.key is :all(options) and options.has(added), scheme.key.fits(question.options.size)
+  require scheme.marks == question.marks, scheme.partial == (question.partial else 0)
+  require every option: OptionNumber {
+    after.has(option) == (option == added or has_ticked(before, option))
+  }
+
+  claim scheme.marks_for(:options(after)) >= scheme.marks_for(before)
 }
 
 // What one question earns, in hundredths of a mark.

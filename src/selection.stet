@@ -32,6 +32,20 @@ pub fn Selection.of(options: [OptionNumber]) -> Selection? {
 
 pub fn Selection.has(self, option: OptionNumber) -> Bool { (@bits & bit(option)) != 0 }
 
+pub fn Selection.size(self) -> Int {
+  claim result == range_list(1, max_options + 1).count(option => @has(option))
+
+  u16(@bits).count_ones()
+}
+
+pub fn Selection.is_within(self, options: [OptionNumber]) -> Bool {
+  claim result == every option: OptionNumber {
+    if @has(option) { options.has(option) }
+  }
+
+  (@bits & ~bits_of(options)) == 0
+}
+
 // Selections that have the same options are one and the same.
 pub proof fn spelling_is_ignored(a: Selection, b: Selection) {
   require every option: OptionNumber { a.has(option) == b.has(option) }

@@ -6,9 +6,10 @@ import server/verbs { Verbs }
 import ./access { Terminal }
 import ./answer { Answer }
 import ./events { Action, Event, final_response }
-import ./exam { Exam, is_version_of, QuestionKind, QuestionNumber, Value }
+import ./exam { Exam, is_version_of, OptionNumber, QuestionKind, QuestionNumber, Value }
 import ./names { Handle }
 import ./paper { ShownQuestion }
+import ./selection { Selection }
 import ./shuffle { Order, Version }
 import ./state { comes_to, database, has_event, Sitting, State, Trail, Trails }
 
@@ -23,13 +24,14 @@ pub fn add_routes(edit router: http.Router<Text>) {
 
 pub type Kind = view | answer | clear
 
-// `question` and `option` are positions on the student's own paper.
+// `question`, `option` and `options` are positions on the student's own paper.
 pub data PostedEvent {
   at: Moment,
   sequence: Int,
   kind: Kind,
   question: Int,
   option: Int? = none,
+  options: List<Int>? = none,
   value: Value? = none,
 }
 
@@ -43,15 +45,40 @@ spec fn is_possible(posted: PostedEvent, version: Version, kinds: [QuestionKind]
   option_count = version.options[question - 1].numbers.size
   is_answer = posted.kind is :answer
   (posted.option is not none) == (is_answer and kind is :single)
+    and (posted.options is not none) == (is_answer and kind is :multiple)
     and (posted.value is not none) == (is_answer and kind is :numerical)
     and (if posted.option is some(position) { 1 <= position <= option_count })
+    and (if posted.options is some(positions) { are_ticks(positions, option_count) })
+}
+
+spec fn are_ticks(positions: [Int], option_count: Int) -> Bool {
+  positions.size > 0
+    and positions.all_distinct(position => position)
+    and every position in positions { 1 <= position <= option_count }
+}
+
+// Whether just the options at these positions are ticked.
+spec fn are_ticked_at(ticked: Selection, positions: [Int], order: Order) -> Bool {
+  every option: OptionNumber {
+    ticked.has(option) == any position in positions { order.numbers.get(position - 1) == option }
+  }
+}
+
+fn selection_at(positions: [Int], order: Order) -> Selection? {
+  claim (result is not none) == are_ticks(positions, order.numbers.size)
+  claim if result is some(ticked) { are_ticked_at(ticked, positions, order) }
+
+  var options = List<OptionNumber>()
+  for position in positions { options.push(try order.number_at(position)) }
+  Selection.of(options)
 }
 
 // Whether this is the posted answer, in the teacher's numbers.
 spec fn gives(posted: PostedEvent, order: Order, given: Answer) -> Bool {
   match given {
     :option(option) => posted.option is some(position) and order.numbers.get(position - 1) == option
-    :options(_) => false
+    :options(ticked) =>
+      posted.options is some(positions) and are_ticked_at(ticked, positions, order)
     :value(value) => posted.value == value
   }
 }
@@ -80,11 +107,20 @@ fn unshuffle(
 
   question = try version.questions.number_at(posted.question)
   order = version.options_of(question)
-  action: Action = match (posted.kind, kinds[question - 1], posted.option, posted.value) {
-    (:view, _, none, none) => :view
-    (:clear, _, none, none) => :clear
-    (:answer, :single, some(position), none) => :answer(:option(try order.number_at(position)))
-    (:answer, :numerical, none, some(value)) => :answer(:value(value))
+  action: Action = match (
+    posted.kind,
+    kinds[question - 1],
+    posted.option,
+    posted.options,
+    posted.value,
+  ) {
+    (:view, _, none, none, none) => :view
+    (:clear, _, none, none, none) => :clear
+    (:answer, :single, some(position), none, none) =>
+      :answer(:option(try order.number_at(position)))
+    (:answer, :multiple, none, some(positions), none) =>
+      :answer(:options(try selection_at(positions, order)))
+    (:answer, :numerical, none, none, some(value)) => :answer(:value(value))
     else => return none
   }
 
@@ -106,6 +142,17 @@ pub proof fn records_what_was_shown(
     seen.text == question.text
       and event.action is :answer(:option(option))
       and seen.options[position - 1] == question.options[option - 1]
+  }
+
+  claim if unshuffle(posted, version, exam.kinds()) is some((number, event))
+      and posted.options is some(positions) {
+    (seen, question) = (shown[posted.question - 1], exam.questions[number - 1])
+    seen.text == question.text
+      and event.action is :answer(:options(ticked))
+      and every index, option in version.options_of(number).numbers {
+        seen.options[index] == question.options[option - 1]
+          and ticked.has(option) == positions.has(index + 1)
+      }
   }
 }
 
