@@ -4,6 +4,9 @@ import ./selection { Selection }
 
 pub type Answer = option(OptionNumber) | options(Selection) | value(Value)
 
+// How a reply writes an answer to a multiple or numerical question. Its options are ascending.
+pub type ShownAnswer = options(List<Int>) | value(Value)
+
 // The code of the value 0. It's further from the selections' codes than any value is from 0.
 const zero_code = 2_000_000_000_000_000
 

@@ -1,9 +1,10 @@
 // Runs the whole server on a paper that has each kind of question.
 import json
+import random
 import server/scenarios { kill, move_clock, start }
 import ./exam { Marks, Value }
 import ./samples { jee_questions }
-import ./scenes { enroll, exam_json, Hall, now, open_hall, Seat, with_server }
+import ./scenes { Act, enroll, exam_json, Hall, now, open_hall, Seat, with_server }
 
 with scenarios
 
@@ -247,5 +248,83 @@ test "a correction's key has to be of its question's kind" {
     }
 
     expect hall.teacher.get("/exams/week-1/corrections").int_at("corrections.size") == 0
+  })
+}
+
+// The positions of these options of question 2 on the student's paper, as JSON.
+fn positions_json(seat: Seat, options: [Int]) -> Text {
+  json.encode(options.map(option => seat.option_position(2, option)).sorted())
+}
+
+test "of actions that tie, the higher answer stands, whatever order they arrive in" (seed: Int) {
+  with_server(() => {
+    hall = open_hall(jee_questions())
+    var rng = random.new(seed)
+    var acts: List<Act> = [
+      :enter(1, 3, -3),
+      :enter(1, 3, -7),
+      :clear(1, 3),
+      :tick(1, 2, [1, 2, 3]),
+      :tick(1, 2, [4]),
+    ]
+    for seat in ["a", "b", "c", "d"].map(id => hall.seat(id)) {
+      rng.shuffle(edit acts)
+      for batch in acts.chunks(1 + rng.below(5)) { _ = seat.upload(batch) }
+      expect reported(seat, 3, "answer") == `{"value":-3.000000}`
+      expect reported(seat, 2, "answer.options") == positions_json(seat, [4])
+      expect scores([seat]) == [0]
+    }
+  })
+}
+
+test "a report gives the greatest and least values back exactly" {
+  with_server(() => {
+    asha = open_hall(jee_questions()).seat("asha")
+    expect asha.upload([:enter(1, 3, 999_999_999.999999)]).status() == 200
+    expect reported(asha, 3, "answer") == `{"value":999999999.999999}`
+    expect asha.upload([:enter(2, 3, -999_999_999.999999)]).status() == 200
+    expect reported(asha, 3, "answer") == `{"value":-999999999.999999}`
+    _ = asha.upload([:clear(3, 3)])
+    expect reported(asha, 3, "answer") == "null" and reported(asha, 3, "outcome") == `"blank"`
+  })
+}
+
+test "a report shows each kind's answer and key, as the student's own paper had them" {
+  with_server(() => {
+    hall = open_hall(jee_questions())
+    for seat in ["a", "b", "c", "d"].map(id => hall.seat(id)) {
+      _ = seat.upload([:view(0, 1), :answer(9, 1, 1), :view(10, 2), :tick(29, 2, [1, 4])])
+      _ = seat.upload([:view(30, 3), :enter(60, 3, 2.6)])
+      report = hall.teacher.get("/exams/week-1/results/{seat.student.name}")
+      expect report.json_at("score") == "0.00" and report.json_at("max_score") == "12.00"
+      expect report.int_at("unrewarded_ms") == 40_000
+      expect ["correct", "partial", "wrong", "blank"].map(it => report.int_at("topics.0.{it}"))
+        == [0, 1, 2, 0]
+
+      expect reported(seat, 2, "kind") == `"multiple"` and reported(seat, 2, "chosen") == "null"
+      expect reported(seat, 2, "answer.options") == positions_json(seat, [1, 4])
+      expect reported(seat, 2, "accepted") == positions_json(seat, [1, 3, 4])
+      expect ["kind", "options", "chosen", "answer", "accepted", "ranges"]
+          .map(field => reported(seat, 3, field))
+          .join(" ")
+        == `"numerical" [] null {"value":2.600000} [] [{"from":2.450000,"to":2.550000}]`
+    }
+  })
+}
+
+test "a paper shows each question's kind and a multiple one's `partial`, and nothing of a key" {
+  with_server(() => {
+    var questions = jee_questions()
+    for edit question in questions { question.keep_order = true }
+    asha = open_hall(questions).seat("asha")
+    options = `"options":["Option 1","Option 2","Option 3","Option 4"]`
+    for index, fields in [
+      `"kind":"single",` + options + `,"marks":4.00,"penalty":1.00`,
+      `"kind":"multiple",` + options + `,"marks":4.00,"penalty":2.00,"partial":1.00`,
+      `"kind":"numerical","options":[],"marks":4.00,"penalty":1.00`,
+    ] {
+      expect asha.paper.json_at("questions.{asha.question_position(index + 1) - 1}")
+        == "\{\"text\":\"Question {index + 1}\",{fields}}"
+    }
   })
 }

@@ -1,7 +1,7 @@
 // A slow, plain model of one exam, written from SPEC.md and NOTES.md. It keeps a log of all that
 // happened, and works each reply out afresh with none of the server's functions.
 import json { Json }
-import ./exam { Key, Marks, Question, Value }
+import ./exam { Key, Marks, Question, Range, Value }
 import ./scenes { Act, Seat }
 
 // Ticked options are in ascending order.
@@ -262,9 +262,12 @@ data Line {
   question: Int,
   topic: Text,
   text: Text,
+  kind: Text,
   options: List<Text>,
   chosen: Int?,
+  answer: Choice?,
   accepted: List<Int>,
+  ranges: List<Range>,
   outcome: Text,
   marks: Marks,
   max_marks: Marks,
@@ -292,15 +295,25 @@ fn PlainExam.line(self, sitter: Sitter, question: Int) -> Line {
     shown.sort_by(it => sitter.seat.option_position(question, it))
   }
 
+  choice = sitter.choice(question)
+  answer: Choice? = match choice {
+    :blank | :option(_) => none
+    :options(_) => :options(one_to(shown.size).filter(position => choice.has(shown[position - 1])))
+    :value(_) => choice
+  }
+
   (outcome, marks) = @mark(sitter, question)
   Line {
     position: sitter.seat.question_position(question),
     question,
     topic: written.topic,
     text: written.text,
+    kind: written.kind.name,
     options: shown.map(option => Text(written.options[option - 1])),
-    chosen: shown.find_where(it => sitter.choice(question) == :option(it)).map(index => index + 1),
+    chosen: shown.find_where(it => choice == :option(it)).map(index => index + 1),
+    answer,
     accepted: one_to(shown.size).filter(position => @accepts(question, shown[position - 1])),
+    ranges: if @key(question) is :ranges(ranges) { ranges } else { [] },
     outcome,
     marks,
     max_marks: @max_marks(question),
@@ -313,6 +326,7 @@ data Topic {
   score: Marks = 0,
   max_score: Marks = 0,
   correct: Int = 0,
+  partial: Int = 0,
   wrong: Int = 0,
   blank: Int = 0,
   time_ms: Int = 0,
@@ -323,10 +337,13 @@ fn Topic.add(edit self, line: Line) {
   @score += line.marks
   @max_score += line.max_marks
   @correct += Int(line.outcome == "correct")
+  @partial += Int(line.outcome == "partial")
   @wrong += Int(line.outcome == "wrong")
   @blank += Int(line.outcome == "blank")
   @time_ms += line.time_ms
-  if line.outcome != "correct" and line.outcome != "bonus" { @unrewarded_ms += line.time_ms }
+  is_rewarded =
+    line.outcome is "correct" | "bonus" or (line.outcome == "partial" and line.marks != 0)
+  if not is_rewarded { @unrewarded_ms += line.time_ms }
 }
 
 data Report is Json {

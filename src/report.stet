@@ -1,21 +1,27 @@
 // One student's results.
 import json { Json }
-import ./exam { Exam, Key, Marks }
+import ./answer { ShownAnswer }
+import ./events { Response }
+import ./exam { Exam, Key, Marks, OptionNumber, QuestionKind, Range }
 import ./paper
 import ./scoring { Marking, Outcome }
 import ./shuffle { Order, order_keeps_sum }
 import ./standing { Percentile }
 import ./state { Sitting }
 
-// `question` is the teacher's number. All else is as the student's own paper had it.
+// `question` is the teacher's number. All else is as the student's own paper had it. A single
+// question's response is in `chosen`, and another kind's is in `answer`.
 data Line {
   position: Int,
   question: Int,
   topic: Text,
   text: Text,
+  kind: QuestionKind,
   options: List<Text>,
   chosen: Int?,
+  answer: ShownAnswer?,
   accepted: List<Int>,
+  ranges: List<Range>,
   outcome: Outcome,
   marks: Marks,
   max_marks: Marks,
@@ -29,6 +35,7 @@ data Topic {
   score: Marks,
   max_score: Marks,
   correct: Int,
+  partial: Int,
   wrong: Int,
   blank: Int,
   time_ms: Int,
@@ -62,6 +69,7 @@ spec fn Topic.totals(self, lines: [Line]) -> Bool {
   @score.units == lines.sum(line => line.marks.units)
     and @max_score.units == lines.sum(line => line.max_marks.units)
     and @correct == lines.count(line => line.outcome is :correct)
+    and @partial == lines.count(line => line.outcome is :partial)
     and @wrong == lines.count(line => line.outcome is :wrong)
     and @blank == lines.count(line => line.outcome is :blank)
     and @time_ms == lines.sum(line => line.time_ms)
@@ -76,6 +84,7 @@ fn Topic.new(topic: Str, lines: [Line]) -> Topic {
     score: lines.sum(line => line.marks),
     max_score: lines.sum(line => line.max_marks),
     correct: lines.count(line => line.outcome is :correct),
+    partial: lines.count(line => line.outcome is :partial),
     wrong: lines.count(line => line.outcome is :wrong),
     blank: lines.count(line => line.outcome is :blank),
     time_ms: lines.sum(line => line.time_ms),
@@ -106,19 +115,52 @@ fn topics(lines: [Line]) -> List<Topic> {
   found.sorted_by(it => it.topic[..])
 }
 
-// Whether these are the positions on the paper of just the options that the key accepts.
-spec fn are_accepted(positions: [Int], key: Key, order: Order) -> Bool {
-  :accept(options) = key else return positions.size == 0
-  positions.size == options.size and every option in options {
+// Whether these are the positions on the paper of just those options, in ascending order.
+spec fn are_positions_of(positions: [Int], options: [OptionNumber], order: Order) -> Bool {
+  positions.is_sorted() and positions.size == options.size and every option in options {
     any position in positions { order.number_at(position) == option }
   }
 }
 
-fn accepted_positions(key: Key, order: Order) -> List<Int> {
-  claim are_accepted(result, key, order)
+fn positions_of(options: [OptionNumber], order: Order) -> List<Int> {
+  claim are_positions_of(result, options, order)
 
-  :accept(options) = key else return []
   options.map(option => order.position_of(option)).sorted()
+}
+
+// Whether a line has the response in the field for its kind, and nothing in the other.
+spec fn Line.shows_response(self, response: Response, order: Order) -> Bool {
+  given = response else return @chosen is none and @answer is none
+  match given {
+    :option(option) =>
+      @answer is none and @chosen is some(position) and order.number_at(position) == option
+    :options(ticked) => @chosen is none
+      and @answer is some(:options(positions))
+      and are_positions_of(positions, ticked.options(), order)
+    :value(value) => @chosen is none and @answer == :value(value)
+  }
+}
+
+spec fn Line.shows_key(self, key: Key, order: Order) -> Bool {
+  match key {
+    :accept(options) | :all(options) =>
+      @ranges.size == 0 and are_positions_of(@accepted, options, order)
+    :ranges(ranges) => @ranges == ranges and @accepted.size == 0
+    :bonus | :dropped => @ranges.size == 0 and @accepted.size == 0
+  }
+}
+
+fn shown_answer(response: Response, order: Order) -> ShownAnswer? {
+  match try response {
+    :option(_) => none
+    :options(ticked) => :options(positions_of(ticked.options(), order))
+    :value(value) => :value(value)
+  }
+}
+
+fn accepted_positions(key: Key, order: Order) -> List<Int> {
+  :accept(options) | :all(options) = key else return []
+  positions_of(options, order)
 }
 
 // Whether a line is about the question at this place on the student's paper.
@@ -135,22 +177,17 @@ spec fn Line.is_at(
   order = version.options.get(@question - 1) else return false
   marking = scheme.get(@question - 1) else return false
   response = sitting.responses.get(@question - 1) else return false
-  shows_choice = match (@chosen, response) {
-    (some(position), some(:option(option))) => order.number_at(position) == option
-    (none, none) => true
-    else => false
-  }
-
   @position == index + 1
     and version.questions.numbers.get(index) == @question
     and @topic == question.topic
     and @text == question.text
+    and @kind == question.kind
     and @options.size == order.numbers.size
     and (every at, option in order.numbers {
       question.options.get(option - 1) is some(words) and words == @options[at]
     })
-    and shows_choice
-    and are_accepted(@accepted, marking.key, order)
+    and @shows_response(response, order)
+    and @shows_key(marking.key, order)
     and @outcome == scoring.outcome_by(marking.key, response)
     and @marks == marking.marks_for(response)
     and @max_marks == marking.best()
@@ -232,9 +269,12 @@ pub fn Report.new(
       question,
       topic: exam.questions[question - 1].topic,
       text: shown.text,
+      kind: shown.kind,
       options: shown.options,
       chosen: if response is some(:option(option)) { order.position_of(option) } else { none },
+      answer: shown_answer(response, order),
       accepted: accepted_positions(marking.key, order),
+      ranges: if marking.key is :ranges(ranges) { ranges } else { [] },
       outcome: scoring.outcome_by(marking.key, response),
       marks: marking.marks_for(response),
       max_marks: marking.best(),

@@ -32,6 +32,18 @@ pub fn Selection.of(options: [OptionNumber]) -> Selection? {
 
 pub fn Selection.has(self, option: OptionNumber) -> Bool { (@bits & bit(option)) != 0 }
 
+pub fn Selection.options(self) -> List<OptionNumber> {
+  claim result.strictly_sorted((a, b) => a < b)
+  claim every option: OptionNumber { result.has(option) == @has(option) }
+
+  var options = List<OptionNumber>()
+  for option in 1..max_options + 1 {
+    if @has(option) { options.push(option) }
+  }
+
+  options
+}
+
 pub fn Selection.size(self) -> Int {
   claim result == range_list(1, max_options + 1).count(option => @has(option))
 

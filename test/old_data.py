@@ -19,6 +19,12 @@ for question in replies["/exams/week-1"]["questions"]:
 for paper in old["papers"].values():
     for question in paper["questions"]:
         question.update(kind="single")
+for path, report in replies.items():
+    if "/results/" in path:
+        for line in report["questions"]:
+            line.update(kind="single", answer=None, ranges=[])
+        for topic in report["topics"]:
+            topic.update(partial=0)
 for row in replies["/exams/week-1/ranks"]["ranks"]:
     row.update(mistimed=0, last_changed_at=None)
 
