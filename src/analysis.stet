@@ -1,21 +1,28 @@
 // How well one question separates strong students from weak ones, and whether the strong ones
 // dispute its key.
 import json { Json }
+import ./answer { Answer, ShownAnswer }
 import ./events { Response }
-import ./exam { Key, Marks, OptionNumber }
+import ./exam { Key, Marks, OptionNumber, QuestionKind }
+import ./scoring
 
 // `other_marks` is the student's score on all the other questions. Strength goes by that, since a
 // wrong key would otherwise push the very students who dispute it out of the strong group.
 pub data Attempt { response: Response, other_marks: Marks }
 
-fn Attempt.chose(self, option: Int) -> Bool {
-  @response is some(:option(chosen)) and chosen == option
+spec fn Attempt.chose(self, option: Int) -> Bool {
+  given = @response else return false
+  match given {
+    :option(chosen) => chosen == option
+    :options(ticked) => OptionNumber.of(option) is some(number) and ticked.has(number)
+    :value(_) => false
+  }
 }
 
 // Kelley's 27%, the usual size of the upper and lower groups.
 const group_percent = 27
 
-// `chose` has how many chose each option.
+// `chose` has how many chose or ticked each option.
 pub data Tally is Json { students: Int, blank: Int, chose: List<Int> }
 
 spec fn Tally.is_of(self, attempts: [Attempt], option_count: Int) -> Bool {
@@ -28,29 +35,33 @@ spec fn Tally.is_of(self, attempts: [Attempt], option_count: Int) -> Bool {
 fn tally(attempts: [Attempt], option_count: Size) -> Tally {
   claim result.is_of(attempts, option_count)
 
-  Tally {
-    students: attempts.size,
-    blank: attempts.count(it => it.response is none),
-    chose: List.filled_by(option_count, index => attempts.count(it => it.chose(index + 1))),
-  }
-}
-
-fn Tally.correct(self, accepted: [OptionNumber]) -> Int {
-  accepted.sum(option => @chose[option - 1])
-}
-
-spec fn count_right(attempts: [Attempt], accepted: [OptionNumber]) -> Int {
-  attempts.count(it => it.response is some(:option(option)) and accepted.has(option))
-}
-
-// A key names no option twice, so adding up its options' counts takes in nobody twice.
-proof fn correct_counts_each_once(found: Tally, attempts: [Attempt], accepted: [OptionNumber]) {
-  require found.is_of(attempts, found.chose.size)
-  require every option in accepted {
-    option <= found.chose.size and accepted.count(it => it == option) == 1
+  var chose = List.filled(option_count, 0)
+  for attempt in attempts {
+    match attempt.response {
+      some(:option(option)) => chose[option - 1] += 1
+      some(:options(ticked)) => for index in 0..option_count {
+        chose[index] += Int(ticked.has(index + 1))
+      }
+      some(:value(_)) | none => {}
+    }
   }
 
-  claim accepted.sum(option => found.chose[option - 1]) == count_right(attempts, accepted)
+  Tally { students: attempts.size, blank: attempts.count(it => it.response is none), chose }
+}
+
+spec fn right_among(attempts: [Attempt], key: Key) -> Int {
+  attempts.count(it => it.response is some(given) and scoring.is_right(given, key))
+}
+
+fn count_right(attempts: [Attempt], key: Key) -> Int {
+  claim result == right_among(attempts, key)
+
+  // Most keys have one option, and comparing with that is much faster than marking.
+  if key is :accept(options) and options is [option] {
+    return count_backers(attempts, :option(option))
+  }
+
+  attempts.count(it => scoring.outcome_by(key, it.response) is :correct)
 }
 
 // A student is strong if fewer than 27% did better, and weak if fewer than 27% did worse.
@@ -100,19 +111,87 @@ fn groups(attempts: [Attempt]) -> (List<Attempt>, List<Attempt>) {
   (attempts.filter(it => it.other_marks >= high), attempts.filter(it => it.other_marks <= low))
 }
 
-// The option that the strong group chose most, if more of them chose it than got the marks.
-fn disputed_option(strong: Tally, accepted: [OptionNumber]) -> Int? {
-  require accepted.all(option => option <= strong.chose.size)
-  claim (result is none) == strong.chose.all(count => count <= strong.correct(accepted))
-  claim if result is some(option) { strong.chose.all(count => count <= strong.chose[option - 1]) }
+spec fn backers(attempts: [Attempt], given: Answer) -> Int {
+  attempts.count(it => it.response == given)
+}
+
+// Whether `a` is the commoner answer, or the lower in a tie.
+spec fn is_ahead(a: Answer, b: Answer, attempts: [Attempt]) -> Bool {
+  backers(attempts, a) > backers(attempts, b)
+    or (backers(attempts, a) == backers(attempts, b) and a.code() < b.code())
+}
+
+// Whether these are the `limit` commonest answers in order, or all of them if there are fewer.
+spec fn are_commonest(answers: [Answer], attempts: [Attempt], limit: Int) -> Bool {
+  answers.size <= limit
+    and (every later, it in answers {
+      backers(attempts, it) > 0
+        and every earlier in 0..later { is_ahead(answers[earlier], it, attempts) }
+    })
+    and every other: Answer {
+      if backers(attempts, other) > 0 and not answers.has(other) {
+        answers.size == limit and every it in answers { is_ahead(it, other, attempts) }
+      }
+    }
+}
+
+fn commonest(attempts: [Attempt], limit: Size) -> List<Answer> {
+  claim are_commonest(result, attempts, limit)
+
+  var counts = Map<Answer, Int>()
+  for attempt in attempts { counts.increment(attempt.response else continue) }
+  ranked = counts.entry_list().sorted_by(it => (-it.value, it.key.code()))
+  ranked.first_items(limit).map(it => it.key)
+}
+
+fn count_backers(attempts: [Attempt], given: Answer) -> Int {
+  claim result == backers(attempts, given)
+
+  attempts.count(it => it.response == given)
+}
+
+// Whether `rival` is the commonest answer of the strong, and more of them gave it than were right.
+// It's none just if there's no such answer.
+spec fn is_disputed(rival: Answer?, strong: [Attempt], key: Key) -> Bool {
+  right = right_among(strong, key)
+  given = rival else return every other: Answer { backers(strong, other) <= right }
 
   // A key is never said to be disputed by those who agree with it.
-  claim if result is some(option) and strong.chose.all(count => count >= 0) {
-    accepted.all(it => it != option)
-  }
+  backers(strong, given) > right
+    and not scoring.is_right(given, key)
+    and every other: Answer { other == given or is_ahead(given, other, strong) }
+}
 
-  index = try strong.chose.find_max_by(count => count)
-  if strong.chose[index] > strong.correct(accepted) { index + 1 } else { none }
+fn disputed(strong: [Attempt], key: Key) -> Answer? {
+  claim is_disputed(result, strong, key)
+
+  favorite = try commonest(strong, 1).first()
+  if count_backers(strong, favorite) > count_right(strong, key) { favorite } else { none }
+}
+
+// `strong` counts those of its `students` who are in the strong group.
+pub data CommonAnswer { answer: ShownAnswer, students: Int, strong: Int }
+
+spec fn are_common_answers(listed: [CommonAnswer], attempts: [Attempt], strong: [Attempt]) -> Bool {
+  any answers: List<Answer> {
+    are_commonest(answers, attempts, 5)
+      and listed.size == answers.size
+      and every index, it in listed {
+        it.answer == answers[index].shown()
+          and it.students == backers(attempts, answers[index])
+          and it.strong == backers(strong, answers[index])
+      }
+  }
+}
+
+fn common_answers(attempts: [Attempt], strong: [Attempt]) -> List<CommonAnswer> {
+  claim are_common_answers(result, attempts, strong)
+
+  commonest(attempts, 5).map(given => CommonAnswer {
+    answer: given.shown(),
+    students: count_backers(attempts, given),
+    strong: count_backers(strong, given),
+  })
 }
 
 pub type Share = Decimal(3)
@@ -128,94 +207,88 @@ fn share(part: Int, whole: Int) -> Share {
   Share.from_ratio(part, whole, :half_even) else panic("a share is from -1 to 1")
 }
 
-// - `facility` is the share of all students who were right.
-// - `discrimination` is the share of the strong who were right, less that of the weak.
-// Those and `disputed_option` are none if nobody sat the exam, or if the key names no option.
+// - `facility` is the share of all students who were fully right.
+// - `discrimination` is the share of the strong who were, less that of the weak.
+// - A dispute is in `disputed_option` for a single question, and in `disputed_answer` for another.
+// All those are none if nobody sat the exam, or if the key is `bonus` or `dropped`. A single
+// question has no `common_answers`, since `chose` says as much.
 pub data Analysis {
   everyone: Tally,
   strong: Tally,
   weak: Tally,
+  common_answers: List<CommonAnswer>,
   facility: Share? = none,
   discrimination: Share? = none,
   disputed_option: Int? = none,
+  disputed_answer: ShownAnswer? = none,
 }
 
 pub Analysis is Json { writes_null = true }
 
-// Whether `disputed` is a rejected option that the strong chose most, and more often than the
-// accepted ones together. It's none just if there's no such option.
-spec fn is_disputed(
-  disputed: Int?,
-  strong: [Attempt],
-  accepted: [OptionNumber],
-  option_count: Int,
-) -> Bool {
-  right = count_right(strong, accepted)
-  rival = disputed
-    else return every option in 1..=option_count { strong.count(it => it.chose(option)) <= right }
-
-  backers = strong.count(it => it.chose(rival))
-  backers > right
-    and accepted.all(it => it != rival)
-    and every option in 1..=option_count { strong.count(it => it.chose(option)) <= backers }
+pub fn Analysis.is_suspect(self) -> Bool {
+  @disputed_option is not none or @disputed_answer is not none
 }
 
-proof fn dispute_follows_tally(found: Tally, strong: [Attempt], accepted: [OptionNumber]) {
-  require found.is_of(strong, found.chose.size), accepted.all(option => option <= found.chose.size)
-  require accepted.sum(option => found.chose[option - 1]) == count_right(strong, accepted)
-
-  claim is_disputed(disputed_option(found, accepted), strong, accepted, found.chose.size)
-
-  prove every option in 1..=found.chose.size {
-    found.chose[option - 1] == strong.count(it => it.chose(option))
+spec fn Analysis.names(self, rival: Answer?) -> Bool {
+  match rival {
+    none => @disputed_option is none and @disputed_answer is none
+    some(:option(option)) => @disputed_option == Int(option) and @disputed_answer is none
+    some(given) => @disputed_option is none and @disputed_answer == given.shown()
   }
 }
 
 // What each figure means, in terms of the students' attempts alone.
-pub spec fn Analysis.is_of(self, attempts: [Attempt], key: Key, option_count: Int) -> Bool {
+pub spec fn Analysis.is_of(
+  self,
+  attempts: [Attempt],
+  key: Key,
+  kind: QuestionKind,
+  option_count: Int,
+) -> Bool {
   (strong, weak) = (strong_among(attempts), weak_among(attempts))
-  measures_fit = if key is :accept(accepted) and attempts.size > 0 {
-    lead = count_right(strong, accepted) * weak.size - count_right(weak, accepted) * strong.size
+  measures_fit = if key is not :bonus | :dropped and attempts.size > 0 {
+    lead = right_among(strong, key) * weak.size - right_among(weak, key) * strong.size
     @facility is some(facility)
-      and is_share(facility, count_right(attempts, accepted), attempts.size)
+      and is_share(facility, right_among(attempts, key), attempts.size)
       and @discrimination is some(discrimination)
       and is_share(discrimination, lead, strong.size * weak.size)
-      and is_disputed(@disputed_option, strong, accepted, option_count)
+      and any rival: Answer? { is_disputed(rival, strong, key) and @names(rival) }
   } else {
-    @facility is none and @discrimination is none and @disputed_option is none
+    @facility is none and @discrimination is none and @names(none)
   }
 
   @everyone.is_of(attempts, option_count)
     and @strong.is_of(strong, option_count)
     and @weak.is_of(weak, option_count)
+    and (if kind is :single {
+      @common_answers.size == 0
+    } else {
+      are_common_answers(@common_answers, attempts, strong)
+    })
     and measures_fit
 }
 
-pub fn analyze(attempts: [Attempt], key: Key, option_count: Size) -> Analysis {
-  require key.fits(option_count)
-  claim result.is_of(attempts, key, option_count)
+pub fn analyze(attempts: [Attempt], key: Key, kind: QuestionKind, option_count: Size) -> Analysis {
+  claim result.is_of(attempts, key, kind, option_count)
 
-  (strong_attempts, weak_attempts) = groups(attempts)
-  everyone = tally(attempts, option_count)
-  (strong, weak) = (tally(strong_attempts, option_count), tally(weak_attempts, option_count))
-  :accept(accepted) = key else return Analysis { everyone, strong, weak }
-  if attempts.is_empty() { return Analysis { everyone, strong, weak } }
-
-  // The code counts who was right from each tally, and the claim from the attempts themselves.
-  proof correct_counts_each_once(strong, strong_attempts, accepted)
-  proof correct_counts_each_once(everyone, attempts, accepted)
-  proof correct_counts_each_once(weak, weak_attempts, accepted)
-  proof dispute_follows_tally(strong, strong_attempts, accepted)
-  lead = strong.correct(accepted) * weak.students - weak.correct(accepted) * strong.students
-  prove lead
-    == count_right(strong_attempts, accepted) * weak_attempts.size
-      - count_right(weak_attempts, accepted) * strong_attempts.size
-  Analysis {
-    facility: share(everyone.correct(accepted), everyone.students),
-    discrimination: share(lead, strong.students * weak.students),
-    disputed_option: disputed_option(strong, accepted),
-    everyone,
-    strong,
-    weak,
+  (strong, weak) = groups(attempts)
+  var found = Analysis {
+    everyone: tally(attempts, option_count),
+    strong: tally(strong, option_count),
+    weak: tally(weak, option_count),
+    common_answers: if kind is :single { [] } else { common_answers(attempts, strong) },
   }
+
+  if key is :bonus | :dropped or attempts.is_empty() { return found }
+
+  lead = count_right(strong, key) * weak.size - count_right(weak, key) * strong.size
+  found.facility = share(count_right(attempts, key), attempts.size)
+  found.discrimination = share(lead, strong.size * weak.size)
+  match disputed(strong, key) {
+    none => {}
+    some(:option(option)) => found.disputed_option = option
+    some(given) => found.disputed_answer = given.shown()
+  }
+
+  found
 }

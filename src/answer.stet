@@ -7,6 +7,15 @@ pub type Answer = option(OptionNumber) | options(Selection) | value(Value)
 // How a reply writes an answer to a multiple or numerical question. Its options are ascending.
 pub type ShownAnswer = options(List<Int>) | value(Value)
 
+// With options in the teacher's numbers.
+pub fn Answer.shown(self) -> ShownAnswer {
+  match self {
+    :option(option) => :options([option])
+    :options(ticked) => :options(ticked.options().map(option => Int(option)))
+    :value(value) => :value(value)
+  }
+}
+
 // The code of the value 0. It's further from the selections' codes than any value is from 0.
 const zero_code = 2_000_000_000_000_000
 

@@ -178,19 +178,23 @@ pub fn PlainExam.ranking(self, offset: Int, limit: Size) -> Text {
 }
 
 data Tally { students: Int, blank: Int, chose: List<Int> }
+data Common { answer: Choice, students: Int, strong: Int }
 type Share = Decimal(3)
 
 data Figures {
   question: Int,
   topic: Text,
+  kind: Text,
   key: Key,
   corrections: Int,
   everyone: Tally,
   strong: Tally,
   weak: Tally,
+  common_answers: List<Common>,
   facility: Share?,
   discrimination: Share?,
   disputed_option: Int?,
+  disputed_answer: Choice?,
 }
 
 Figures is Json { writes_null = true }
@@ -207,6 +211,11 @@ fn leading_group(students: [(Marks, Choice)]) -> List<Choice> {
   choices
 }
 
+fn commonest_first(choices: [Choice]) -> List<Choice> {
+  answers = Set.of(choices.filter(it => it is not :blank)).keys()
+  answers.sorted_by(answer => (-choices.count(it => it == answer), answer.height()))
+}
+
 fn PlainExam.figures(self, question: Int) -> Figures {
   students =
     @sitters.map(it => (@score(it, without: question), it.choice(question))).sorted_by(it => it.0)
@@ -221,16 +230,30 @@ fn PlainExam.figures(self, question: Int) -> Figures {
   (everyone, strong, weak) = (tallies[0], tallies[1], tallies[2])
   right = groups.map(choices => choices.count(it => @is_right(question, it)))
   lead = right[1] * weak.students - right[2] * strong.students
-  rivals = options.filter(it => not @accepts(question, it) and strong.chose[it - 1] > right[1])
-  is_measured = @key(question) is :accept(_) and students.size > 0
+  is_measured = @key(question) is not :bonus | :dropped and students.size > 0
+  rivals = commonest_first(groups[1]).filter(answer => {
+    is_measured
+      and not @is_right(question, answer)
+      and groups[1].count(it => it == answer) > right[1]
+  })
+
+  common_answers = commonest_first(groups[0]).first_items(5).map(answer => Common {
+    answer,
+    students: groups[0].count(it => it == answer),
+    strong: groups[1].count(it => it == answer),
+  })
+
+  kind = @questions[question - 1].kind
   Figures {
     question,
     topic: @questions[question - 1].topic,
+    kind: kind.name,
     key: @key(question),
     corrections: @corrections.count(it => it.0 == question),
     everyone,
     strong,
     weak,
+    common_answers: if kind is :single { [] } else { common_answers },
     facility: if is_measured {
       Share.from_ratio(right[0], students.size, :half_even)
     } else {
@@ -241,11 +264,8 @@ fn PlainExam.figures(self, question: Int) -> Figures {
     } else {
       none
     },
-    disputed_option: if is_measured {
-      rivals.min_by(it => (-strong.chose[it - 1], it))
-    } else {
-      none
-    },
+    disputed_option: if rivals.first() is some(:option(option)) { option } else { none },
+    disputed_answer: if kind is :single { none } else { rivals.first() },
   }
 }
 
@@ -253,7 +273,9 @@ data Statistics is Json { candidates: Int, suspect_questions: List<Int>, questio
 
 pub fn PlainExam.statistics(self) -> Text {
   questions = one_to(@questions.size).map(question => @figures(question))
-  suspect_questions = questions.filter(it => it.disputed_option is not none).map(it => it.question)
+  suspect_questions = questions
+    .filter(it => it.disputed_option is not none or it.disputed_answer is not none)
+    .map(it => it.question)
   json.encode(Statistics { candidates: @sitters.size, suspect_questions, questions })
 }
 

@@ -74,7 +74,8 @@ spec fn is_partial(given: Answer, key: Key) -> Bool {
     and any option in options { not ticked.has(option) }
 }
 
-pub fn outcome_by(key: Key, response: Response) -> Outcome {
+// It's inline because every report calls it for each response of each student.
+pub inline fn outcome_by(key: Key, response: Response) -> Outcome {
   claim (result is :bonus) == (key is :bonus) and (result is :dropped) == (key is :dropped)
   claim (result is :blank) == (key is not :bonus | :dropped and response is none)
   claim (result is :correct) == (response is some(given) and is_right(given, key))
@@ -85,12 +86,9 @@ pub fn outcome_by(key: Key, response: Response) -> Outcome {
     (:dropped, _) => :dropped
     (_, none) => :blank
     (:accept(options), some(:option(option))) if options.has(option) => :correct
-    (:all(options), some(:options(ticked))) if ticked.is_within(options) => if options.all(
-      option => ticked.has(option)
-    ) {
-      :correct
-    } else {
-      :partial
+    (:all(options), some(:options(ticked))) if ticked.is_within(options) => {
+      is_whole = options.all(option => ticked.has(option))
+      if is_whole { :correct } else { :partial }
     }
     (:ranges(ranges), some(:value(value))) if ranges.any(it => it.from <= value <= it.to) =>
       :correct

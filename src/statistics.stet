@@ -6,7 +6,7 @@ import server/verbs { Verbs }
 import ./access { Teacher }
 import ./analysis { Analysis, Attempt }
 import ./cohort { Cohort, scheme_in_force, sittings_of }
-import ./exam { Correction, Exam, Key }
+import ./exam { Correction, Exam, Key, QuestionKind }
 import ./names { Handle }
 import ./scoring { total_units, units_at }
 import ./state { database, State }
@@ -19,6 +19,7 @@ pub fn add_routes(edit router: http.Router<Text>) {
 data QuestionReport {
   question: Int,
   topic: Text,
+  kind: QuestionKind,
   key: Key,
   corrections: Int,
   analysis: format.Flat<Analysis>,
@@ -54,10 +55,11 @@ spec fn QuestionReport.is_at(self, index: Int, exam: Exam, cohort: Cohort) -> Bo
   marking = cohort.scheme.get(index) else return false
   @question == index + 1
     and @topic == question.topic
+    and @kind == question.kind
     and @key == marking.key
     and any attempts: List<Attempt> {
       are_attempts_at(attempts, cohort, index)
-        and @analysis.value.is_of(attempts, marking.key, question.options.size)
+        and @analysis.value.is_of(attempts, marking.key, question.kind, question.options.size)
     }
 }
 
@@ -70,10 +72,11 @@ fn QuestionReport.new(
   claim result.is_at(index, exam, cohort)
 
   (question, key) = (exam.questions[index], cohort.scheme[index].key)
-  found = analysis.analyze(attempts_at(cohort, index), key, question.options.size)
+  found = analysis.analyze(attempts_at(cohort, index), key, question.kind, question.options.size)
   QuestionReport {
     question: index + 1,
     topic: question.topic,
+    kind: question.kind,
     key,
     corrections: corrections.count(it => it.question == index + 1),
     analysis: format.Flat(found),
@@ -87,9 +90,7 @@ spec fn Statistics.is_of(self, state: State, exam_id: Str) -> Bool {
   @candidates == sittings_of(state, exam_id).size
     and @questions.size == exam.questions.size
     and @suspect_questions
-      == @questions
-        .filter(it => it.analysis.value.disputed_option is not none)
-        .map(it => it.question)
+      == @questions.filter(it => it.analysis.value.is_suspect()).map(it => it.question)
     and any cohort: Cohort {
       cohort.is_of(state, exam_id)
         and every index, it in @questions { it.is_at(index, exam.value, cohort) }
@@ -106,12 +107,10 @@ fn Statistics.load(state: State, exam_id: Str) -> Statistics {
   for index in 0..exam.questions.size {
     invariant questions.size == index
     invariant suspect_questions
-      == questions
-        .filter(it => it.analysis.value.disputed_option is not none)
-        .map(it => it.question)
+      == questions.filter(it => it.analysis.value.is_suspect()).map(it => it.question)
 
     found = QuestionReport(index, exam.value, cohort, corrections)
-    if found.analysis.value.disputed_option is not none { suspect_questions.push(found.question) }
+    if found.analysis.value.is_suspect() { suspect_questions.push(found.question) }
     questions.push(found)
   }
 

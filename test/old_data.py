@@ -19,6 +19,8 @@ for question in replies["/exams/week-1"]["questions"]:
 for paper in old["papers"].values():
     for question in paper["questions"]:
         question.update(kind="single")
+for question in replies["/exams/week-1/statistics"]["questions"]:
+    question.update(kind="single", common_answers=[], disputed_answer=None)
 for path, report in replies.items():
     if "/results/" in path:
         for line in report["questions"]:
