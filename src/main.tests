@@ -4,7 +4,7 @@ import server/access_test { Customer }
 import server/request_search
 import server/scenarios { move_clock, Reply }
 import ./samples
-import ./scenes { admin, enroll, exam_json, now, open_hall, Seat, signed_in_at, with_server }
+import ./scenes { admin, enroll, exam_json, Hall, now, open_hall, Seat, signed_in_at, with_server }
 
 with scenarios
 
@@ -94,6 +94,19 @@ fn set_up_student(name: Str) -> Customer {
   event = "\{\"at\":\"{now()}\",\"sequence\":1,\"kind\":\"answer\",\"question\":1,\"option\":1}"
   _ = desk.post("{exam}/sittings/{name}/events", "\{\"events\":[{event}]}")
   _ = teacher.post("{exam}/corrections", `{"question":1,"key":{"accept":[2]},"reason":"Misprint"}`)
+
+  hall = Hall { exam_id: "jee-{name}", teacher, desk, starts_at: now() }
+  hall.set_exam(samples.jee_questions())
+  path = "/exams/jee-{name}/sittings/{name}"
+  _ = Seat { hall, student, path, paper: desk.put(path, "") }.upload([
+    :tick(1, 2, [1, 3]),
+    :enter(2, 3, 2.5),
+  ])
+  _ = hall.correct(1, `"bonus"`)
+  _ = hall.correct(1, `"dropped"`)
+  _ = hall.correct(2, `{"all":[1,3]}`)
+  _ = hall.correct(3, `{"ranges":[{"from":2,"to":3}]}`)
+
   move_clock(1h)
   _ = teacher.post("{exam}/release", "")
   expect student.get("{exam}/results/{name}").status() == 200

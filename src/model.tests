@@ -3,7 +3,7 @@
 import json
 import random
 import server/scenarios { move_clock, power_loss, start, TestClient }
-import ./exam { Key, OptionNumber }
+import ./exam { Key, OptionNumber, Range, Value }
 import ./plain_exam { PlainExam, Sitter }
 import ./samples
 import ./scenes { Act, enroll, Hall, now, open_hall, Seat, signed_in_at, with_server }
@@ -187,5 +187,106 @@ test "the ranking agrees with the model, whatever the stamps and however the eve
 
     expect hall.teacher.get("/exams/week-1/ranks").body == model.ranking(0, 100)
     expect model.sitters[0].seat.ranked("mistimed") == model.sitters[1].seat.ranked("mistimed")
+  })
+}
+
+// These are on, just outside and far from the first key's range.
+table Reading | value: Value {
+  least       | -999_999_999.999999
+  negative    | -2.5
+  zero        | 0
+  just_under  | 2.449999
+  low_end     | 2.45
+  inside      | 2.5
+  high_end    | 2.55
+  just_over   | 2.550001
+}
+
+// An option, and any others. The first is listed first, so they aren't always ascending.
+type Ticks = (Choice, [Bool; 4])
+
+fn options_in(ticks: Ticks) -> List<Int> {
+  var options: List<Int> = [ticks.0]
+  for index, is_ticked in ticks.1 {
+    if is_ticked { _ = options.push_unique(index + 1) }
+  }
+
+  options
+}
+
+type JeeDeed = view(Question) | clear(Question) | choose(Choice) | tick(Ticks) | enter(Reading)
+type JeeDeeds = List<(Second, JeeDeed)> where it.size <= 6
+
+// A student answers every question, and may then change their mind.
+data Script { option: Choice, ticks: Ticks, reading: Reading, later: JeeDeeds }
+
+fn Script.acts(self) -> List<Act> {
+  first: List<Act> = [
+    :answer(3_595, 1, @option),
+    :tick(3_595, 2, options_in(@ticks)),
+    :enter(3_595, 3, @reading.value),
+  ]
+  later: List<Act> = @later.map(((second, deed)) => match deed {
+    :view(question) => :view(second, question)
+    :clear(question) => :clear(second, question)
+    :choose(option) => :answer(second, 1, option)
+    :tick(ticks) => :tick(second, 2, options_in(ticks))
+    :enter(reading) => :enter(second, 3, reading.value)
+  })
+
+  first + later
+}
+
+type JeeKey = all(Ticks) | ranges([(Reading, Reading); 2]) | bonus(Question) | dropped(Question)
+type JeeKeys = List<JeeKey> where it.size <= 3
+
+fn JeeKey.correction(self) -> (Int, Key) {
+  match self {
+    :all(ticks) => (2, :all(options_in(ticks).map(option => OptionNumber(option))))
+    :ranges(ends) => (
+      3,
+      :ranges(ends.map(((a, b)) => Range {
+        from: min(a.value, b.value),
+        to: max(a.value, b.value),
+      })),
+    )
+    :bonus(question) => (question, :bonus)
+    :dropped(question) => (question, :dropped)
+  }
+}
+
+test "a paper of every kind agrees with the model, whatever the shuffle and the order of uploads" (
+  scripts: [Script; 7],
+  keys: JeeKeys,
+  has_partial: Bool,
+  seed: Int,
+) {
+  set_time_limit(5m)
+  with_server(() => {
+    var questions = samples.jee_questions()
+    questions[1].partial = if has_partial { 1.33 } else { none }
+    var pair = Pair { hall: open_hall(questions), model: PlainExam { questions } }
+    for index, script in scripts {
+      pair.seat("s{index}", enroll("s{index}", "student"), false)
+      upload_to_both(edit pair.model.sitters[index], script.acts(), false)
+    }
+
+    // The twin does what the first student did, on another version, and it arrives in disorder.
+    pair.seat("twin", enroll("twin", "student"), false)
+    var repeated = scripts[0].acts() + scripts[0].acts(), rng = random.new(seed)
+    rng.shuffle(edit repeated)
+    for batch in repeated.chunks(3) { upload_to_both(edit pair.model.sitters[7], batch, false) }
+
+    for done in 0..=keys.size {
+      if done > 0 {
+        (question, key) = keys[done - 1].correction()
+        expect pair.hall.correct(question, json.encode(key)).status() == 201
+        pair.model.corrections.push((question, key))
+      }
+
+      pair.compare()
+      expect pair.model.sitters[7].seat.ranked("score")
+        == pair.model.sitters[0].seat.ranked("score")
+    }
   })
 }

@@ -3,8 +3,9 @@
 // route that's added later.
 import server/scenarios { anonymous, move_clock, Reply, TestClient }
 import server/two_worlds
+import ./exam { Range }
 import ./samples
-import ./scenes { admin, enroll, exam_json, now, open_hall, signed_in_at, with_server }
+import ./scenes { admin, enroll, exam_json, Hall, now, Seat, open_hall, signed_in_at, with_server }
 
 with scenarios
 
@@ -64,6 +65,33 @@ test "only teachers can tell what an unreleased exam's keys or corrections are" 
     if is_over { move_clock(2h) }
     expect asha.student.get("/exams/week-1/results/asha").status() == 200
     expect asha.student.get("/exams/week-2/results/asha").status() == 403
+  })
+}
+
+test "nor can anyone else tell the keys of multiple and numerical questions" {
+  set_time_limit(5m)
+  two_worlds.run(with_server, worlds => {
+    (teacher, desk) = (enroll("rao", "teacher"), enroll("desk-1", "terminal"))
+    (student, starts_at) = (enroll("asha", "student"), now())
+    var others = samples.jee_questions()
+    others[1].key = :all([2])
+    others[2].key = :ranges([Range { from: 7, to: 7 }, Range { from: -1, to: 0 }])
+    _ = worlds.secretly_either(
+      teacher,
+      [student, desk, admin(), anonymous()],
+      () => teacher.post("/exams", exam_json("week-1", starts_at, samples.jee_questions())),
+      () => teacher.post("/exams", exam_json("week-1", starts_at, others)),
+    )
+
+    path = "/exams/week-1/sittings/asha"
+    hall = Hall { exam_id: "week-1", teacher, desk, starts_at }
+    asha = Seat { hall, student, path, paper: signed_in_at(desk, student).put(path, "") }
+    expect asha.upload([:tick(1, 2, [1, 3, 4]), :enter(2, 3, 2.5)]).status() == 200
+    expect asha.upload([:tick(3, 2, [2]), :enter(4, 3, 7)]).status() == 200
+    for outsider in [student, desk, admin()] {
+      expect outsider.post("/exams/week-1/release", "").status() == 403
+      expect outsider.get("/exams/week-1/results/asha").status() == 403
+    }
   })
 }
 
