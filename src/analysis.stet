@@ -135,13 +135,39 @@ spec fn are_commonest(answers: [Answer], attempts: [Attempt], limit: Int) -> Boo
     }
 }
 
+fn count_answers(attempts: [Attempt]) -> Map<Answer, Int> {
+  claim every given: Answer { result.has(given) == (backers(attempts, given) > 0) }
+  claim every given, count in result { count == backers(attempts, given) }
+
+  var counts = Map<Answer, Int>()
+  for done, attempt in attempts {
+    invariant every given: Answer {
+      counts.has(given) == (backers(attempts[..done], given) > 0)
+        and (counts.get(given) else 0) == backers(attempts[..done], given)
+    }
+
+    counts.increment(attempt.response else continue)
+  }
+
+  counts
+}
+
 fn commonest(attempts: [Attempt], limit: Size) -> List<Answer> {
   claim are_commonest(result, attempts, limit)
 
-  var counts = Map<Answer, Int>()
-  for attempt in attempts { counts.increment(attempt.response else continue) }
-  ranked = counts.entry_list().sorted_by(it => (-it.value, it.key.code()))
-  ranked.first_items(limit).map(it => it.key)
+  ranked = count_answers(attempts).entry_list().sorted_by(it => (-it.value, it.key.code()))
+  answers = ranked.map(it => it.key)
+  prove ranked.all_distinct(it => it.key)
+  prove every it in ranked { it.value == backers(attempts, it.key) and it.value > 0 }
+  prove every later, it in ranked {
+    every earlier in 0..later { is_ahead(ranked[earlier].key, it.key, attempts) }
+  }
+
+  prove every given: Answer {
+    if backers(attempts, given) > 0 { answers.has(given) }
+  }
+
+  answers.first_items(limit)
 }
 
 fn count_backers(attempts: [Attempt], given: Answer) -> Int {
@@ -230,7 +256,7 @@ pub fn Analysis.is_suspect(self) -> Bool {
 }
 
 spec fn Analysis.names(self, rival: Answer?) -> Bool {
-  match rival {
+  @is_suspect() == (rival is not none) and match rival {
     none => @disputed_option is none and @disputed_answer is none
     some(:option(option)) => @disputed_option == Int(option) and @disputed_answer is none
     some(given) => @disputed_option is none and @disputed_answer == given.shown()

@@ -9,6 +9,13 @@ pub type ShownAnswer = options(List<Int>) | value(Value)
 
 // With options in the teacher's numbers.
 pub fn Answer.shown(self) -> ShownAnswer {
+  claim if self is :value(value) { result == :value(value) }
+  claim if self is :options(ticked) {
+    result is :options(numbers)
+      and numbers.size == ticked.options().size
+      and every index, option in ticked.options() { numbers[index] == option }
+  }
+
   match self {
     :option(option) => :options([option])
     :options(ticked) => :options(ticked.options().map(option => Int(option)))
@@ -51,3 +58,12 @@ pub proof fn code_reads_back(answer: Answer) { claim Answer.from_code(answer.cod
 
 // Data from before there were other kinds holds plain option numbers.
 claim every option: OptionNumber { Answer.from_code(option) == :option(option) }
+
+// Of two selections, the higher has the highest option on which they differ.
+pub proof fn codes_order_selections(a: Selection, b: Selection, deciding: OptionNumber) {
+  require a.has(deciding), not b.has(deciding)
+  require every option: OptionNumber { option <= deciding or a.has(option) == b.has(option) }
+  claim Answer.options(a).code() > Answer.options(b).code()
+}
+
+claim every a: Value, b: Value { (Answer.value(a).code() > Answer.value(b).code()) == (a > b) }

@@ -58,6 +58,23 @@ pub fn Selection.is_within(self, options: [OptionNumber]) -> Bool {
   (@bits & ~bits_of(options)) == 0
 }
 
+pub proof fn leaving_one_out(ticked: Selection, option_count: Int, left_out: OptionNumber) {
+  require every option: OptionNumber {
+    if ticked.has(option) { option <= option_count }
+  }
+
+  require left_out <= option_count, not ticked.has(left_out)
+  claim ticked.size() < option_count
+}
+
+pub proof fn more_ticks(fewer: Selection, more: Selection) {
+  require every option: OptionNumber {
+    if fewer.has(option) { more.has(option) }
+  }
+
+  claim fewer.size() <= more.size()
+}
+
 // Selections that have the same options are one and the same.
 pub proof fn spelling_is_ignored(a: Selection, b: Selection) {
   require every option: OptionNumber { a.has(option) == b.has(option) }

@@ -73,6 +73,17 @@ fn selection_at(positions: [Int], order: Order) -> Selection? {
   Selection.of(options)
 }
 
+pub proof fn order_of_ticks_is_ignored(a: [Int], b: [Int], order: Order) {
+  require every position: Int { a.has(position) == b.has(position) }
+  claim if selection_at(a, order) is some(first) and selection_at(b, order) is some(second) {
+    first == second
+  }
+
+  if selection_at(a, order) is some(first) and selection_at(b, order) is some(second) {
+    selection.spelling_is_ignored(first, second)
+  }
+}
+
 // Whether this is the posted answer, in the teacher's numbers.
 spec fn gives(posted: PostedEvent, order: Order, given: Answer) -> Bool {
   match given {
@@ -125,6 +136,25 @@ fn unshuffle(
   }
 
   (question, Event { at: posted.at, sequence: posted.sequence, action })
+}
+
+// A possible event can be read in only one way.
+proof fn has_one_meaning(
+  posted: PostedEvent,
+  version: Version,
+  kinds: [QuestionKind],
+  question: Int,
+  a: Event,
+  b: Event,
+) {
+  require is_possible(posted, version, kinds), means(posted, version, question, a)
+  claim if means(posted, version, question, b) { a == b }
+
+  if means(posted, version, question, b)
+      and a.action is :answer(:options(first))
+      and b.action is :answer(:options(second)) {
+    selection.spelling_is_ignored(first, second)
+  }
 }
 
 // Whatever the shuffle, the answer that's recorded is the one whose words the student chose.
@@ -194,6 +224,12 @@ fn by_question(
         "needs a question of this paper, and an answer that fits it just if it's an answer event"
       )
       fail error.with_field(reason, "events[{index}]")
+    }
+
+    prove every other: Event {
+      if means(each_event, version, question, other) { event == other }
+    } by {
+      has_one_meaning(each_event, version, kinds, question, event, other)
     }
 
     groups.get_or_insert(question, []).push(event)
