@@ -150,7 +150,6 @@ pub proof fn only_whole_key_earns_full_marks(
       and is_partial(:options(ticked), scheme.key) {
     left_out = options.first_where(option => not ticked.has(option)) else return
     selection.leaving_one_out(ticked, question.options.size, left_out)
-    prove scheme.partial.units * ticked.size() <= scheme.partial.units * (question.options.size - 1)
   }
 }
 
@@ -175,10 +174,7 @@ pub proof fn right_tick_never_costs(
   claim scheme.marks_for(:options(after)) >= scheme.marks_for(before)
 
   only_whole_key_earns_full_marks(question, scheme, before)
-  if before is some(:options(ticked)) {
-    selection.more_ticks(ticked, after)
-    prove scheme.partial.units * ticked.size() <= scheme.partial.units * after.size()
-  }
+  if before is some(:options(ticked)) { selection.more_ticks(ticked, after) }
 }
 
 // What one question earns, in hundredths of a mark.
