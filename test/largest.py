@@ -1,6 +1,8 @@
 #!/usr/bin/env python3
-"""Sends the built server the largest exam, sitting and list of corrections that it allows."""
+"""Sends the built server the largest exam, sitting and list of corrections that it allows, and then
+the largest exams and sittings of multiple and numerical questions."""
 import sys, time
+from decimal import Decimal
 
 sys.dont_write_bytecode = True
 from support.service import call, enroll, running, seat, stamp, timed
@@ -44,3 +46,29 @@ with running(), timed("reading it all back"):
     assert len(call(teacher, "GET", "/exams/big/corrections")["corrections"]) == 2_000
     assert [row["score"] for row in call(teacher, "GET", "/exams/big/ranks")["ranks"]] == [500_000] * 2
     assert len(call(teacher, "GET", "/exams/big/statistics")["questions"]) == 500
+
+with running():
+    ranges = [{"from": -999_999_999.999999, "to": n} for n in range(10)]
+    multiple = dict(question, kind="multiple", key={"all": list(range(1, 11))}, partial=111.11,
+                    text="q" * 4_950)
+    numerical = dict(question, kind="numerical", key={"ranges": ranges}, options=[], text="q" * 7_400)
+    for kind, marks, answer in [
+            (multiple, Decimal("999.99"), lambda n: {"options": [o for o in range(1, 11) if o != n % 10 + 1]}),
+            (numerical, 1000, lambda n: {"value": (n - 999_999_999_999_999) / 10**6})]:
+        id = kind["kind"]
+        call(teacher, "POST", "/exams", dict(exam, id=id, questions=[kind] * 500), 201)
+        for student, spread in [(f"{id}-on-one", 1), (f"{id}-on-all", 500)]:
+            path = f"/exams/{id}/sittings/{student}"
+            seat(desk, enroll(student, "student"), path)
+            with timed(f"100,000 events {student}"):
+                for first in range(0, 100_000, 5_000):
+                    events = [{"at": stamp(START + n), "sequence": n, "kind": "answer",
+                               "question": n % spread + 1, **answer(n)} for n in range(first, first + 5_000)]
+                    assert call(desk, "POST", f"{path}/events", {"events": events})["added"] == 5_000
+            assert call(teacher, "GET", f"/exams/{id}/results/{student}")["score"] == marks * spread
+        assert len(call(teacher, "GET", f"/exams/{id}/statistics")["suspect_questions"]) == 500 * (kind is multiple)
+
+    with timed("a body full of ticks"):
+        event = {"at": stamp(START), "sequence": 0, "kind": "answer", "question": 1,
+                 "options": list(range(1, 10)) + [10] * 260_000}
+        call(desk, "POST", "/exams/multiple/sittings/multiple-on-one/events", {"events": [event]}, 400)
