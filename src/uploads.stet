@@ -259,13 +259,16 @@ spec fn has_recorded(
   }
 }
 
-spec fn is_acceptable(state: State, exam_id: Str, student_id: Str, posted: [PostedEvent]) -> Bool {
+spec fn are_possible(state: State, exam_id: Str, student_id: Str, posted: [PostedEvent]) -> Bool {
   version = state.version_given(exam_id, student_id) else return false
-  sitting = state.sittings.row((exam_id, student_id)) else return false
   exam = state.exams.row(exam_id) else return false
   kinds = exam.questions.map(question => question.kind)
-  sitting.event_count + posted.size <= 100_000
-    and every it in posted { is_possible(it, version, kinds) }
+  every it in posted { is_possible(it, version, kinds) }
+}
+
+spec fn is_acceptable(state: State, exam_id: Str, student_id: Str, posted: [PostedEvent]) -> Bool {
+  sitting = state.sittings.row((exam_id, student_id)) else return false
+  sitting.event_count + posted.size <= 100_000 and are_possible(state, exam_id, student_id, posted)
 }
 
 fn extended(take stored: Trail?, events: [Event]) -> Trail {
@@ -443,6 +446,7 @@ fn record(
   posted: [PostedEvent],
   now: Moment,
 ) -> Int {
+  claim if succeeds { are_possible(old state, exam_id, student_id, posted) }
   claim if succeeds { has_recorded(old state, state, exam_id, student_id, posted) }
   claim if succeeds { has_noted(old state, state, exam_id, student_id, now) }
 
@@ -504,7 +508,8 @@ pub fn receive(
   now: Moment,
 ) -> Receipt {
   claim if succeeds {
-    has_recorded(old state, state, exam_id, student_id, body.events)
+    are_possible(old state, exam_id, student_id, body.events)
+      and has_recorded(old state, state, exam_id, student_id, body.events)
       and has_noted(old state, state, exam_id, student_id, now)
   }
 
