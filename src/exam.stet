@@ -71,7 +71,8 @@ pub data Question {
   partial: Partial? = none,
   keep_order: Bool = false,
 }
-  where options.is_empty() == (kind is :numerical), "must have options just if it isn't numerical",
+  where options.is_empty() == (kind is :numerical),
+    "needs 2 to 10 options, or none if it's numerical",
     key.is_for(kind), "has a key for another kind of question",
     key.fits(options.size), "has a key that doesn't fit its options",
     partial is none or kind is :multiple, "can only have a partial if it's multiple",
