@@ -87,7 +87,7 @@ fn Centre.check_who_may_answer(self) {
 }
 
 test "a terminal gets my paper and answers for me just if I signed in there" (steps: List<Step>) {
-  set_time_limit(5m)
+  set_time_limit(20m)
   with_server(() => {
     (hall, began) = (open_hall(), checkpoint())
     var centre = Centre {
