@@ -40,7 +40,8 @@ None.
 - Only a multiple question may have `partial`, so another kind is refused even with a `partial` of 0.
   Multiplied by one less than the number of options, it has to be below `marks`.
 - A numerical answer is right if it's in any of the key's ranges, which include both ends and may
-  overlap. Nothing is rounded: a seventh decimal place is refused, unless it's a trailing zero.
+  overlap. Nothing is rounded: a seventh decimal place is refused, unless it's a trailing zero. Like
+  marks, a value may be written in quotes or with an exponent.
 - A key, first or corrected, is `bonus`, `dropped` or one of its question's kind.
 - An upload with one impossible event is refused whole. Its reply counts the events that were new,
   and those that were late.

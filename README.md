@@ -43,21 +43,45 @@ reached by a domain name, list that in `HOSTS`. This session sits a one-question
 |-|-|-|
 | `POST /accounts` | admin | Adds a `student`, `terminal` or `teacher`, and shows its token once |
 | `POST`, `DELETE /accounts/:id/token` | admin | Replaces or revokes the token |
-| `POST /exams` | teacher | Sets an exam, in `versions` shuffles (4). A question has `marks` (4), a `penalty` (1) and `keep_order` (false) |
+| `POST /exams` | teacher | Sets an exam, in `versions` shuffles (4). A question has a `kind` (`single`), `marks` (4), a `penalty` (1) and `keep_order` (false) |
 | `GET /exams?from=` | any | Lists exams, 200 at a time. Pass `next` as `from` |
 | `GET /exams/:exam` | teacher | The questions with their first keys, and each version's order |
 | `PUT /exams/:exam/sittings/:student` | terminal | Seats a student, whose token goes in a `student-token` header. Returns their paper and the server's time |
 | `POST /exams/:exam/sittings/:student/events` | terminal | Records `view`, `answer` and `clear` events. It's safe to repeat |
 | `GET /exams/:exam/ranks?offset=&limit=` | teacher | Scores, ranks, percentiles and signs of clock trouble, 100 at a time or up to 10,000 |
-| `GET /exams/:exam/statistics` | teacher | `suspect_questions`, and each question's choices, facility and discrimination |
+| `GET /exams/:exam/statistics` | teacher | `suspect_questions`, and each question's choices, commonest answers, facility and discrimination |
 | `POST`, `GET /exams/:exam/corrections` | teacher | Appends a correction, or lists them |
 | `POST /exams/:exam/release` | teacher | Lets students see their results, after the deadline |
 | `GET /exams/:exam/results/:student` | teacher, that student | Percentile, topics, each question, and `unrewarded_ms` |
 | `GET /healthz` | anyone | Whether the server is up |
 
 Numbers count from 1. Terminals and students use positions on the student's own paper, and teachers
-use the order that they wrote. A key is `{"accept":[2,3]}` (any one of those is right), `"bonus"`
-(full marks for all) or `"dropped"` (left out). An error is `{"error":"code","message":"…"}`.
+use the order that they wrote. A key is one of its question's kind, `"bonus"` (full marks for all) or
+`"dropped"` (left out). An error is `{"error":"code","message":"…"}`.
+
+### Kinds of question
+
+| `kind` | Its key | An answer event has | What earns `marks` |
+|-|-|-|-|
+| `single` | `{"accept":[2,3]}` | `"option":2` | Any one of the key's options |
+| `multiple` | `{"all":[1,3,4]}` | `"options":[1,3]` | Exactly the key. Ticking only some of it earns `partial` (0) for each tick |
+| `numerical` | `{"ranges":[{"from":2.45,"to":2.55}]}` | `"value":2.5` | A value in any of 1 to 10 ranges, which include their ends |
+
+Any other answer costs `penalty`. This sets a mixed paper:
+
+    call $RAO POST /exams '{"id":"jee-1","title":"JEE 1","starts_at":"'$(at 0)'","deadline":"'$(at 3600)'",
+      "questions":[
+        {"topic":"Optics","text":"Which lens converges light?",
+         "options":["Concave","Convex"],"key":{"accept":[2]}},
+        {"topic":"Mechanics","text":"Which of these are vectors?","kind":"multiple",
+         "options":["Force","Work","Torque","Momentum"],"key":{"all":[1,3,4]},"penalty":2,"partial":1},
+        {"topic":"Mechanics","text":"What acceleration, in m/s², does 5 N give 2 kg?","kind":"numerical",
+         "key":{"ranges":[{"from":2.45,"to":2.55}]}}]}'
+
+`partial`, times one less than the number of options, has to be below `marks`. For the last two
+kinds, a report has `answer` in place of `chosen`, and the key in `accepted` or `ranges`. Their
+statistics have `common_answers`, and `disputed_answer` in place of `disputed_option`. Replies write
+a value with all six places, as in `{"value":2.500000}`.
 
 ### For teachers
 - Set `"keep_order": true` on a question if any option depends on where the others are, such as
@@ -75,6 +99,12 @@ use the order that they wrote. A key is `{"accept":[2,3]}` (any one of those is 
   own. Without their current one, the reply is 403 `wrong_student_token`. Uploads don't need it,
   so don't keep it: it also opens their results and their later exams.
 - Set your clock by the paper's `now`, since your stamps are trusted.
+- On a multiple question, post everything that's now ticked, since it replaces the earlier answer.
+  When the last tick is removed, post a `clear`.
+- On a numerical question, the keypad may allow a minus sign, up to nine digits before the point and
+  up to six after it: -999999999.999999 to 999999999.999999. Allow no more, since nothing is rounded
+  and one such value gets the whole upload refused. Post it as a JSON number, so `.5` is `0.5` and
+  `07` is `7`, and post a `clear` when the box is emptied.
 - Post a closing `view` of the question on the screen when the student hands in or time runs out. No
   time counts after their last event, so without it their time on that question is lost.
 
@@ -88,6 +118,9 @@ about 100 requests a second is too many, so announce results to a batch of stude
 | One minute | All are answered, but on a slower machine some wait nearly 20 s |
 | Ten seconds | Most wait over 15 s, and from 7% to half get 503 and have to ask again |
 
+Those were single questions. With a third each of single, multiple (ten options) and numerical (ten
+ranges), the server gave a little over half as many reports a second.
+
 ## What's proved
 
 **Every route, including any that's added later,** keeps these. They're checked on each write too.
@@ -99,12 +132,14 @@ about 100 requests a second is too many, so announce results to a batch of stude
 - A student is seated just if the terminal gives their current token while the exam is open and
   unreleased. That lets no other terminal upload, and a refusal stores nothing. Reading the token
   from its header and hashing it are only tested.
-- A paper is the student's stored version, with each question's own words, marks and penalty. It's
-  made afresh for each request, even a repeated one, and has the exam's own deadline.
+- A paper is the student's stored version, with each question's own words, kind, marks, penalty and
+  `partial`. It's made afresh for each request, even a repeated one, and has the exam's own deadline.
 - A paper shows the options of a `keep_order` question as written. That rests on a check of the
   versions, which is made whenever an exam is set.
-- An upload stores each of its events under the question and option whose words the paper showed,
-  and stores no others.
+- An upload stores each of its events under the question and options whose words the paper showed,
+  or with its exact value, and stores no others. An answer has to be of its question's kind, and the
+  order of its ticks makes no difference. That 2.5 and 2.50 are read alike is only tested.
+- An answer is read back as it was saved, and so is an option that an earlier build saved.
 - An upload is refused unless its terminal seated the student. From one that did, it's accepted if
   its events are all possible and the sitting has room. Seating a student again shuts out no earlier
   terminal.
@@ -118,19 +153,26 @@ about 100 requests a second is too many, so announce results to a batch of stude
 - A right answer earns the marks, a wrong one costs the penalty, a blank never costs anything, and a
   score is the sum. A question is marked by its latest correction, and a change of one key moves a
   score by just that question's difference.
+- A value is right just if it's in one of the key's ranges, and a selection just if it's the whole
+  key. Ticking only some of the key earns `partial` for each tick, and any other answer is wrong.
+- Under any `all` key that fits its question, only the whole key earns full marks, nothing earns
+  more, and one more right tick never lowers the marks. A first key is checked for that by its type.
+  Refusing a correction that doesn't fit is only tested.
 - Equal scores have equal ranks and percentiles, a higher score is ahead in both, and ranks go
   1, 2, 2, 4.
 - A page of the ranking has the best first and nobody twice, each with their own name, version,
   score, rank, percentile, `mistimed` and `last_changed_at`. A student's report gives the same score,
   rank and percentile.
-- A report's lines follow the student's paper. Each topic totals its own questions, the topics add
-  up to the score, and `unrewarded_ms` is the time on the questions that earned zero or less.
+- A report's lines follow the student's paper, and so do the positions of their answers and keys. Each
+  topic totals its own questions, the topics add up to the score, and `unrewarded_ms` is the time on
+  the questions that earned zero or less.
 - The time from each event to the next goes to the first one's question. None is negative, and a
   student's total is at most the exam's length.
 - A student is strong for a question if fewer than 27% did better on the others, and weak if fewer
   than 27% did worse. Facility and discrimination are as NOTES.md says, to the nearest thousandth.
-- A question is suspect just if more of the strong chose one rejected option than were right. The
-  option that's named is one that they chose most.
+- A question is suspect just if more of the strong gave one answer that isn't fully right than were
+  fully right. The answer that's named is their commonest, and the lower in a tie.
+- `common_answers` has the five commonest, or all if there are fewer, in order and with their counts.
 
 **Secrets**
 - A paper, an upload's receipt and an exam's summary don't depend on any key or correction, and nor
@@ -144,7 +186,8 @@ reply takes. They take the store's word that it keeps and returns its rows.
 
 **Only tested**
 - That each handler passes its request to that function and sends the answer. The whole server's
-  receipts, rankings, statistics and reports are compared with a plain model's, over two exams.
+  receipts, rankings, statistics and reports are compared with a plain model's, over two exams of
+  single questions and one of every kind.
 - Signing in, which roles may call which routes, and surviving crashes and races.
 - The order of a seating's refusals, and that a student's token isn't saved, logged or sent back.
 - That keys don't leak in another way, as through the list of exams, another exam's report or a
@@ -153,7 +196,8 @@ reply takes. They take the store's word that it keeps and returns its rows.
 - Which page of the ranking a student is on, and the order within a tie. Which of two actions wins
   if they have the same time and sequence.
 - Dealing versions in turn, a receipt's counts, that a repeated event takes up no room in a sitting,
-  setting `changed_after_release`, and that an exam or a correction is saved as it was posted.
+  setting `changed_after_release`, and that an exam or a correction is saved as it was posted,
+  with a `partial` of 0 for a multiple question that has none.
 - That `last_changed_at` is by the server's clock, and that a correction doesn't move it.
 - That no question of a new exam has two options that read alike, and that whatever isn't marked
   `keep_order` is shuffled.
@@ -161,5 +205,6 @@ reply takes. They take the store's word that it keeps and returns its rows.
 The scripts in test/ run the largest inputs, check a 1,000-student exam against a separate
 calculation, and open data that an earlier build saved.
 
-With 10,000 students and 180 questions on four cores, the ranks or the statistics took 0.15 s. The
-server gave about 100 students' reports or took 2,000 single-event uploads a second, in 100 MB.
+With 10,000 students and 180 single questions on four cores, the ranks or the statistics took under
+0.2 s. The server gave about 100 students' reports or took 2,000 single-event uploads a second, in
+100 MB. The statistics took 0.5 s for that mixed paper, and 2 s for 500 questions of the new kinds.
