@@ -1,7 +1,10 @@
 # Notes
 
 ## Open questions about the spec
-None.
+- Should a student's report count an earlier exam whose results aren't released? The ticket on
+  earlier mocks counts every exam that they sat, but their marks there would give its keys away,
+  against rule 6. So for a student it's left out, and takes up none of the five places, until it's
+  released. A teacher's copy of the report does count it, so the two can differ until then.
 
 ## Rules that must always hold
 1. Only my last answer or clear on a question before the deadline is scored, whatever order the
@@ -13,8 +16,8 @@ None.
    a difference to my marks, before or after a correction. A correction rescores everyone alike, and
    changes no other question's marks.
 5. Corrections are only ever appended. An exam, and the version that I was given, never change.
-6. No student or terminal sees a key before the results are released, and no student sees another's
-   results.
+6. No student or terminal sees a key before the results are released, even through a later exam's
+   report, and no student sees another's results.
 7. No terminal newly gets my paper, or the right to answer for me, unless I sign in there. The token
    that I sign in with is never saved, logged or sent back.
 8. A question that's marked `keep_order` shows its options as written on every version.
@@ -22,6 +25,9 @@ None.
 10. On a multiple question, only the whole key earns full marks, unless it's a `bonus`. Ticking one
     more right option never lowers my marks.
 11. How I write an answer (2.5 or 2.50, [1,3] or [3,1]) changes nothing.
+12. A topic's `earlier` is exactly what my reports of the listed exams add up to, before or after a
+    correction.
+13. No earlier exam changes my score, rank or percentile in this one.
 
 ## Other rules
 - An upload counts whenever it arrives, even after the deadline or the release.
@@ -84,7 +90,13 @@ None.
   the deadline counts, and none after their last event. If events on two questions tie in `at` and
   `sequence`, the student ends up on the teacher's higher number.
 - A question earned nothing if its marks are zero or less, which includes a dropped one.
-- Topics are grouped by their exact spelling.
+- Topics are grouped, and matched between exams, by their exact spelling.
+- A report's `earlier_exams` has the five latest exams that started before its own and whose paper
+  the student was handed, even with no answers or no topic in common. They go by `starts_at`, latest
+  first, and then by id. One that started at the same moment as the report's isn't earlier.
+- A topic's `earlier` adds up its six figures over those exams, by the keys now in force. It's null if
+  none of them has the topic, and zeros if its questions there were all dropped. A topic that's only
+  in those exams isn't shown.
 - An exam can't be deleted or edited, even to extend its deadline, which must be in the future when
   it's set.
 - Only `keep_order` keeps a question's options in order, whatever their wording. Its place on the
