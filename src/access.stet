@@ -109,6 +109,12 @@ pub spec fn ResultReader.may_see(self, student_id: Str, is_released: Bool) -> Bo
   @caller.role == level(:teacher) or (@caller.id == student_id and is_released)
 }
 
+pub fn ResultReader.can_see(self, student_id: Str, is_released: Bool) -> Bool {
+  claim result == @may_see(student_id, is_released)
+
+  @caller.role == level(:teacher) or (@caller.id == student_id and is_released)
+}
+
 pub fn ResultReader.require_may_see(self, student_id: Str, is_released: Bool) {
   claim succeeds == @may_see(student_id, is_released)
 

@@ -82,15 +82,17 @@ fn Pair.release(edit self, is_over: Bool) {
   @model.is_released = is_over
 }
 
-fn Pair.compare(self) {
+// `exams` has every exam that's been set.
+fn Pair.compare(self, exams: [PlainExam]) {
+  released = exams.filter(it => it.is_released)
   (teacher, path) = (@hall.teacher, "/exams/{@hall.exam_id}")
   expect teacher.get("{path}/ranks").body == @model.ranking(0, 100)
   expect teacher.get("{path}/ranks?offset=1&limit=2").body == @model.ranking(1, 2)
   expect teacher.get("{path}/statistics").body == @model.statistics()
   for sitter in @model.sitters {
-    (results, report) = ("{path}/results/{sitter.id}", @model.report(sitter))
-    expect teacher.get(results).body == report
-    own = sitter.seat.student.get(results)
+    results = "{path}/results/{sitter.id}"
+    expect teacher.get(results).body == @model.report(sitter, exams)
+    (own, report) = (sitter.seat.student.get(results), @model.report(sitter, released))
     expect if @model.is_released { own.body == report } else { own.status() == 403 }
   }
 }
@@ -144,7 +146,7 @@ test "every result agrees with the model, whatever happens during two exams and 
         }
       }
 
-      for pair in pairs { pair.compare() }
+      for pair in pairs { pair.compare(pairs.map(it => it.model)) }
     }
   })
 }
@@ -284,7 +286,7 @@ test "a paper of every kind agrees with the model, whatever the shuffle and the 
         pair.model.corrections.push((question, key))
       }
 
-      pair.compare()
+      pair.compare([pair.model])
       expect pair.model.sitters[7].seat.ranked("score")
         == pair.model.sitters[0].seat.ranked("score")
     }

@@ -376,11 +376,26 @@ data Report is Json {
   candidates: Int,
   time_ms: Int,
   unrewarded_ms: Int,
+  earlier_exams: List<Text>,
   topics: List<Topic>,
   questions: List<Line>,
 }
 
-pub fn PlainExam.report(self, sitter: Sitter) -> Text {
+// The five latest of these exams that the student sat before this one, each with their part in it.
+fn sat_before(sitter: Sitter, exams: [PlainExam]) -> List<(PlainExam, Sitter)> {
+  var sat = List<(PlainExam, Sitter)>()
+  for exam in exams {
+    then = exam.sitters.first_where(it => it.id == sitter.id) else continue
+    if then.seat.hall.starts_at < sitter.seat.hall.starts_at { sat.push((exam, then)) }
+  }
+
+  sat.sort_by(((_, then)) => (-then.seat.hall.starts_at.micros(), then.seat.hall.exam_id[..]))
+  sat.first_items(5)
+}
+
+// `visible` has the exams whose results the reader may see.
+pub fn PlainExam.report(self, sitter: Sitter, visible: [PlainExam]) -> Text {
+  earlier = sat_before(sitter, visible)
   lines = one_to(@questions.size).map(question => @line(sitter, question))
   var by_name = Map<Text, Topic>()
   for line in lines {
@@ -396,6 +411,7 @@ pub fn PlainExam.report(self, sitter: Sitter) -> Text {
     candidates: @sitters.size,
     time_ms: topics.sum(it => it.time_ms),
     unrewarded_ms: topics.sum(it => it.unrewarded_ms),
+    earlier_exams: earlier.map(((_, then)) => then.seat.hall.exam_id),
     topics,
     questions: lines.sorted_by(line => line.position),
   })

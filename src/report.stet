@@ -51,6 +51,7 @@ pub data Report is Json {
   candidates: Int,
   time_ms: Int,
   unrewarded_ms: Int,
+  earlier_exams: List<Text>,
   topics: List<Topic>,
   questions: List<Line>,
 }
@@ -243,6 +244,7 @@ pub fn Report.new(
   sitting: Sitting,
   spent: [Int],
   scores: [Marks],
+  earlier_exams: [Text],
 ) -> Report {
   require scheme.size == exam.questions.size, spent.size == exam.questions.size
   claim result.is_of(exam, scheme, sitting, spent)
@@ -292,6 +294,7 @@ pub fn Report.new(
     candidates: scores.size,
     time_ms: spent.sum(),
     unrewarded_ms: unrewarded_ms(lines),
+    earlier_exams,
     topics: topics(lines),
     questions: lines,
   }

@@ -5,6 +5,7 @@ import server/verbs { Verbs }
 import ./access { ResultReader, Teacher }
 import ./cohort
 import ./events { Event }
+import ./history
 import ./names { Handle }
 import ./report { Report }
 import ./state { database, State, Trail, Trails }
@@ -59,7 +60,8 @@ pub fn report_for(state: State, reader: ResultReader, exam_id: Str, student_id: 
   trails = trails_of(state.trails, exam_id, student_id, exam.questions.size)
   spent = timing.time_spent(trails, exam.starts_at, exam.deadline)
   scheme = cohort.current_scheme(state, exam_id)
-  Report(exam.value, scheme, sitting, spent, cohort.load_scores(state, exam_id, scheme))
+  earlier = history.earlier_exams(state, reader, student_id, exam.starts_at)
+  Report(exam.value, scheme, sitting, spent, cohort.load_scores(state, exam_id, scheme), earlier)
 }
 
 spec fn events_in(stored: Trail?) -> List<Event> {

@@ -67,8 +67,10 @@ pub fn Hall.set_exam(self, questions: [Question]) {
 
 pub data Seat { hall: Hall, student: TestClient, path: Text, paper: Reply }
 
-pub fn Hall.seat(self, id: Str) -> Seat {
-  (student, path) = (enroll(id, "student"), "/exams/{@exam_id}/sittings/{id}")
+pub fn Hall.seat(self, id: Str) -> Seat { @seat_enrolled(enroll(id, "student")) }
+
+pub fn Hall.seat_enrolled(self, student: TestClient) -> Seat {
+  path = "/exams/{@exam_id}/sittings/{student.name}"
   Seat { hall: self, student, path, paper: signed_in_at(@desk, student).put(path, "") }
 }
 

@@ -23,6 +23,7 @@ for question in replies["/exams/week-1/statistics"]["questions"]:
     question.update(kind="single", common_answers=[], disputed_answer=None)
 for path, report in replies.items():
     if "/results/" in path:
+        report.update(earlier_exams=[])
         for line in report["questions"]:
             line.update(kind="single", answer=None, ranges=[])
         for topic in report["topics"]:
