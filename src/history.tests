@@ -1,4 +1,5 @@
-import server/scenarios { move_clock, Reply, TestClient }
+import json
+import server/scenarios { move_clock, power_loss, Reply, start, TestClient }
 import ./exam { Question }
 import ./samples
 import ./scenes { enroll, Hall, now, with_server }
@@ -34,6 +35,35 @@ fn own_report(student: TestClient, exam_id: Str) -> Reply {
   student.get("/exams/{exam_id}/results/{student.name}")
 }
 
+// A topic's `earlier` as JSON, or none if the report has no such topic.
+fn earlier(report: Reply, topic: Str) -> Text? {
+  for index in 0..report.int_at("topics.size") {
+    if report.text_at("topics.{index}.topic") == topic {
+      return report.json_at("topics.{index}.earlier")
+    }
+  }
+
+  none
+}
+
+fn out_of(
+  score: Marks,
+  max_score: Marks,
+  correct: Int = 0,
+  partial: Int = 0,
+  wrong: Int = 0,
+  blank: Int = 0,
+) -> Text {
+  json.object()
+    .put("score", score)
+    .put("max_score", max_score)
+    .put("correct", correct)
+    .put("partial", partial)
+    .put("wrong", wrong)
+    .put("blank", blank)
+    .finish()
+}
+
 fn three_weeks(asha: TestClient) -> Term {
   var term = Term()
   first = term.set_exam("week-1", 1m, questions_on(["Optics", "Optics", "Algebra"]))
@@ -53,12 +83,18 @@ test "a report looks back over the exams that started before it" {
     third = own_report(asha, "week-3")
     expect third.json_at("score") == "12.00"
     expect third.json_at("earlier_exams") == `["week-2","week-1"]`
+    expect earlier(third, "Optics") == out_of(7, 12, correct: 2, wrong: 1)
+    expect earlier(third, "Algebra") == out_of(0, 4, blank: 1)
+    expect earlier(third, "Heat") == "null" and earlier(third, "Waves") is none
 
     second = own_report(asha, "week-2")
     expect second.json_at("earlier_exams") == `["week-1"]`
+    expect earlier(second, "Optics") == out_of(3, 8, correct: 1, wrong: 1)
+    expect earlier(second, "Waves") == "null"
 
     first = own_report(asha, "week-1")
     expect first.json_at("earlier_exams") == "[]"
+    expect earlier(first, "Optics") == "null" and earlier(first, "Algebra") == "null"
   })
 }
 
@@ -70,6 +106,33 @@ test "a missed exam isn't an earlier one, but an unanswered paper is" {
 
     report = own_report(bala, "week-3")
     expect report.json_at("earlier_exams") == `["week-2"]`
+    expect earlier(report, "Optics") == out_of(0, 4, blank: 1)
+    expect earlier(report, "Algebra") == "null" and earlier(report, "Heat") == "null"
+  })
+}
+
+test "a correction to an earlier exam moves its totals at once, and never the later standing" {
+  with_server(() => {
+    asha = enroll("asha", "student")
+    term = three_weeks(asha)
+    _ = term.halls[2].seat("bala")
+    term.release_all()
+
+    for (question, key, optics, algebra) in [
+      (2, `{"accept":[2]}`, out_of(12, 12, correct: 3), out_of(0, 4, blank: 1)),
+      (2, `"bonus"`, out_of(12, 12, correct: 2), out_of(0, 4, blank: 1)),
+      (3, `"dropped"`, out_of(12, 12, correct: 2), out_of(0, 0)),
+    ] {
+      expect term.halls[0].correct(question, key).status() == 201
+      report = own_report(asha, "week-3")
+      expect earlier(report, "Optics") == optics and earlier(report, "Algebra") == algebra
+      expect ["score", "rank", "percentile"].map(it => report.json_at(it))
+        == ["12.00", "1", "100.0000000"]
+
+      power_loss()
+      start([])
+      expect own_report(asha, "week-3").body == report.body
+    }
   })
 }
 
@@ -88,6 +151,7 @@ test "the five that started last are kept, whatever order they were set in" {
 
     report = own_report(chitra, "test-7")
     expect report.json_at("earlier_exams") == `["test-6","test-5","test-4","test-3","test-2"]`
+    expect earlier(report, "Optics") == out_of(1, 16, correct: 1, wrong: 3)
   })
 }
 
@@ -103,8 +167,9 @@ test "of two exams that start together, neither is earlier than the other" {
 
     final = own_report(dev, "final")
     expect final.json_at("earlier_exams") == `["paper-1","paper-2"]`
+    expect earlier(final, "Mechanics") == out_of(-0.5, 8, partial: 1, wrong: 1)
     for paper in [own_report(dev, "paper-1"), own_report(dev, "paper-2")] {
-      expect paper.json_at("earlier_exams") == "[]"
+      expect paper.json_at("earlier_exams") == "[]" and earlier(paper, "Mechanics") == "null"
     }
   })
 }
@@ -139,7 +204,9 @@ test "until an earlier exam is released, only a teacher's copy of the report cou
 
     (own, teachers) = (own_report(asha, "t7"), term.teacher.get("/exams/t7/results/asha"))
     expect own.json_at("earlier_exams") == `["t5","t4","t3","t2","t1"]`
+    expect earlier(own, "Optics") == out_of(-5, 20, wrong: 5)
     expect teachers.json_at("earlier_exams") == `["t6","t5","t4","t3","t2"]`
+    expect earlier(teachers, "Optics") == out_of(0, 20, correct: 1, wrong: 4)
 
     _ = term.halls[5].release()
     expect own_report(asha, "t7").body == teachers.body

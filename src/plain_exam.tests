@@ -343,6 +343,12 @@ fn PlainExam.line(self, sitter: Sitter, question: Int) -> Line {
   }
 }
 
+fn PlainExam.lines(self, sitter: Sitter) -> List<Line> {
+  one_to(@questions.size).map(question => @line(sitter, question))
+}
+
+data Earlier { score: Marks, max_score: Marks, correct: Int, partial: Int, wrong: Int, blank: Int }
+
 data Topic {
   topic: Text,
   score: Marks = 0,
@@ -353,7 +359,10 @@ data Topic {
   blank: Int = 0,
   time_ms: Int = 0,
   unrewarded_ms: Int = 0,
+  earlier: Earlier? = none,
 }
+
+Topic is Json { writes_null = true }
 
 fn Topic.add(edit self, line: Line) {
   @score += line.marks
@@ -366,6 +375,28 @@ fn Topic.add(edit self, line: Line) {
   is_rewarded =
     line.outcome is "correct" | "bonus" or (line.outcome == "partial" and line.marks != 0)
   if not is_rewarded { @unrewarded_ms += line.time_ms }
+}
+
+fn PlainExam.topics(self, sitter: Sitter) -> List<Topic> {
+  var by_name = Map<Text, Topic>()
+  for line in @lines(sitter) {
+    by_name.get_or_insert(line.topic, Topic { topic: line.topic }).add(line)
+  }
+
+  by_name.values().sorted_by(it => it.topic[..])
+}
+
+// Adds up one topic's rows from old reports, as a student would by hand.
+fn added_up(rows: [Topic]) -> Earlier? {
+  if rows.is_empty() { return none }
+  Earlier {
+    score: rows.sum(it => it.score),
+    max_score: rows.sum(it => it.max_score),
+    correct: rows.sum(it => it.correct),
+    partial: rows.sum(it => it.partial),
+    wrong: rows.sum(it => it.wrong),
+    blank: rows.sum(it => it.blank),
+  }
 }
 
 data Report is Json {
@@ -396,13 +427,12 @@ fn sat_before(sitter: Sitter, exams: [PlainExam]) -> List<(PlainExam, Sitter)> {
 // `visible` has the exams whose results the reader may see.
 pub fn PlainExam.report(self, sitter: Sitter, visible: [PlainExam]) -> Text {
   earlier = sat_before(sitter, visible)
-  lines = one_to(@questions.size).map(question => @line(sitter, question))
-  var by_name = Map<Text, Topic>()
-  for line in lines {
-    by_name.get_or_insert(line.topic, Topic { topic: line.topic }).add(line)
-  }
+  old_topics = earlier.flat_map(((exam, then)) => exam.topics(then))
+  topics = @topics(sitter).map(topic => Topic {
+    ..topic,
+    earlier: added_up(old_topics.filter(it => it.topic == topic.topic)),
+  })
 
-  topics = by_name.values().sorted_by(it => it.topic[..])
   json.encode(Report {
     score: @score(sitter),
     max_score: @max_score(),
@@ -413,6 +443,6 @@ pub fn PlainExam.report(self, sitter: Sitter, visible: [PlainExam]) -> Text {
     unrewarded_ms: topics.sum(it => it.unrewarded_ms),
     earlier_exams: earlier.map(((_, then)) => then.seat.hall.exam_id),
     topics,
-    questions: lines.sorted_by(line => line.position),
+    questions: @lines(sitter).sorted_by(line => line.position),
   })
 }

@@ -3,6 +3,7 @@ import json { Json }
 import ./answer { ShownAnswer }
 import ./events { Response }
 import ./exam { Exam, Key, Marks, OptionNumber, QuestionKind, Range }
+import ./history { History, Totals }
 import ./paper
 import ./scoring { Marking, Outcome }
 import ./shuffle { Order, order_keeps_sum }
@@ -30,6 +31,7 @@ data Line {
 
 Line is Json { writes_null = true }
 
+// `earlier` is none if the topic isn't in any of the report's earlier exams.
 data Topic {
   topic: Text,
   score: Marks,
@@ -40,7 +42,10 @@ data Topic {
   blank: Int,
   time_ms: Int,
   unrewarded_ms: Int,
+  earlier: Totals?,
 }
+
+Topic is Json { writes_null = true }
 
 // `unrewarded_ms` is the time spent on questions that earned nothing or lost marks.
 pub data Report is Json {
@@ -77,7 +82,7 @@ spec fn Topic.totals(self, lines: [Line]) -> Bool {
     and @unrewarded_ms == time_for_nothing(lines)
 }
 
-fn Topic.new(topic: Str, lines: [Line]) -> Topic {
+fn Topic.new(topic: Str, lines: [Line], history: History) -> Topic {
   claim result.topic == topic and result.totals(lines)
 
   Topic {
@@ -90,6 +95,7 @@ fn Topic.new(topic: Str, lines: [Line]) -> Topic {
     blank: lines.count(line => line.outcome is :blank),
     time_ms: lines.sum(line => line.time_ms),
     unrewarded_ms: unrewarded_ms(lines),
+    earlier: history.topics.get(topic),
   }
 }
 
@@ -99,12 +105,12 @@ spec fn are_topics_of(found: [Topic], lines: [Line]) -> Bool {
     and every line in lines { found.count(it => it.topic == line.topic) == 1 }
 }
 
-fn topics(lines: [Line]) -> List<Topic> {
+fn topics(lines: [Line], history: History) -> List<Topic> {
   claim are_topics_of(result, lines)
   claim result.sum(it => it.score.units) == lines.sum(line => line.marks.units)
 
   groups = lines.group_by(line => line.topic)
-  found = groups.entry_list().map(entry => Topic(entry.key, entry.value))
+  found = groups.entry_list().map(entry => Topic(entry.key, entry.value, history))
   proof sum_by_groups(lines, line => line.topic, groups, line => line.marks.units)
   prove every it in found { it.totals(lines.filter(line => line.topic == it.topic)) }
   prove every line in lines {
@@ -244,7 +250,7 @@ pub fn Report.new(
   sitting: Sitting,
   spent: [Int],
   scores: [Marks],
-  earlier_exams: [Text],
+  history: History,
 ) -> Report {
   require scheme.size == exam.questions.size, spent.size == exam.questions.size
   claim result.is_of(exam, scheme, sitting, spent)
@@ -294,8 +300,8 @@ pub fn Report.new(
     candidates: scores.size,
     time_ms: spent.sum(),
     unrewarded_ms: unrewarded_ms(lines),
-    earlier_exams,
-    topics: topics(lines),
+    earlier_exams: history.exam_ids,
+    topics: topics(lines, history),
     questions: lines,
   }
 }

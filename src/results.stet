@@ -5,7 +5,7 @@ import server/verbs { Verbs }
 import ./access { ResultReader, Teacher }
 import ./cohort
 import ./events { Event }
-import ./history
+import ./history { History }
 import ./names { Handle }
 import ./report { Report }
 import ./state { database, State, Trail, Trails }
@@ -60,7 +60,7 @@ pub fn report_for(state: State, reader: ResultReader, exam_id: Str, student_id: 
   trails = trails_of(state.trails, exam_id, student_id, exam.questions.size)
   spent = timing.time_spent(trails, exam.starts_at, exam.deadline)
   scheme = cohort.current_scheme(state, exam_id)
-  earlier = history.earlier_exams(state, reader, student_id, exam.starts_at)
+  earlier = History.load(state, reader, student_id, exam.starts_at)
   Report(exam.value, scheme, sitting, spent, cohort.load_scores(state, exam_id, scheme), earlier)
 }
 

@@ -25,10 +25,10 @@ test "a report has the percentile, the topics and the time that earned nothing" 
     expect report.int_at("time_ms") == 95_000 and report.int_at("unrewarded_ms") == 65_000
     expect report.json_at("topics.0")
       == `{"topic":"Algebra","score":0.00,"max_score":4.00,"correct":0,"partial":0,"wrong":0,"blank":1,`
-        + `"time_ms":15000,"unrewarded_ms":15000}`
+        + `"time_ms":15000,"unrewarded_ms":15000,"earlier":null}`
     expect report.json_at("topics.1")
       == `{"topic":"Optics","score":3.00,"max_score":8.00,"correct":1,"partial":0,"wrong":1,"blank":0,`
-        + `"time_ms":80000,"unrewarded_ms":50000}`
+        + `"time_ms":80000,"unrewarded_ms":50000,"earlier":null}`
 
     line = "questions.{asha.question_position(2) - 1}"
     expect report.text_at("{line}.text") == "Question 2"

@@ -27,7 +27,7 @@ for path, report in replies.items():
         for line in report["questions"]:
             line.update(kind="single", answer=None, ranges=[])
         for topic in report["topics"]:
-            topic.update(partial=0)
+            topic.update(partial=0, earlier=None)
 for row in replies["/exams/week-1/ranks"]["ranks"]:
     row.update(mistimed=0, last_changed_at=None)
 
