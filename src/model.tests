@@ -257,6 +257,18 @@ fn JeeKey.correction(self) -> (Int, Key) {
   }
 }
 
+fn Pair.sit(edit self, student: TestClient, script: Script) {
+  @seat(student.name, student, false)
+  newest = @model.sitters.size - 1
+  upload_to_both(edit @model.sitters[newest], script.acts(), false)
+}
+
+fn Pair.correct_to(edit self, new_key: JeeKey) {
+  (question, key) = new_key.correction()
+  expect @hall.correct(question, json.encode(key)).status() == 201
+  @model.corrections.push((question, key))
+}
+
 test "a paper of every kind agrees with the model, whatever the shuffle and the order of uploads" (
   scripts: [Script; 7],
   keys: JeeKeys,
@@ -268,10 +280,7 @@ test "a paper of every kind agrees with the model, whatever the shuffle and the 
     var questions = samples.jee_questions()
     questions[1].partial = if has_partial { 1.33 } else { none }
     var pair = Pair { hall: open_hall(questions), model: PlainExam { questions } }
-    for index, script in scripts {
-      pair.seat("s{index}", enroll("s{index}", "student"), false)
-      upload_to_both(edit pair.model.sitters[index], script.acts(), false)
-    }
+    for index, script in scripts { pair.sit(enroll("s{index}", "student"), script) }
 
     // The twin does what the first student did, on another version, and it arrives in disorder.
     pair.seat("twin", enroll("twin", "student"), false)
@@ -280,15 +289,58 @@ test "a paper of every kind agrees with the model, whatever the shuffle and the 
     for batch in repeated.chunks(3) { upload_to_both(edit pair.model.sitters[7], batch, false) }
 
     for done in 0..=keys.size {
-      if done > 0 {
-        (question, key) = keys[done - 1].correction()
-        expect pair.hall.correct(question, json.encode(key)).status() == 201
-        pair.model.corrections.push((question, key))
-      }
-
+      if done > 0 { pair.correct_to(keys[done - 1]) }
       pair.compare([pair.model])
       expect pair.model.sitters[7].seat.ranked("score")
         == pair.model.sitters[0].seat.ranked("score")
     }
+  })
+}
+
+type TopicName = optics | waves | heat
+type Minute = Int where 0 <= it <= 4
+
+// One exam of a term. A regular student sits them all, and another only those with a `casual`
+// script.
+data Mock {
+  start: Minute,
+  topics: [TopicName; 3],
+  regular: Script,
+  casual: Script?,
+  keys: JeeKeys,
+  is_released: Bool,
+}
+
+test "reports agree with the model over a term, whichever exams were sat, corrected and released" (
+  mocks: [Mock; 8],
+) {
+  set_time_limit(5m)
+  with_server(() => {
+    (teacher, desk) = (enroll("rao", "teacher"), enroll("desk-1", "terminal"))
+    (regular, casual) = (enroll("regular", "student"), enroll("casual", "student"))
+    first_start = now() - 10m
+    var pairs = List<Pair>()
+    for index, mock in mocks {
+      var questions = samples.jee_questions()
+      for at, topic in mock.topics { questions[at].topic = topic.name }
+
+      // The ids go past week-9, so their order isn't the one that they're set in.
+      starts_at = first_start + 1m * mock.start
+      hall = Hall { exam_id: "week-{index + 6}", teacher, desk, starts_at }
+      hall.set_exam(questions)
+      var pair = Pair { hall, model: PlainExam { questions } }
+      pair.sit(regular, mock.regular)
+      if mock.casual is some(script) { pair.sit(casual, script) }
+      pairs.push(pair)
+    }
+
+    move_clock(1h)
+    for index, mock in mocks {
+      if mock.is_released { pairs[index].release(true) }
+      for key in mock.keys { pairs[index].correct_to(key) }
+    }
+
+    exams = pairs.map(it => it.model)
+    for pair in pairs { pair.compare(exams) }
   })
 }

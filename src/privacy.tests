@@ -62,7 +62,17 @@ test "only teachers can tell what an unreleased exam's keys or corrections are" 
     }
 
     try_every_answer(desk, "/exams/week-2/sittings/asha", starts_at)
-    if is_over { move_clock(2h) }
+    if is_over {
+      // The next exam's results come out first, and its report looks back over the same topics.
+      next = Hall { ..hall, exam_id: "week-3", starts_at: starts_at + 1m }
+      next.set_exam(samples.questions())
+      move_clock(1m)
+      _ = next.seat_enrolled(asha.student)
+      move_clock(2h)
+      expect next.release().status() == 204
+      expect asha.student.get("/exams/week-3/results/asha").status() == 200
+    }
+
     expect asha.student.get("/exams/week-1/results/asha").status() == 200
     expect asha.student.get("/exams/week-2/results/asha").status() == 403
   })
