@@ -7,24 +7,76 @@ import ./state { State }
 
 const max_exams = 5
 
-// An exam's marks give its keys away, so this leaves out any whose report the reader may not see.
+// An exam's marks give its keys away, so it doesn't count unless the reader may see its report.
+spec fn counts(
+  state: State,
+  reader: ResultReader,
+  student_id: Str,
+  before: Moment,
+  id: Str,
+) -> Bool {
+  exam = state.exams.row(id) else return false
+  exam.starts_at < before
+    and state.sittings.row((id, student_id)) is not none
+    and reader.may_see(student_id, state.releases.row(id) is not none)
+}
+
+spec fn is_ahead_of(state: State, id: Str, other_id: Str) -> Bool {
+  exam = state.exams.row(id) else return false
+  other = state.exams.row(other_id) else return false
+  exam.starts_at > other.starts_at or (exam.starts_at == other.starts_at and id < other_id)
+}
+
+// Whether these are the first five of the exams that count, or all of them, in order.
+pub spec fn are_earlier_exams(
+  ids: [Text],
+  state: State,
+  reader: ResultReader,
+  student_id: Str,
+  before: Moment,
+) -> Bool {
+  ids.size <= 5
+    and (every id in ids { counts(state, reader, student_id, before, id) })
+    and (every j in 0..ids.size {
+      every i in 0..j { is_ahead_of(state, ids[i], ids[j]) }
+    })
+    and every other: Text {
+      if counts(state, reader, student_id, before, other) and not ids.has(other) {
+        ids.size == 5 and every id in ids { is_ahead_of(state, id, other) }
+      }
+    }
+}
+
+fn latest_first(state: State) -> List<Text> {
+  claim every id: Text { result.has(id) == (state.exams.row(id) is not none) }
+  claim every j in 0..result.size {
+    every i in 0..j { is_ahead_of(state, result[i], result[j]) }
+  }
+
+  exams = state.exams.all().to_list().map(((id, exam)) => (-exam.starts_at.micros(), id))
+  exams.sorted().map(it => it.1)
+}
+
 fn earlier_exams(
   state: State,
   reader: ResultReader,
   student_id: Str,
   before: Moment,
 ) -> List<Text> {
-  var exams = state.exams.all().to_list()
-  exams.sort_by(((_, exam)) => before - exam.starts_at)  // Ties stay in order of id.
+  claim succeeds and are_earlier_exams(result, state, reader, student_id, before)
 
   // Sittings are on disk, so it looks for no more of them than it has to.
+  ids = latest_first(state)
   var found = List<Text>()
-  for (id, exam) in exams {
-    if found.size == max_exams { break }
-    if exam.starts_at < before
+  for at, id in ids {
+    invariant found.size < 5
+    invariant found == ids[..at].filter(it => counts(state, reader, student_id, before, it))
+
+    if state.exam(id).starts_at < before
         and reader.can_see(student_id, state.releases.has(id))
         and state.sittings.has((id, student_id)) {
       found.push(id)
+      if found.size == max_exams { break }
     }
   }
 
@@ -32,10 +84,28 @@ fn earlier_exams(
 }
 
 // How one question went.
-data Marked { topic: Text, outcome: Outcome, marks: Marks, max_marks: Marks }
+pub data Marked { topic: Text, outcome: Outcome, marks: Marks, max_marks: Marks }
+
+// The student's questions in one exam, by the keys in force and in the teacher's order.
+pub spec fn marked(state: State, exam_id: Str, student_id: Str) -> [Marked] {
+  exam = state.exams.row(exam_id) else return []
+  sitting = state.sittings.row((exam_id, student_id)) else return []
+  scheme = cohort.scheme_in_force(state, exam_id)
+  range_list(0, min(exam.questions.size, sitting.responses.size)).map(index => Marked {
+    topic: exam.questions[index].topic,
+    outcome: scoring.outcome_by(scheme[index].key, sitting.responses[index]),
+    marks: scheme[index].marks_for(sitting.responses[index]),
+    max_marks: scheme[index].best(),
+  })
+}
 
 // This reads just the one sitting, since nobody has to be ranked.
-fn marked_questions(state: State, exam_id: Str, student_id: Str) -> List<Marked> {
+fn load_marked(state: State, exam_id: Str, student_id: Str) -> List<Marked> {
+  claim succeeds
+    == (state.exams.row(exam_id) is not none
+      and state.sittings.row((exam_id, student_id)) is not none)
+  claim if succeeds { result == marked(state, exam_id, student_id) }
+
   (exam, sitting) = (state.exam(exam_id), state.sitting(exam_id, student_id))
   scheme = cohort.current_scheme(state, exam_id)
   List.filled_by(scheme.size, index => {
@@ -58,7 +128,18 @@ pub data Totals {
   blank: Int,
 }
 
+pub spec fn Totals.are_of(self, questions: [Marked]) -> Bool {
+  @score.units == questions.sum(it => it.marks.units)
+    and @max_score.units == questions.sum(it => it.max_marks.units)
+    and @correct == questions.count(it => it.outcome is :correct)
+    and @partial == questions.count(it => it.outcome is :partial)
+    and @wrong == questions.count(it => it.outcome is :wrong)
+    and @blank == questions.count(it => it.outcome is :blank)
+}
+
 fn Totals.new(questions: [Marked]) -> Totals {
+  claim result.are_of(questions)
+
   Totals {
     score: questions.sum(it => it.marks),
     max_score: questions.sum(it => it.max_marks),
@@ -69,7 +150,26 @@ fn Totals.new(questions: [Marked]) -> Totals {
   }
 }
 
+// Whether these are the totals of the questions on the topic, or none if there aren't any.
+pub spec fn are_totals_for(found: Totals?, topic: Str, questions: [Marked]) -> Bool {
+  on_topic = questions.filter(it => it.topic == topic)
+  totals = found else return on_topic.size == 0
+  on_topic.size > 0 and totals.are_of(on_topic)
+}
+
+fn by_topic(questions: [Marked]) -> Map<Text, Totals> {
+  claim every topic: Text { are_totals_for(result.get(topic), topic, questions) }
+
+  var found = Map<Text, Totals>()
+  for topic, group in questions.group_by(it => it.topic) { found[topic] = Totals(group) }
+  found
+}
+
 pub data History { exam_ids: List<Text>, topics: Map<Text, Totals> }
+
+pub spec fn all_marked(state: State, exam_ids: [Text], student_id: Str) -> [Marked] {
+  exam_ids.flat_map(id => marked(state, id, student_id))
+}
 
 pub fn History.load(
   state: State,
@@ -77,8 +177,18 @@ pub fn History.load(
   student_id: Str,
   before: Moment,
 ) -> History {
+  claim succeeds and are_earlier_exams(result.exam_ids, state, reader, student_id, before)
+  claim succeeds and every topic: Text {
+    are_totals_for(result.topics.get(topic), topic, all_marked(state, result.exam_ids, student_id))
+  }
+
   exam_ids = earlier_exams(state, reader, student_id, before)
-  questions = exam_ids.flat_map(id => marked_questions(state, id, student_id))
-  groups = questions.group_by(it => it.topic)
-  History { exam_ids, topics: Map.of(groups.entry_list(), it => (it.key, Totals(it.value))) }
+  var questions = List<Marked>()
+  for at, id in exam_ids {
+    invariant questions == all_marked(state, exam_ids[..at], student_id)
+
+    questions.append(load_marked(state, id, student_id))
+  }
+
+  History { exam_ids, topics: by_topic(questions) }
 }

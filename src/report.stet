@@ -32,7 +32,7 @@ data Line {
 Line is Json { writes_null = true }
 
 // `earlier` is none if the topic isn't in any of the report's earlier exams.
-data Topic {
+pub data Topic {
   topic: Text,
   score: Marks,
   max_score: Marks,
@@ -45,7 +45,7 @@ data Topic {
   earlier: Totals?,
 }
 
-Topic is Json { writes_null = true }
+pub Topic is Json { writes_null = true }
 
 // `unrewarded_ms` is the time spent on questions that earned nothing or lost marks.
 pub data Report is Json {
@@ -84,6 +84,7 @@ spec fn Topic.totals(self, lines: [Line]) -> Bool {
 
 fn Topic.new(topic: Str, lines: [Line], history: History) -> Topic {
   claim result.topic == topic and result.totals(lines)
+  claim result.earlier == history.topics.get(topic)
 
   Topic {
     topic,
@@ -107,6 +108,7 @@ spec fn are_topics_of(found: [Topic], lines: [Line]) -> Bool {
 
 fn topics(lines: [Line], history: History) -> List<Topic> {
   claim are_topics_of(result, lines)
+  claim every it in result { it.earlier == history.topics.get(it.topic) }
   claim result.sum(it => it.score.units) == lines.sum(line => line.marks.units)
 
   groups = lines.group_by(line => line.topic)
@@ -255,6 +257,8 @@ pub fn Report.new(
   require scheme.size == exam.questions.size, spent.size == exam.questions.size
   claim result.is_of(exam, scheme, sitting, spent)
   claim result.score.units == scoring.total_units(scheme, sitting.responses)
+  claim result.earlier_exams == history.exam_ids
+  claim every it in result.topics { it.earlier == history.topics.get(it.topic) }
   claim result.candidates == scores.size
   claim standing.stands_at(
     result.score.units,

@@ -31,7 +31,7 @@ fn show(reader: ResultReader, request: Request, exam_id: Handle, student_id: Han
   database.read(request, state => report_for(state, reader, exam_id, student_id))
 }
 
-// Whether the whole report is what the stored rows come to for this student.
+// Whether all that a report says of its own exam is what that exam's stored rows come to.
 pub spec fn is_report_of(found: Report, state: State, exam_id: Str, student_id: Str) -> Bool {
   exam = state.exams.row(exam_id) else return false
   sitting = state.sittings.row((exam_id, student_id)) else return false
@@ -47,12 +47,27 @@ pub spec fn is_report_of(found: Report, state: State, exam_id: Str, student_id: 
     }
 }
 
+// Whether a report lists the right earlier exams, and each topic has its totals over them.
+pub spec fn has_history_of(
+  found: Report,
+  state: State,
+  reader: ResultReader,
+  exam_id: Str,
+  student_id: Str,
+) -> Bool {
+  exam = state.exams.row(exam_id) else return false
+  questions = history.all_marked(state, found.earlier_exams, student_id)
+  history.are_earlier_exams(found.earlier_exams, state, reader, student_id, exam.starts_at)
+    and every it in found.topics { history.are_totals_for(it.earlier, it.topic, questions) }
+}
+
 pub fn report_for(state: State, reader: ResultReader, exam_id: Str, student_id: Str) -> Report {
   claim succeeds
     == (state.exams.row(exam_id) is not none
       and state.sittings.row((exam_id, student_id)) is not none
       and reader.may_see(student_id, state.releases.row(exam_id) is not none))
   claim if succeeds { is_report_of(result, state, exam_id, student_id) }
+  claim if succeeds { has_history_of(result, state, reader, exam_id, student_id) }
 
   exam = state.exam(exam_id)
   reader.require_may_see(student_id, state.releases.has(exam_id))
