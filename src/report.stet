@@ -1,14 +1,18 @@
 // One student's results.
+part report_sums
+
 import json { Json }
+import ./access { ResultReader }
 import ./answer { ShownAnswer }
 import ./events { Response }
 import ./exam { Exam, Key, Marks, OptionNumber, QuestionKind, Range }
-import ./history { History, Totals }
+import ./history { all_marked, History, Marked, marked, Totals }
 import ./paper
+import ./results
 import ./scoring { Marking, Outcome }
 import ./shuffle { Order, order_keeps_sum }
 import ./standing { Percentile }
-import ./state { Sitting }
+import ./state { Sitting, State }
 
 // `question` is the teacher's number. All else is as the student's own paper had it. A single
 // question's response is in `chosen`, and another kind's is in `answer`.
