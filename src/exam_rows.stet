@@ -93,3 +93,20 @@ proof fn walk_gives_all<K: store.SavedKey + Ordered, V: Copy + Owned, In: store.
   (a, b) = (seen.map(row => row.0), stored.map(row => row.0))
   same_members_sorted(a, b, (x, y) => x < y)
 }
+
+// Other exams' rows make no difference.
+pub proof fn same_rows<K: store.SavedKey + Ordered, V: Copy + Owned, In: store.Place<V>>(
+  table: store.Table<(Text, K), V, In>,
+  other: store.Table<(Text, K), V, In>,
+  exam_id: Str,
+) {
+  require every key: (Text, K) {
+    key.0 != exam_id or identical(table.row(key), other.row(key))
+  }
+
+  claim identical(all(table, exam_id), all(other, exam_id))
+
+  prove are_all(table, exam_id, all(table, exam_id))
+
+  walk_gives_all(other, exam_id, all(table, exam_id))
+}

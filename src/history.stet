@@ -47,6 +47,26 @@ pub spec fn are_earlier_exams(
     }
 }
 
+// Only one list meets that description.
+pub proof fn earlier_exams_agree(
+  ids: [Text],
+  other_ids: [Text],
+  state: State,
+  reader: ResultReader,
+  student_id: Str,
+  before: Moment,
+) {
+  require are_earlier_exams(ids, state, reader, student_id, before)
+  require are_earlier_exams(other_ids, state, reader, student_id, before)
+  claim ids == other_ids
+
+  prove ids.get(0) == other_ids.get(0)
+  prove ids.get(1) == other_ids.get(1)
+  prove ids.get(2) == other_ids.get(2)
+  prove ids.get(3) == other_ids.get(3)
+  prove ids.get(4) == other_ids.get(4)
+}
+
 fn latest_first(state: State) -> List<Text> {
   claim every id: Text { result.has(id) == (state.exams.row(id) is not none) }
   claim every j in 0..result.size {
@@ -157,7 +177,7 @@ pub spec fn are_totals_for(found: Totals?, topic: Str, questions: [Marked]) -> B
   on_topic.size > 0 and totals.are_of(on_topic)
 }
 
-fn by_topic(questions: [Marked]) -> Map<Text, Totals> {
+pub fn by_topic(questions: [Marked]) -> Map<Text, Totals> {
   claim every topic: Text { are_totals_for(result.get(topic), topic, questions) }
 
   var found = Map<Text, Totals>()
@@ -165,7 +185,7 @@ fn by_topic(questions: [Marked]) -> Map<Text, Totals> {
   found
 }
 
-pub data History { exam_ids: List<Text>, topics: Map<Text, Totals> }
+pub data History { exam_ids: List<Text>, questions: List<Marked> }
 
 pub spec fn all_marked(state: State, exam_ids: [Text], student_id: Str) -> [Marked] {
   exam_ids.flat_map(id => marked(state, id, student_id))
@@ -178,9 +198,7 @@ pub fn History.load(
   before: Moment,
 ) -> History {
   claim succeeds and are_earlier_exams(result.exam_ids, state, reader, student_id, before)
-  claim succeeds and every topic: Text {
-    are_totals_for(result.topics.get(topic), topic, all_marked(state, result.exam_ids, student_id))
-  }
+  claim succeeds and result.questions == all_marked(state, result.exam_ids, student_id)
 
   exam_ids = earlier_exams(state, reader, student_id, before)
   var questions = List<Marked>()
@@ -190,5 +208,5 @@ pub fn History.load(
     questions.append(load_marked(state, id, student_id))
   }
 
-  History { exam_ids, topics: by_topic(questions) }
+  History { exam_ids, questions }
 }

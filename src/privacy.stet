@@ -4,7 +4,9 @@
 import error
 import ./access { ResultReader, StudentToken, Terminal }
 import ./exam { Correction, Exam, Key, Question }
+import ./exam_rows
 import ./exams
+import ./history { History }
 import ./results
 import ./sittings
 import ./state { State }
@@ -105,6 +107,45 @@ pub fn results_hide_keys(
   other = changed(state, exam_id, secret)
   first = outcome(() => results.report_for(state, reader, exam_id, student_id))
   second = outcome(() => results.report_for(other, reader, exam_id, student_id))
+  proof_only(not reader.is_student() or identical(first, second))
+}
+
+// A history is all that a report takes from other exams, which may not be released yet.
+pub fn history_hides_keys(
+  state: State,
+  secret_exam: Str,
+  secret: Secret,
+  reader: ResultReader,
+  student_id: Str,
+  before: Moment,
+) -> ProofOnly<Bool> {
+  claim succeeds and result
+
+  if state.releases.has(secret_exam) { return proof_only(true) }
+  other = changed(state, secret_exam, secret)
+  first = History.load(state, reader, student_id, before)
+  second = History.load(other, reader, student_id, before)
+  prove every id: Text {
+    state.exams.row(id)?.starts_at == other.exams.row(id)?.starts_at
+  }
+
+  proof history.earlier_exams_agree(
+    first.exam_ids, second.exam_ids, state, reader, student_id, before,
+  )
+  prove every id: Text {
+    if id != secret_exam {
+      identical(exam_rows.all(state.corrections, id), exam_rows.all(other.corrections, id))
+    }
+  } by {
+    exam_rows.same_rows(state.corrections, other.corrections, id)
+  }
+
+  prove every id: Text {
+    if id != secret_exam {
+      history.marked(state, id, student_id) == history.marked(other, id, student_id)
+    }
+  }
+
   proof_only(not reader.is_student() or identical(first, second))
 }
 

@@ -86,9 +86,8 @@ spec fn Topic.totals(self, lines: [Line]) -> Bool {
     and @unrewarded_ms == time_for_nothing(lines)
 }
 
-fn Topic.new(topic: Str, lines: [Line], history: History) -> Topic {
-  claim result.topic == topic and result.totals(lines)
-  claim result.earlier == history.topics.get(topic)
+fn Topic.new(topic: Str, lines: [Line], earlier: Totals?) -> Topic {
+  claim result.topic == topic and result.totals(lines) and result.earlier == earlier
 
   Topic {
     topic,
@@ -100,7 +99,7 @@ fn Topic.new(topic: Str, lines: [Line], history: History) -> Topic {
     blank: lines.count(line => line.outcome is :blank),
     time_ms: lines.sum(line => line.time_ms),
     unrewarded_ms: unrewarded_ms(lines),
-    earlier: history.topics.get(topic),
+    earlier,
   }
 }
 
@@ -110,13 +109,13 @@ spec fn are_topics_of(found: [Topic], lines: [Line]) -> Bool {
     and every line in lines { found.count(it => it.topic == line.topic) == 1 }
 }
 
-fn topics(lines: [Line], history: History) -> List<Topic> {
+fn topics(lines: [Line], earlier: Map<Text, Totals>) -> List<Topic> {
   claim are_topics_of(result, lines)
-  claim every it in result { it.earlier == history.topics.get(it.topic) }
+  claim every it in result { it.earlier == earlier.get(it.topic) }
   claim result.sum(it => it.score.units) == lines.sum(line => line.marks.units)
 
   groups = lines.group_by(line => line.topic)
-  found = groups.entry_list().map(entry => Topic(entry.key, entry.value, history))
+  found = groups.entry_list().map(entry => Topic(entry.key, entry.value, earlier.get(entry.key)))
   proof sum_by_groups(lines, line => line.topic, groups, line => line.marks.units)
   prove every it in found { it.totals(lines.filter(line => line.topic == it.topic)) }
   prove every line in lines {
@@ -256,13 +255,16 @@ pub fn Report.new(
   sitting: Sitting,
   spent: [Int],
   scores: [Marks],
-  history: History,
+  earlier: History,
 ) -> Report {
   require scheme.size == exam.questions.size, spent.size == exam.questions.size
   claim result.is_of(exam, scheme, sitting, spent)
   claim result.score.units == scoring.total_units(scheme, sitting.responses)
-  claim result.earlier_exams == history.exam_ids
-  claim every it in result.topics { it.earlier == history.topics.get(it.topic) }
+  claim result.earlier_exams == earlier.exam_ids
+  claim every it in result.topics {
+    history.are_totals_for(it.earlier, it.topic, earlier.questions)
+  }
+
   claim result.candidates == scores.size
   claim standing.stands_at(
     result.score.units,
@@ -308,8 +310,8 @@ pub fn Report.new(
     candidates: scores.size,
     time_ms: spent.sum(),
     unrewarded_ms: unrewarded_ms(lines),
-    earlier_exams: history.exam_ids,
-    topics: topics(lines, history),
+    earlier_exams: earlier.exam_ids,
+    topics: topics(lines, history.by_topic(earlier.questions)),
     questions: lines,
   }
 }
