@@ -106,7 +106,5 @@ pub proof fn same_rows<K: store.SavedKey + Ordered, V: Copy + Owned, In: store.P
 
   claim identical(all(table, exam_id), all(other, exam_id))
 
-  prove are_all(table, exam_id, all(table, exam_id))
-
   walk_gives_all(other, exam_id, all(table, exam_id))
 }

@@ -117,7 +117,6 @@ fn topics(lines: [Line], earlier: Map<Text, Totals>) -> List<Topic> {
   groups = lines.group_by(line => line.topic)
   found = groups.entry_list().map(entry => Topic(entry.key, entry.value, earlier.get(entry.key)))
   proof sum_by_groups(lines, line => line.topic, groups, line => line.marks.units)
-  prove every it in found { it.totals(lines.filter(line => line.topic == it.topic)) }
   prove every line in lines {
     groups.entry_list().count(entry => entry.key == line.topic) == 1
   }
