@@ -1,6 +1,6 @@
 #!/usr/bin/env python3
-"""Sends the built server the largest exam, sitting and list of corrections that it allows, and then
-the largest exams and sittings of multiple and numerical questions."""
+"""Sends the built server the largest exam, sitting and list of corrections that it allows, then the
+largest exams and sittings of multiple and numerical questions, and then the largest history."""
 import sys, time
 from decimal import Decimal
 
@@ -72,3 +72,20 @@ with running():
         event = {"at": stamp(START), "sequence": 0, "kind": "answer", "question": 1,
                  "options": list(range(1, 10)) + [10] * 260_000}
         call(desk, "POST", "/exams/multiple/sittings/multiple-on-one/events", {"events": [event]}, 400)
+
+with running():
+    student = enroll("regular", "student")
+    questions = [dict(question, topic=f"{n:t>300}") for n in range(500)]
+    for week in range(6):
+        id = f"week-{week}"
+        call(teacher, "POST", "/exams", dict(exam, id=id, starts_at=stamp(START + week), questions=questions), 201)
+        seat(desk, student, f"/exams/{id}/sittings/regular")
+        for n in range(2_000):
+            correction = {"question": n % 500 + 1, "key": "bonus", "reason": "r" * 2_000}
+            call(teacher, "POST", f"/exams/{id}/corrections", correction, 201)
+
+    with timed("a report after five of the largest exams"):
+        report = call(teacher, "GET", "/exams/week-5/results/regular")
+    assert report["earlier_exams"] == ["week-4", "week-3", "week-2", "week-1", "week-0"]
+    totals = dict(score=5_000, max_score=5_000, correct=0, partial=0, wrong=0, blank=0)
+    assert [topic["earlier"] for topic in report["topics"]] == [totals] * 500

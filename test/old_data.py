@@ -61,3 +61,13 @@ with running():
     for student, paper in old["papers"].items():
         again = seat(tokens["desk-2"], tokens[student], f"/exams/week-1/sittings/{student}")
         assert again == dict(paper, now=again["now"])
+
+    # The saved exam counts in the report of a later one.
+    question = {"topic": "Optics", "text": "Question 1", "options": ["A", "B"], "key": {"accept": [1]}}
+    exam = {"id": "week-2", "title": "Week 2", "starts_at": "2027-01-02T00:00:00Z",
+            "deadline": "2999-01-01T00:00:00Z", "questions": [question]}
+    call(tokens["rao"], "POST", "/exams", exam, 201)
+    seat(tokens["desk-1"], tokens["bala"], "/exams/week-2/sittings/bala")
+    report = call(tokens["rao"], "GET", "/exams/week-2/results/bala")
+    assert report["earlier_exams"] == ["week-1"]
+    assert report["topics"][0]["earlier"] == dict(score=3, max_score=12, correct=1, partial=0, wrong=1, blank=1)
