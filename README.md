@@ -3,8 +3,8 @@
 An HTTP service for a coaching institute's mock exams. Teachers set an exam, and the service
 shuffles it into versions. Terminals post every view, answer and clear. From those it works out
 scores, ranks and question statistics, and flags the keys that the strongest students dispute.
-Teachers append corrections, and students see their percentile, their topics and the time that
-earned nothing. NOTES.md has the rules in detail.
+Teachers append corrections, and students see their percentile, their topics in this mock and their
+last five, and the time that earned nothing. NOTES.md has the rules in detail.
 
 ## Running it
 
@@ -52,7 +52,7 @@ reached by a domain name, list that in `HOSTS`. This session sits a one-question
 | `GET /exams/:exam/statistics` | teacher | `suspect_questions`, and each question's choices, commonest answers, facility and discrimination |
 | `POST`, `GET /exams/:exam/corrections` | teacher | Appends a correction, or lists them |
 | `POST /exams/:exam/release` | teacher | Lets students see their results, after the deadline |
-| `GET /exams/:exam/results/:student` | teacher, that student | Percentile, topics, each question, and `unrewarded_ms` |
+| `GET /exams/:exam/results/:student` | teacher, that student | Percentile, topics here and in `earlier_exams`, each question, and `unrewarded_ms` |
 | `GET /healthz` | anyone | Whether the server is up |
 
 Numbers count from 1. Terminals and students use positions on the student's own paper, and teachers
@@ -82,6 +82,16 @@ Any other answer costs `penalty`. This sets a mixed paper:
 kinds, a report has `answer` in place of `chosen`, and the key in `accepted` or `ranges`. Their
 statistics have `common_answers`, and `disputed_answer` in place of `disputed_option`. Replies write
 a value with all six places, as in `{"value":2.500000}`.
+
+### Earlier mocks
+A report's `earlier_exams` lists the five latest exams that the student sat and that started before
+this one, latest first. Each topic's `earlier` adds up their results on it in those exams, by the keys
+now in force. It's null if none of them has a topic with exactly that spelling.
+
+    "earlier":{"score":7.00,"max_score":12.00,"correct":2,"partial":0,"wrong":1,"blank":0}
+
+A student's own report skips any exam that isn't released, since its marks would give its keys away.
+A teacher's copy counts those too, so the two can differ until the release.
 
 ### For teachers
 - Set `"keep_order": true` on a question if any option depends on where the others are, such as
@@ -119,7 +129,8 @@ about 100 requests a second is too many, so announce results to a batch of stude
 | Ten seconds | Most wait over 15 s, and from 7% to half get 503 and have to ask again |
 
 Those were single questions. With a third each of single, multiple (ten options) and numerical (ten
-ranges), the server gave a little over half as many reports a second.
+ranges), the server gave a little over half as many reports a second. Earlier exams aren't rescored
+for anyone but the one student: with 500 exams saved, looking back added about 10% or less.
 
 ## What's proved
 
@@ -174,11 +185,20 @@ ranges), the server gave a little over half as many reports a second.
   fully right. The answer that's named is their commonest, and the lower in a tie.
 - `common_answers` has the five commonest, or all if there are fewer, in order and with their counts.
 
+**Earlier mocks**
+- `earlier_exams` has the five latest, or all if there are fewer, of the exams that the student sat,
+  that started before this one and whose results the reader may see. Ties go by id.
+- Each figure of a topic's `earlier` is the sum of that figure in the student's reports of those
+  exams, whatever the shuffles and corrections. It's null just if none has a question on the topic.
+- They don't affect this exam's score, rank or percentile, which come from its own rows alone.
+
 **Secrets**
 - A paper, an upload's receipt and an exam's summary don't depend on any key or correction, and nor
   does a refusal of one.
 - A student gets a report only if it's their own and it's been released. The refusal doesn't depend
   on who sat the exam or what they did, or before the release on its keys or corrections.
+- In a student's own report, `earlier_exams` and the marks behind `earlier` don't depend on the keys
+  or corrections of an exam that isn't released.
 
 **Where the proofs stop.** Those about a reply cover the function that makes it from the stored
 rows, and the calls of it that return. They don't rule out a panic, or a leak through how long a
@@ -187,12 +207,12 @@ reply takes. They take the store's word that it keeps and returns its rows.
 **Only tested**
 - That each handler passes its request to that function and sends the answer. The whole server's
   receipts, rankings, statistics and reports are compared with a plain model's, over two exams of
-  single questions and one of every kind.
+  single questions, one of every kind, and a term of eight.
 - Signing in, which roles may call which routes, and surviving crashes and races.
 - The order of a seating's refusals, and that a student's token isn't saved, logged or sent back.
-- That keys don't leak in another way, as through the list of exams, another exam's report or a
-  series of requests, and that a student's own report doesn't show another's answers. Two servers
-  that differ only in the secret have to send outsiders the same bytes.
+- That keys don't leak in another way, as through the list of exams, the rest of another exam's
+  report or a series of requests, and that a student's own report doesn't show another's answers. Two
+  servers that differ only in the secret have to send outsiders the same bytes.
 - Which page of the ranking a student is on, and the order within a tie. Which of two actions wins
   if they have the same time and sequence.
 - Dealing versions in turn, a receipt's counts, that a repeated event takes up no room in a sitting,
