@@ -134,92 +134,100 @@ for anyone but the one student: with 500 exams saved, looking back added about 1
 
 ## What's proved
 
-**Every route, including any that's added later,** keeps these. They're checked on each write too.
+**Every route, including any that's added later,** keeps these rules. They're checked on each write
+too.
 - No event is removed, and corrections are only appended. An exam, a student's version and an
-  account's role never change. Results are only released from the deadline on, and for good.
-- Each stored response is what that question's stored events come to, starting from an empty store.
+  account's role never change. Results can't be released before the deadline, or withdrawn.
+- A student's stored response to a question always agrees with their stored events on it.
 
 **Sitting an exam**
-- A student is seated just if the terminal gives their current token while the exam is open and
-  unreleased. That lets no other terminal upload, and a refusal stores nothing. Reading the token
-  from its header and hashing it are only tested.
+- A student is seated if, and only if, the terminal gives their current token while the exam is open
+  and unreleased. Seating gives no other terminal the right to upload, and a refusal stores nothing.
 - A paper is the student's stored version, with each question's own words, kind, marks, penalty and
   `partial`. It's made afresh for each request, even a repeated one, and has the exam's own deadline.
 - A paper shows the options of a `keep_order` question as written. That rests on a check of the
   versions, which is made whenever an exam is set.
-- An upload stores each of its events under the question and options whose words the paper showed,
-  or with its exact value, and stores no others. An answer has to be of its question's kind, and the
-  order of its ticks makes no difference. That 2.5 and 2.50 are read alike is only tested.
+- Whatever the shuffle, an upload stores the question and options that the student saw, or the exact
+  value, and no other events. An answer has to be of its question's kind, and the order of its ticks
+  makes no difference.
 - An answer is read back as it was saved, and so is an option that an earlier build saved.
-- An upload is refused unless its terminal seated the student. From one that did, it's accepted if
-  its events are all possible and the sitting has room. Seating a student again shuts out no earlier
-  terminal.
-- Of a question's events, only the last answer or clear before the deadline gives the response. Their
-  order, repeats, views and late events make no difference.
-- An upload raises `mistimed` by just as much as it raises the number of the student's stored answers
-  and clears from outside the exam's time. It sets `last_changed_at` just if it changes a response.
-  They start at 0 and null, and seating the student again leaves them alone.
+- Only a terminal that seated the student can upload for them, and it still can after they move. Its
+  upload is accepted if every event fits the paper and the sitting has room. Counting the events
+  toward that limit of 100,000 is only tested.
+- Only the last answer or clear before the deadline is scored, going by the terminal's stamps. The
+  order of arrival, repeats, views and late events make no difference.
+- An upload raises `mistimed` by one for each new answer or clear that's stamped outside the exam's
+  time. It sets `last_changed_at` when it changes a response, and only then. They start at 0 and
+  null, and seating the student again leaves them alone.
 
 **Results,** which are worked out from all of that exam's stored sittings and corrections:
 - A right answer earns the marks, a wrong one costs the penalty, a blank never costs anything, and a
-  score is the sum. A question is marked by its latest correction, and a change of one key moves a
-  score by just that question's difference.
-- A value is right just if it's in one of the key's ranges, and a selection just if it's the whole
-  key. Ticking only some of the key earns `partial` for each tick, and any other answer is wrong.
-- Under any `all` key that fits its question, only the whole key earns full marks, nothing earns
-  more, and one more right tick never lowers the marks. A first key is checked for that by its type.
-  Refusing a correction that doesn't fit is only tested.
+  score is the sum. A question is marked by its latest correction, and changing its key changes no
+  other question's marks.
+- A value is right if it's in one of the key's ranges, and a selection if it's the whole key. Ticking
+  only some of the key earns `partial` for each tick, and any other answer is wrong.
+- On a multiple question that isn't `bonus` or `dropped`, only the whole key earns full marks,
+  nothing earns more, and one more right tick never lowers the marks. This needs a key that fits the
+  question. A first key always does, but refusing a correction that doesn't is only tested.
 - Equal scores have equal ranks and percentiles, a higher score is ahead in both, and ranks go
   1, 2, 2, 4.
-- A page of the ranking has the best first and nobody twice, each with their own name, version,
-  score, rank, percentile, `mistimed` and `last_changed_at`. A student's report gives the same score,
-  rank and percentile.
+- Each row of the ranking has that student's own name, version, score, rank, percentile, `mistimed`
+  and `last_changed_at`, and their report gives the same score, rank and percentile. Within a page,
+  higher scores come first and nobody appears twice. That the first page starts with the top student,
+  and that the pages together list everyone once, is only tested.
 - A report's lines follow the student's paper, and so do the positions of their answers and keys. Each
   topic totals its own questions, the topics add up to the score, and `unrewarded_ms` is the time on
   the questions that earned zero or less.
-- The time from each event to the next goes to the first one's question. None is negative, and a
-  student's total is at most the exam's length.
-- A student is strong for a question if fewer than 27% did better on the others, and weak if fewer
-  than 27% did worse. Facility and discrimination are as NOTES.md says, to the nearest thousandth.
-- A question is suspect just if more of the strong gave one answer that isn't fully right than were
-  fully right. The answer that's named is their commonest, and the lower in a tie.
-- `common_answers` has the five commonest, or all if there are fewer, in order and with their counts.
+- During the exam, the time from one event to the next goes to the first one's question. No time is
+  negative, and a student's total is at most the exam's length.
+- A student is strong for a question if fewer than 27% did better on the other questions, and weak if
+  fewer than 27% did worse. Facility is the share of all students who were fully right, and
+  discrimination is that share among the strong, less that among the weak. Both are to the nearest
+  thousandth.
+- A question is suspect if, and only if, more of the strong gave one and the same wrong or partial
+  answer than were fully right. The answer that's named is their commonest, and the lower in a tie.
+  A `bonus` or `dropped` question is never suspect.
+- A multiple or numerical question's `common_answers` has the five commonest, or all if there are
+  fewer, in order and with their counts.
 
 **Earlier mocks**
-- `earlier_exams` has the five latest, or all if there are fewer, of the exams that the student sat,
-  that started before this one and whose results the reader may see. Ties go by id.
+- `earlier_exams` has the five latest exams that the student sat and that started before this one, or
+  all if there are fewer. Ties go by id. In a student's own copy, only released exams count.
 - Each figure of a topic's `earlier` is the sum of that figure in the student's reports of those
-  exams, whatever the shuffles and corrections. It's null just if none has a question on the topic.
-- They don't affect this exam's score, rank or percentile, which come from its own rows alone.
+  exams, whatever the shuffles and corrections. It's null when none of them has a question on the
+  topic, and only then.
+- Earlier exams don't affect the score, rank or percentile in this one.
 
 **Secrets**
-- A paper, an upload's receipt and an exam's summary don't depend on any key or correction, and nor
-  does a refusal of one.
+- Once an exam is set, its keys and corrections make no difference to a paper, an upload's receipt or
+  an exam's summary, or to a refusal of one. That the shuffle itself ignores the keys, so that an
+  option's place gives nothing away, is only tested.
 - A student gets a report only if it's their own and it's been released. The refusal doesn't depend
   on who sat the exam or what they did, or before the release on its keys or corrections.
 - In a student's own report, `earlier_exams` and the marks behind `earlier` don't depend on the keys
   or corrections of an exam that isn't released.
 
-**Where the proofs stop.** Those about a reply cover the function that makes it from the stored
-rows, and the calls of it that return. They don't rule out a panic, or a leak through how long a
-reply takes. They take the store's word that it keeps and returns its rows.
+**Where the proofs stop.** A proof about a reply covers the function that makes it from the stored
+data. It doesn't rule out a panic, or a leak through how long the reply takes. The proofs assume that
+the store keeps its data, and that a terminal's stamps are true. So they don't stop a terminal from
+backdating an answer, even after the release.
 
 **Only tested**
-- That each handler passes its request to that function and sends the answer. The whole server's
-  receipts, rankings, statistics and reports are compared with a plain model's, over two exams of
-  single questions, one of every kind, and a term of eight.
+- Reading a request, including its tokens, its time zones and its numbers (2.5 or 2.50), passing it
+  to the proved function and sending the answer. The whole server's receipts, rankings, statistics
+  and reports are compared with a plain model's, over two exams of single questions, one of every
+  kind, and a term of eight.
 - Signing in, which roles may call which routes, and surviving crashes and races.
 - The order of a seating's refusals, and that a student's token isn't saved, logged or sent back.
 - That keys don't leak in another way, as through the list of exams, the rest of another exam's
   report or a series of requests, and that a student's own report doesn't show another's answers. Two
   servers that differ only in the secret have to send outsiders the same bytes.
-- Which page of the ranking a student is on, and the order within a tie. Which of two actions wins
-  if they have the same time and sequence.
+- The order of tied students, and which of two actions wins if they have the same time and sequence.
 - Dealing versions in turn, a receipt's counts, that a repeated event takes up no room in a sitting,
   setting `changed_after_release`, and that an exam or a correction is saved as it was posted,
   with a `partial` of 0 for a multiple question that has none.
 - That `last_changed_at` is by the server's clock, and that a correction doesn't move it.
-- That no question of a new exam has two options that read alike, and that whatever isn't marked
+- That no question of a new exam has the same option twice, and that whatever isn't marked
   `keep_order` is shuffled.
 
 The scripts in test/ run the largest inputs, check a 1,000-student exam against a separate
