@@ -1,10 +1,7 @@
 # Notes
 
 ## Open questions about the spec
-- Should a student's report count an earlier exam whose results aren't released? The ticket on
-  earlier mocks counts every exam that they sat, but their marks there would give its keys away,
-  against rule 6. So for a student it's left out, and takes up none of the five places, until it's
-  released. A teacher's copy of the report does count it, so the two can differ until then.
+None.
 
 ## Rules that must always hold
 1. Only my last answer or clear on a question before the deadline is scored, whatever order the
@@ -94,6 +91,8 @@
 - A report's `earlier_exams` has the five latest exams that started before its own and whose paper
   the student was handed, even with no answers or no topic in common. They go by `starts_at`, latest
   first, and then by id. One that started at the same moment as the report's isn't earlier.
+- In a student's own report, an earlier exam is left out until it's released, and takes up none of the
+  five places. A teacher's copy counts it, so the two can differ until then.
 - A topic's `earlier` adds up its six figures over those exams, by the keys now in force. It's null if
   none of them has the topic, and zeros if its questions there were all dropped. A topic that's only
   in those exams isn't shown.
