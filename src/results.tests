@@ -1,5 +1,6 @@
-import server/scenarios { move_clock }
-import ./scenes { admin, open_hall, signed_in_at, Seat, with_server }
+import tasks
+import server/scenarios { move_clock, Reply }
+import ./scenes { Act, admin, enroll, open_hall, signed_in_at, Seat, with_option_5, with_server }
 
 with scenarios
 
@@ -72,19 +73,72 @@ test "a student sees their own results once they're released, and nobody else's"
   })
 }
 
-test "an upload that arrives after the release is scored, and the ranking shows that it was" {
-  with_server(() => {
-    hall = open_hall()
-    (asha, bala) = (hall.seat("asha"), hall.seat("bala"))
-    move_clock(1h)
-    _ = bala.upload([:answer(9, 1, 2)])
-    _ = hall.release()
-    _ = asha.upload([:answer(9, 1, 1)])
-    _ = bala.upload([:answer(5, 1, 1), :view(20, 2)])
+// Asha has answered question 1 wrongly, Bala has answered nothing, and the deadline has passed.
+fn finished_sittings() -> (Seat, Seat) {
+  hall = open_hall()
+  (asha, bala) = (hall.seat("asha"), hall.seat("bala"))
+  expect asha.upload([:answer(10, 1, 2)]).status() == 200
+  move_clock(1h)
+  (asha, bala)
+}
 
-    expect hall.ranks() == ["1 asha 4.00 100.0000000", "2 bala -1.00 50.0000000"]
-    ranking = hall.teacher.get("/exams/week-1/ranks")
-    expect ranking.json_at("ranks.0.changed_after_release") == "true"
-    expect ranking.json_at("ranks.1.changed_after_release") == "false"
+const copied_key: List<Act> = [:view(20, 2), :answer(21, 1, 1)]
+
+fn is_refused_as_released(reply: Reply) -> Bool {
+  reply.status() == 409 and reply.text_at("error") == "released"
+}
+
+test "after the release, an upload that would change a response is refused, and stores nothing" {
+  with_server(() => {
+    (asha, _) = finished_sittings()
+    hall = asha.hall
+    expect hall.release().status() == 204
+    expect hall.ranks() == ["1 bala 0.00 100.0000000", "2 asha -1.00 50.0000000"]
+    (ranking, report) = (hall.teacher.get("/exams/week-1/ranks").body, asha.student.get(path).body)
+
+    expect is_refused_as_released(asha.upload(copied_key))
+    expect is_refused_as_released(asha.upload([:clear(22, 1)]))
+    expect is_refused_as_released(asha.upload([:answer(23, 2, 2)]))
+    expect hall.teacher.get("/exams/week-1/ranks").body == ranking
+    expect asha.student.get(path).body == report and asha.ranked("changed_after_release") == "false"
+  })
+}
+
+test "between the deadline and the release, an upload still counts" {
+  with_server(() => {
+    (asha, _) = finished_sittings()
+    expect asha.upload(copied_key).status() == 200
+    expect asha.ranked("score") == "4.00" and asha.ranked("changed_after_release") == "false"
+  })
+}
+
+test "after the release, other uploads are accepted, and other refusals come first" {
+  with_server(() => {
+    (asha, _) = finished_sittings()
+    expect asha.hall.release().status() == 204
+    expect asha.upload([:answer(10, 1, 2)]).int_at("added") == 0
+    harmless: List<Act> = [:view(20, 2), :answer(5, 1, 1), :answer(3_600, 1, 1)]
+    for act in harmless {
+      expect asha.upload([act]).int_at("added") == 1 and asha.ranked("score") == "-1.00"
+    }
+
+    expect asha.ranked("mistimed") == "1" and asha.ranked("changed_after_release") == "false"
+
+    (events, body) = ("{asha.path}/events", asha.upload_json([:answer(23, 2, 2)]))
+    expect asha.hall.desk.post(events, with_option_5(body, asha.hall.starts_at)).status() == 400
+    stranger = enroll("desk-2", "terminal").post(events, body)
+    expect stranger.status() == 403 and stranger.text_at("error") == "other_terminal"
+  })
+}
+
+test "an upload that races the release is scored just if it came first" {
+  with_server(() => {
+    (asha, _) = finished_sittings()
+    replies = simulate(only: [], () => tasks.map_index(2, index => {
+      if index == 0 { asha.hall.release() } else { asha.upload(copied_key) }
+    }))
+
+    expect replies[0].status() == 204 and asha.ranked("changed_after_release") == "false"
+    expect (replies[1].status(), asha.ranked("score")[..]) is (200, "4.00") | (409, "-1.00")
   })
 }

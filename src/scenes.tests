@@ -132,6 +132,12 @@ pub fn Seat.upload_json(self, acts: [Act]) -> Text {
   json.object().put("events", events).finish()
 }
 
+// Adds an impossible event to the end of an upload's body.
+pub fn with_option_5(body: Str, at: Moment) -> Text {
+  event = Posted { at, sequence: 0, kind: "answer", question: 1, option: 5 }
+  "{body.trim_suffix("]}")},{json.encode(event)}]}"
+}
+
 pub fn Seat.upload(self, acts: [Act]) -> Reply {
   @hall.desk.post("{@path}/events", @upload_json(acts))
 }
