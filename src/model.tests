@@ -45,13 +45,14 @@ fn Pair.seat(edit self, id: Str, student: TestClient, is_over: Bool) {
 
 fn upload_to_both(edit sitter: Sitter, acts: [Act], is_released: Bool) {
   sent_at = now()
-  receipt = sitter.seat.upload(acts).body
+  reply = sitter.seat.upload(acts)
   answered_at = now() + 1ms
 
   // Only the server knows the exact instant, so take its word for one that's during the request.
   shown = json.decode<Moment?>(sitter.seat.ranked("last_changed_at")) else sent_at
   received_at = if sent_at <= shown <= answered_at { shown } else { sent_at }
-  expect receipt == sitter.upload(acts, is_released, received_at)
+  outcome = if reply.status() == 409 { reply.text_at("error") } else { reply.body }
+  expect outcome == sitter.upload(acts, is_released, received_at)
 }
 
 fn Pair.upload(edit self, id: Str, batch: Batch) {
@@ -147,6 +148,35 @@ test "every result agrees with the model, whatever happens during two exams and 
       }
 
       for pair in pairs { pair.compare(pairs.map(it => it.model)) }
+    }
+  })
+}
+
+type Candidate = asha | bala
+type LateStep = upload(Candidate, Batch) | crash
+
+test "every result agrees with the model, whatever is uploaded around the release" (
+  before: List<LateStep>,
+  afterward: List<LateStep>,
+) {
+  set_time_limit(5m)
+  with_server(() => {
+    var pair = Pair { hall: open_hall(), model: PlainExam { questions: samples.questions() } }
+    for it in Candidate.all { pair.seat(it.name, enroll(it.name, "student"), false) }
+    move_clock(1h)
+    for (steps, is_released) in [(before, false), (afterward, true)] {
+      if is_released { pair.release(true) }
+      for step in steps {
+        match step {
+          :upload(candidate, batch) => pair.upload(candidate.name, batch)
+          :crash => {
+            power_loss()
+            start([])
+          }
+        }
+      }
+
+      pair.compare([pair.model])
     }
   })
 }

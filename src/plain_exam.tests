@@ -59,7 +59,7 @@ fn Sitter.mistimed(self) -> Int {
   @log.count(done => done.choice is not none and done.second is not 0..=3_599)
 }
 
-// Returns the receipt.
+// Returns the receipt, or the code of the refusal.
 pub fn Sitter.upload(edit self, acts: [Act], is_released: Bool, received_at: Moment) -> Text {
   before = copy self
   batch = acts.map(act => match act {
@@ -72,8 +72,12 @@ pub fn Sitter.upload(edit self, acts: [Act], is_released: Bool, received_at: Mom
 
   for done in batch { _ = @log.push_unique(done) }
   if batch.any(done => @choice(done.question) != before.choice(done.question)) {
+    if is_released {
+      @log = before.log
+      return "released"
+    }
+
     @last_changed_at = received_at
-    if is_released { @changed_after_release = true }
   }
 
   late = batch.count(done => done.second >= 3_600)

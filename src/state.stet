@@ -186,6 +186,14 @@ pub State is saved_state.Stored {
     kept_versions = tx.keeps_rule("a sitting stays, and keeps its version", versions_are_fixed)
     proved require kept_versions
 
+    // Once the keys are out, an answer could be a copy of one.
+    scores_are_final = sittings.all_changes(before.sittings, ((exam_id, _), was, now) => {
+      not before.releases.has(exam_id) or was?.responses == now?.responses
+    })
+
+    kept_scores = tx.keeps_rule("no response changes after the release", scores_are_final)
+    proved require kept_scores
+
     trails_grow = trails.all_changes(before.trails, (_, was, now) => {
       earlier = was else return true
       now is some(later) and later.events.has_all(earlier.events)

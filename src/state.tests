@@ -49,7 +49,10 @@ fn sample_state() -> State {
 }
 
 fn is_allowed(now: Moment = Moment.epoch(), make_edit: fn(edit State)) -> Bool {
-  before = sample_state()
+  is_allowed_from(sample_state(), now, make_edit)
+}
+
+fn is_allowed_from(before: State, now: Moment, make_edit: fn(edit State)) -> Bool {
   var after = copy before, tx = saved_state.fake_tx("someone", now)
   make_edit(edit after)
   saved_state.run_rules(before, after, edit tx)
@@ -85,11 +88,7 @@ test "no event is ever removed" {
 }
 
 test "a response is what its events come to" {
-  expect is_allowed(state => {
-    set_trail(edit state, [:view, :answer(:option(2)), :clear])
-    set_response(edit state, 1, none)
-  })
-
+  expect is_allowed(state => clear_first_answer(edit state))
   expect not is_allowed(state => set_trail(edit state, [:view, :answer(:option(2)), :clear]))
   expect not is_allowed(state => set_response(edit state, each(1, 2), :option(3)))
   expect not is_allowed(state => set_response(edit state, 1, none))
@@ -109,4 +108,27 @@ test "results are released after the deadline, and for good" {
   expect is_allowed(deadline, state => state.releases.put("week-1", deadline))
   expect not is_allowed(deadline - 1ms, state => state.releases.put("week-1", deadline))
   expect not is_allowed(deadline, state => state.releases.remove("week-0"))
+}
+
+fn clear_first_answer(edit state: State) {
+  set_trail(edit state, [:view, :answer(:option(2)), :clear])
+  set_response(edit state, 1, none)
+}
+
+test "no response changes after the release" {
+  now = samples.exam().deadline
+  var released = sample_state()
+  released.releases.put("week-1", now)
+  expect is_allowed_from(released, now, state => {
+    set_trail(edit state, [:view, :answer(:option(2)), :view])
+    _ = state.sittings.update(asha, row => { row.event_count += 1 })
+  })
+
+  expect not is_allowed_from(released, now, state => clear_first_answer(edit state))
+  latecomer = Sitting { version: 1, terminals: ["desk-1"], responses: [none, none, none] }
+  expect not is_allowed_from(
+    released,
+    now,
+    state => state.sittings.put(("week-1", "bala"), latecomer),
+  )
 }
