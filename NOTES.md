@@ -5,7 +5,8 @@ None.
 
 ## Rules that must always hold
 1. Only my last answer or clear on a question before the deadline is scored, whatever order the
-   uploads arrive in and however often they're repeated.
+   uploads arrive in and however often they're repeated. This, like rules 4 and 9, is about the
+   events that were acknowledged.
 2. An event that the service has acknowledged is never lost.
 3. If we have the same score, we have the same rank and percentile, and a higher score is always
    ahead in both.
@@ -25,9 +26,13 @@ None.
 12. A topic's `earlier` is exactly what my reports of the listed exams add up to, before or after a
     correction.
 13. No earlier exam changes my score, rank or percentile in this one.
+14. After the release, no upload changes anyone's score.
 
 ## Other rules
-- An upload counts whenever it arrives, even after the deadline or the release.
+- An upload counts even if it arrives after the deadline. After the release, one that as a whole would
+  change a final response gets 409 `released`, even if the marks would be the same. Every other
+  refusal comes first, and views and the like are still accepted.
+- A refused upload stores nothing, and its events aren't acknowledged.
 - A terminal's stamps are trusted, and none is refused or adjusted. So a slow clock gives extra time,
   and one that's set back can let an answer beat the one that replaced it.
 - A view replaces nothing. Only an answer or a clear does.

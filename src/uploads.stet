@@ -496,6 +496,12 @@ fn record(
   added
 }
 
+spec fn changes_final_response(before: State, after: State, exam_id: Str, student_id: Str) -> Bool {
+  was = before.sittings.row((exam_id, student_id)) else return false
+  before.releases.row(exam_id) is not none
+    and after.sittings.row((exam_id, student_id))?.responses != was.responses
+}
+
 // `late` counts the events that are stamped at or after the deadline. They're kept, but not scored.
 pub data Receipt is Json { added: Int, late: Int }
 
@@ -513,19 +519,28 @@ pub fn receive(
       and has_noted(old state, state, exam_id, student_id, now)
   }
 
-  // A terminal that didn't seat the student is always refused, and one that did needs nothing more.
+  // A terminal that didn't seat the student is always refused.
   claim if succeeds {
     (old state).is_seated_at((exam_id, student_id), terminal.caller.id)
   }
 
+  // One that did is only refused for what its events would do to a released score. The store
+  // discards a refused upload's edits.
   claim if (old state).is_seated_at((exam_id, student_id), terminal.caller.id)
       and is_acceptable(old state, exam_id, student_id, body.events) {
-    succeeds
+    has_recorded(old state, state, exam_id, student_id, body.events)
+      and fails == changes_final_response(old state, state, exam_id, student_id)
   }
 
-  terminal.require_seated(state.sitting(exam_id, student_id))
+  sitting = state.sitting(exam_id, student_id)
+  terminal.require_seated(sitting)
   deadline = state.exam(exam_id).deadline
   added = record(edit state, exam_id, student_id, body.events, now)
+  if state.releases.has(exam_id)
+      and state.sitting(exam_id, student_id).responses != sitting.responses {
+    fail error.conflict("the results are out, so the answers are final", code: "released")
+  }
+
   Receipt { added, late: body.events.count(event => event.at >= deadline) }
 }
 
