@@ -26,12 +26,14 @@ None.
 12. A topic's `earlier` is exactly what my reports of the listed exams add up to, before or after a
     correction.
 13. No earlier exam changes my score, rank or percentile in this one.
-14. After the release, no upload changes anyone's score.
+14. After the release, no upload changes anyone's score unless a teacher has reopened that sitting.
 
 ## Other rules
 - An upload counts even if it arrives after the deadline. After the release, one that as a whole would
   change a final response gets 409 `released`, even if the marks would be the same. Every other
   refusal comes first, and views and the like are still accepted.
+- A teacher can reopen or close a sitting at any time, even before the release, and it stays that way
+  until a teacher changes it. Reopening only lifts the `released` refusal, so it seats nobody.
 - A refused upload stores nothing, and its events aren't acknowledged.
 - A terminal's stamps are trusted, and none is refused or adjusted. So a slow clock gives extra time,
   and one that's set back can let an answer beat the one that replaced it.

@@ -51,7 +51,8 @@ reached by a domain name, list that in `HOSTS`. This session sits a one-question
 | `GET /exams/:exam/ranks?offset=&limit=` | teacher | Scores, ranks, percentiles and signs of clock trouble, 100 at a time or up to 10,000 |
 | `GET /exams/:exam/statistics` | teacher | `suspect_questions`, and each question's choices, commonest answers, facility and discrimination |
 | `POST`, `GET /exams/:exam/corrections` | teacher | Appends a correction, or lists them |
-| `POST /exams/:exam/release` | teacher | Lets students see their results, after the deadline |
+| `POST /exams/:exam/release` | teacher | Lets students see their results, after the deadline, and makes their answers final |
+| `PUT`, `DELETE /exams/:exam/sittings/:student/reopened` | teacher | Lets uploads change that student's answers after the release, or stops that |
 | `GET /exams/:exam/results/:student` | teacher, that student | Percentile, topics here and in `earlier_exams`, each question, and `unrewarded_ms` |
 | `GET /healthz` | anyone | Whether the server is up |
 
@@ -103,6 +104,11 @@ A teacher's copy counts those too, so the two can differ until the release.
   - `last_changed_at` is the server's time at the latest upload that changed any of their final
     responses, or null. If it's well after the deadline, the terminal was offline or backdated them.
     `changed_after_release` says whether such an upload came after the release.
+- Release only once every terminal has sent all that it holds. From then on, an upload that would
+  change a final response gets 409 `released`.
+- If an honest terminal was offline, reopen that student's sitting, have the terminal send again, and
+  close the sitting. The student can read the keys meanwhile, so keep them away from their terminals.
+  A sitting never closes by itself, and the ranking's `reopened` shows those that are open.
 
 ### For terminals
 - Have the student sign in, and send their token in `student-token` with every seating, beside your

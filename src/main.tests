@@ -70,6 +70,8 @@ test "each route refuses every role but its own" {
         ("teacher", client.get("{exam}/corrections")),
         ("teacher", client.post("{exam}/corrections", "\{}")),
         ("teacher", client.post("{exam}/release", "")),
+        ("teacher", client.put("{asha.path}/reopened", "")),
+        ("teacher", client.delete("{asha.path}/reopened")),
         ("teacher student", client.get("{exam}/results/asha")),
         ("terminal", signed_in_at(client, asha.student).put(asha.path, "")),
         ("terminal", client.post("{asha.path}/events", "\{}")),
@@ -109,6 +111,8 @@ fn set_up_student(name: Str) -> Customer {
 
   move_clock(1h)
   _ = teacher.post("{exam}/release", "")
+  _ = teacher.put("{exam}/sittings/{name}/reopened", "")
+  _ = teacher.delete("{exam}/sittings/{name}/reopened")
   expect student.get("{exam}/results/{name}").status() == 200
 
   // This one is still open, so that generated requests can seat students and release it.

@@ -153,9 +153,15 @@ test "every result agrees with the model, whatever happens during two exams and 
 }
 
 type Candidate = asha | bala
-type LateStep = upload(Candidate, Batch) | crash
+type LateStep = upload(Candidate, Batch) | reopen(Candidate) | close(Candidate) | crash
 
-test "every result agrees with the model, whatever is uploaded around the release" (
+fn set_reopened(edit sitter: Sitter, reopened: Bool) {
+  reply = if reopened { sitter.seat.reopen() } else { sitter.seat.close() }
+  expect reply.status() == 204
+  sitter.reopened = reopened
+}
+
+test "every result agrees with the model, whatever is uploaded or reopened around the release" (
   before: List<LateStep>,
   afterward: List<LateStep>,
 ) {
@@ -169,6 +175,8 @@ test "every result agrees with the model, whatever is uploaded around the releas
       for step in steps {
         match step {
           :upload(candidate, batch) => pair.upload(candidate.name, batch)
+          :reopen(candidate) => set_reopened(edit pair.model.sitters[Int(candidate)], true)
+          :close(candidate) => set_reopened(edit pair.model.sitters[Int(candidate)], false)
           :crash => {
             power_loss()
             start([])

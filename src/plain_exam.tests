@@ -31,6 +31,7 @@ pub data Sitter {
   log: List<Done> = [],
   changed_after_release: Bool = false,
   last_changed_at: Moment? = none,
+  reopened: Bool = false,
 }
 
 // `sitters` are in the order that they sat down. The deadline is at second 3,600.
@@ -72,12 +73,13 @@ pub fn Sitter.upload(edit self, acts: [Act], is_released: Bool, received_at: Mom
 
   for done in batch { _ = @log.push_unique(done) }
   if batch.any(done => @choice(done.question) != before.choice(done.question)) {
-    if is_released {
+    if is_released and not @reopened {
       @log = before.log
       return "released"
     }
 
     @last_changed_at = received_at
+    if is_released { @changed_after_release = true }
   }
 
   late = batch.count(done => done.second >= 3_600)
@@ -158,6 +160,7 @@ data Row {
   changed_after_release: Bool,
   mistimed: Int,
   last_changed_at: Moment?,
+  reopened: Bool,
 }
 
 Row is Json { writes_null = true }
@@ -175,6 +178,7 @@ pub fn PlainExam.ranking(self, offset: Int, limit: Size) -> Text {
     changed_after_release: sitter.changed_after_release,
     mistimed: sitter.mistimed(),
     last_changed_at: sitter.last_changed_at,
+    reopened: sitter.reopened,
   })
 
   ranks = rows[min(offset, rows.size)..].first_items(limit)

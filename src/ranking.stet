@@ -26,6 +26,7 @@ data Row {
   changed_after_release: Bool,
   mistimed: Int,
   last_changed_at: Moment?,
+  reopened: Bool,
 }
 
 Row is Json { writes_null = true }
@@ -38,6 +39,7 @@ spec fn Row.is_of(self, state: State, exam_id: Str) -> Bool {
     and @changed_after_release == sitting.changed_after_release
     and @mistimed == sitting.mistimed
     and @last_changed_at == sitting.last_changed_at
+    and @reopened == sitting.reopened
     and is_standing_of(state, exam_id, @student, @score, @rank, @percentile)
 }
 
@@ -92,6 +94,7 @@ fn Ranking.new(state: State, exam_id: Str, take cohort: Cohort, wanted: Wanted) 
     changed_after_release: candidate.sitting.changed_after_release,
     mistimed: candidate.sitting.mistimed,
     last_changed_at: candidate.sitting.last_changed_at,
+    reopened: candidate.sitting.reopened,
   })
 
   Ranking { candidates: scores.size, max_score: scoring.max_score(cohort.scheme), ranks }

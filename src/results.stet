@@ -1,4 +1,4 @@
-// The routes that release an exam's results, and show one student's.
+// The routes that release an exam's results, reopen a sitting, and show one student's results.
 import error
 import server/http { Request, Response }
 import server/verbs { Verbs }
@@ -8,11 +8,13 @@ import ./events { Event }
 import ./history { History }
 import ./names { Handle }
 import ./report { Report }
-import ./state { database, State, Trail, Trails }
+import ./state { database, Sitting, State, Trail, Trails }
 import ./timing
 
 pub fn add_routes(edit router: http.Router<Text>) {
   router.write("POST /exams/:exam_id/release", release)
+  router.write("PUT /exams/:exam_id/sittings/:student_id/reopened", reopen)
+  router.write("DELETE /exams/:exam_id/sittings/:student_id/reopened", close)
   router.read("GET /exams/:exam_id/results/:student_id", show)
 }
 
@@ -23,6 +25,28 @@ fn release(teacher: Teacher, request: Request, exam_id: Handle) -> Response {
     }
 
     if not state.releases.has(exam_id) { state.releases.insert(exam_id, tx.now) }
+    http.empty(204)
+  })
+}
+
+fn reopen(teacher: Teacher, request: Request, exam_id: Handle, student_id: Handle) -> Response {
+  set_reopened(teacher, request, exam_id, student_id, true)
+}
+
+fn close(teacher: Teacher, request: Request, exam_id: Handle, student_id: Handle) -> Response {
+  set_reopened(teacher, request, exam_id, student_id, false)
+}
+
+fn set_reopened(
+  teacher: Teacher,
+  request: Request,
+  exam_id: Str,
+  student_id: Str,
+  reopened: Bool,
+) -> Response {
+  database.write(request, teacher.caller, (state, _) => {
+    sitting = state.sitting(exam_id, student_id)
+    state.sittings.put((exam_id, student_id), Sitting { ..sitting, reopened })
     http.empty(204)
   })
 }

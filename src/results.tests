@@ -1,5 +1,5 @@
 import tasks
-import server/scenarios { move_clock, Reply }
+import server/scenarios { move_clock, power_loss, Reply, start }
 import ./scenes { Act, admin, enroll, open_hall, signed_in_at, Seat, with_option_5, with_server }
 
 with scenarios
@@ -140,5 +140,49 @@ test "an upload that races the release is scored just if it came first" {
 
     expect replies[0].status() == 204 and asha.ranked("changed_after_release") == "false"
     expect (replies[1].status(), asha.ranked("score")[..]) is (200, "4.00") | (409, "-1.00")
+  })
+}
+
+test "a teacher can reopen one student's sitting after the release, and close it again" {
+  with_server(() => {
+    (asha, bala) = finished_sittings()
+    hall = asha.hall
+    expect hall.release().status() == 204 and is_refused_as_released(asha.upload(copied_key))
+    for other in [hall.desk, asha.student, admin()] {
+      expect other.put("{asha.path}/reopened", "").status() == 403
+    }
+
+    _ = enroll("absent", "student")
+    for missing in ["week-1/sittings/absent", "week-1/sittings/nobody", "week-2/sittings/asha"] {
+      expect hall.teacher.put("/exams/{missing}/reopened", "").status() == 404
+      expect hall.teacher.delete("/exams/{missing}/reopened").status() == 404
+    }
+
+    expect asha.reopen().status() == 204 and asha.reopen().status() == 204
+    expect asha.ranked("reopened") == "true" and bala.ranked("reopened") == "false"
+
+    power_loss()
+    start([])
+    expect asha.upload(copied_key).int_at("added") == 2
+    expect hall.ranks() == ["1 asha 4.00 100.0000000", "2 bala 0.00 50.0000000"]
+    expect asha.ranked("changed_after_release") == "true"
+    expect is_refused_as_released(bala.upload([:answer(30, 1, 1)]))
+    again = hall.seat_enrolled(asha.student).paper
+    expect again.status() == 409 and again.text_at("error") == "not_open"
+
+    expect asha.close().status() == 204 and asha.close().status() == 204
+    expect is_refused_as_released(asha.upload([:answer(23, 2, 2)]))
+    expect asha.ranked("score") == "4.00" and asha.ranked("reopened") == "false"
+  })
+}
+
+test "a sitting that's reopened during the exam stays so through a seating and the release" {
+  with_server(() => {
+    asha = open_hall().seat("asha")
+    expect asha.reopen().status() == 204
+    expect asha.hall.seat_enrolled(asha.student).paper.status() == 200
+    move_clock(1h)
+    expect asha.hall.release().status() == 204 and asha.upload(copied_key).status() == 200
+    expect asha.ranked("score") == "4.00"
   })
 }

@@ -170,3 +170,7 @@ pub fn Hall.correct(self, question: Int, key_json: Str) -> Reply {
 }
 
 pub fn Hall.release(self) -> Reply { @teacher.post("/exams/{@exam_id}/release", "") }
+
+pub fn Seat.reopen(self) -> Reply { @hall.teacher.put("{@path}/reopened", "") }
+
+pub fn Seat.close(self) -> Reply { @hall.teacher.delete("{@path}/reopened") }

@@ -68,12 +68,14 @@ pub fn seat(
     }
   }
 
-  // Seating a student again doesn't hide a wrong clock or a late change from the teachers.
+  // Seating a student again doesn't hide a wrong clock or a late change from the teachers, and
+  // neither reopens nor closes their sitting.
   claim if succeeds {
     earlier = (old state).sittings.row((exam_id, student_id))
     state.sittings.row((exam_id, student_id)) is some(row)
       and row.mistimed == (earlier?.mistimed else 0)
       and row.last_changed_at == earlier?.last_changed_at
+      and row.reopened == (earlier?.reopened else false)
   }
 
   // A refusal stores nothing, so it neither ranks an absent student nor uses up a version.

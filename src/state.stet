@@ -33,6 +33,7 @@ pub data Sitting {
   changed_after_release: Bool = false,
   mistimed: Int = 0,
   last_changed_at: Moment? = none,  // by the server's clock
+  reopened: Bool = false,  // by a teacher, so that its responses can change after the release
 }
 
 // All that one student did on one question. It's a set, so a repeated upload adds nothing.
@@ -188,10 +189,11 @@ pub State is saved_state.Stored {
 
     // Once the keys are out, an answer could be a copy of one.
     scores_are_final = sittings.all_changes(before.sittings, ((exam_id, _), was, now) => {
-      not before.releases.has(exam_id) or was?.responses == now?.responses
+      not before.releases.has(exam_id) or was?.reopened == true or was?.responses == now?.responses
     })
 
-    kept_scores = tx.keeps_rule("no response changes after the release", scores_are_final)
+    kept_scores =
+      tx.keeps_rule("only a reopened sitting changes after the release", scores_are_final)
     proved require kept_scores
 
     trails_grow = trails.all_changes(before.trails, (_, was, now) => {

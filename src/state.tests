@@ -110,12 +110,16 @@ test "results are released after the deadline, and for good" {
   expect not is_allowed(deadline, state => state.releases.remove("week-0"))
 }
 
+fn reopen(edit state: State) {
+  _ = state.sittings.update(asha, row => { row.reopened = true })
+}
+
 fn clear_first_answer(edit state: State) {
   set_trail(edit state, [:view, :answer(:option(2)), :clear])
   set_response(edit state, 1, none)
 }
 
-test "no response changes after the release" {
+test "only a reopened sitting changes after the release" {
   now = samples.exam().deadline
   var released = sample_state()
   released.releases.put("week-1", now)
@@ -131,4 +135,12 @@ test "no response changes after the release" {
     now,
     state => state.sittings.put(("week-1", "bala"), latecomer),
   )
+
+  expect not is_allowed_from(released, now, state => {
+    reopen(edit state)
+    clear_first_answer(edit state)
+  })
+
+  reopen(edit released)
+  expect is_allowed_from(released, now, state => clear_first_answer(edit state))
 }

@@ -499,6 +499,7 @@ fn record(
 spec fn changes_final_response(before: State, after: State, exam_id: Str, student_id: Str) -> Bool {
   was = before.sittings.row((exam_id, student_id)) else return false
   before.releases.row(exam_id) is not none
+    and not was.reopened
     and after.sittings.row((exam_id, student_id))?.responses != was.responses
 }
 
@@ -537,6 +538,7 @@ pub fn receive(
   deadline = state.exam(exam_id).deadline
   added = record(edit state, exam_id, student_id, body.events, now)
   if state.releases.has(exam_id)
+      and not sitting.reopened
       and state.sitting(exam_id, student_id).responses != sitting.responses {
     fail error.conflict("the results are out, so the answers are final", code: "released")
   }

@@ -29,7 +29,7 @@ for path, report in replies.items():
         for topic in report["topics"]:
             topic.update(partial=0, earlier=None)
 for row in replies["/exams/week-1/ranks"]["ranks"]:
-    row.update(mistimed=0, last_changed_at=None)
+    row.update(mistimed=0, last_changed_at=None, reopened=False)
 
 
 def upload(desk, events, status=200):
