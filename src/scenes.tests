@@ -74,6 +74,11 @@ pub fn Hall.seat_enrolled(self, student: TestClient) -> Seat {
   Seat { hall: self, student, path, paper: signed_in_at(@desk, student).put(path, "") }
 }
 
+// Signs the student in at this terminal.
+pub fn Seat.move_to(self, desk: TestClient) -> Seat { Hall { ..@hall, desk }.seat_enrolled(@student) }
+
+pub fn Seat.seated_at(self) -> Moment { json.decode<Moment>(@paper.json_at("now")) }
+
 // An event's time is in seconds from the start, and it's in the teacher's numbers.
 pub type Act =
   | view(Int, Int)
@@ -114,8 +119,8 @@ fn Seat.posted(self, kind: Str, second: Int, question: Int) -> Posted {
   Posted { at, sequence: second, kind, question: @question_position(question) }
 }
 
-pub fn Seat.upload_json(self, acts: [Act]) -> Text {
-  events = acts.map(act => match act {
+fn Seat.event(self, act: Act) -> Posted {
+  match act {
     :view(second, question) => @posted("view", second, question)
     :clear(second, question) => @posted("clear", second, question)
     :answer(second, question, option) => Posted {
@@ -127,9 +132,20 @@ pub fn Seat.upload_json(self, acts: [Act]) -> Text {
       options: options.map(option => @option_position(question, option)),
     }
     :enter(second, question, value) => Posted { ..@posted("answer", second, question), value }
-  })
+  }
+}
 
-  json.object().put("events", events).finish()
+pub fn Seat.upload_json(self, acts: [Act]) -> Text {
+  json.object().put("events", acts.map(act => @event(act))).finish()
+}
+
+// For exact stamps. An act's own time is then just its sequence.
+pub fn Seat.stamped_json(self, acts: [(Moment, Act)]) -> Text {
+  json.object().put("events", acts.map(((at, act)) => Posted { ..@event(act), at })).finish()
+}
+
+pub fn Seat.upload_stamped(self, acts: [(Moment, Act)]) -> Reply {
+  @hall.desk.post("{@path}/events", @stamped_json(acts))
 }
 
 // Adds an impossible event to the end of an upload's body.

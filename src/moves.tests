@@ -1,0 +1,105 @@
+// Tests of students who move from one terminal to another.
+import tasks
+import server/scenarios { power_loss, start, wait }
+import ./scenes { Act, enroll, open_hall, Seat, signed_in_at, with_option_5, with_server }
+
+with scenarios
+
+// Asha's seats at desk-1 and then desk-2.
+fn after_a_move() -> (Seat, Seat) {
+  first = open_hall().seat("asha")
+  wait(1s)
+  (first, first.move_to(enroll("desk-2", "terminal")))
+}
+
+// Only the first of these is from before the move.
+fn from_the_old_desk(first: Seat, moved_at: Moment) -> List<(Moment, Act)> {
+  [
+    (moved_at - 1ms, :answer(1, 2, 2)),
+    (moved_at, :answer(2, 3, 3)),
+    (moved_at + 2ms, :answer(3, 1, 2)),
+    (first.hall.starts_at + 1h, :clear(4, 2)),
+  ]
+}
+
+test "a terminal that a student has left adds only what they did before they moved" {
+  (old_desk_is_first, restarts) = (each(false, true), each(false, true))
+  with_server(() => {
+    (first, second) = after_a_move()
+    moved_at = second.seated_at()
+    if restarts {
+      power_loss()
+      start([])
+    }
+
+    uploads: List<(Seat, List<(Moment, Act)>)> = [
+      (second, [(moved_at + 1ms, :answer(1, 1, 1))]),
+      (first, from_the_old_desk(first, moved_at)),
+    ]
+    var receipts = List.filled(2, Text(""))
+    for index in if old_desk_is_first { [1, 0] } else { [0, 1] } {
+      receipts[index] = uploads[index].0.upload_stamped(uploads[index].1).body
+    }
+
+    expect first.ranked("score") == "8.00"
+    expect first.ranked("mistimed") == "0" and first.ranked("terminals") == "2"
+    expect receipts
+      == [`{"added":1,"late":0,"after_move":0}`, `{"added":1,"late":0,"after_move":3}`]
+  })
+}
+
+test "an impossible event is refused even if it's from after the move" {
+  with_server(() => {
+    (first, second) = after_a_move()
+    body = first.stamped_json(from_the_old_desk(first, second.seated_at()))
+    reply =
+      first.hall.desk.post("{first.path}/events", with_option_5(body, second.seated_at() + 1s))
+    expect reply.status() == 400 and reply.text_at("field") == "events[4]"
+    expect first.ranked("score") == "0.00"
+  })
+}
+
+fn is_left_out(seat: Seat, at: Moment, act: Act) -> Bool {
+  receipt = seat.upload_stamped([(at, act)])
+  expect receipt.int_at("added") + receipt.int_at("after_move") == 1
+  receipt.int_at("after_move") == 1
+}
+
+test "a terminal stays cut off from the first move, until the student returns to it" {
+  with_server(() => {
+    (first, second) = after_a_move()
+    (bala, moved_at) = (first.hall.seat("bala"), second.seated_at())
+    _ = second.upload_stamped([(moved_at + 1ms, :answer(1, 1, 1))])
+    _ = first.upload_stamped(from_the_old_desk(first, moved_at))
+
+    wait(1s)
+    expect first.move_to(second.hall.desk).paper.status() == 200
+    wait(1s)
+    desk_3 = enroll("desk-3", "terminal")
+    expect signed_in_at(desk_3, bala.student).put(first.path, "").status() == 403
+    wait(1s)
+    third = first.move_to(desk_3)
+    expect is_left_out(first, moved_at, :view(5, 1))
+    expect not is_left_out(second, third.seated_at() - 1ms, :view(6, 1))
+    expect is_left_out(second, third.seated_at(), :view(7, 1))
+    expect not is_left_out(bala, third.seated_at(), :view(1, 1))
+
+    wait(1s)
+    returned_at = first.move_to(first.hall.desk).seated_at()
+    expect not is_left_out(first, returned_at + 1ms, :answer(8, 3, 3))
+    expect is_left_out(third, returned_at + 2ms, :clear(9, 3))
+    expect first.ranked("score") == "12.00" and first.ranked("terminals") == "3"
+    expect not is_left_out(bala, returned_at, :view(2, 1)) and bala.ranked("terminals") == "1"
+  })
+}
+
+test "of terminals that seat one student at once, just one isn't cut off" {
+  with_server(() => {
+    first = open_hall().seat("asha")
+    desks = [first.hall.desk, enroll("desk-2", "terminal"), enroll("desk-3", "terminal")]
+    seats = simulate(only: [], () => tasks.map(desks, desk => first.move_to(desk)))
+    later = first.hall.starts_at + 30m
+    live = seats.filter(seat => not is_left_out(seat, later, :view(1, 1)))
+    expect live.size == 1 and seats.all(seat => seat.seated_at() <= live[0].seated_at())
+  })
+}
