@@ -43,19 +43,21 @@ fn Pair.seat(edit self, id: Str, student: TestClient, is_over: Bool) {
   @model.sitters.push(Sitter { id, seat: Seat { hall: @hall, student, path, paper } })
 }
 
-fn upload_to_both(edit sitter: Sitter, acts: [Act], is_released: Bool) {
+// Without a desk, it comes from the one that first seated the student.
+fn upload_to_both(edit sitter: Sitter, acts: [Act], is_released: Bool, desk: TestClient? = none) {
+  sender = desk else sitter.seat.hall.desk
   sent_at = now()
-  reply = sitter.seat.upload(acts)
+  reply = sender.post("{sitter.seat.path}/events", sitter.seat.upload_json(acts))
   answered_at = now() + 1ms
 
   // Only the server knows the exact instant, so take its word for one that's during the request.
   shown = json.decode<Moment?>(sitter.seat.ranked("last_changed_at")) else sent_at
   received_at = if sent_at <= shown <= answered_at { shown } else { sent_at }
-  outcome = if reply.status() == 409 { reply.text_at("error") } else { reply.body }
-  expect outcome == sitter.upload(acts, is_released, received_at)
+  outcome = if reply.status() is 403 | 409 { reply.text_at("error") } else { reply.body }
+  expect outcome == sitter.upload(sender.name, acts, is_released, received_at)
 }
 
-fn Pair.upload(edit self, id: Str, batch: Batch) {
+fn Pair.upload(edit self, id: Str, batch: Batch, desk: TestClient? = none) {
   index = @model.sitters.find_where(it => it.id == id) else return
   acts: List<Act> = batch.map(((second, question, deed)) => match deed {
     :view => :view(second, question)
@@ -63,7 +65,7 @@ fn Pair.upload(edit self, id: Str, batch: Batch) {
     :clear => :clear(second, question)
   })
 
-  upload_to_both(edit @model.sitters[index], acts, @model.is_released)
+  upload_to_both(edit @model.sitters[index], acts, @model.is_released, desk)
 }
 
 fn Pair.correct(edit self, question: Question, new_key: NewKey) {
@@ -153,7 +155,23 @@ test "every result agrees with the model, whatever happens during two exams and 
 }
 
 type Candidate = asha | bala
-type LateStep = upload(Candidate, Batch) | reopen(Candidate) | close(Candidate) | crash
+type Desk = first | second | third
+type OpenSecond = Int where 3_595 <= it <= 3_599
+
+// The server's clock is set to a `sign_in`'s second, so it goes back as well as forward.
+type DeskStep =
+  | upload(Candidate, Desk, Batch)
+  | sign_in(Candidate, Desk, OpenSecond)
+  | reopen(Candidate)
+  | close(Candidate)
+  | crash
+
+fn sign_in(edit sitter: Sitter, desk: TestClient, second: OpenSecond, is_released: Bool) {
+  move_clock(sitter.seat.hall.starts_at + 1s * second - now())
+  seat = sitter.seat.move_to(desk)
+  expect seat.paper.status() == if is_released { 409 } else { 200 }
+  if not is_released { sitter.later_seats.push(seat) }
+}
 
 fn set_reopened(edit sitter: Sitter, reopened: Bool) {
   reply = if reopened { sitter.seat.reopen() } else { sitter.seat.close() }
@@ -161,20 +179,26 @@ fn set_reopened(edit sitter: Sitter, reopened: Bool) {
   sitter.reopened = reopened
 }
 
-test "every result agrees with the model, whatever is uploaded or reopened around the release" (
-  before: List<LateStep>,
-  afterward: List<LateStep>,
+test "every result agrees with the model, through moves, the release and reopenings" (
+  before: List<DeskStep>,
+  afterward: List<DeskStep>,
 ) {
   set_time_limit(5m)
   with_server(() => {
     var pair = Pair { hall: open_hall(), model: PlainExam { questions: samples.questions() } }
     for it in Candidate.all { pair.seat(it.name, enroll(it.name, "student"), false) }
-    move_clock(1h)
+    desks = [pair.hall.desk, enroll("desk-2", "terminal"), enroll("desk-3", "terminal")]
     for (steps, is_released) in [(before, false), (afterward, true)] {
-      if is_released { pair.release(true) }
+      if is_released {
+        move_clock(1h)
+        pair.release(true)
+      }
+
       for step in steps {
         match step {
-          :upload(candidate, batch) => pair.upload(candidate.name, batch)
+          :upload(candidate, desk, batch) => pair.upload(candidate.name, batch, desks[Int(desk)])
+          :sign_in(candidate, desk, second) =>
+            sign_in(edit pair.model.sitters[Int(candidate)], desks[Int(desk)], second, is_released)
           :reopen(candidate) => set_reopened(edit pair.model.sitters[Int(candidate)], true)
           :close(candidate) => set_reopened(edit pair.model.sitters[Int(candidate)], false)
           :crash => {

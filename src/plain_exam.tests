@@ -24,10 +24,11 @@ fn Choice.has(self, option: Int) -> Bool {
 // `choice` is a blank for a clear, and none for a view.
 data Done { second: Int, question: Int, choice: Choice? }
 
-// `seat` has the paper that the student read.
+// `seat` has the paper that the student read, and `later_seats` has each seating since, in turn.
 pub data Sitter {
   id: Text,
   seat: Seat,
+  later_seats: List<Seat> = [],
   log: List<Done> = [],
   changed_after_release: Bool = false,
   last_changed_at: Moment? = none,
@@ -60,15 +61,29 @@ fn Sitter.mistimed(self) -> Int {
   @log.count(done => done.choice is not none and done.second is not 0..=3_599)
 }
 
+fn Sitter.desks(self) -> List<Text> { ([@seat] + @later_seats).map(it => it.hall.desk.name) }
+
 // Returns the receipt, or the code of the refusal.
-pub fn Sitter.upload(edit self, acts: [Act], is_released: Bool, received_at: Moment) -> Text {
+pub fn Sitter.upload(
+  edit self,
+  desk: Str,
+  acts: [Act],
+  is_released: Bool,
+  received_at: Moment,
+) -> Text {
   before = copy self
-  batch = acts.map(act => match act {
+  last_here = @desks().find_last_where(it => it == desk) else return "other_terminal"
+  left_at = @later_seats.get(last_here)?.seated_at()  // This is the seating after that one.
+  sent = acts.map(act => match act {
     :view(second, question) => Done { second, question, choice: none }
     :clear(second, question) => Done { second, question, choice: :blank }
     :answer(second, question, option) => Done { second, question, choice: :option(option) }
     :tick(second, question, ticked) => Done { second, question, choice: :options(ticked.sorted()) }
     :enter(second, question, value) => Done { second, question, choice: :value(value) }
+  })
+
+  batch = sent.filter(done => {
+    @seat.hall.starts_at + 1s * done.second < (left_at else return true)
   })
 
   for done in batch { _ = @log.push_unique(done) }

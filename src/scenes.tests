@@ -75,7 +75,9 @@ pub fn Hall.seat_enrolled(self, student: TestClient) -> Seat {
 }
 
 // Signs the student in at this terminal.
-pub fn Seat.move_to(self, desk: TestClient) -> Seat { Hall { ..@hall, desk }.seat_enrolled(@student) }
+pub fn Seat.move_to(self, desk: TestClient) -> Seat {
+  Hall { ..@hall, desk }.seat_enrolled(@student)
+}
 
 pub fn Seat.seated_at(self) -> Moment { json.decode<Moment>(@paper.json_at("now")) }
 
