@@ -27,6 +27,8 @@ None.
     correction.
 13. No earlier exam changes my score, rank or percentile in this one.
 14. After the release, no upload changes anyone's score unless a teacher has reopened that sitting.
+15. Once I've signed in elsewhere, a terminal can't add events stamped from then on, unless I return.
+    What I did there before still counts.
 
 ## Other rules
 - An upload counts even if it arrives after the deadline. After the release, one that as a whole would
@@ -34,8 +36,8 @@ None.
   refusal comes first, and views and the like are still accepted.
 - A teacher can reopen or close a sitting at any time, even before the release, and it stays that way
   until a teacher changes it. Reopening only lifts the `released` refusal, so it seats nobody.
-- A refused upload stores nothing, and its events aren't acknowledged.
-- A terminal's stamps are trusted, and none is refused or adjusted. So a slow clock gives extra time,
+- A refused upload stores nothing. An event that's refused or left out isn't acknowledged.
+- A terminal's stamps are trusted, and none is adjusted or refused as wrong. So a slow clock gives extra time,
   and one that's set back can let an answer beat the one that replaced it.
 - A view replaces nothing. Only an answer or a clear does.
 - An action stamped exactly at the deadline is late. One stamped before the start counts.
@@ -60,8 +62,16 @@ None.
 - Every seating, even a repeated one, needs the student's current token. It's checked after the 404s
   for an unknown exam or student, and before `not_open`. A `student-token` header that's sent twice
   is a malformed request, and gets 400.
-- A terminal that has seated a student may go on uploading for them, even once they've moved or
-  their token has been replaced or revoked.
+- A terminal that has seated a student may go on uploading for them, even once their token has been
+  replaced or revoked.
+- A seating cuts off, at its paper's `now`, each other terminal that has seated that student in that
+  exam and isn't yet cut off. That terminal's events stamped from then on are left out, even in a
+  reopened sitting, but those already stored stay.
+- Left-out events still have to be possible. They take up no room, and count only in `after_move`,
+  once for each time that they're in the upload, even if the same event is already stored.
+- Seating the student at a terminal again lifts its cut-off altogether, so it can then add events
+  from while they were away.
+- Seatings that were saved before there were cut-offs count in `terminals`, but cut off nobody.
 - A write that's repeated within a day under the same `idempotency-key` header isn't done again.
   Seating ignores that header, so that a paper always has the present time.
 - Everyone who was handed a paper is ranked, even with no answers. Absent students aren't.

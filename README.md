@@ -104,6 +104,10 @@ A teacher's copy counts those too, so the two can differ until the release.
   - `last_changed_at` is the server's time at the latest upload that changed any of their final
     responses, or null. If it's well after the deadline, the terminal was offline or backdated them.
     `changed_after_release` says whether such an upload came after the release.
+  - `terminals` is how many have seated the student. Each seating cuts off the others: their events
+    that are stamped from then on are left out, until the student signs in there again. This trusts
+    the stamps. A terminal that backdates them, or has a slow clock, can still change answers after
+    the student has left it, and one with a fast clock can lose their last answers there.
 - Release only once every terminal has sent all that it holds. From then on, an upload that would
   change a final response gets 409 `released`.
 - If an honest terminal was offline, reopen that student's sitting, have the terminal send again, and

@@ -104,7 +104,7 @@ test "an answer that's written another way is the same answer" {
       expect receipt.int_at("added") == added and bala.ranked("last_changed_at") == changed_at
     }
 
-    expect bala.upload([:enter(3_600, 3, 9)]).body == `{"added":1,"late":1}`
+    expect bala.upload([:enter(3_600, 3, 9)]).body == `{"added":1,"late":1,"after_move":0}`
     expect scores([bala]) == [6] and bala.ranked("mistimed") == "1"
   })
 }

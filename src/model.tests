@@ -158,7 +158,6 @@ type Candidate = asha | bala
 type Desk = first | second | third
 type OpenSecond = Int where 3_595 <= it <= 3_599
 
-// The server's clock is set to a `sign_in`'s second, so it goes back as well as forward.
 type DeskStep =
   | upload(Candidate, Desk, Batch)
   | sign_in(Candidate, Desk, OpenSecond)
@@ -166,9 +165,13 @@ type DeskStep =
   | close(Candidate)
   | crash
 
+// The server's clock is at `second` just for this, so seatings' times come in any order. It's
+// otherwise an hour away, since the store's time ignores a step back of under a minute.
 fn sign_in(edit sitter: Sitter, desk: TestClient, second: OpenSecond, is_released: Bool) {
-  move_clock(sitter.seat.hall.starts_at + 1s * second - now())
+  step = sitter.seat.hall.starts_at + 1s * second - now()
+  move_clock(step)
   seat = sitter.seat.move_to(desk)
+  move_clock(-step)
   expect seat.paper.status() == if is_released { 409 } else { 200 }
   if not is_released { sitter.later_seats.push(seat) }
 }
@@ -190,7 +193,7 @@ test "every result agrees with the model, through moves, the release and reopeni
     desks = [pair.hall.desk, enroll("desk-2", "terminal"), enroll("desk-3", "terminal")]
     for (steps, is_released) in [(before, false), (afterward, true)] {
       if is_released {
-        move_clock(1h)
+        move_clock(2h)
         pair.release(true)
       }
 

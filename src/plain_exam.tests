@@ -98,7 +98,11 @@ pub fn Sitter.upload(
   }
 
   late = batch.count(done => done.second >= 3_600)
-  json.object().put("added", @log.size - before.log.size).put("late", late).finish()
+  json.object()
+    .put("added", @log.size - before.log.size)
+    .put("late", late)
+    .put("after_move", sent.size - batch.size)
+    .finish()
 }
 
 fn one_to(last: Size) -> List<Int> { List.filled_by(last, index => index + 1) }
@@ -176,6 +180,7 @@ data Row {
   mistimed: Int,
   last_changed_at: Moment?,
   reopened: Bool,
+  terminals: Int,
 }
 
 Row is Json { writes_null = true }
@@ -194,6 +199,7 @@ pub fn PlainExam.ranking(self, offset: Int, limit: Size) -> Text {
     mistimed: sitter.mistimed(),
     last_changed_at: sitter.last_changed_at,
     reopened: sitter.reopened,
+    terminals: Set.of(sitter.desks()).size,
   })
 
   ranks = rows[min(offset, rows.size)..].first_items(limit)

@@ -27,6 +27,7 @@ data Row {
   mistimed: Int,
   last_changed_at: Moment?,
   reopened: Bool,
+  terminals: Int,
 }
 
 Row is Json { writes_null = true }
@@ -40,6 +41,7 @@ spec fn Row.is_of(self, state: State, exam_id: Str) -> Bool {
     and @mistimed == sitting.mistimed
     and @last_changed_at == sitting.last_changed_at
     and @reopened == sitting.reopened
+    and @terminals == sitting.terminals.size
     and is_standing_of(state, exam_id, @student, @score, @rank, @percentile)
 }
 
@@ -95,6 +97,7 @@ fn Ranking.new(state: State, exam_id: Str, take cohort: Cohort, wanted: Wanted) 
     mistimed: candidate.sitting.mistimed,
     last_changed_at: candidate.sitting.last_changed_at,
     reopened: candidate.sitting.reopened,
+    terminals: candidate.sitting.terminals.size,
   })
 
   Ranking { candidates: scores.size, max_score: scoring.max_score(cohort.scheme), ranks }

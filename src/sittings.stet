@@ -68,6 +68,26 @@ pub fn seat(
     }
   }
 
+  // Every other terminal that has seated them is cut off from the paper's time, unless it was
+  // already. This one no longer is, and no other sitting is touched.
+  claim if succeeds {
+    every key: (Text, Text) {
+      every id: Text {
+        earlier = (old state).cut_off(key, id)
+        state.cut_off(key, id)
+          == if key.0 != exam_id or key.1 != student_id {
+            earlier
+          } else if id == terminal_id {
+            none
+          } else if earlier is none and (old state).is_seated_at(key, id) {
+            some(result.now)
+          } else {
+            earlier
+          }
+      }
+    }
+  }
+
   // Seating a student again doesn't hide a wrong clock or a late change from the teachers, and
   // neither reopens nor closes their sitting.
   claim if succeeds {
@@ -101,7 +121,7 @@ pub fn seat(
 
   var sitting =
     state.sittings.get((exam_id, student_id)) else new_sitting(state, exam_id, exam.value)
-  _ = sitting.terminals.push_unique(terminal_id)
+  move_to(edit sitting, terminal_id, now)
   state.sittings.put((exam_id, student_id), sitting)
   Paper {
     title: exam.title,
@@ -110,6 +130,15 @@ pub fn seat(
     deadline: exam.deadline,
     questions: paper.questions(exam.value, exam.value.version(sitting.version)),
   }
+}
+
+fn move_to(edit sitting: Sitting, terminal_id: Str, now: Moment) {
+  for id in sitting.terminals {
+    if not sitting.cut_offs.has(id) { sitting.cut_offs[id] = now }
+  }
+
+  _ = sitting.cut_offs.swap_remove(terminal_id)
+  _ = sitting.terminals.push_unique(terminal_id)
 }
 
 // Versions are dealt in turn, so students who sit down one after another get different ones.

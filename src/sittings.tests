@@ -154,11 +154,12 @@ test "a terminal can't take a student over unless they sign in there" {
     expect wipe.status() == 403 and wipe.text_at("error") == "other_terminal"
     expect hall.ranks() == ["1 asha 12.00 100.0000000"]
 
+    wait(5s)
     paper = signed_in_at(spare, asha.student).put(asha.path, "")
     expect paper.int_at("version") == asha.paper.int_at("version")
     expect spare.post(events, asha.upload_json([:clear(7, 1)])).status() == 200
     expect hall.ranks() == ["1 asha 8.00 100.0000000"]
-    expect asha.upload([:view(8, 2)]).int_at("added") == 1
+    expect asha.upload([:view(4, 2), :view(8, 2)]).body == `{"added":1,"late":0,"after_move":1}`
   })
 }
 

@@ -34,6 +34,7 @@ pub data Sitting {
   mistimed: Int = 0,
   last_changed_at: Moment? = none,  // by the server's clock
   reopened: Bool = false,  // by a teacher, so that its responses can change after the release
+  cut_offs: Map<Text, Moment> = Map(),  // when the student left each terminal, unless they returned
 }
 
 // All that one student did on one question. It's a set, so a repeated upload adds nothing.
@@ -86,6 +87,10 @@ pub spec fn State.version_given(self, exam_id: Str, student_id: Str) -> Version?
 // Whether this terminal has been given the paper of the sitting with this key.
 pub spec fn State.is_seated_at(self, key: (Text, Text), terminal_id: Str) -> Bool {
   @sittings.row(key) is some(sitting) and sitting.terminals.has(terminal_id)
+}
+
+pub spec fn State.cut_off(self, key: (Text, Text), terminal_id: Str) -> Moment? {
+  (try @sittings.row(key)).cut_offs.get(terminal_id)
 }
 
 pub spec fn has_event(trails: Trails, key: (Text, Text, Int), event: Event) -> Bool {

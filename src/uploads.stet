@@ -186,6 +186,23 @@ pub proof fn records_what_was_shown(
   }
 }
 
+// `cut_off` is when the student left the terminal that posted it, if they have.
+fn PostedEvent.is_after_move(self, cut_off: Moment?) -> Bool {
+  cut_off is some(left_at) and @at >= left_at
+}
+
+// Whether this event was posted, and is stamped before any cut-off.
+spec fn is_kept(
+  posted: [PostedEvent],
+  cut_off: Moment?,
+  version: Version,
+  question: Int,
+  event: Event,
+) -> Bool {
+  (any it in posted { means(it, version, question, event) })
+    and if cut_off is some(left_at) { event.at < left_at }
+}
+
 spec fn is_grouped(
   groups: Map<QuestionNumber, List<Event>>,
   question: QuestionNumber,
@@ -194,18 +211,22 @@ spec fn is_grouped(
   groups.get(question) is some(events) and events.has(event)
 }
 
+// Leaves out the events from after a move, though they too have to be possible.
 fn by_question(
   posted: [PostedEvent],
+  cut_off: Moment?,
   version: Version,
   kinds: [QuestionKind],
 ) -> Map<QuestionNumber, List<Event>> {
   claim succeeds == every it in posted { is_possible(it, version, kinds) }
-  claim if succeeds { result.values().sum(events => events.size) == posted.size }
+  claim if succeeds {
+    result.values().sum(events => events.size) == posted.count(it => not it.is_after_move(cut_off))
+  }
+
   claim if succeeds {
     every question: QuestionNumber {
       every event: Event {
-        is_grouped(result, question, event)
-          == any it in posted { means(it, version, question, event) }
+        is_grouped(result, question, event) == is_kept(posted, cut_off, version, question, event)
       }
     }
   }
@@ -215,7 +236,7 @@ fn by_question(
     invariant every question: QuestionNumber {
       every event: Event {
         is_grouped(groups, question, event)
-          == any it in posted[..index] { means(it, version, question, event) }
+          == is_kept(posted[..index], cut_off, version, question, event)
       }
     }
 
@@ -232,20 +253,21 @@ fn by_question(
       has_one_meaning(each_event, version, kinds, question, event, other)
     }
 
-    groups.get_or_insert(question, []).push(event)
+    if not each_event.is_after_move(cut_off) { groups.get_or_insert(question, []).push(event) }
   }
 
   groups
 }
 
-// Whether the stored events are those that were there before and those that were posted, each under
-// its own exam, student and question.
+// Whether the stored events are those that were there before and those that were posted from
+// before any cut-off, each under its own exam, student and question.
 spec fn has_recorded(
   before: State,
   after: State,
   exam_id: Str,
   student_id: Str,
   posted: [PostedEvent],
+  cut_off: Moment?,
 ) -> Bool {
   version = before.version_given(exam_id, student_id) else return false
   every key: (Text, Text, Int) {
@@ -254,7 +276,7 @@ spec fn has_recorded(
         == (has_event(before.trails, key, event)
           or (key.0 == exam_id
             and key.1 == student_id
-            and any it in posted { means(it, version, key.2, event) }))
+            and is_kept(posted, cut_off, version, key.2, event)))
     }
   }
 }
@@ -444,10 +466,14 @@ fn record(
   exam_id: Str,
   student_id: Str,
   posted: [PostedEvent],
+  cut_off: Moment?,
   now: Moment,
 ) -> Int {
   claim if succeeds { are_possible(old state, exam_id, student_id, posted) }
-  claim if succeeds { has_recorded(old state, state, exam_id, student_id, posted) }
+  claim if succeeds {
+    has_recorded(old state, state, exam_id, student_id, posted, cut_off)
+  }
+
   claim if succeeds { has_noted(old state, state, exam_id, student_id, now) }
 
   claim if succeeds and (old state).is_valid() { state.is_valid() }
@@ -462,7 +488,7 @@ fn record(
 
   exam = state.exam(exam_id)
   var sitting = state.sitting(exam_id, student_id)
-  groups = by_question(posted, exam.value.version(sitting.version), exam.value.kinds())
+  groups = by_question(posted, cut_off, exam.value.version(sitting.version), exam.value.kinds())
   earlier = copy sitting.responses
   added = extend_trails(
     edit state.trails,
@@ -504,7 +530,8 @@ spec fn changes_final_response(before: State, after: State, exam_id: Str, studen
 }
 
 // `late` counts the events that are stamped at or after the deadline. They're kept, but not scored.
-pub data Receipt is Json { added: Int, late: Int }
+// `after_move` counts those that were left out, which aren't counted as late too.
+pub data Receipt is Json { added: Int, late: Int, after_move: Int }
 
 pub fn receive(
   edit state: State,
@@ -514,9 +541,10 @@ pub fn receive(
   body: Upload,
   now: Moment,
 ) -> Receipt {
+  spec left_at = (old state).cut_off((exam_id, student_id), terminal.caller.id)
   claim if succeeds {
     are_possible(old state, exam_id, student_id, body.events)
-      and has_recorded(old state, state, exam_id, student_id, body.events)
+      and has_recorded(old state, state, exam_id, student_id, body.events, left_at)
       and has_noted(old state, state, exam_id, student_id, now)
   }
 
@@ -529,21 +557,26 @@ pub fn receive(
   // discards a refused upload's edits.
   claim if (old state).is_seated_at((exam_id, student_id), terminal.caller.id)
       and is_acceptable(old state, exam_id, student_id, body.events) {
-    has_recorded(old state, state, exam_id, student_id, body.events)
+    has_recorded(old state, state, exam_id, student_id, body.events, left_at)
       and fails == changes_final_response(old state, state, exam_id, student_id)
   }
 
   sitting = state.sitting(exam_id, student_id)
   terminal.require_seated(sitting)
   deadline = state.exam(exam_id).deadline
-  added = record(edit state, exam_id, student_id, body.events, now)
+  cut_off = sitting.cut_offs.get(terminal.caller.id)
+  added = record(edit state, exam_id, student_id, body.events, cut_off, now)
   if state.releases.has(exam_id)
       and not sitting.reopened
       and state.sitting(exam_id, student_id).responses != sitting.responses {
     fail error.conflict("the results are out, so the answers are final", code: "released")
   }
 
-  Receipt { added, late: body.events.count(event => event.at >= deadline) }
+  Receipt {
+    added,
+    late: body.events.count(event => event.at >= deadline and not event.is_after_move(cut_off)),
+    after_move: body.events.count(event => event.is_after_move(cut_off)),
+  }
 }
 
 fn upload(

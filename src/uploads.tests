@@ -9,10 +9,12 @@ with scenarios
 test "an event is kept through a power loss, and counted once" {
   with_server(() => {
     asha = open_hall().seat("asha")
-    expect asha.upload([:view(1, 1), :answer(9, 1, 2), :view(1, 1)]).body == `{"added":2,"late":0}`
+    expect asha.upload([:view(1, 1), :answer(9, 1, 2), :view(1, 1)]).body
+      == `{"added":2,"late":0,"after_move":0}`
     power_loss()
     start([])
-    expect asha.upload([:answer(9, 1, 2), :clear(3_600, 1)]).body == `{"added":1,"late":1}`
+    expect asha.upload([:answer(9, 1, 2), :clear(3_600, 1)]).body
+      == `{"added":1,"late":1,"after_move":0}`
   })
 }
 

@@ -29,7 +29,7 @@ for path, report in replies.items():
         for topic in report["topics"]:
             topic.update(partial=0, earlier=None)
 for row in replies["/exams/week-1/ranks"]["ranks"]:
-    row.update(mistimed=0, last_changed_at=None, reopened=False)
+    row.update(mistimed=0, last_changed_at=None, reopened=False, terminals=1)
 
 
 def upload(desk, events, status=200):
