@@ -2,7 +2,7 @@ import json
 import server/scenarios
 import ./exam { Options, Question, Wording }
 import ./samples
-import ./scenes { admin, enroll, exam_json, Hall, now, open_hall, with_server }
+import ./scenes { Act, admin, enroll, exam_json, Hall, now, open_hall, Seat, with_server }
 
 with scenarios
 
@@ -204,5 +204,64 @@ test "in any exam, each question that keeps its order is as written on every pap
         if question.keep_order { expect shown == json.encode(question.options) }
       }
     }
+  })
+}
+
+// An exam of 50 versions and six questions, of which these have this `follows_previous`.
+fn passage_exam(followers: [Int], follows_json: Str = "true") -> Text {
+  questions = List.filled_by(6, index => {
+    follows = if followers.has(index + 1) { ",\"follows_previous\":{follows_json}" } else { "" }
+    "\{\"topic\":\"Reading\",\"text\":\"Question {index + 1}\",\"key\":\{\"accept\":[2]},"
+      + `"options":["Option 1","Option 2","Option 3","Option 4"]`
+      + "{follows}}"
+  })
+
+  exam_json("week-1", now(), [])
+    .replace(`"questions":[]`, "\"versions\":50,\"questions\":[{questions.join(",")}]")
+}
+
+// A student for each version.
+fn seats_at_passage_exam(followers: [Int]) -> List<Seat> {
+  (teacher, desk) = (enroll("rao", "teacher"), enroll("desk-1", "terminal"))
+  hall = Hall { exam_id: "week-1", teacher, desk, starts_at: now() }
+  expect teacher.post("/exams", passage_exam(followers)).status() == 201
+  List.filled_by(50, index => hall.seat("s{index}"))
+}
+
+test "questions that belong together stay together, and are shuffled as a whole" {
+  with_server(() => {
+    seats = seats_at_passage_exam([3, 4, 6])
+    var layouts = Set<List<Int>>(), key_places = Set<Int>()
+    for seat in seats {
+      at = List.filled_by(6, index => seat.question_position(index + 1))
+      expect at[2] == at[1] + 1 and at[3] == at[1] + 2 and at[5] == at[4] + 1
+      _ = layouts.add(at)
+      _ = key_places.add(seat.option_position(3, 2))
+      expect seat.upload(List.filled_by(6, index => Act.answer(1, index + 1, 2))).status() == 200
+    }
+
+    expect layouts.size > 3 and key_places.size > 2  // of 6 and 4
+    expect seats[0].hall.ranks().count(row => row.contains(" 24.00 ")) == 50
+    view = seats[0].hall.teacher.get("/exams/week-1")
+    expect List.filled_by(6, index => view.json_at("questions.{index}.follows_previous")).join(" ")
+      == "false false true true false true"
+  })
+}
+
+test "if every later question follows the one before, each paper is in the teacher's order" {
+  with_server(() => {
+    for seat in seats_at_passage_exam([2, 3, 4, 5, 6]) {
+      for number in 1..=6 { expect seat.question_position(number) == number }
+    }
+  })
+}
+
+test "follows_previous has to be true or false, and the first question has no previous one" {
+  with_server(() => {
+    teacher = enroll("rao", "teacher")
+    first = teacher.post("/exams", passage_exam([1]))
+    expect first.status() == 400 and first.text_at("field") == "questions[0].follows_previous"
+    expect teacher.post("/exams", passage_exam([3], `"yes"`)).status() == 400
+    expect teacher.post("/exams", passage_exam([1], "false")).status() == 201
   })
 }
