@@ -60,6 +60,7 @@ pub type Options = List<Wording>
 
 // `keep_order` is for options that refer to each other, such as "Both (1) and (2)". `partial` is
 // what each tick earns if a student ticks only some of a multiple question's key.
+// `follows_previous` is for a question that depends on the one before it, as for its passage.
 pub data Question {
   topic: Label,
   text: Wording,
@@ -70,6 +71,7 @@ pub data Question {
   penalty: Penalty = 1,
   partial: Partial? = none,
   keep_order: Bool = false,
+  follows_previous: Bool = false,
 }
   where options.is_empty() == (kind is :numerical),
     "needs 2 to 10 options, or none if it's numerical",
@@ -95,10 +97,15 @@ pub data Exam {
     and versions.all(it => is_version_of(it, questions))
 
 pub fn is_version_of(version: Version, questions: [Question]) -> Bool {
-  version.options.size == questions.size and every index, order in version.options {
-    order.numbers.size == questions[index].options.size
-      and (not questions[index].keep_order or order.is_as_written())
-  }
+  version.options.size == questions.size
+    and (every index, order in version.options {
+      order.numbers.size == questions[index].options.size
+        and (not questions[index].keep_order or order.is_as_written())
+    })
+    and every index, number in version.questions.numbers {
+      not questions[number - 1].follows_previous
+        or version.questions.numbers.get(index - 1) == number - 1
+    }
 }
 
 pub fn random_version(questions: [Question], edit rng: random.Rng) -> Version {

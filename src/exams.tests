@@ -265,3 +265,24 @@ test "follows_previous has to be true or false, and the first question has no pr
     expect teacher.post("/exams", passage_exam([1], "false")).status() == 201
   })
 }
+
+type Links = List<Bool> where it.size <= 8
+
+test "in any exam, each question that follows its previous one does so on every paper" (
+  links: Links,
+) {
+  with_server(() => {
+    questions = List.filled_by(links.size + 1, index => Question {
+      ..samples.question(index + 1, "Reading", 1),
+      follows_previous: index > 0 and links[index - 1],
+    })
+
+    hall = open_hall(questions)
+    for seat in ["a", "b", "c", "d"].map(id => hall.seat(id)) {
+      for index, follows in links {
+        gap = seat.question_position(index + 2) - seat.question_position(index + 1)
+        if follows { expect gap == 1 }
+      }
+    }
+  })
+}

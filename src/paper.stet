@@ -40,6 +40,15 @@ pub fn questions(exam: Exam, version: Version) -> List<ShownQuestion> {
     }
   }
 
+  // Nor does one change what "the previous question" refers to.
+  claim every index, number in version.questions.numbers {
+    if exam.questions[number - 1].follows_previous {
+      index > 0
+        and number > 1
+        and shows(result[index - 1], exam.questions[number - 2], version.options_of(number - 1))
+    }
+  }
+
   version.questions.numbers.map(number => {
     question = exam.questions[number - 1]
     ShownQuestion {

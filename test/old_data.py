@@ -15,7 +15,7 @@ os.umask(0o077)
 zipfile.ZipFile(support / "old_data.zip").extractall(os.environ.get("DATA", "data"))
 
 for question in replies["/exams/week-1"]["questions"]:
-    question.update(keep_order=False, kind="single")
+    question.update(keep_order=False, follows_previous=False, kind="single")
 for paper in old["papers"].values():
     for question in paper["questions"]:
         question.update(kind="single")
