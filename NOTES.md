@@ -29,6 +29,7 @@ None.
 14. After the release, no upload changes anyone's score unless a teacher has reopened that sitting.
 15. Once I've signed in elsewhere, a terminal can't add events stamped from then on, unless I return.
     What I did there before still counts.
+16. A question marked `follows_previous` comes directly after its previous question on every paper.
 
 ## Other rules
 - An upload counts even if it arrives after the deadline. After the release, one that as a whole would
@@ -117,6 +118,8 @@ None.
   it's set.
 - Only `keep_order` keeps a question's options in order, whatever their wording. Its place on the
   paper is still shuffled.
+- Only `follows_previous` keeps questions together, whatever their wording. Such a run is shuffled as
+  a whole, and its options as usual. The first question can't have it.
 - A new exam is refused if two options of a question are the same, apart from the spaces around
   them. Capitals count as a difference.
 - An id is 1 to 64 of a-z, 0-9 and -. An exam has up to 500 questions, 50 versions, 2,000 corrections

@@ -43,7 +43,7 @@ reached by a domain name, list that in `HOSTS`. This session sits a one-question
 |-|-|-|
 | `POST /accounts` | admin | Adds a `student`, `terminal` or `teacher`, and shows its token once |
 | `POST`, `DELETE /accounts/:id/token` | admin | Replaces or revokes the token |
-| `POST /exams` | teacher | Sets an exam, in `versions` shuffles (4). A question has a `kind` (`single`), `marks` (4), a `penalty` (1) and `keep_order` (false) |
+| `POST /exams` | teacher | Sets an exam, in `versions` shuffles (4). A question has a `kind` (`single`), `marks` (4), a `penalty` (1), `keep_order` (false) and `follows_previous` (false) |
 | `GET /exams?from=` | any | Lists exams, 200 at a time. Pass `next` as `from` |
 | `GET /exams/:exam` | teacher | The questions with their first keys, and each version's order |
 | `PUT /exams/:exam/sittings/:student` | terminal | Seats a student, whose token goes in a `student-token` header. Returns their paper and the server's time |
@@ -98,6 +98,11 @@ A teacher's copy counts those too, so the two can differ until the release.
 - Set `"keep_order": true` on a question if any option depends on where the others are, such as
   "Both (1) and (2)" or "None of the above", or if its text refers to options by number. They then
   stand as written on every version. The service never guesses this, and an exam can't be edited.
+- Set `"follows_previous": true` on a question that needs the one before it, as when it shares its
+  passage or figure, or says "In the previous question…". For a passage in question 1 with three more
+  questions on it, set it on 2, 3 and 4. They then stay together and in order on every version.
+  Without it they're shuffled apart, even with one version, since the service never guesses this.
+  The run can be anywhere on a paper, so don't refer to a question by its number.
 - Before you release results, look at these in the ranking. They don't affect any score.
   - `mistimed` counts the student's answers and clears that are stamped before the start, or at or
     after the deadline. Many of them suggest a wrong clock. The late ones weren't scored.

@@ -108,6 +108,20 @@ pub fn is_version_of(version: Version, questions: [Question]) -> Bool {
     }
 }
 
+// Shuffles the runs, each of which is a question and those that follow on from it.
+fn random_question_order(questions: [Question], edit rng: random.Rng) -> Order {
+  require questions.first()?.follows_previous != true
+
+  var runs = List<List<Int>>()
+  for index, question in questions {
+    if not question.follows_previous { runs.push([]) }
+    runs[runs.size - 1].push(index + 1)
+  }
+
+  rng.shuffle(edit runs)
+  Order { numbers: runs.flat_map(run => run) }
+}
+
 pub fn random_version(questions: [Question], edit rng: random.Rng) -> Version {
   var options = List<Order>()
   for question in questions {
@@ -117,7 +131,7 @@ pub fn random_version(questions: [Question], edit rng: random.Rng) -> Version {
     )
   }
 
-  Version { questions: Order.random(questions.size, edit rng), options }
+  Version { questions: random_question_order(questions, edit rng), options }
 }
 
 pub fn Exam.is_open(self, now: Moment) -> Bool { @starts_at <= now < @deadline }

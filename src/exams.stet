@@ -78,6 +78,11 @@ fn create(teacher: Teacher, request: Request, new: NewExam) -> Response {
     fail error.with_field(error.bad_request("must be after starts_at"), "deadline")
   }
 
+  if new.questions[0].follows_previous {
+    reason = error.bad_request("can't be true of the first question")
+    fail error.with_field(reason, "questions[0].follows_previous")
+  }
+
   questions: Questions = new.questions.map(question => with_default_partial(question))
   require_distinct_options(questions)
   versions = shuffled_versions(questions, new.versions)
