@@ -133,6 +133,18 @@ pub fn seat(
 }
 
 fn move_to(edit sitting: Sitting, terminal_id: Str, now: Moment) {
+  claim every id: Text {
+    earlier = (old sitting).cut_offs.get(id)
+    sitting.cut_offs.get(id)
+      == if id == terminal_id {
+        none
+      } else if earlier is none and (old sitting).terminals.has(id) {
+        some(now)
+      } else {
+        earlier
+      }
+  }
+
   for id in sitting.terminals {
     if not sitting.cut_offs.has(id) { sitting.cut_offs[id] = now }
   }

@@ -312,6 +312,34 @@ spec fn count_all_new(
   groups.sum(group => count_new(trails.row((exam_id, student_id, group.key)), group.value))
 }
 
+// A question's response, once its group of events has been added.
+spec fn response_after(
+  earlier: events.Response,
+  stored: Trail?,
+  groups: Map<QuestionNumber, List<Event>>,
+  question: Int,
+  deadline: Moment,
+) -> events.Response {
+  number = QuestionNumber.of(question) else return earlier
+  group = groups.get(number) else return earlier
+  if count_new(stored, group) == 0 { return earlier }
+  final_response(extended(stored, group).events.keys(), deadline)
+}
+
+spec fn responses_after(
+  earlier: [events.Response],
+  trails: Trails,
+  exam_id: Str,
+  student_id: Str,
+  groups: Map<QuestionNumber, List<Event>>,
+  deadline: Moment,
+) -> [events.Response] {
+  range_list(0, earlier.size).map(index => {
+    stored = trails.row((exam_id, student_id, index + 1))
+    response_after(earlier[index], stored, groups, index + 1, deadline)
+  })
+}
+
 spec fn are_in_step(
   trails: Trails,
   responses: [events.Response],
@@ -374,6 +402,8 @@ fn extend_trails(
   claim 0 <= result <= groups.values().sum(group => group.size)
   claim if result == 0 { identical(trails, old trails) and responses == old responses }
   claim responses.size == old responses.size
+  claim responses
+    == responses_after(old responses, old trails, exam_id, student_id, groups, deadline)
   claim mistimed - old mistimed
     == count_mistimed(trails, exam_id, student_id, responses.size, starts_at, deadline)
       - count_mistimed(old trails, exam_id, student_id, responses.size, starts_at, deadline)
@@ -413,6 +443,16 @@ fn extend_trails(
     }
 
     invariant responses.size == old responses.size
+    invariant every index, earlier in old responses {
+      was = (old trails).row((exam_id, student_id, index + 1))
+      responses[index]
+        == if QuestionNumber.of(index + 1) is some(number) and _rest.has(number) {
+          earlier
+        } else {
+          response_after(earlier, was, groups, index + 1, deadline)
+        }
+    }
+
     invariant mistimed - old mistimed
       == count_mistimed(trails, exam_id, student_id, responses.size, starts_at, deadline)
         - count_mistimed(old trails, exam_id, student_id, responses.size, starts_at, deadline)
@@ -533,6 +573,14 @@ spec fn changes_final_response(before: State, after: State, exam_id: Str, studen
 // `after_move` counts those that were left out, which aren't counted as late too.
 pub data Receipt is Json { added: Int, late: Int, after_move: Int }
 
+fn Receipt.new(added: Int, posted: [PostedEvent], cut_off: Moment?, deadline: Moment) -> Receipt {
+  Receipt {
+    added,
+    late: posted.count(event => event.at >= deadline and not event.is_after_move(cut_off)),
+    after_move: posted.count(event => event.is_after_move(cut_off)),
+  }
+}
+
 pub fn receive(
   edit state: State,
   terminal: Terminal,
@@ -572,11 +620,7 @@ pub fn receive(
     fail error.conflict("the results are out, so the answers are final", code: "released")
   }
 
-  Receipt {
-    added,
-    late: body.events.count(event => event.at >= deadline and not event.is_after_move(cut_off)),
-    after_move: body.events.count(event => event.is_after_move(cut_off)),
-  }
+  Receipt(added, body.events, cut_off, deadline)
 }
 
 fn upload(
