@@ -1,0 +1,59 @@
+#!/usr/bin/env python3
+"""A hall of terminals that do just as README.md says all ask for their papers at once, and then all
+upload at once. The server is killed in the middle of each rush. TERMINALS sets how many there are."""
+import concurrent.futures, os, sys, threading, time
+
+sys.dont_write_bytecode = True
+from support.service import call, enroll, running, stamp, timed
+from support.terminal import failures, Terminal
+
+TERMINALS, QUESTIONS = int(os.environ.get("TERMINALS", 1000)), 10
+START = int(time.time()) * 1000
+
+
+def rush(work):
+    """Has every terminal do this at the same moment, and restarts the server once one has finished."""
+    gate = threading.Barrier(TERMINALS)
+
+    def wait_and_work(number):
+        gate.wait()
+        return work(number)
+
+    with concurrent.futures.ThreadPoolExecutor(TERMINALS) as pool:
+        with running():
+            jobs = [pool.submit(wait_and_work, number) for number in range(TERMINALS)]
+            concurrent.futures.wait(jobs, return_when=concurrent.futures.FIRST_COMPLETED)
+        with running():
+            unfinished = sum(job.result() != "Done" for job in jobs)
+    assert unfinished == 0, f"{unfinished} terminals gave up, after {dict(failures)}"
+
+
+def sit(number):
+    for question in range(QUESTIONS):
+        desks[number].answer(str(question), "Right" if question < number % QUESTIONS else "Wrong")
+    return desks[number].upload()
+
+
+def ranking():
+    return call(teacher, "GET", "/exams/mock/ranks?limit=10000")
+
+
+with running():
+    teacher = enroll("rao", "teacher")
+    questions = [{"topic": "Optics", "text": str(number), "options": ["Right", "Wrong"], "key": {"accept": [1]}}
+                 for number in range(QUESTIONS)]
+    call(teacher, "POST", "/exams", {"id": "mock", "title": "Mock", "starts_at": stamp(START),
+                                     "deadline": stamp(START + 3600_000), "questions": questions}, 201)
+    students = [enroll(f"s{number}", "student") for number in range(TERMINALS)]
+    desks = [Terminal(enroll(f"desk-{number}", "terminal"), f"/exams/mock/sittings/s{number}")
+             for number in range(TERMINALS)]
+
+with timed("seating"):
+    rush(lambda number: desks[number].seat(students[number]))
+with timed("uploading"):
+    rush(sit)
+print(dict(failures))
+
+with running():
+    scores = {row["student"]: row["score"] for row in ranking()["ranks"]}
+assert scores == {f"s{number}": 5 * (number % QUESTIONS) - QUESTIONS for number in range(TERMINALS)}

@@ -1,0 +1,10 @@
+"""Reads README.md, so that a script can do just as it says."""
+import pathlib, re
+
+TEXT = (pathlib.Path(__file__).parents[2] / "README.md").read_text()
+
+
+def section(title):
+    """What's under that heading, up to the next. It's empty if there's no such heading."""
+    found = re.search(rf"^#+ {title}\n(.*?)(?=^#|\Z)", TEXT, re.M | re.S)
+    return found[1] if found else ""
