@@ -1,6 +1,6 @@
 """A terminal that takes what to do about each reply from README.md's table. It gives up on a request
 if the table doesn't say."""
-import collections, http.client, json, os, random, re, time
+import collections, http.client, itertools, json, os, random, re, time
 from . import readme
 
 ADVICE = {reply: action
@@ -11,7 +11,8 @@ failures = collections.Counter()
 
 class Terminal:
     def __init__(self, token, path):
-        self.token, self.path, self.held = token, path, []
+        self.token, self.path, self.sequence = token, path, itertools.count()
+        self.held, self.redo = [], []  # `redo` has the events that were left out.
 
     def ask(self, method, path, body, headers={}):
         """Returns what to do, which is "Done" after a 200, and the reply."""
@@ -49,10 +50,25 @@ class Terminal:
     def answer(self, question, option, at=None):
         """Finds them by their words, and saves the event."""
         index = [shown["text"] for shown in self.paper["questions"]].index(question)
-        self.held.append(dict(at=at or self.paper["now"], sequence=len(self.held), kind="answer", question=index + 1,
-                              option=self.paper["questions"][index]["options"].index(option) + 1))
+        options = self.paper["questions"][index]["options"]
+        self.held.append(dict(at=at or self.paper["now"], sequence=next(self.sequence), kind="answer",
+                              question=index + 1, option=options.index(option) + 1))
 
     def upload(self):
-        action, _ = self.retrying("POST", f"{self.path}/events", {"events": self.held})
-        self.held = []
-        return action
+        """Sends all that it holds, and returns what it was last told to do."""
+        size = len(self.held)
+        while self.held:
+            batch = self.held[:size]
+            action, reply = self.retrying("POST", f"{self.path}/events", {"events": batch})
+            if action == "Done":
+                del self.held[:len(batch)]
+                self.redo += sorted(batch, key=lambda event: event["at"])[len(batch) - reply["after_move"]:]
+            elif action == "Drop":
+                del self.held[int(re.match(r"events\[(\d+)", reply["field"])[1])]
+            elif action == "Split":
+                size = (len(batch) + 1) // 2
+            else:
+                if action != "Hold":
+                    self.held = []
+                return action
+        return "Done"
