@@ -122,7 +122,9 @@ A teacher's copy counts those too, so the two can differ until the release.
 ### For terminals
 - Have the student sign in, and send their token in `student-token` with every seating, beside your
   own. Without their current one, the reply is 403 `wrong_student_token`. Uploads don't need it,
-  so don't keep it: it also opens their results and their later exams.
+  so forget it once you have the paper: it also opens their results and their later exams.
+- A seating cuts off the student's other terminals. So seat them, or retry a seating, only while
+  they're in front of you, and never just to refresh the paper or the clock.
 - Set your clock by the paper's `now`, since your stamps are trusted.
 - On a multiple question, post everything that's now ticked, since it replaces the earlier answer.
   When the last tick is removed, post a `clear`.
@@ -132,6 +134,41 @@ A teacher's copy counts those too, so the two can differ until the release.
   `07` is `7`, and post a `clear` when the box is emptied.
 - Post a closing `view` of the question on the screen when the student hands in or time runs out. No
   time counts after their last event, so without it their time on that question is lost.
+
+#### What to keep
+- Save each event on your own disk, with its exam, its student and the paper's `version`, before you
+  show it as done. Keep it until an upload that has it gets 200: through a restart, a sign-out, the
+  deadline and the release.
+- Send it again exactly as it was, with the same `at` and `sequence`. A repeat is harmless, so leave
+  out the `idempotency-key` header, whose keys are rationed.
+- Send a student's events oldest first, one upload at a time.
+
+#### When a request fails
+This goes for seatings and uploads. A busy server holds callers off, so expect 503 whenever a hall
+starts or ends together.
+
+| Reply | What to do |
+|-|-|
+| No reply, 408, 429, 5xx | **Retry** the same request until it's answered otherwise. It may or may not have been saved. Allow 60 s for a reply. Wait 1 s, doubling each time up to 30 s, or for `Retry-After` if that's longer, and add up to as much again at random |
+| 400 | **Drop** the event that `field` names, keep a copy for the staff, and send the rest again, since none was stored. `events[0]` is the first. If it names no event, hold |
+| 413, 422 | **Split** the upload in two, and send each half. An upload may have up to 1 MiB |
+| 409 `released` | **Hold** the events, and tell a teacher. Send them again once the sitting is reopened |
+| 409 `too_many_events` | **Hold** the events, and tell the staff. The sitting has no room for them |
+| 401, 403 `wrong_role` | **Hold** any events, and tell the admin. Go on once you have a working terminal's token |
+| 403 `other_terminal`, 404 | **Hold** any events, and tell the staff. An id or your token is wrong, or a restore has lost the seating. If you seat the student again, send them only if the `version` is the same |
+| 403 `wrong_student_token` | **Ask** the student to sign in again. The admin can replace their token |
+| 409 `not_open` | **Wait** for the exam's `starts_at`, which `GET /exams` gives. If that has passed, the exam is over, but go on uploading |
+| 4xx | **Hold** any events on any other refusal, and tell the staff |
+
+#### When `after_move` isn't 0
+The student has signed in elsewhere. That many of the upload's events, those with the latest stamps,
+were left out, and the rest were stored.
+- Hide the paper, and take no more input until the student signs in here again. Go on sending what
+  you hold, since the earlier events still count.
+- Never send the left-out events again, since someone else may have made them. If the student
+  returns, show which questions those were on, so that they can answer them afresh.
+- Whatever the last receipt said, send all that you can for a student before you seat them again. A
+  seating lifts your cut-off, which would let in whatever was done here while they were away.
 
 ### How many reports at once
 Each report rescores the whole exam. With 10,000 students and 180 questions on four cores, more than

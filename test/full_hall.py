@@ -1,7 +1,7 @@
 #!/usr/bin/env python3
 """A hall of terminals that do just as README.md says all ask for their papers at once, and then all
 upload at once. The server is killed in the middle of each rush. TERMINALS sets how many there are."""
-import concurrent.futures, os, sys, threading, time
+import concurrent.futures, itertools, os, signal, sys, time
 
 sys.dont_write_bytecode = True
 from support.service import call, enroll, running, stamp, timed
@@ -12,17 +12,15 @@ START = int(time.time()) * 1000
 
 
 def rush(work):
-    """Has every terminal do this at the same moment, and restarts the server once one has finished."""
-    gate = threading.Barrier(TERMINALS)
-
-    def wait_and_work(number):
-        gate.wait()
-        return work(number)
-
+    """Has every terminal do this, while the server is paused so that it meets them all at once. It's
+    restarted when a quarter have finished."""
     with concurrent.futures.ThreadPoolExecutor(TERMINALS) as pool:
-        with running():
-            jobs = [pool.submit(wait_and_work, number) for number in range(TERMINALS)]
-            concurrent.futures.wait(jobs, return_when=concurrent.futures.FIRST_COMPLETED)
+        with running() as server:
+            server.send_signal(signal.SIGSTOP)
+            jobs = [pool.submit(work, number) for number in range(TERMINALS)]
+            time.sleep(1)
+            server.send_signal(signal.SIGCONT)
+            list(itertools.islice(concurrent.futures.as_completed(jobs), TERMINALS // 4))
         with running():
             unfinished = sum(job.result() != "Done" for job in jobs)
     assert unfinished == 0, f"{unfinished} terminals gave up, after {dict(failures)}"
