@@ -1,9 +1,11 @@
 #!/usr/bin/env python3
 """A hall of terminals that do just as README.md says all ask for their papers at once, and then all
-upload at once. The server is killed in the middle of each rush. TERMINALS sets how many there are."""
+upload at once. The server is killed in the middle of each rush. Its data is then backed up and
+restored by README.md's steps. TERMINALS sets how many terminals there are."""
 import concurrent.futures, itertools, os, signal, sys, time
 
 sys.dont_write_bytecode = True
+from support.operator_shell import serving
 from support.service import call, enroll, running, stamp, timed
 from support.terminal import failures, Terminal
 
@@ -52,6 +54,13 @@ with timed("uploading"):
     rush(sit)
 print(dict(failures))
 
-with running():
-    scores = {row["student"]: row["score"] for row in ranking()["ranks"]}
-assert scores == {f"s{number}": 5 * (number % QUESTIONS) - QUESTIONS for number in range(TERMINALS)}
+with serving() as shell:
+    before = ranking()
+    scores = {row["student"]: row["score"] for row in before["ranks"]}
+    assert scores == {f"s{number}": 5 * (number % QUESTIONS) - QUESTIONS for number in range(TERMINALS)}
+
+    assert "Backed up" in shell.follow("Backing up")
+    call(teacher, "POST", "/exams/mock/corrections", {"question": 1, "key": "bonus", "reason": "Misprint"}, 201)
+    assert ranking() != before
+    assert "Restored" in shell.follow("Restoring")
+    assert ranking() == before
