@@ -10,7 +10,7 @@ last five, and the time that earned nothing. NOTES.md has the rules in detail.
 
     stet build
     export ADMIN_TOKEN=$(python3 -c 'import secrets; print(secrets.token_hex(16))')
-    tmp/main &
+    tmp/main & SERVER=$!
 
 It listens on `HOST` and `PORT` (127.0.0.1:8080), and keeps its data in `DATA` (data/). If it's
 reached by a domain name, list that in `HOSTS`. This session sits a one-question exam:
@@ -183,6 +183,58 @@ about 100 requests a second is too many, so announce results to a batch of stude
 Those were single questions. With a third each of single, multiple (ten options) and numerical (ten
 ranges), the server gave a little over half as many reports a second. Earlier exams aren't rescored
 for anyone but the one student: with 500 exams saved, looking back added about 10% or less.
+
+## Keeping the data safe
+**Never copy the data of a server that's running or was killed.** It can't tell a broken copy of that
+from a crash, so it may start with answers missing. These steps are for the shell and the folder in
+which you started it. If something else runs it, use that to stop it (by SIGTERM) and start it. They
+need GNU tar. Always start on existing data with `DATA_THERE=1`, so that a wrong path is refused.
+
+### Backing up
+Do this after each exam and before each upgrade. The server is down meanwhile, and terminals retry.
+
+    kill $SERVER; wait $SERVER
+    BACKUP=backups/$(date -u +%Y%m%dT%H%M%SZ)
+    test -f data/state.end && mkdir -p backups && mkdir -m 700 $BACKUP &&
+      tar -czhf $BACKUP/data.tar.gz -C data . && tar -dhf $BACKUP/data.tar.gz -C data &&
+      (cd $BACKUP && sha256sum data.tar.gz > SHA256) && sync && echo "Backed up to $BACKUP"
+    DATA_THERE=1 tmp/main & SERVER=$!
+
+It has only worked if it prints `Backed up`. It won't if the server had crashed, since only a clean
+stop leaves `state.end`, so then run it again. Copy that whole folder to another machine, and run
+`sha256sum -c SHA256` in the copy. Keep it private, since it has the keys and everyone's answers. The
+server doesn't know of these backups, so its log still says that it has none.
+
+### Restoring
+Set `BACKUP` to the backup's folder. A damaged one is refused before anything is stopped or changed.
+The present data is kept as `data.before-…`.
+
+    (cd $BACKUP && sha256sum -c SHA256) && NEW=$(mktemp -d data.new-XXXXXX) &&
+      tar -xzf $BACKUP/data.tar.gz -C $NEW && tar -df $BACKUP/data.tar.gz -C $NEW && sync &&
+      { test -z "$SERVER" || { kill $SERVER; wait $SERVER; true; }; } &&
+      { test ! -e data || mv -T data data.before-$(date -u +%Y%m%dT%H%M%SZ); } && mv -T $NEW data &&
+      { DATA_THERE=1 tmp/main & SERVER=$!; } && echo "Restored $BACKUP"
+
+Everything since the backup is undone, including answers that terminals have since discarded. Before
+you let anyone in, repeat any later correction, release, closing of a sitting or change of a token.
+Otherwise a revoked token works again, and an exam whose keys are out takes new answers.
+
+### Moving to another machine
+Back up, but leave out the last line, so that the old server stays stopped. Copy the backup's folder
+over, and restore it there, with `ADMIN_TOKEN` set. Never start the old server again, or each will have
+answers that the other lacks.
+
+### Which damage goes unnoticed
+The restore's checksum notices any damage to a backup since it was made, but none that the data already
+had. The server itself notices less:
+
+| Damage to the data | What the server does |
+|-|-|
+| The journal (`state.0` or `state.1`) is cut short or damaged at its end, and there's no `state.end`, as in a copy of a running or killed server | **It may start without the later answers.** At most, its log says that some bytes are being removed |
+| The folder is a whole but older copy | **It starts without what came later** |
+| The folder is missing or empty, and `DATA_THERE` isn't 1 | **It starts with no data,** and logs a warning |
+| Bytes have changed inside a `.table` file in `store/` | **It starts,** and gives 500 `damaged` only once it reads them. A backup copies the damage, so keep the older ones |
+| The journal is cut short after a clean stop, or is missing or has changed in the middle. A `.table` file is cut short or missing | It refuses to start |
 
 ## What's proved
 

@@ -31,8 +31,8 @@ def damaged(good):
         yield good[:at] + bytes([good[at] ^ 1]) + good[at + 1:]
 
 
-def copy_with_journal_cut(folder, ignore=()):
-    shutil.copytree("data", folder, ignore=shutil.ignore_patterns("room", *ignore))
+def copy_with_journal_cut(folder):
+    shutil.copytree("data", folder, ignore=shutil.ignore_patterns("room"))
     journal = max(pathlib.Path(folder).glob("state.[01]"), key=os.path.getsize)
     os.truncate(journal, len(journal.read_bytes().rstrip(b"\0")) // 2)
 
@@ -49,6 +49,7 @@ with running():
                                      "deadline": stamp(START + 3600_000), "questions": [question] * 402}, 201)
     seat(desk, enroll("asha", "student"), "/exams/mock/sittings/asha")
     answer(range(1, 401))
+copy_with_journal_cut("killed")
 
 with serving() as shell:
     # A crashed server's data isn't backed up, until the steps have started and stopped it.
@@ -82,10 +83,9 @@ with serving("new-machine") as shell:
     assert "Restored" in shell.follow("Restoring")
     assert score() == 1608
 
-# A short journal is noticed just if state.end is there, and a missing folder with DATA_THERE.
+# A short journal is noticed after a clean stop but not after a kill, and a missing folder with DATA_THERE.
 copy_with_journal_cut("stopped")
 assert exit_code("stopped") == 4 and exit_code("missing") != 0
-copy_with_journal_cut("unmarked", ignore=["state.end"])
-os.environ.update(DATA="unmarked", DATA_THERE="1")
+os.environ.update(DATA="killed", DATA_THERE="1")
 with running():
-    assert score() < 1608
+    assert score() < 1600

@@ -1,7 +1,7 @@
 """A shell in which the server is run, backed up and restored by README.md's own commands."""
-import contextlib, os, socket, subprocess, time
+import contextlib, itertools, os, subprocess, time
 from . import readme
-from .service import ADMIN, connections
+from .service import ADMIN, call, connections
 
 
 class Shell:
@@ -9,11 +9,11 @@ class Shell:
         self.bash = bash
 
     def run(self, commands):
-        """Returns what they printed."""
+        """Returns what they printed, apart from the server's own line."""
         self.bash.stdin.write(f"{commands}\necho; echo finished\n")
         self.bash.stdin.flush()
-        connections.__dict__.clear()
-        return "".join(iter(self.bash.stdout.readline, "finished\n"))
+        lines = itertools.takewhile(lambda line: line != "finished\n", self.bash.stdout)
+        return "".join(line for line in lines if not line.startswith("ready "))
 
     def follow(self, title):
         assert readme.steps(title), f"README.md has no steps under {title}"
@@ -24,8 +24,9 @@ class Shell:
 
 def wait_for_server():
     for _ in range(600):
-        with contextlib.suppress(ConnectionError), socket.create_connection(("127.0.0.1", int(os.environ["PORT"]))):
-            return
+        connections.__dict__.clear()
+        with contextlib.suppress(ConnectionError):
+            return call(ADMIN, "GET", "/exams")
         time.sleep(0.1)
     raise AssertionError("the server didn't start")
 
