@@ -1,6 +1,7 @@
 #!/usr/bin/env python3
 """Sends the built server the largest exam, sitting and list of corrections that it allows, then the
-largest exams and sittings of multiple and numerical questions, and then the largest history."""
+largest exams and sittings of multiple and numerical questions, then the largest history, and then
+the largest uploads after a move and after the release."""
 import sys, time
 from decimal import Decimal
 
@@ -89,3 +90,31 @@ with running():
     assert report["earlier_exams"] == ["week-4", "week-3", "week-2", "week-1", "week-0"]
     totals = dict(score=5_000, max_score=5_000, correct=0, partial=0, wrong=0, blank=0)
     assert [topic["earlier"] for topic in report["topics"]] == [totals] * 500
+
+with running():
+    questions = [dict(question, follows_previous=n > 0, text=f"{n:q>4950}") for n in range(500)]
+    deadline = int(time.time()) * 1000 + 20_000
+    call(teacher, "POST", "/exams", dict(exam, id="run", deadline=stamp(deadline), questions=questions), 201)
+    student, spare, path = enroll("mover", "student"), enroll("spare", "terminal"), "/exams/run/sittings/mover"
+    seat(desk, student, path)
+    paper = seat(spare, student, path)
+    assert [shown["text"] for shown in paper["questions"]] == [written["text"] for written in questions]
+
+    def upload(sender, numbers, at=stamp(START), status=200, **action):
+        events = [{"at": at, "sequence": n, "question": n % 500 + 1, **action} for n in numbers]
+        return call(sender, "POST", f"{path}/events", {"events": events}, status)
+
+    for first in range(0, 90_500, 9_050):
+        upload(desk, range(first, first + 9_050), kind="view")
+    time.sleep(max(0, deadline / 1000 + 0.1 - time.time()))
+    call(teacher, "POST", "/exams/run/release", status=204)
+
+    with timed("the sitting's last 9,500 events, refused, left out and then accepted"):
+        answer = dict(kind="answer", option=1)
+        assert upload(desk, range(9_501), status=409, **answer)["error"] == "too_many_events"
+        assert upload(desk, range(9_500), status=409, **answer)["error"] == "released"
+        assert upload(desk, range(9_501), paper["now"], **answer) == dict(added=0, late=0, after_move=9_501)
+        call(teacher, "PUT", f"{path}/reopened", status=204)
+        assert upload(desk, range(9_500), **answer)["added"] == 9_500
+        call(teacher, "DELETE", f"{path}/reopened", status=204)
+    assert call(teacher, "GET", "/exams/run/ranks")["ranks"][0]["score"] == 500_000
