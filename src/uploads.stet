@@ -596,6 +596,12 @@ pub fn receive(
       and has_noted(old state, state, exam_id, student_id, now)
   }
 
+  // An upload can't lift a cut-off or reopen a sitting, and so clear the way for the next.
+  claim every key: (Text, Text) {
+    (was, row) = ((old state).sittings.row(key), state.sittings.row(key))
+    identical(row?.cut_offs, was?.cut_offs) and row?.reopened == was?.reopened
+  }
+
   // A terminal that didn't seat the student is always refused.
   claim if succeeds {
     (old state).is_seated_at((exam_id, student_id), terminal.caller.id)
