@@ -56,8 +56,8 @@ None.
   overlap. Nothing is rounded: a seventh decimal place is refused, unless it's a trailing zero. Like
   marks, a value may be written in quotes or with an exponent.
 - A key, first or corrected, is `bonus`, `dropped` or one of its question's kind.
-- An upload with one impossible event is refused whole. Its reply counts the events that were new,
-  and those that were late.
+- An upload with one impossible event is refused whole. A receipt counts the events that were new,
+  those that were late, and those that were left out.
 - A paper is handed out only from the start until the deadline. The service shuffles the versions and
   deals them in turn, and a student who moves to another terminal keeps theirs.
 - Every seating, even a repeated one, needs the student's current token. It's checked after the 404s

@@ -47,8 +47,8 @@ reached by a domain name, list that in `HOSTS`. This session sits a one-question
 | `GET /exams?from=` | any | Lists exams, 200 at a time. Pass `next` as `from` |
 | `GET /exams/:exam` | teacher | The questions with their first keys, and each version's order |
 | `PUT /exams/:exam/sittings/:student` | terminal | Seats a student, whose token goes in a `student-token` header. Returns their paper and the server's time |
-| `POST /exams/:exam/sittings/:student/events` | terminal | Records `view`, `answer` and `clear` events. It's safe to repeat |
-| `GET /exams/:exam/ranks?offset=&limit=` | teacher | Scores, ranks, percentiles and signs of clock trouble, 100 at a time or up to 10,000 |
+| `POST /exams/:exam/sittings/:student/events` | terminal | Records `view`, `answer` and `clear` events, and returns the counts `added`, `late` and `after_move`. It's safe to repeat |
+| `GET /exams/:exam/ranks?offset=&limit=` | teacher | Scores, ranks, percentiles and signs of trouble, 100 at a time or up to 10,000 |
 | `GET /exams/:exam/statistics` | teacher | `suspect_questions`, and each question's choices, commonest answers, facility and discrimination |
 | `POST`, `GET /exams/:exam/corrections` | teacher | Appends a correction, or lists them |
 | `POST /exams/:exam/release` | teacher | Lets students see their results, after the deadline, and makes their answers final |
@@ -243,21 +243,28 @@ too.
 - No event is removed, and corrections are only appended. An exam, a student's version and an
   account's role never change. Results can't be released before the deadline, or withdrawn.
 - A student's stored response to a question always agrees with their stored events on it.
+- After the release, no sitting is added, and no response changes unless its sitting was reopened.
 
 **Sitting an exam**
 - A student is seated if, and only if, the terminal gives their current token while the exam is open
   and unreleased. Seating gives no other terminal the right to upload, and a refusal stores nothing.
+- A seating cuts off each other terminal that has seated the student in that exam, at the paper's
+  `now`, unless it's cut off already. It lifts its own terminal's cut-off, and changes no other.
 - A paper is the student's stored version, with each question's own words, kind, marks, penalty and
   `partial`. It's made afresh for each request, even a repeated one, and has the exam's own deadline.
-- A paper shows the options of a `keep_order` question as written. That rests on a check of the
-  versions, which is made whenever an exam is set.
+- A paper shows the options of a `keep_order` question as written, and a `follows_previous` question
+  directly after its previous one. Both rest on a check of the versions, which is made whenever an
+  exam is set.
 - Whatever the shuffle, an upload stores the question and options that the student saw, or the exact
   value, and no other events. An answer has to be of its question's kind, and the order of its ticks
   makes no difference.
 - An answer is read back as it was saved, and so is an option that an earlier build saved.
 - Only a terminal that seated the student can upload for them, and it still can after they move. Its
-  upload is accepted if every event fits the paper and the sitting has room. Counting the events
-  toward that limit of 100,000 is only tested.
+  upload is accepted if every event fits the paper and the sitting has room, unless it would change a
+  response after the release and the sitting isn't reopened. Counting the events toward that limit of
+  100,000 is only tested.
+- An accepted upload stores all of its events that are stamped before its terminal's cut-off, and none
+  from then on. No upload changes a cut-off, and no upload or seating reopens or closes a sitting.
 - Only the last answer or clear before the deadline is scored, going by the terminal's stamps. The
   order of arrival, repeats, views and late events make no difference.
 - An upload raises `mistimed` by one for each new answer or clear that's stamped outside the exam's
@@ -275,10 +282,10 @@ too.
   question. A first key always does, but refusing a correction that doesn't is only tested.
 - Equal scores have equal ranks and percentiles, a higher score is ahead in both, and ranks go
   1, 2, 2, 4.
-- Each row of the ranking has that student's own name, version, score, rank, percentile, `mistimed`
-  and `last_changed_at`, and their report gives the same score, rank and percentile. Within a page,
-  higher scores come first and nobody appears twice. That the first page starts with the top student,
-  and that the pages together list everyone once, is only tested.
+- Each row of the ranking has that student's own name, version, score, rank, percentile, `mistimed`,
+  `last_changed_at` and `reopened`, and their report gives the same score, rank and percentile. Within
+  a page, higher scores come first and nobody appears twice. That the first page starts with the top
+  student, and that the pages together list everyone once, is only tested.
 - A report's lines follow the student's paper, and so do the positions of their answers and keys. Each
   topic totals its own questions, the topics add up to the score, and `unrewarded_ms` is the time on
   the questions that earned zero or less.
@@ -314,15 +321,17 @@ too.
 **Where the proofs stop.** A proof about a reply covers the function that makes it from the stored
 data. It doesn't rule out a panic, or a leak through how long the reply takes. The proofs assume that
 the store keeps its data, and that a terminal's stamps are true. So they don't stop a terminal from
-backdating an answer, even after the release.
+backdating an answer to before the deadline or a move, until the release or in a reopened sitting.
 
 **Only tested**
 - Reading a request, including its tokens, its time zones and its numbers (2.5 or 2.50), passing it
   to the proved function and sending the answer. The whole server's receipts, rankings, statistics
   and reports are compared with a plain model's, over two exams of single questions, one of every
-  kind, and a term of eight.
+  kind, a term of eight, and students who move between terminals and are reopened.
 - Signing in, which roles may call which routes, and surviving crashes and races.
-- The order of a seating's refusals, and that a student's token isn't saved, logged or sent back.
+- The order of a seating's or an upload's refusals, and that a refused upload stores nothing.
+- That a student's token isn't saved, logged or sent back.
+- Reopening and closing a sitting, and that `terminals` counts each terminal once.
 - That keys don't leak in another way, as through the list of exams, the rest of another exam's
   report or a series of requests, and that a student's own report doesn't show another's answers. Two
   servers that differ only in the secret have to send outsiders the same bytes.
@@ -332,10 +341,11 @@ backdating an answer, even after the release.
   with a `partial` of 0 for a multiple question that has none.
 - That `last_changed_at` is by the server's clock, and that a correction doesn't move it.
 - That no question of a new exam has the same option twice, and that whatever isn't marked
-  `keep_order` is shuffled.
+  `keep_order` or `follows_previous` is shuffled.
 
 The scripts in test/ run the largest inputs, check a 1,000-student exam against a separate
-calculation, and open data that an earlier build saved.
+calculation, and open data that earlier builds saved. They also follow this page: its table for
+terminals, with 1,000 at once, and its steps for backups, on damaged ones too.
 
 With 10,000 students and 180 single questions on four cores, the ranks or the statistics took under
 0.2 s. The server gave about 100 students' reports or took 2,000 single-event uploads a second, in
