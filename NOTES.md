@@ -38,8 +38,8 @@ None.
 - A teacher can reopen or close a sitting at any time, even before the release, and it stays that way
   until a teacher changes it. Reopening only lifts the `released` refusal, so it seats nobody.
 - A refused upload stores nothing. An event that's refused or left out isn't acknowledged.
-- A terminal's stamps are trusted, and none is adjusted or refused as wrong. So a slow clock gives extra time,
-  and one that's set back can let an answer beat the one that replaced it.
+- A terminal's stamps are trusted, and none is adjusted or refused as wrong. So a slow clock gives
+  extra time, and one that's set back can let an answer beat the one that replaced it.
 - A view replaces nothing. Only an answer or a clear does.
 - An action stamped exactly at the deadline is late. One stamped before the start counts.
 - Events are ordered by `at` and then `sequence`, so a terminal mustn't set its clock back during a
