@@ -2,20 +2,20 @@ import json
 import server/scenarios
 import ./exam { Options, Question, Wording }
 import ./samples
-import ./scenes { Act, admin, enroll, exam_json, Hall, now, open_hall, Seat, with_server }
+import ./scenes { Act, admin, enroll, Hall, now, open_hall, Seat, with_server }
 
 with scenarios
 
 test "a teacher sets an exam, and only teachers see its questions" {
   with_server(() => {
-    teacher = enroll("rao", "teacher")
-    body = exam_json("week-1", now(), samples.questions())
+    hall = Hall()
+    (teacher, body) = (hall.teacher, hall.exam_json(samples.questions()))
     expect teacher.post("/exams", body).int_at("question_count") == 3
     expect teacher.post("/exams", body).text_at("error") == "id_taken"
     expect teacher.get("/exams/week-1").json_at("questions.1.key") == `{"accept":[2]}`
     expect teacher.get("/exams/week-2").status() == 404
 
-    for other in [enroll("asha", "student"), enroll("desk-1", "terminal"), admin()] {
+    for other in [enroll("asha", "student"), hall.desk, admin()] {
       expect other.get("/exams").text_at("exams.0.title") == "Mock week-1"
       expect not other.get("/exams").contains("Question")
       expect other.get("/exams/week-1").status() == 403
@@ -26,9 +26,9 @@ test "a teacher sets an exam, and only teachers see its questions" {
 
 test "an exam that couldn't be marked or sat is refused" {
   with_server(() => {
-    teacher = enroll("rao", "teacher")
-    starts_at = now()
-    body = exam_json("week-1", starts_at, samples.questions())
+    hall = Hall()
+    (teacher, starts_at) = (hall.teacher, hall.starts_at)
+    body = hall.exam_json(samples.questions())
     for bad in [
       body.replace(`{"accept":[2]}`, `{"accept":[5]}`),
       body.replace(`{"accept":[2]}`, `{"accept":[]}`),
@@ -36,8 +36,8 @@ test "an exam that couldn't be marked or sat is refused" {
       body.replace(`"penalty":1.00`, `"penalty":0.333`),
       body.replace(`"marks":4.00`, `"marks":0`),
       body.replace("{starts_at}", "{starts_at + 1h}"),
-      exam_json("week-1", starts_at, []),
-      exam_json("week-1", starts_at - 2h, samples.questions()),
+      hall.exam_json([]),
+      hall.for_exam("week-1", starts_at - 2h).exam_json(samples.questions()),
     ] {
       expect teacher.post("/exams", bad).status() == 400
     }
@@ -65,10 +65,9 @@ test "a teacher is shown the order that each version's papers have" {
 
 test "exams are listed 200 at a time, with just their summaries" {
   with_server(() => {
-    (teacher, starts_at) = (enroll("rao", "teacher"), now())
-    for number in 100..=300 {
-      _ = teacher.post("/exams", exam_json("e{number}", starts_at, samples.questions()))
-    }
+    hall = Hall()
+    (teacher, starts_at) = (hall.teacher, hall.starts_at)
+    for number in 100..=300 { _ = hall.for_exam("e{number}").open() }
 
     page = teacher.get("/exams")
     expect page.int_at("exams.size") == 200
@@ -83,7 +82,7 @@ test "an exam is refused if a question has the same option twice" {
   with_server(() => {
     var questions = samples.questions()
     questions[1] = Question { ..questions[1], options: ["4 m", "2 m", "8 m", "2 m"] }
-    reply = enroll("rao", "teacher").post("/exams", exam_json("week-1", now(), questions))
+    reply = Hall().post_exam(questions)
     expect reply.status() == 400 and reply.text_at("field") == "questions[1].options"
   })
 }
@@ -111,9 +110,8 @@ test "in any exam that's set, choosing the key's words earns its marks on every 
   with_server(() => {
     options: Options = drawn.map(((words, pad)) => Wording("{pad.text}{words.text}{pad.text}"))
     question = Question { ..samples.question(1, "Genetics", 1), options }
-    (teacher, desk) = (enroll("rao", "teacher"), enroll("desk-1", "terminal"))
-    hall = Hall { exam_id: "week-1", teacher, desk, starts_at: now() }
-    reply = teacher.post("/exams", exam_json(hall.exam_id, hall.starts_at, [question]))
+    hall = Hall()
+    reply = hall.post_exam([question])
     if reply.status() != 201 {
       expect reply.status() == 400 and Set.of(drawn.map(it => it.0)).size < drawn.size
       return
@@ -126,31 +124,40 @@ test "in any exam that's set, choosing the key's words earns its marks on every 
         if not option.contains(drawn[0].0.text) { continue }
         event = "\{\"at\":\"{now()}\",\"sequence\":{index},\"kind\":\"answer\","
           + "\"question\":1,\"option\":{index + 1}}"
-        _ = desk.post("{seat.path}/events", "\{\"events\":[{event}]}")
-        expect teacher.get("/exams/week-1/results/{id}").json_at("score") == "4.00"
+        _ = hall.desk.post("{seat.path}/events", "\{\"events\":[{event}]}")
+        expect hall.teacher.get("/exams/week-1/results/{id}").json_at("score") == "4.00"
       }
     }
   })
 }
 
-const mammals: List<Text> = ["Whale", "Bat", "Shark", "Both (1) and (2)"]
+const four_options = `"options":["a","b","c","d"],"key":{"accept":[1]}`
 
-// An exam of 50 versions, whose first question has these options and this `keep_order`.
-fn mammal_exam(options: [Text], keep_order_json: Str) -> Text {
-  mammal = "\{\"topic\":\"Biology\",\"text\":\"Question 1\",\"options\":{json.encode(options)},"
-    + "\"key\":\{\"accept\":[4]},\"keep_order\":{keep_order_json}}"
-  ordinary = `{"topic":"Algebra","text":"Question 2","key":{"accept":[1]},`
-    + `"options":["0","1","2","3","4","5","6","7","8","9"]}`
-  exam_json("week-1", now(), [])
-    .replace(`"questions":[]`, "\"versions\":50,\"questions\":[{mammal},{ordinary}]")
+test "a question's fields that are left out have their defaults" {
+  with_server(() => {
+    hall = Hall()
+    expect hall.post_raw_exam([four_options]).status() == 201
+    view = hall.teacher.get("/exams/week-1")
+    expect ["kind", "marks", "penalty", "keep_order", "follows_previous"]
+        .map(field => view.json_at("questions.0.{field}"))
+        .join(" ")
+      == `"single" 4.00 1.00 false false`
+  })
+}
+
+const mammals: Options = ["Whale", "Bat", "Shark", "Both (1) and (2)"]
+const digits: Options = ["0", "1", "2", "3", "4", "5", "6", "7", "8", "9"]
+
+fn mammal_questions(options: Options) -> List<Question> {
+  [
+    Question { ..samples.question(1, "Biology", 4), options, keep_order: true },
+    Question { ..samples.question(2, "Algebra", 1), options: digits },
+  ]
 }
 
 test "a question that keeps its order shows its options as written, wherever it is on the paper" {
   with_server(() => {
-    (teacher, desk) = (enroll("rao", "teacher"), enroll("desk-1", "terminal"))
-    hall = Hall { exam_id: "week-1", teacher, desk, starts_at: now() }
-    expect teacher.post("/exams", mammal_exam(mammals, "true")).status() == 201
-
+    hall = open_hall(mammal_questions(mammals), versions: 50)
     var places = Set<Int>(), other_orders = Set<Text>()
     for number in 1..=50 {
       seat = hall.seat("s{number}")
@@ -160,7 +167,7 @@ test "a question that keeps its order shows its options as written, wherever it 
       _ = other_orders.add(seat.paper.json_at("questions.{other_place - 1}.options"))
       event =
         "\{\"at\":\"{now()}\",\"sequence\":1,\"kind\":\"answer\",\"question\":{place},\"option\":4}"
-      expect desk.post("{seat.path}/events", "\{\"events\":[{event}]}").status() == 200
+      expect hall.desk.post("{seat.path}/events", "\{\"events\":[{event}]}").status() == 200
     }
 
     expect places.size == 2 and other_orders.size > 1
@@ -168,7 +175,7 @@ test "a question that keeps its order shows its options as written, wherever it 
     expect hall.correct(1, `{"accept":[1]}`).status() == 201
     expect hall.ranks().count(row => row.contains(" -1.00 ")) == 50
 
-    view = teacher.get("/exams/week-1")
+    view = hall.teacher.get("/exams/week-1")
     expect view.json_at("questions.0.keep_order") == "true"
     expect view.json_at("questions.1.keep_order") == "false"
   })
@@ -176,9 +183,9 @@ test "a question that keeps its order shows its options as written, wherever it 
 
 test "keep_order has to be true or false, and doesn't excuse options that read alike" {
   with_server(() => {
-    teacher = enroll("rao", "teacher")
-    expect teacher.post("/exams", mammal_exam(mammals, `"yes"`)).status() == 400
-    twins = teacher.post("/exams", mammal_exam(["2 m", "4 m", "2 m", "8 m"], "true"))
+    hall = Hall()
+    expect hall.post_raw_exam([four_options + `,"keep_order":"yes"`]).status() == 400
+    twins = hall.post_exam(mammal_questions(["2 m", "4 m", "2 m", "8 m"]))
     expect twins.status() == 400 and twins.text_at("field") == "questions[0].options"
   })
 }
@@ -207,24 +214,17 @@ test "in any exam, each question that keeps its order is as written on every pap
   })
 }
 
-// An exam of 50 versions and six questions, of which these have this `follows_previous`.
-fn passage_exam(followers: [Int], follows_json: Str = "true") -> Text {
-  questions = List.filled_by(6, index => {
-    follows = if followers.has(index + 1) { ",\"follows_previous\":{follows_json}" } else { "" }
-    "\{\"topic\":\"Reading\",\"text\":\"Question {index + 1}\",\"key\":\{\"accept\":[2]},"
-      + `"options":["Option 1","Option 2","Option 3","Option 4"]`
-      + "{follows}}"
+// Six questions, of which these follow the previous one.
+fn passage_questions(followers: [Int]) -> List<Question> {
+  List.filled_by(6, index => Question {
+    ..samples.question(index + 1, "Reading", 2),
+    follows_previous: followers.has(index + 1),
   })
-
-  exam_json("week-1", now(), [])
-    .replace(`"questions":[]`, "\"versions\":50,\"questions\":[{questions.join(",")}]")
 }
 
 // A student for each version.
 fn seats_at_passage_exam(followers: [Int]) -> List<Seat> {
-  (teacher, desk) = (enroll("rao", "teacher"), enroll("desk-1", "terminal"))
-  hall = Hall { exam_id: "week-1", teacher, desk, starts_at: now() }
-  expect teacher.post("/exams", passage_exam(followers)).status() == 201
+  hall = open_hall(passage_questions(followers), versions: 50)
   List.filled_by(50, index => hall.seat("s{index}"))
 }
 
@@ -258,11 +258,12 @@ test "if every later question follows the one before, each paper is in the teach
 
 test "follows_previous has to be true or false, and the first question has no previous one" {
   with_server(() => {
-    teacher = enroll("rao", "teacher")
-    first = teacher.post("/exams", passage_exam([1]))
+    hall = Hall()
+    first = hall.post_exam(passage_questions([1]))
     expect first.status() == 400 and first.text_at("field") == "questions[0].follows_previous"
-    expect teacher.post("/exams", passage_exam([3], `"yes"`)).status() == 400
-    expect teacher.post("/exams", passage_exam([1], "false")).status() == 201
+    follows = four_options + `,"follows_previous":`
+    expect hall.post_raw_exam([four_options, follows + `"yes"`]).status() == 400
+    expect hall.post_raw_exam([follows + "false", four_options]).status() == 201
   })
 }
 

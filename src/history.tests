@@ -2,21 +2,18 @@ import json
 import server/scenarios { move_clock, power_loss, Reply, start, TestClient }
 import ./exam { Question }
 import ./samples
-import ./scenes { enroll, Hall, now, with_server }
+import ./scenes { enroll, Hall, with_server }
 
 with scenarios
 
-// The exams of these tests start within ten minutes of `first_start`, so they're open together.
-data Term { teacher: TestClient, desk: TestClient, first_start: Moment, halls: List<Hall> = [] }
+// The exams of these tests start in the ten minutes before `staff.starts_at`, so they're open
+// together.
+data Term { staff: Hall, halls: List<Hall> = [] }
 
-fn Term.new() -> Term {
-  (teacher, desk) = (enroll("rao", "teacher"), enroll("desk-1", "terminal"))
-  Term { teacher, desk, first_start: now() - 10m }
-}
+fn Term.new() -> Term { Term { staff: Hall() } }
 
 fn Term.set_exam(edit self, exam_id: Str, delay: Duration, questions: [Question]) -> Hall {
-  hall = Hall { exam_id, teacher: @teacher, desk: @desk, starts_at: @first_start + delay }
-  hall.set_exam(questions)
+  hall = @staff.for_exam(exam_id, @staff.starts_at - 10m + delay).open(questions)
   @halls.push(hall)
   hall
 }
@@ -202,7 +199,7 @@ test "until an earlier exam is released, only a teacher's copy of the report cou
       if hall.exam_id != "t6" { _ = hall.release() }
     }
 
-    (own, teachers) = (own_report(asha, "t7"), term.teacher.get("/exams/t7/results/asha"))
+    (own, teachers) = (own_report(asha, "t7"), term.staff.teacher.get("/exams/t7/results/asha"))
     expect own.json_at("earlier_exams") == `["t5","t4","t3","t2","t1"]`
     expect earlier(own, "Optics") == out_of(-5, 20, wrong: 5)
     expect teachers.json_at("earlier_exams") == `["t6","t5","t4","t3","t2"]`

@@ -4,7 +4,7 @@ import random
 import server/scenarios { kill, move_clock, start }
 import ./exam { Marks, Value }
 import ./samples { jee_questions }
-import ./scenes { Act, enroll, exam_json, Hall, now, open_hall, Seat, with_server }
+import ./scenes { Act, Hall, open_hall, Seat, with_server }
 
 with scenarios
 
@@ -156,12 +156,6 @@ test "an upload is refused whole if an event doesn't fit its question's kind" {
   })
 }
 
-// The body of a request for an exam of one question, which has these fields after its text.
-fn exam_with(id: Str, fields: Str) -> Text {
-  question = "\{\"topic\":\"Mechanics\",\"text\":\"Question 1\",{fields}}"
-  exam_json(id, now(), []).replace(`"questions":[]`, "\"questions\":[{question}]")
-}
-
 fn ranges_key(count: Size) -> Text {
   "\"key\":\{\"ranges\":[{List.filled(count, Text(`{"from":2,"to":3}`)).join(",")}]}"
 }
@@ -171,7 +165,7 @@ const multiple = `"kind":"multiple","options":["a","b","c","d"]`
 
 test "an exam is refused if a question's options or key don't fit its kind" {
   with_server(() => {
-    teacher = enroll("rao", "teacher")
+    hall = Hall()
     numerical = `"kind":"numerical"`
     for fields in [
       [`"kind":"essay"`, four_options, `"key":"bonus"`].join(","),
@@ -194,7 +188,7 @@ test "an exam is refused if a question's options or key don't fit its kind" {
       "{numerical},{ranges_key(0)}",
       "{numerical},{ranges_key(11)}",
     ] {
-      expect teacher.post("/exams", exam_with("refused", fields)).status() == 400
+      expect hall.post_raw_exam([fields]).status() == 400
     }
 
     for index, fields in [
@@ -202,8 +196,8 @@ test "an exam is refused if a question's options or key don't fit its kind" {
       "{numerical},\"options\":[],{ranges_key(1)}",
       "{numerical},\"key\":\"bonus\"",
     ] {
-      expect teacher.post("/exams", exam_with("e{index}", fields)).status() == 201
-      view = teacher.get("/exams/e{index}")
+      expect hall.for_exam("e{index}").post_raw_exam([fields]).status() == 201
+      view = hall.teacher.get("/exams/e{index}")
       expect view.text_at("questions.0.kind") == "numerical"
       expect view.json_at("questions.0.options") == "[]"
     }
@@ -212,7 +206,7 @@ test "an exam is refused if a question's options or key don't fit its kind" {
 
 test "a `partial` can't be negative, be rounded or add up to the marks" {
   with_server(() => {
-    teacher = enroll("rao", "teacher")
+    hall = Hall()
     five_options = multiple.replace(`"d"`, `"d","e"`)
     for index, (options, partial, status) in [
       (multiple, "1.33", 201),
@@ -223,7 +217,7 @@ test "a `partial` can't be negative, be rounded or add up to the marks" {
       (five_options[..], "1", 400),
     ] {
       fields = "{options},\"key\":\{\"all\":[1,3,4]},\"partial\":{partial}"
-      expect teacher.post("/exams", exam_with("e{index}", fields)).status() == status
+      expect hall.for_exam("e{index}").post_raw_exam([fields]).status() == status
     }
   })
 }

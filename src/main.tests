@@ -4,7 +4,7 @@ import server/access_test { Customer }
 import server/request_search
 import server/scenarios { move_clock, Reply }
 import ./samples
-import ./scenes { admin, enroll, exam_json, Hall, now, open_hall, Seat, signed_in_at, with_server }
+import ./scenes { admin, enroll, Hall, now, open_hall, Seat, signed_in_at, with_server }
 
 with scenarios
 
@@ -84,44 +84,34 @@ test "each route refuses every role but its own" {
 
 // Each customer is a student who has sat an exam of their own, whose results are out.
 fn set_up_student(name: Str) -> Customer {
-  (teacher, student) = (enroll("teacher-{name}", "teacher"), enroll(name, "student"))
-  desk = signed_in_at(enroll("desk-{name}", "terminal"), student)
+  (staff, student) = (Hall("teacher-{name}", "desk-{name}"), enroll(name, "student"))
   _ = enroll("spare-{name}", "student")
   _ = admin().post("/accounts/spare-{name}/token", "")
   _ = admin().delete("/accounts/spare-{name}/token")
 
-  exam = "/exams/of-{name}"
-  _ = teacher.post("/exams", exam_json("of-{name}", now(), samples.questions()))
-  _ = desk.put("{exam}/sittings/{name}", "")
-  event = "\{\"at\":\"{now()}\",\"sequence\":1,\"kind\":\"answer\",\"question\":1,\"option\":1}"
-  _ = desk.post("{exam}/sittings/{name}/events", "\{\"events\":[{event}]}")
-  _ = teacher.post("{exam}/corrections", `{"question":1,"key":{"accept":[2]},"reason":"Misprint"}`)
+  seat = staff.for_exam("of-{name}").open().seat_enrolled(student)
+  _ = seat.upload([:answer(1, 1, 1)])
+  _ = seat.hall.correct(1, `{"accept":[2]}`)
 
-  hall = Hall { exam_id: "jee-{name}", teacher, desk, starts_at: now() }
-  hall.set_exam(samples.jee_questions())
-  path = "/exams/jee-{name}/sittings/{name}"
-  _ = Seat { hall, student, path, paper: desk.put(path, "") }.upload([
-    :tick(1, 2, [1, 3]),
-    :enter(2, 3, 2.5),
-  ])
-  _ = hall.correct(1, `"bonus"`)
-  _ = hall.correct(1, `"dropped"`)
-  _ = hall.correct(2, `{"all":[1,3]}`)
-  _ = hall.correct(3, `{"ranges":[{"from":2,"to":3}]}`)
+  jee = staff.for_exam("jee-{name}", now()).open(samples.jee_questions())
+  _ = jee.seat_enrolled(student).upload([:tick(1, 2, [1, 3]), :enter(2, 3, 2.5)])
+  _ = jee.correct(1, `"bonus"`)
+  _ = jee.correct(1, `"dropped"`)
+  _ = jee.correct(2, `{"all":[1,3]}`)
+  _ = jee.correct(3, `{"ranges":[{"from":2,"to":3}]}`)
 
   move_clock(1h)
-  _ = teacher.post("{exam}/release", "")
-  _ = teacher.put("{exam}/sittings/{name}/reopened", "")
-  _ = teacher.delete("{exam}/sittings/{name}/reopened")
-  expect student.get("{exam}/results/{name}").status() == 200
+  _ = seat.hall.release()
+  _ = seat.reopen()
+  _ = seat.close()
+  expect student.get("/exams/of-{name}/results/{name}").status() == 200
 
   // This one is still open, so that generated requests can seat students and release it.
-  _ = teacher.post("/exams", exam_json("next-{name}", now(), samples.questions()))
-  _ = desk.put("/exams/next-{name}/sittings/{name}", "")
+  _ = staff.for_exam("next-{name}", now()).open().seat_enrolled(student)
 
   Customer {
     people: [student],
-    staff: [teacher, desk, admin()],
+    staff: [staff.teacher, signed_in_at(staff.desk, student), admin()],
     staff_only: [
       "/accounts/*",
       "POST /exams",

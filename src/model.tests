@@ -6,7 +6,7 @@ import server/scenarios { move_clock, power_loss, start, TestClient }
 import ./exam { Key, OptionNumber, Range, Value }
 import ./plain_exam { PlainExam, Sitter }
 import ./samples
-import ./scenes { Act, enroll, Hall, now, open_hall, Seat, signed_in_at, with_server }
+import ./scenes { Act, enroll, Hall, now, open_hall, with_server }
 
 with scenarios
 
@@ -34,13 +34,12 @@ fn Pair.option(self, question: Question, choice: Choice) -> OptionNumber {
 
 // Seats the student, unless they've been seated already or it's too late.
 fn Pair.seat(edit self, id: Str, student: TestClient, is_over: Bool) {
-  path = "/exams/{@hall.exam_id}/sittings/{id}"
-  paper = signed_in_at(@hall.desk, student).put(path, "")
-  expect paper.status() == if is_over { 409 } else { 200 }
+  seat = @hall.seat_enrolled(student)
+  expect seat.paper.status() == if is_over { 409 } else { 200 }
   if is_over or @model.sitters.any(it => it.id == id) { return }
 
-  expect paper.int_at("version") == @model.sitters.size % 4 + 1
-  @model.sitters.push(Sitter { id, seat: Seat { hall: @hall, student, path, paper } })
+  expect seat.paper.int_at("version") == @model.sitters.size % 4 + 1
+  @model.sitters.push(Sitter { id, seat })
 }
 
 // Without a desk, it comes from the one that first seated the student.
@@ -111,10 +110,9 @@ test "every result agrees with the model, whatever happens during two exams and 
   set_time_limit(5m)
   with_server(() => {
     hall = open_hall(samples.mixed_questions())
-    other_hall = Hall { ..hall, exam_id: "week-10" }
     var other_questions = samples.questions()
     other_questions[1].keep_order = true
-    other_hall.set_exam(other_questions)
+    other_hall = hall.for_exam("week-10").open(other_questions)
     students = [0, 1, 2, 3, 4].map(student => enroll("s{student}", "student"))
     var pairs = [
       Pair { hall, model: PlainExam { questions: samples.mixed_questions() } },
@@ -381,7 +379,7 @@ test "reports agree with the model over a term, whichever exams were sat, correc
 ) {
   set_time_limit(5m)
   with_server(() => {
-    (teacher, desk) = (enroll("rao", "teacher"), enroll("desk-1", "terminal"))
+    staff = Hall()
     (regular, casual) = (enroll("regular", "student"), enroll("casual", "student"))
     first_start = now() - 10m
     var pairs = List<Pair>()
@@ -391,8 +389,7 @@ test "reports agree with the model over a term, whichever exams were sat, correc
 
       // The ids go past week-9, so their order isn't the one that they're set in.
       starts_at = first_start + 1m * mock.start
-      hall = Hall { exam_id: "week-{index + 6}", teacher, desk, starts_at }
-      hall.set_exam(questions)
+      hall = staff.for_exam("week-{index + 6}", starts_at).open(questions)
       var pair = Pair { hall, model: PlainExam { questions } }
       pair.sit(regular, mock.regular)
       if mock.casual is some(script) { pair.sit(casual, script) }

@@ -5,18 +5,14 @@ import server/scenarios { anonymous, move_clock, Reply, TestClient }
 import server/two_worlds
 import ./exam { Range }
 import ./samples
-import ./scenes { admin, enroll, exam_json, Hall, now, Seat, open_hall, signed_in_at, with_server }
+import ./scenes { admin, enroll, Hall, now, open_hall, signed_in_at, with_server }
 
 with scenarios
 
-fn set_second_exam(teacher: TestClient, starts_at: Moment, keys: [Key]) -> Reply {
+fn post_with_keys(hall: Hall, keys: [Key]) -> Reply {
   questions =
     List.filled_by(keys.size, index => Question { ..samples.questions()[index], key: keys[index] })
-  teacher.post("/exams", exam_json("week-2", starts_at, questions))
-}
-
-fn correct_second_exam(teacher: TestClient) -> Reply {
-  teacher.post("/exams/week-2/corrections", `{"question":1,"key":"dropped","reason":"Misprint"}`)
+  hall.post_exam(questions)
 }
 
 // Tries each option of each question in turn, as a terminal would that was fishing for the keys.
@@ -44,7 +40,7 @@ test "only teachers can tell what an unreleased exam's keys or corrections are" 
     move_clock(1h)
     expect hall.release().status() == 204
 
-    (teacher, starts_at) = (hall.teacher, now())
+    (teacher, second) = (hall.teacher, hall.for_exam("week-2", now()))
     desk = signed_in_at(hall.desk, asha.student)
     outsiders = [asha.student, desk, admin(), anonymous()]
     usual: List<Key> = [:accept([1]), :accept([2]), :accept([3])]
@@ -52,20 +48,19 @@ test "only teachers can tell what an unreleased exam's keys or corrections are" 
       :first_keys => _ = worlds.secretly_either(
         teacher,
         outsiders,
-        () => set_second_exam(teacher, starts_at, usual),
-        () => set_second_exam(teacher, starts_at, [:accept([4, 2]), :bonus, :dropped]),
+        () => post_with_keys(second, usual),
+        () => post_with_keys(second, [:accept([4, 2]), :bonus, :dropped]),
       )
       :correction => {
-        _ = set_second_exam(teacher, starts_at, usual)
-        _ = worlds.secretly(teacher, outsiders, () => correct_second_exam(teacher))
+        _ = post_with_keys(second, usual)
+        _ = worlds.secretly(teacher, outsiders, () => second.correct(1, `"dropped"`))
       }
     }
 
-    try_every_answer(desk, "/exams/week-2/sittings/asha", starts_at)
+    try_every_answer(desk, "/exams/week-2/sittings/asha", second.starts_at)
     if is_over {
       // The next exam's results come out first, and its report looks back over the same topics.
-      next = Hall { ..hall, exam_id: "week-3", starts_at: starts_at + 1m }
-      next.set_exam(samples.questions())
+      next = hall.for_exam("week-3", second.starts_at + 1m).open()
       move_clock(1m)
       _ = next.seat_enrolled(asha.student)
       move_clock(2h)
@@ -81,24 +76,21 @@ test "only teachers can tell what an unreleased exam's keys or corrections are" 
 test "nor can anyone else tell the keys of multiple and numerical questions" {
   set_time_limit(5m)
   two_worlds.run(with_server, worlds => {
-    (teacher, desk) = (enroll("rao", "teacher"), enroll("desk-1", "terminal"))
-    (student, starts_at) = (enroll("asha", "student"), now())
+    (hall, student) = (Hall(), enroll("asha", "student"))
     var others = samples.jee_questions()
     others[1].key = :all([2])
     others[2].key = :ranges([Range { from: 7, to: 7 }, Range { from: -1, to: 0 }])
     _ = worlds.secretly_either(
-      teacher,
-      [student, desk, admin(), anonymous()],
-      () => teacher.post("/exams", exam_json("week-1", starts_at, samples.jee_questions())),
-      () => teacher.post("/exams", exam_json("week-1", starts_at, others)),
+      hall.teacher,
+      [student, hall.desk, admin(), anonymous()],
+      () => hall.post_exam(samples.jee_questions()),
+      () => hall.post_exam(others),
     )
 
-    path = "/exams/week-1/sittings/asha"
-    hall = Hall { exam_id: "week-1", teacher, desk, starts_at }
-    asha = Seat { hall, student, path, paper: signed_in_at(desk, student).put(path, "") }
+    asha = hall.seat_enrolled(student)
     expect asha.upload([:tick(1, 2, [1, 3, 4]), :enter(2, 3, 2.5)]).status() == 200
     expect asha.upload([:tick(3, 2, [2]), :enter(4, 3, 7)]).status() == 200
-    for outsider in [student, desk, admin()] {
+    for outsider in [student, hall.desk, admin()] {
       expect outsider.post("/exams/week-1/release", "").status() == 403
       expect outsider.get("/exams/week-1/results/asha").status() == 403
     }

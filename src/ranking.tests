@@ -1,7 +1,6 @@
 import json
 import server/scenarios { move_clock, power_loss, start }
-import ./samples
-import ./scenes { Act, enroll, exam_json, now, open_hall, Seat, signed_in_at, with_server }
+import ./scenes { Act, enroll, now, open_hall, Seat, with_server }
 
 with scenarios
 
@@ -42,10 +41,9 @@ test "students are ranked by their last actions, whichever version they sat" {
 test "one exam's students aren't ranked in another" {
   with_server(() => {
     hall = open_hall()
-    _ = hall.teacher.post("/exams", exam_json("week-10", now(), samples.questions()))
+    other = hall.for_exam("week-10").open()
     _ = hall.seat("asha")
-    desk = signed_in_at(hall.desk, enroll("bala", "student"))
-    expect desk.put("/exams/week-10/sittings/bala", "").int_at("version") == 1
+    expect other.seat("bala").paper.int_at("version") == 1
     expect hall.ranks() == ["1 asha 0.00 100.0000000"]
   })
 }

@@ -39,32 +39,78 @@ pub fn signed_in_at(desk: TestClient, student: TestClient) -> TestClient {
 
 pub fn now() -> Moment { Moment.from_ms(checkpoint().at) }
 
-// The body of a request for an exam that lasts an hour.
-pub fn exam_json(id: Str, starts_at: Moment, questions: [Question]) -> Text {
-  json.object()
-    .put("id", id)
-    .put("title", "Mock {id}")
-    .put("starts_at", starts_at)
-    .put("deadline", starts_at + 1h)
-    .put("questions", questions)
-    .finish()
-}
-
-// An exam, with its teacher and a terminal.
+// An exam that lasts an hour, with its teacher and a terminal.
 pub data Hall { exam_id: Text, teacher: TestClient, desk: TestClient, starts_at: Moment }
 
-// Sets the exam "week-1", which starts now.
-pub fn open_hall(questions: List<Question> = samples.questions()) -> Hall {
-  (teacher, desk) = (enroll("rao", "teacher"), enroll("desk-1", "terminal"))
-  hall = Hall { exam_id: "week-1", teacher, desk, starts_at: now() }
-  hall.set_exam(questions)
-  hall
+// Enrolls the staff for "week-1", which starts now, but doesn't set it.
+pub fn Hall.new(teacher_id: Str = "rao", desk_id: Str = "desk-1") -> Hall {
+  (teacher, desk) = (enroll(teacher_id, "teacher"), enroll(desk_id, "terminal"))
+  Hall { exam_id: "week-1", teacher, desk, starts_at: now() }
 }
 
-pub fn Hall.set_exam(self, questions: [Question]) {
-  expect @teacher.post("/exams", exam_json(@exam_id, @starts_at, questions)).status() == 201
+// The same staff, for another exam that's still to be set.
+pub fn Hall.for_exam(self, exam_id: Str, starts_at: Moment? = none) -> Hall {
+  Hall { ..self, exam_id, starts_at: starts_at else @starts_at }
 }
 
+data NewExam is json.Json {
+  id: Text,
+  title: Text,
+  starts_at: Moment,
+  deadline: Moment,
+  questions: List<json.RawJson>,
+  versions: Int? = none,
+}
+
+fn Hall.new_exam(self, questions: [Text], versions: Int? = none) -> NewExam {
+  NewExam {
+    id: @exam_id,
+    title: "Mock {@exam_id}",
+    starts_at: @starts_at,
+    deadline: @starts_at + 1h,
+    questions: questions.map(question => raw(question)),
+    versions,
+  }
+}
+
+// JSON that's sent just as it's written.
+pub fn raw(text: Str) -> json.RawJson { json.RawJson.read_json(text) else panic("that isn't JSON") }
+
+// The body of the request that sets the exam. Without `versions`, the server's default applies.
+pub fn Hall.exam_json(self, questions: [Question], versions: Int? = none) -> Text {
+  json.encode(@new_exam(questions.map(question => json.encode(question)), versions))
+}
+
+pub fn Hall.post_exam(self, questions: [Question], versions: Int? = none) -> Reply {
+  @teacher.post("/exams", @exam_json(questions, versions))
+}
+
+// For what a Question can't express, such as a missing or invalid field. Each item has all of one
+// question's fields but its topic and text, as in `"kind":"essay","key":"bonus"`.
+pub fn Hall.post_raw_exam(self, fields: [Text]) -> Reply {
+  questions = List.filled_by(fields.size, index => {
+    "\{\"topic\":\"Optics\",\"text\":\"Question {index + 1}\",{fields[index]}}"
+  })
+
+  @teacher.post("/exams", json.encode(@new_exam(questions)))
+}
+
+// Sets the exam, and expects that to work.
+pub fn Hall.open(
+  self,
+  questions: List<Question> = samples.questions(),
+  versions: Int? = none,
+) -> Hall {
+  expect @post_exam(questions, versions).status() == 201
+  self
+}
+
+// Most tests begin with this.
+pub fn open_hall(questions: List<Question> = samples.questions(), versions: Int? = none) -> Hall {
+  Hall().open(questions, versions)
+}
+
+// `paper` is the reply to the student's seating, which may be a refusal.
 pub data Seat { hall: Hall, student: TestClient, path: Text, paper: Reply }
 
 pub fn Hall.seat(self, id: Str) -> Seat { @seat_enrolled(enroll(id, "student")) }

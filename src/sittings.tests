@@ -2,20 +2,19 @@ import json
 import tasks
 import server/scenarios { as_user, kill, move_clock, Reply, start, wait }
 import ./samples
-import ./scenes { admin, enroll, exam_json, now, open_hall, signed_in_at, token_of, with_server }
+import ./scenes { admin, enroll, Hall, now, open_hall, signed_in_at, token_of, with_server }
 
 with scenarios
 
 test "a paper is handed out only during the exam, to a terminal, for a student" {
   with_server(() => {
-    (teacher, asha) = (enroll("rao", "teacher"), enroll("asha", "student"))
-    desk = signed_in_at(enroll("desk-1", "terminal"), asha)
-    _ = teacher.post("/exams", exam_json("week-1", now() + 1m, samples.questions()))
+    (hall, asha) = (Hall().for_exam("week-1", now() + 1m).open(), enroll("asha", "student"))
+    desk = signed_in_at(hall.desk, asha)
     path = "/exams/week-1/sittings/asha"
     expect desk.put(path, "").text_at("error") == "not_open"
 
     wait(1m)
-    for other in [asha, teacher] {
+    for other in [asha, hall.teacher] {
       expect signed_in_at(other, asha).put(path, "").status() == 403
     }
 

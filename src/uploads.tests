@@ -2,7 +2,7 @@ import json
 import tasks
 import server/scenarios { power_loss, start }
 import ./samples
-import ./scenes { admin, enroll, exam_json, open_hall, signed_in_at, with_server }
+import ./scenes { admin, enroll, Hall, open_hall, signed_in_at, with_server }
 
 with scenarios
 
@@ -56,12 +56,11 @@ test "an upload with an impossible event is refused whole" {
 
 test "a stamp is late by its instant, whatever its zone or its number of places" {
   with_server(() => {
-    asha = open_hall().seat("asha")
-    exam = exam_json("week-2", asha.hall.starts_at, samples.questions())
-      .replace("{asha.hall.starts_at + 1h}", "2027-03-01T12:00:00Z")
-    _ = asha.hall.teacher.post("/exams", exam)
-    path = "/exams/week-2/sittings/asha"
-    _ = signed_in_at(asha.hall.desk, asha.student).put(path, "")
+    hall = Hall()
+    exam =
+      hall.exam_json(samples.questions()).replace("{hall.starts_at + 1h}", "2027-03-01T12:00:00Z")
+    _ = hall.teacher.post("/exams", exam)
+    asha = hall.seat("asha")
     for (stamp, late) in [
       ("2027-03-01T11:59:59.999999999Z", 0),
       ("2027-03-01T17:29:59+05:30", 0),
@@ -71,11 +70,12 @@ test "a stamp is late by its instant, whatever its zone or its number of places"
       ("9999-12-31T23:59:59Z", 1),
     ] {
       event = "\{\"at\":\"{stamp}\",\"sequence\":1,\"kind\":\"clear\",\"question\":1}"
-      expect asha.hall.desk.post("{path}/events", "\{\"events\":[{event}]}").int_at("late") == late
+      expect asha.hall.desk.post("{asha.path}/events", "\{\"events\":[{event}]}").int_at("late")
+        == late
     }
 
     length = json.decode<Moment>(`"2027-03-01T12:00:00Z"`) - asha.hall.starts_at
-    expect asha.hall.teacher.get("/exams/week-2/results/asha").int_at("time_ms") == length.ms()
+    expect asha.hall.teacher.get("/exams/week-1/results/asha").int_at("time_ms") == length.ms()
   })
 }
 
