@@ -1,7 +1,7 @@
 // Draws what the terminals and the admin do, and checks who then gets a student's paper and who may
 // answer for them.
 import server/scenarios { checkpoint, count_writes_containing, power_loss, start, TestClient }
-import ./scenes { admin, enroll, Hall, now, open_hall, token_of, with_server }
+import ./scenes { admin, enroll, Hall, now, open_hall, Posted, token_of, with_server }
 
 with scenarios
 
@@ -73,11 +73,11 @@ fn Centre.run(edit self, step: Step) {
 }
 
 fn Centre.check_who_may_answer(self) {
-  clear = "\{\"events\":[\{\"at\":\"{now()}\",\"sequence\":1,\"kind\":\"clear\",\"question\":1}]}"
+  clear = Posted { at: "{now()}", kind: "clear", question: 1 }
   for student in Student.all {
     signed_in = @students[Int(student)].desks
     for desk in Desk.all {
-      reply = @desks[Int(desk)].post("/exams/week-1/sittings/{student.name}/events", clear)
+      reply = @hall.at(@desks[Int(desk)]).send(student.name, [clear])
       expect reply.status()
         == if signed_in.has(desk) { 200 } else if signed_in.is_empty() { 404 } else { 403 }
     }

@@ -2,7 +2,7 @@ import json
 import server/scenarios
 import ./exam { Options, Question, Wording }
 import ./samples
-import ./scenes { Act, admin, enroll, Hall, now, open_hall, Seat, with_server }
+import ./scenes { Act, admin, enroll, Hall, now, open_hall, Posted, Seat, with_server }
 
 with scenarios
 
@@ -122,9 +122,7 @@ test "in any exam that's set, choosing the key's words earns its marks on every 
       shown = json.decode<List<Text>>(seat.paper.json_at("questions.0.options"))
       for index, option in shown {
         if not option.contains(drawn[0].0.text) { continue }
-        event = "\{\"at\":\"{now()}\",\"sequence\":{index},\"kind\":\"answer\","
-          + "\"question\":1,\"option\":{index + 1}}"
-        _ = hall.desk.post("{seat.path}/events", "\{\"events\":[{event}]}")
+        _ = seat.send([Posted { at: "{now()}", sequence: index, question: 1, option: index + 1 }])
         expect hall.teacher.get("/exams/week-1/results/{id}").json_at("score") == "4.00"
       }
     }
@@ -165,9 +163,7 @@ test "a question that keeps its order shows its options as written, wherever it 
       expect seat.paper.json_at("questions.{place - 1}.options") == json.encode(mammals)
       _ = places.add(place)
       _ = other_orders.add(seat.paper.json_at("questions.{other_place - 1}.options"))
-      event =
-        "\{\"at\":\"{now()}\",\"sequence\":1,\"kind\":\"answer\",\"question\":{place},\"option\":4}"
-      expect hall.desk.post("{seat.path}/events", "\{\"events\":[{event}]}").status() == 200
+      expect seat.send([Posted { at: "{now()}", question: place, option: 4 }]).status() == 200
     }
 
     expect places.size == 2 and other_orders.size > 1

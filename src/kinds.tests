@@ -4,7 +4,7 @@ import random
 import server/scenarios { kill, move_clock, start }
 import ./exam { Marks, Value }
 import ./samples { jee_questions }
-import ./scenes { Act, Hall, open_hall, Seat, with_server }
+import ./scenes { Act, Hall, open_hall, Posted, raw, Seat, with_server }
 
 with scenarios
 
@@ -99,8 +99,8 @@ test "an answer that's written another way is the same answer" {
     changed_at = bala.ranked("last_changed_at")
     for (second, added) in [(1, 0), (2, 2)] {
       move_clock(1m)
-      body = bala.upload_json([:enter(second, 3, 2.5), :tick(second, 2, [3, 1])])
-      receipt = bala.hall.desk.post("{bala.path}/events", body.replace(":2.500000", ":2.50"))
+      entered = Posted { ..bala.event(:enter(second, 3, 2.5)), value: raw("2.50") }
+      receipt = bala.send([entered, bala.event(:tick(second, 2, [3, 1]))])
       expect receipt.int_at("added") == added and bala.ranked("last_changed_at") == changed_at
     }
 
@@ -109,49 +109,44 @@ test "an answer that's written another way is the same answer" {
   })
 }
 
-// An event on a question, whose last fields are written out.
-fn event_json(seat: Seat, kind: Str, question: Int, fields: Str) -> Text {
-  "\{\"at\":\"{seat.hall.starts_at}\",\"sequence\":1,\"kind\":\"{kind}\","
-    + "\"question\":{seat.question_position(question)}{fields}}"
-}
-
 test "an upload is refused whole if an event doesn't fit its question's kind" {
   with_server(() => {
     asha = open_hall(jee_questions()).seat("asha")
-    (path, good) = ("{asha.path}/events", event_json(asha, "answer", 3, `,"value":2.5`))
-    for (kind, question, fields) in [
-      ("answer", 3, ""),
-      ("answer", 3, `,"option":1`),
-      ("answer", 3, `,"option":1,"value":2.5`),
-      ("answer", 1, `,"value":2.5`),
-      ("answer", 2, ""),
-      ("answer", 2, `,"option":1`),
-      ("answer", 2, `,"value":2.5`),
-      ("answer", 1, `,"options":[1]`),
-      ("answer", 3, `,"options":[1]`),
-      ("answer", 2, `,"options":[]`),
-      ("answer", 2, `,"options":[1,1]`),
-      ("answer", 2, `,"options":[5]`),
-      ("answer", 2, `,"options":[1,0]`),
-      ("answer", 1, `,"option":1,"options":[1]`),
-      ("answer", 2, `,"option":1,"options":[1]`),
-      ("clear", 2, `,"options":[1]`),
-      ("view", 2, `,"options":[1]`),
-      ("view", 3, `,"value":2.5`),
-      ("clear", 3, `,"value":2.5`),
-      ("answer", 3, `,"value":0.0000001`),
-      ("answer", 3, `,"value":1000000000`),
-      ("answer", 3, `,"value":-1000000000`),
+    chosen = asha.event(:answer(0, 1, 1))
+    ticked = asha.event(:tick(0, 2, [1]))
+    entered = Posted { ..asha.event(:enter(0, 3, 2.5)), value: raw("2.5") }
+    for bad in [
+      Posted { ..chosen, option: none, value: raw("2.5") },
+      Posted { ..chosen, option: none, options: [1] },
+      Posted { ..chosen, options: [1] },
+      Posted { ..ticked, options: none },
+      Posted { ..ticked, options: none, option: 1 },
+      Posted { ..ticked, options: none, value: raw("2.5") },
+      Posted { ..ticked, options: [] },
+      Posted { ..ticked, options: [1, 1] },
+      Posted { ..ticked, options: [5] },
+      Posted { ..ticked, options: [1, 0] },
+      Posted { ..ticked, option: 1 },
+      Posted { ..ticked, kind: "clear" },
+      Posted { ..ticked, kind: "view" },
+      Posted { ..entered, value: none },
+      Posted { ..entered, value: none, option: 1 },
+      Posted { ..entered, value: none, options: [1] },
+      Posted { ..entered, option: 1 },
+      Posted { ..entered, kind: "view" },
+      Posted { ..entered, kind: "clear" },
+      Posted { ..entered, value: raw("0.0000001") },
+      Posted { ..entered, value: raw("1000000000") },
+      Posted { ..entered, value: raw("-1000000000") },
     ] {
-      bad = event_json(asha, kind, question, fields)
-      expect asha.hall.desk.post(path, "\{\"events\":[{good},{bad}]}").status() == 400
+      expect asha.send([entered, bad]).status() == 400
     }
 
-    expect asha.hall.desk.post(path, "\{\"events\":[{good}]}").int_at("added") == 1
+    expect asha.send([entered]).int_at("added") == 1
     for value in ["2.50", "2.500000000", "25e-1"] {
-      same = good.replace(":2.5}", ":{value}}")
-      expect same != good
-      expect asha.hall.desk.post(path, "\{\"events\":[{same}]}").int_at("added") == 0
+      same = Posted { ..entered, value: raw(value) }
+      expect json.encode(same).ends_with(":{value}}")
+      expect asha.send([same]).int_at("added") == 0
     }
   })
 }

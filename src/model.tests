@@ -46,7 +46,7 @@ fn Pair.seat(edit self, id: Str, student: TestClient, is_over: Bool) {
 fn upload_to_both(edit sitter: Sitter, acts: [Act], is_released: Bool, desk: TestClient? = none) {
   sender = desk else sitter.seat.hall.desk
   sent_at = now()
-  reply = sender.post("{sitter.seat.path}/events", sitter.seat.upload_json(acts))
+  reply = sitter.seat.at(sender).upload(acts)
   answered_at = now() + 1ms
 
   // Only the server knows the exact instant, so take its word for one that's during the request.

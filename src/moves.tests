@@ -1,7 +1,7 @@
 // Tests of students who move from one terminal to another.
 import tasks
 import server/scenarios { power_loss, start, wait }
-import ./scenes { Act, enroll, open_hall, Seat, signed_in_at, with_option_5, with_server }
+import ./scenes { Act, enroll, open_hall, Posted, Seat, signed_in_at, with_server }
 
 with scenarios
 
@@ -13,12 +13,12 @@ fn after_a_move() -> (Seat, Seat) {
 }
 
 // Only the first of these is from before the move.
-fn from_the_old_desk(first: Seat, moved_at: Moment) -> List<(Moment, Act)> {
+fn from_the_old_desk(first: Seat, moved_at: Moment) -> List<Posted> {
   [
-    (moved_at - 1ms, :answer(1, 2, 2)),
-    (moved_at, :answer(2, 3, 3)),
-    (moved_at + 2ms, :answer(3, 1, 2)),
-    (first.hall.starts_at + 1h, :clear(4, 2)),
+    first.event_at(moved_at - 1ms, :answer(1, 2, 2)),
+    first.event_at(moved_at, :answer(2, 3, 3)),
+    first.event_at(moved_at + 2ms, :answer(3, 1, 2)),
+    first.event_at(first.hall.starts_at + 1h, :clear(4, 2)),
   ]
 }
 
@@ -32,13 +32,13 @@ test "a terminal that a student has left adds only what they did before they mov
       start([])
     }
 
-    uploads: List<(Seat, List<(Moment, Act)>)> = [
-      (second, [(moved_at + 1ms, :answer(1, 1, 1))]),
+    uploads: List<(Seat, List<Posted>)> = [
+      (second, [second.event_at(moved_at + 1ms, :answer(1, 1, 1))]),
       (first, from_the_old_desk(first, moved_at)),
     ]
     var receipts = List.filled(2, Text(""))
     for index in if old_desk_is_first { [1, 0] } else { [0, 1] } {
-      receipts[index] = uploads[index].0.upload_stamped(uploads[index].1).body
+      receipts[index] = uploads[index].0.send(uploads[index].1).body
     }
 
     expect first.ranked("score") == "8.00"
@@ -51,16 +51,15 @@ test "a terminal that a student has left adds only what they did before they mov
 test "an impossible event is refused even if it's from after the move" {
   with_server(() => {
     (first, second) = after_a_move()
-    body = first.stamped_json(from_the_old_desk(first, second.seated_at()))
-    reply =
-      first.hall.desk.post("{first.path}/events", with_option_5(body, second.seated_at() + 1s))
+    impossible = Posted { at: "{second.seated_at() + 1s}", question: 1, option: 5 }
+    reply = first.send(from_the_old_desk(first, second.seated_at()) + [impossible])
     expect reply.status() == 400 and reply.text_at("field") == "events[4]"
     expect first.ranked("score") == "0.00"
   })
 }
 
 fn is_left_out(seat: Seat, at: Moment, act: Act) -> Bool {
-  receipt = seat.upload_stamped([(at, act)])
+  receipt = seat.upload_at(at, act)
   expect receipt.int_at("added") + receipt.int_at("after_move") == 1
   receipt.int_at("after_move") == 1
 }
@@ -69,8 +68,8 @@ test "a terminal stays cut off from the first move, until the student returns to
   with_server(() => {
     (first, second) = after_a_move()
     (bala, moved_at) = (first.hall.seat("bala"), second.seated_at())
-    _ = second.upload_stamped([(moved_at + 1ms, :answer(1, 1, 1))])
-    _ = first.upload_stamped(from_the_old_desk(first, moved_at))
+    _ = second.upload_at(moved_at + 1ms, :answer(1, 1, 1))
+    _ = first.send(from_the_old_desk(first, moved_at))
 
     wait(1s)
     expect first.move_to(second.hall.desk).paper.status() == 200

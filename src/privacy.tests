@@ -5,7 +5,7 @@ import server/scenarios { anonymous, move_clock, Reply, TestClient }
 import server/two_worlds
 import ./exam { Range }
 import ./samples
-import ./scenes { admin, enroll, Hall, now, open_hall, signed_in_at, with_server }
+import ./scenes { admin, enroll, Hall, now, open_hall, Posted, Seat, signed_in_at, with_server }
 
 with scenarios
 
@@ -16,13 +16,12 @@ fn post_with_keys(hall: Hall, keys: [Key]) -> Reply {
 }
 
 // Tries each option of each question in turn, as a terminal would that was fishing for the keys.
-fn try_every_answer(desk: TestClient, path: Str, at: Moment) {
-  expect desk.put(path, "").status() == 200
+fn try_every_answer(seat: Seat) {
+  expect seat.paper.status() == 200
   for question in 1..=3 {
     for option in 1..=4 {
-      event = "\{\"at\":\"{at}\",\"sequence\":{option},\"kind\":\"answer\","
-        + "\"question\":{question},\"option\":{option}}"
-      expect desk.post("{path}/events", "\{\"events\":[{event}]}").status() == 200
+      event = Posted { at: "{seat.hall.starts_at}", sequence: option, question, option }
+      expect seat.send([event]).status() == 200
     }
   }
 }
@@ -57,7 +56,7 @@ test "only teachers can tell what an unreleased exam's keys or corrections are" 
       }
     }
 
-    try_every_answer(desk, "/exams/week-2/sittings/asha", second.starts_at)
+    try_every_answer(second.at(desk).seat_enrolled(asha.student))
     if is_over {
       // The next exam's results come out first, and its report looks back over the same topics.
       next = hall.for_exam("week-3", second.starts_at + 1m).open()

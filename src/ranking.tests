@@ -1,6 +1,6 @@
 import json
 import server/scenarios { move_clock, power_loss, start }
-import ./scenes { Act, enroll, now, open_hall, Seat, with_server }
+import ./scenes { Act, enroll, now, open_hall, Posted, Seat, with_server }
 
 with scenarios
 
@@ -52,25 +52,20 @@ test "answers and clears that are stamped outside the exam are counted, however 
   is_piecemeal = each(false, true)
   with_server(() => {
     bala = open_hall().seat("bala")
-    acts: List<Act> = [
-      :answer(-1, 1, 1),
-      :answer(0, 2, 2),
-      :clear(3_600, 2),
-      :view(7_200, 3),
-      :answer(7_200, 3, 3),
+    events = [
+      bala.event_at(bala.hall.starts_at - 1ms, :answer(-1, 1, 1)),
+      bala.event(:answer(0, 2, 2)),
+      bala.event(:clear(3_600, 2)),
+      bala.event(:view(7_200, 3)),
+      bala.event(:answer(7_200, 3, 3)),
     ]
-    batches: List<List<Act>> = if is_piecemeal {
-      acts.reversed().flat_map(act => [[act], [act]])
+    batches: List<List<Posted>> = if is_piecemeal {
+      events.reversed().flat_map(event => [[event], [event]])
     } else {
-      [acts]
+      [events]
     }
 
-    starts_at = bala.hall.starts_at
-    for batch in batches {
-      // The first answer is only just early.
-      body = bala.upload_json(batch).replace("{starts_at - 1s}", "{starts_at - 1ms}")
-      expect bala.hall.desk.post("{bala.path}/events", body).status() == 200
-    }
+    for batch in batches { expect bala.send(batch).status() == 200 }
 
     expect bala.ranked("score") == "8.00" and bala.ranked("mistimed") == "3"
   })

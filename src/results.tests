@@ -1,6 +1,6 @@
 import tasks
 import server/scenarios { move_clock, power_loss, Reply, start }
-import ./scenes { Act, admin, enroll, open_hall, signed_in_at, Seat, with_option_5, with_server }
+import ./scenes { Act, admin, enroll, open_hall, Posted, Seat, signed_in_at, with_server }
 
 with scenarios
 
@@ -124,9 +124,9 @@ test "after the release, other uploads are accepted, and other refusals come fir
 
     expect asha.ranked("mistimed") == "1" and asha.ranked("changed_after_release") == "false"
 
-    (events, body) = ("{asha.path}/events", asha.upload_json([:answer(23, 2, 2)]))
-    expect asha.hall.desk.post(events, with_option_5(body, asha.hall.starts_at)).status() == 400
-    stranger = enroll("desk-2", "terminal").post(events, body)
+    answer = asha.event(:answer(23, 2, 2))
+    expect asha.send([answer, Posted { ..answer, option: 5 }]).status() == 400
+    stranger = asha.at(enroll("desk-2", "terminal")).send([answer])
     expect stranger.status() == 403 and stranger.text_at("error") == "other_terminal"
   })
 }

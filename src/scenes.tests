@@ -53,6 +53,9 @@ pub fn Hall.for_exam(self, exam_id: Str, starts_at: Moment? = none) -> Hall {
   Hall { ..self, exam_id, starts_at: starts_at else @starts_at }
 }
 
+// The same exam, with another caller in the terminal's place.
+pub fn Hall.at(self, desk: TestClient) -> Hall { Hall { ..self, desk } }
+
 data NewExam is json.Json {
   id: Text,
   title: Text,
@@ -121,9 +124,10 @@ pub fn Hall.seat_enrolled(self, student: TestClient) -> Seat {
 }
 
 // Signs the student in at this terminal.
-pub fn Seat.move_to(self, desk: TestClient) -> Seat {
-  Hall { ..@hall, desk }.seat_enrolled(@student)
-}
+pub fn Seat.move_to(self, desk: TestClient) -> Seat { @hall.at(desk).seat_enrolled(@student) }
+
+// The same paper in another caller's hands, without a seating there.
+pub fn Seat.at(self, desk: TestClient) -> Seat { Seat { ..self, hall: @hall.at(desk) } }
 
 pub fn Seat.seated_at(self) -> Moment { json.decode<Moment>(@paper.json_at("now")) }
 
@@ -152,22 +156,32 @@ pub fn Seat.option_position(self, question: Int, option: Int) -> Int {
   @position("questions.{@question_position(question) - 1}.options", "", "Option {option}")
 }
 
-data Posted is json.Json {
-  at: Moment,
-  sequence: Int,
-  kind: Text,
+// An event as it's sent, by positions on the paper. It needn't be possible, and its stamp and value
+// can be written in any way.
+pub data Posted is json.Json {
+  at: Text,
+  sequence: Int = 1,
+  kind: Text = "answer",
   question: Int,
   option: Int? = none,
   options: List<Int>? = none,
-  value: Value? = none,
+  value: json.RawJson? = none,
 }
 
+// For a student who may not have been seated.
+pub fn Hall.send(self, student_id: Str, events: [Posted]) -> Reply {
+  body = json.object().put("events", events).finish()
+  @desk.post("/exams/{@exam_id}/sittings/{student_id}/events", body)
+}
+
+pub fn Seat.send(self, events: [Posted]) -> Reply { @hall.send(@student.name, events) }
+
 fn Seat.posted(self, kind: Str, second: Int, question: Int) -> Posted {
-  at = @hall.starts_at + 1s * second
+  at = "{@hall.starts_at + 1s * second}"
   Posted { at, sequence: second, kind, question: @question_position(question) }
 }
 
-fn Seat.event(self, act: Act) -> Posted {
+pub fn Seat.event(self, act: Act) -> Posted {
   match act {
     :view(second, question) => @posted("view", second, question)
     :clear(second, question) => @posted("clear", second, question)
@@ -179,32 +193,19 @@ fn Seat.event(self, act: Act) -> Posted {
       ..@posted("answer", second, question),
       options: options.map(option => @option_position(question, option)),
     }
-    :enter(second, question, value) => Posted { ..@posted("answer", second, question), value }
+    :enter(second, question, value) => Posted {
+      ..@posted("answer", second, question),
+      value: raw(json.encode(value)),
+    }
   }
 }
 
-pub fn Seat.upload_json(self, acts: [Act]) -> Text {
-  json.object().put("events", acts.map(act => @event(act))).finish()
-}
+// For an exact stamp. The act's own time is then just its sequence.
+pub fn Seat.event_at(self, at: Moment, act: Act) -> Posted { Posted { ..@event(act), at: "{at}" } }
 
-// For exact stamps. An act's own time is then just its sequence.
-pub fn Seat.stamped_json(self, acts: [(Moment, Act)]) -> Text {
-  json.object().put("events", acts.map(((at, act)) => Posted { ..@event(act), at })).finish()
-}
+pub fn Seat.upload(self, acts: [Act]) -> Reply { @send(acts.map(act => @event(act))) }
 
-pub fn Seat.upload_stamped(self, acts: [(Moment, Act)]) -> Reply {
-  @hall.desk.post("{@path}/events", @stamped_json(acts))
-}
-
-// Adds an impossible event to the end of an upload's body.
-pub fn with_option_5(body: Str, at: Moment) -> Text {
-  event = Posted { at, sequence: 0, kind: "answer", question: 1, option: 5 }
-  "{body.trim_suffix("]}")},{json.encode(event)}]}"
-}
-
-pub fn Seat.upload(self, acts: [Act]) -> Reply {
-  @hall.desk.post("{@path}/events", @upload_json(acts))
-}
+pub fn Seat.upload_at(self, at: Moment, act: Act) -> Reply { @send([@event_at(at, act)]) }
 
 // Each student's rank, id, score and percentile.
 pub fn Hall.ranks(self) -> List<Text> {

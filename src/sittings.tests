@@ -75,7 +75,7 @@ test "a student who moves to another terminal keeps their answers" {
     _ = asha.upload([:answer(1, 1, 1)])
     spare = enroll("desk-2", "terminal")
     expect signed_in_at(spare, asha.student).put(asha.path, "").status() == 200
-    _ = spare.post("{asha.path}/events", asha.upload_json([:answer(2, 2, 2)]))
+    _ = asha.at(spare).upload([:answer(2, 2, 2)])
     expect asha.hall.ranks() == ["1 asha 8.00 100.0000000"]
   })
 }
@@ -148,15 +148,14 @@ test "a terminal can't take a student over unless they sign in there" {
       expect is_wrong_token(signed_in_at(spare, other).put(asha.path, ""))
     }
 
-    events = "{asha.path}/events"
-    wipe = spare.post(events, asha.upload_json([:clear(4, 1), :clear(5, 2), :clear(6, 3)]))
+    wipe = asha.at(spare).upload([:clear(4, 1), :clear(5, 2), :clear(6, 3)])
     expect wipe.status() == 403 and wipe.text_at("error") == "other_terminal"
     expect hall.ranks() == ["1 asha 12.00 100.0000000"]
 
     wait(5s)
     paper = signed_in_at(spare, asha.student).put(asha.path, "")
     expect paper.int_at("version") == asha.paper.int_at("version")
-    expect spare.post(events, asha.upload_json([:clear(7, 1)])).status() == 200
+    expect asha.at(spare).upload([:clear(7, 1)]).status() == 200
     expect hall.ranks() == ["1 asha 8.00 100.0000000"]
     expect asha.upload([:view(4, 2), :view(8, 2)]).body == `{"added":1,"late":0,"after_move":1}`
   })

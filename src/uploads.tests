@@ -2,7 +2,7 @@ import json
 import tasks
 import server/scenarios { power_loss, start }
 import ./samples
-import ./scenes { admin, enroll, Hall, open_hall, signed_in_at, with_server }
+import ./scenes { admin, enroll, Hall, open_hall, Posted, with_server }
 
 with scenarios
 
@@ -21,36 +21,35 @@ test "an event is kept through a power loss, and counted once" {
 test "only a terminal that seated the student may upload for them" {
   with_server(() => {
     asha = open_hall().seat("asha")
-    (path, body) = ("{asha.path}/events", asha.upload_json([:answer(9, 1, 1)]))
-    expect asha.student.post(path, body).status() == 403
-    expect asha.hall.teacher.post(path, body).status() == 403
-    expect asha.hall.desk.post("/exams/week-1/sittings/ravi/events", body).status() == 404
+    events = [asha.event(:answer(9, 1, 1))]
+    expect asha.at(asha.student).send(events).status() == 403
+    expect asha.at(asha.hall.teacher).send(events).status() == 403
+    expect asha.hall.send("ravi", events).status() == 404
 
     spare = enroll("desk-2", "terminal")
-    expect spare.post(path, body).text_at("error") == "other_terminal"
-    _ = signed_in_at(spare, asha.student).put(asha.path, "")
-    expect spare.post(path, body).int_at("added") == 1
-    expect asha.hall.desk.post(path, body).int_at("added") == 0
+    expect asha.at(spare).send(events).text_at("error") == "other_terminal"
+    expect asha.move_to(spare).send(events).int_at("added") == 1
+    expect asha.send(events).int_at("added") == 0
   })
 }
 
 test "an upload with an impossible event is refused whole" {
   with_server(() => {
     asha = open_hall().seat("asha")
-    good = `{"at":"2027-03-01T14:40:00+05:30","sequence":1,"kind":"answer","question":1,"option":1}`
+    good = Posted { at: "2027-03-01T14:40:00+05:30", question: 1, option: 1 }
     for bad in [
-      good.replace(`"question":1`, `"question":0`),
-      good.replace(`"question":1`, `"question":4`),
-      good.replace(`"option":1`, `"option":5`),
-      good.replace(`,"option":1`, ""),
-      good.replace("answer", "clear"),
-      good.replace("answer", "view"),
+      Posted { ..good, question: 0 },
+      Posted { ..good, question: 4 },
+      Posted { ..good, option: 5 },
+      Posted { ..good, option: none },
+      Posted { ..good, kind: "clear" },
+      Posted { ..good, kind: "view" },
     ] {
-      reply = asha.hall.desk.post("{asha.path}/events", "\{\"events\":[{good},{bad}]}")
+      reply = asha.send([good, bad])
       expect reply.status() == 400 and reply.text_at("field") == "events[1]"
     }
 
-    expect asha.hall.desk.post("{asha.path}/events", "\{\"events\":[{good}]}").int_at("added") == 1
+    expect asha.send([good]).int_at("added") == 1
   })
 }
 
@@ -69,9 +68,7 @@ test "a stamp is late by its instant, whatever its zone or its number of places"
       ("2027-03-01T07:00:00-05:00", 1),
       ("9999-12-31T23:59:59Z", 1),
     ] {
-      event = "\{\"at\":\"{stamp}\",\"sequence\":1,\"kind\":\"clear\",\"question\":1}"
-      expect asha.hall.desk.post("{asha.path}/events", "\{\"events\":[{event}]}").int_at("late")
-        == late
+      expect asha.send([Posted { at: stamp, kind: "clear", question: 1 }]).int_at("late") == late
     }
 
     length = json.decode<Moment>(`"2027-03-01T12:00:00Z"`) - asha.hall.starts_at
