@@ -1,9 +1,56 @@
 // Tests of students who move from one terminal to another.
 import tasks
-import server/scenarios { power_loss, start, wait }
-import ./scenes { Act, enroll, open_hall, Posted, Seat, signed_in_at, with_server }
+import server/scenarios { kill, power_loss, start, wait }
+import ./scenes {
+  Act, admin, enroll, is_wrong_token, open_hall, Posted, Seat, signed_in_at, with_server,
+}
 
 with scenarios
+
+test "a student keeps their version at another terminal, even after a crash" {
+  with_server(() => {
+    hall = open_hall()
+    seats = ["a", "b", "c", "d", "e"].map(id => hall.seat(id))
+    kill()
+    start([])
+    again = seats[1].move_to(enroll("desk-2", "terminal"))
+    expect again.paper.json_at("questions") == seats[1].paper.json_at("questions")
+  })
+}
+
+test "a student who moves to another terminal keeps their answers" {
+  with_server(() => {
+    asha = open_hall().seat("asha")
+    _ = asha.upload([:answer(1, 1, 1)])
+    moved = asha.move_to(enroll("desk-2", "terminal"))
+    expect moved.paper.status() == 200
+    _ = moved.upload([:answer(2, 2, 2)])
+    expect asha.hall.ranks() == ["1 asha 8.00 100.0000000"]
+  })
+}
+
+test "a terminal can't take a student over unless they sign in there" {
+  with_server(() => {
+    hall = open_hall()
+    (asha, spare) = (hall.seat("asha"), enroll("desk-2", "terminal"))
+    _ = asha.upload([:answer(1, 1, 1), :answer(2, 2, 2), :answer(3, 3, 3)])
+    expect is_wrong_token(spare.put(asha.path, ""))
+    for other in [enroll("bala", "student"), hall.teacher, admin(), spare] {
+      expect is_wrong_token(signed_in_at(spare, other).put(asha.path, ""))
+    }
+
+    wipe = asha.at(spare).upload([:clear(4, 1), :clear(5, 2), :clear(6, 3)])
+    expect wipe.status() == 403 and wipe.text_at("error") == "other_terminal"
+    expect hall.ranks() == ["1 asha 12.00 100.0000000"]
+
+    wait(5s)
+    moved = asha.move_to(spare)
+    expect moved.paper.int_at("version") == asha.paper.int_at("version")
+    expect moved.upload([:clear(7, 1)]).status() == 200
+    expect hall.ranks() == ["1 asha 8.00 100.0000000"]
+    expect asha.upload([:view(4, 2), :view(8, 2)]).body == `{"added":1,"late":0,"after_move":1}`
+  })
+}
 
 // Asha's seats at desk-1 and then desk-2.
 fn after_a_move() -> (Seat, Seat) {
@@ -100,5 +147,14 @@ test "of terminals that seat one student at once, just one isn't cut off" {
     later = first.hall.starts_at + 30m
     live = seats.filter(seat => not is_left_out(seat, later, :view(1, 1)))
     expect live.size == 1 and seats.all(seat => seat.seated_at() <= live[0].seated_at())
+  })
+}
+
+test "two terminals that seat one student at once get the same version" {
+  with_server(() => {
+    (hall, asha) = (open_hall(), enroll("asha", "student"))
+    desks = [hall.desk, enroll("desk-2", "terminal")]
+    seats = simulate(only: [], () => tasks.map(desks, desk => hall.at(desk).seat_enrolled(asha)))
+    expect seats.map(seat => seat.paper.int_at("version")) == [1, 1]
   })
 }

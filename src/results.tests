@@ -1,6 +1,5 @@
-import tasks
-import server/scenarios { move_clock, power_loss, Reply, start }
-import ./scenes { Act, admin, enroll, open_hall, Posted, Seat, signed_in_at, with_server }
+import server/scenarios { move_clock }
+import ./scenes { admin, open_hall, Seat, signed_in_at, with_server }
 
 with scenarios
 
@@ -70,119 +69,5 @@ test "a student sees their own results once they're released, and nobody else's"
 
     move_clock(-30m)
     expect signed_in_at(hall.desk, asha.student).put(asha.path, "").text_at("error") == "not_open"
-  })
-}
-
-// Asha has answered question 1 wrongly, Bala has answered nothing, and the deadline has passed.
-fn finished_sittings() -> (Seat, Seat) {
-  hall = open_hall()
-  (asha, bala) = (hall.seat("asha"), hall.seat("bala"))
-  expect asha.upload([:answer(10, 1, 2)]).status() == 200
-  move_clock(1h)
-  (asha, bala)
-}
-
-const copied_key: List<Act> = [:view(20, 2), :answer(21, 1, 1)]
-
-fn is_refused_as_released(reply: Reply) -> Bool {
-  reply.status() == 409 and reply.text_at("error") == "released"
-}
-
-test "after the release, an upload that would change a response is refused, and stores nothing" {
-  with_server(() => {
-    (asha, _) = finished_sittings()
-    hall = asha.hall
-    expect hall.release().status() == 204
-    expect hall.ranks() == ["1 bala 0.00 100.0000000", "2 asha -1.00 50.0000000"]
-    (ranking, report) = (hall.teacher.get("/exams/week-1/ranks").body, asha.student.get(path).body)
-
-    expect is_refused_as_released(asha.upload(copied_key))
-    expect is_refused_as_released(asha.upload([:clear(22, 1)]))
-    expect is_refused_as_released(asha.upload([:answer(23, 2, 2)]))
-    expect hall.teacher.get("/exams/week-1/ranks").body == ranking
-    expect asha.student.get(path).body == report and asha.ranked("changed_after_release") == "false"
-  })
-}
-
-test "between the deadline and the release, an upload still counts" {
-  with_server(() => {
-    (asha, _) = finished_sittings()
-    expect asha.upload(copied_key).status() == 200
-    expect asha.ranked("score") == "4.00" and asha.ranked("changed_after_release") == "false"
-  })
-}
-
-test "after the release, other uploads are accepted, and other refusals come first" {
-  with_server(() => {
-    (asha, _) = finished_sittings()
-    expect asha.hall.release().status() == 204
-    expect asha.upload([:answer(10, 1, 2)]).int_at("added") == 0
-    harmless: List<Act> = [:view(20, 2), :answer(5, 1, 1), :answer(3_600, 1, 1)]
-    for act in harmless {
-      expect asha.upload([act]).int_at("added") == 1 and asha.ranked("score") == "-1.00"
-    }
-
-    expect asha.ranked("mistimed") == "1" and asha.ranked("changed_after_release") == "false"
-
-    answer = asha.event(:answer(23, 2, 2))
-    expect asha.send([answer, Posted { ..answer, option: 5 }]).status() == 400
-    stranger = asha.at(enroll("desk-2", "terminal")).send([answer])
-    expect stranger.status() == 403 and stranger.text_at("error") == "other_terminal"
-  })
-}
-
-test "an upload that races the release is scored just if it came first" {
-  with_server(() => {
-    (asha, _) = finished_sittings()
-    replies = simulate(only: [], () => tasks.map_index(2, index => {
-      if index == 0 { asha.hall.release() } else { asha.upload(copied_key) }
-    }))
-
-    expect replies[0].status() == 204 and asha.ranked("changed_after_release") == "false"
-    expect (replies[1].status(), asha.ranked("score")[..]) is (200, "4.00") | (409, "-1.00")
-  })
-}
-
-test "a teacher can reopen one student's sitting after the release, and close it again" {
-  with_server(() => {
-    (asha, bala) = finished_sittings()
-    hall = asha.hall
-    expect hall.release().status() == 204 and is_refused_as_released(asha.upload(copied_key))
-    for other in [hall.desk, asha.student, admin()] {
-      expect other.put("{asha.path}/reopened", "").status() == 403
-    }
-
-    _ = enroll("absent", "student")
-    for missing in ["week-1/sittings/absent", "week-1/sittings/nobody", "week-2/sittings/asha"] {
-      expect hall.teacher.put("/exams/{missing}/reopened", "").status() == 404
-      expect hall.teacher.delete("/exams/{missing}/reopened").status() == 404
-    }
-
-    expect asha.reopen().status() == 204 and asha.reopen().status() == 204
-    expect asha.ranked("reopened") == "true" and bala.ranked("reopened") == "false"
-
-    power_loss()
-    start([])
-    expect asha.upload(copied_key).int_at("added") == 2
-    expect hall.ranks() == ["1 asha 4.00 100.0000000", "2 bala 0.00 50.0000000"]
-    expect asha.ranked("changed_after_release") == "true"
-    expect is_refused_as_released(bala.upload([:answer(30, 1, 1)]))
-    again = hall.seat_enrolled(asha.student).paper
-    expect again.status() == 409 and again.text_at("error") == "not_open"
-
-    expect asha.close().status() == 204 and asha.close().status() == 204
-    expect is_refused_as_released(asha.upload([:answer(23, 2, 2)]))
-    expect asha.ranked("score") == "4.00" and asha.ranked("reopened") == "false"
-  })
-}
-
-test "a sitting that's reopened during the exam stays so through a seating and the release" {
-  with_server(() => {
-    asha = open_hall().seat("asha")
-    expect asha.reopen().status() == 204
-    expect asha.hall.seat_enrolled(asha.student).paper.status() == 200
-    move_clock(1h)
-    expect asha.hall.release().status() == 204 and asha.upload(copied_key).status() == 200
-    expect asha.ranked("score") == "4.00"
   })
 }

@@ -37,6 +37,12 @@ pub fn signed_in_at(desk: TestClient, student: TestClient) -> TestClient {
   desk.with_header("student-token", token_of(student))
 }
 
+pub fn is_wrong_token(reply: Reply) -> Bool {
+  reply.status() == 403
+    and reply.text_at("error") == "wrong_student_token"
+    and not reply.contains("Question")
+}
+
 pub fn now() -> Moment { Moment.from_ms(checkpoint().at) }
 
 // An exam that lasts an hour, with its teacher and a terminal.

@@ -1,8 +1,10 @@
 import json
 import tasks
-import server/scenarios { as_user, kill, move_clock, Reply, start, wait }
+import server/scenarios { as_user, move_clock, wait }
 import ./samples
-import ./scenes { admin, enroll, Hall, now, open_hall, signed_in_at, token_of, with_server }
+import ./scenes {
+  admin, enroll, Hall, is_wrong_token, now, open_hall, signed_in_at, token_of, with_server,
+}
 
 with scenarios
 
@@ -54,41 +56,12 @@ test "a paper has each question's words, marks and penalty, and nothing else" {
   })
 }
 
-test "versions are dealt in turn, and a student keeps theirs at another terminal" {
+test "versions are dealt in turn" {
   with_server(() => {
     hall = open_hall()
-    seats = ["a", "b", "c", "d", "e"].map(id => hall.seat(id))
-    papers = seats.map(seat => seat.paper)
+    papers = ["a", "b", "c", "d", "e"].map(id => hall.seat(id).paper)
     expect papers.map(paper => paper.int_at("version")) == [1, 2, 3, 4, 1]
     expect papers[0].json_at("questions") != papers[1].json_at("questions")
-
-    kill()
-    start([])
-    again = signed_in_at(enroll("desk-2", "terminal"), seats[1].student).put(seats[1].path, "")
-    expect again.json_at("questions") == papers[1].json_at("questions")
-  })
-}
-
-test "a student who moves to another terminal keeps their answers" {
-  with_server(() => {
-    asha = open_hall().seat("asha")
-    _ = asha.upload([:answer(1, 1, 1)])
-    spare = enroll("desk-2", "terminal")
-    expect signed_in_at(spare, asha.student).put(asha.path, "").status() == 200
-    _ = asha.at(spare).upload([:answer(2, 2, 2)])
-    expect asha.hall.ranks() == ["1 asha 8.00 100.0000000"]
-  })
-}
-
-test "two terminals that seat one student at once get the same version" {
-  with_server(() => {
-    asha = enroll("asha", "student")
-    desks = [open_hall().desk, enroll("desk-2", "terminal")].map(desk => signed_in_at(desk, asha))
-    versions = simulate(only: [], () => {
-      tasks.map(desks, desk => desk.put("/exams/week-1/sittings/asha", "").int_at("version"))
-    })
-
-    expect versions == [1, 1]
   })
 }
 
@@ -129,35 +102,6 @@ test "a terminal is told the present time, or is refused, however it repeats a s
         expect paper.text_at("error") == "not_open"
       }
     }
-  })
-}
-
-fn is_wrong_token(reply: Reply) -> Bool {
-  reply.status() == 403
-    and reply.text_at("error") == "wrong_student_token"
-    and not reply.contains("Question")
-}
-
-test "a terminal can't take a student over unless they sign in there" {
-  with_server(() => {
-    hall = open_hall()
-    (asha, spare) = (hall.seat("asha"), enroll("desk-2", "terminal"))
-    _ = asha.upload([:answer(1, 1, 1), :answer(2, 2, 2), :answer(3, 3, 3)])
-    expect is_wrong_token(spare.put(asha.path, ""))
-    for other in [enroll("bala", "student"), hall.teacher, admin(), spare] {
-      expect is_wrong_token(signed_in_at(spare, other).put(asha.path, ""))
-    }
-
-    wipe = asha.at(spare).upload([:clear(4, 1), :clear(5, 2), :clear(6, 3)])
-    expect wipe.status() == 403 and wipe.text_at("error") == "other_terminal"
-    expect hall.ranks() == ["1 asha 12.00 100.0000000"]
-
-    wait(5s)
-    paper = signed_in_at(spare, asha.student).put(asha.path, "")
-    expect paper.int_at("version") == asha.paper.int_at("version")
-    expect asha.at(spare).upload([:clear(7, 1)]).status() == 200
-    expect hall.ranks() == ["1 asha 8.00 100.0000000"]
-    expect asha.upload([:view(4, 2), :view(8, 2)]).body == `{"added":1,"late":0,"after_move":1}`
   })
 }
 
