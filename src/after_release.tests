@@ -1,7 +1,7 @@
 // Tests of uploads that arrive after the release, and of the reopened sittings that let them in.
 import tasks
-import server/scenarios { move_clock, power_loss, Reply, start }
-import ./scenes { Act, admin, enroll, open_hall, Posted, Seat, with_server }
+import server/scenarios { move_clock, power_loss, start, wait }
+import ./scenes { Act, admin, enroll, is_refused_as_released, open_hall, Posted, Seat, with_server }
 
 with scenarios
 
@@ -17,10 +17,6 @@ fn finished_sittings() -> (Seat, Seat) {
 }
 
 const copied_key: List<Act> = [:view(20, 2), :answer(21, 1, 1)]
-
-fn is_refused_as_released(reply: Reply) -> Bool {
-  reply.status() == 409 and reply.text_at("error") == "released"
-}
 
 test "after the release, an upload that would change a response is refused, and stores nothing" {
   with_server(() => {
@@ -120,5 +116,39 @@ test "a sitting that's reopened during the exam stays so through a seating and t
     move_clock(1h)
     expect asha.hall.release().status() == 204 and asha.upload(copied_key).status() == 200
     expect asha.ranked("score") == "4.00"
+  })
+}
+
+test "after the release, it's the final responses that can't change, whatever the marks" {
+  with_server(() => {
+    (asha, _) = finished_sittings()
+    hall = asha.hall
+    expect hall.correct(3, `"dropped"`).status() == 201 and hall.release().status() == 204
+    ranking = hall.teacher.get("/exams/week-1/ranks").body
+
+    expect is_refused_as_released(asha.upload([:answer(20, 1, 3)]))
+    expect is_refused_as_released(asha.upload([:answer(20, 3, 3)]))
+    expect asha.upload([:answer(20, 2, 2), :clear(21, 2)]).int_at("added") == 2
+    expect hall.teacher.get("/exams/week-1/ranks").body == ranking
+    expect asha.ranked("score") == "-1.00"
+  })
+}
+
+test "a cut-off applies before the release is checked, and in a reopened sitting too" {
+  with_server(() => {
+    asha = open_hall().seat("asha")
+    wait(1s)
+    moved_at = asha.move_to(enroll("desk-2", "terminal")).seated_at()
+    move_clock(1h)
+    expect asha.hall.release().status() == 204
+
+    left_out = asha.event_at(moved_at, :answer(1, 1, 1))
+    both = [left_out, asha.event_at(moved_at - 1ms, :answer(2, 2, 2))]
+    expect asha.send([left_out]).body == `{"added":0,"late":0,"after_move":1}`
+    expect is_refused_as_released(asha.send(both))
+
+    expect asha.reopen().status() == 204
+    expect asha.send(both).body == `{"added":1,"late":0,"after_move":1}`
+    expect asha.ranked("score") == "4.00" and asha.ranked("changed_after_release") == "true"
   })
 }

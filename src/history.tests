@@ -2,7 +2,7 @@ import json
 import server/scenarios { move_clock, power_loss, Reply, start, TestClient }
 import ./exam { Question }
 import ./samples
-import ./scenes { enroll, Hall, with_server }
+import ./scenes { enroll, Hall, is_refused_as_released, Seat, with_server }
 
 with scenarios
 
@@ -207,5 +207,47 @@ test "until an earlier exam is released, only a teacher's copy of the report cou
 
     _ = term.halls[5].release()
     expect own_report(asha, "t7").body == teachers.body
+  })
+}
+
+// Bala's seats in two released exams on Optics. In the first he has one question of each outcome,
+// and in the second he has answered nothing.
+fn every_outcome_and_a_blank_paper() -> (Seat, Seat) {
+  var term = Term()
+  singles = List.filled_by(4, index => samples.question(index + 1, "Optics", 1))
+  questions = singles + [samples.multiple(5, "Optics"), samples.numerical(6, "Optics")]
+  first = term.set_exam("week-1", 1m, questions).seat("bala")
+  _ = first.upload([:answer(1, 1, 1), :answer(2, 2, 2), :answer(3, 3, 1)])
+  _ = first.upload([:tick(5, 5, [1, 3]), :enter(6, 6, 7)])
+  _ = first.hall.correct(2, `"bonus"`)
+  _ = first.hall.correct(3, `"dropped"`)
+  second = term.set_exam("week-2", 2m, questions_on(["Optics"])).seat_enrolled(first.student)
+  term.release_all()
+  (first, second)
+}
+
+// Whether Optics has these figures both in the first report and in the second's `earlier`.
+fn both_show(student: TestClient, figures: Str) -> Bool {
+  own = own_report(student, "week-1").json_at("topics.0")
+  own.starts_with(`{"topic":"Optics",` + figures.trim_chars(ascii_set("\{}")) + ",")
+    and earlier(own_report(student, "week-2"), "Optics") == figures
+}
+
+test "an exam is counted alike in its own report and in a later one" {
+  with_server(() => {
+    (bala, _) = every_outcome_and_a_blank_paper()
+    expect both_show(bala.student, out_of(9, 20, correct: 1, partial: 1, wrong: 1, blank: 1))
+  })
+}
+
+test "a reopened sitting moves both reports, and leaves the later sitting closed" {
+  with_server(() => {
+    (first, second) = every_outcome_and_a_blank_paper()
+    expect first.reopen().status() == 204 and first.upload([:answer(4, 4, 1)]).status() == 200
+    expect both_show(first.student, out_of(13, 20, correct: 2, partial: 1, wrong: 1))
+
+    expect ["score", "reopened", "changed_after_release"].map(field => second.ranked(field))
+      == ["0.00", "false", "false"]
+    expect is_refused_as_released(second.upload([:answer(1, 1, 1)]))
   })
 }

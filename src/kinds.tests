@@ -2,7 +2,7 @@
 import json
 import random
 import server/scenarios { kill, move_clock, start }
-import ./exam { Marks, Value }
+import ./exam { Marks, Question, Value }
 import ./samples { jee_questions }
 import ./scenes { Act, Hall, open_hall, Posted, raw, Seat, with_server }
 
@@ -39,12 +39,6 @@ test "a value in any range earns the marks, by the key in force and after a rest
   })
 }
 
-// A field of this question's line in the student's report, as JSON.
-fn reported(seat: Seat, question: Int, field: Str) -> Text {
-  seat.hall.teacher.get("/exams/week-1/results/{seat.student.name}")
-    .json_at("questions.{seat.question_position(question) - 1}.{field}")
-}
-
 fn tick_in_five_ways(hall: Hall) -> List<Seat> {
   (a, b, c, d, e) = (hall.seat("a"), hall.seat("b"), hall.seat("c"), hall.seat("d"), hall.seat("e"))
   _ = a.upload([:tick(1, 2, [1, 3, 4])])
@@ -53,7 +47,7 @@ fn tick_in_five_ways(hall: Hall) -> List<Seat> {
   _ = d.upload([:tick(1, 2, [1, 2, 3, 4])])
   _ = e.upload([:tick(1, 2, [1, 3]), :tick(2, 2, [4])])
   seats: List<Seat> = [a, b, c, d, e]
-  expect seats.map(seat => reported(seat, 2, "outcome")).join(",")
+  expect seats.map(seat => seat.reported(2, "outcome")).join(",")
     == `"correct","partial","partial","wrong","partial"`
   seats
 }
@@ -259,8 +253,8 @@ test "of actions that tie, the higher answer stands, whatever order they arrive 
     for seat in ["a", "b", "c", "d"].map(id => hall.seat(id)) {
       rng.shuffle(edit acts)
       for batch in acts.chunks(1 + rng.below(5)) { _ = seat.upload(batch) }
-      expect reported(seat, 3, "answer") == `{"value":-3.000000}`
-      expect reported(seat, 2, "answer.options") == positions_json(seat, [4])
+      expect seat.reported(3, "answer") == `{"value":-3.000000}`
+      expect seat.reported(2, "answer.options") == positions_json(seat, [4])
       expect scores([seat]) == [0]
     }
   })
@@ -270,11 +264,11 @@ test "a report gives the greatest and least values back exactly" {
   with_server(() => {
     asha = open_hall(jee_questions()).seat("asha")
     expect asha.upload([:enter(1, 3, 999_999_999.999999)]).status() == 200
-    expect reported(asha, 3, "answer") == `{"value":999999999.999999}`
+    expect asha.reported(3, "answer") == `{"value":999999999.999999}`
     expect asha.upload([:enter(2, 3, -999_999_999.999999)]).status() == 200
-    expect reported(asha, 3, "answer") == `{"value":-999999999.999999}`
+    expect asha.reported(3, "answer") == `{"value":-999999999.999999}`
     _ = asha.upload([:clear(3, 3)])
-    expect reported(asha, 3, "answer") == "null" and reported(asha, 3, "outcome") == `"blank"`
+    expect asha.reported(3, "answer") == "null" and asha.reported(3, "outcome") == `"blank"`
   })
 }
 
@@ -284,17 +278,17 @@ test "a report shows each kind's answer and key, as the student's own paper had 
     for seat in ["a", "b", "c", "d"].map(id => hall.seat(id)) {
       _ = seat.upload([:view(0, 1), :answer(9, 1, 1), :view(10, 2), :tick(29, 2, [1, 4])])
       _ = seat.upload([:view(30, 3), :enter(60, 3, 2.6)])
-      report = hall.teacher.get("/exams/week-1/results/{seat.student.name}")
+      report = seat.report()
       expect report.json_at("score") == "0.00" and report.json_at("max_score") == "12.00"
       expect report.int_at("unrewarded_ms") == 40_000
       expect ["correct", "partial", "wrong", "blank"].map(it => report.int_at("topics.0.{it}"))
         == [0, 1, 2, 0]
 
-      expect reported(seat, 2, "kind") == `"multiple"` and reported(seat, 2, "chosen") == "null"
-      expect reported(seat, 2, "answer.options") == positions_json(seat, [1, 4])
-      expect reported(seat, 2, "accepted") == positions_json(seat, [1, 3, 4])
+      expect seat.reported(2, "kind") == `"multiple"` and seat.reported(2, "chosen") == "null"
+      expect seat.reported(2, "answer.options") == positions_json(seat, [1, 4])
+      expect seat.reported(2, "accepted") == positions_json(seat, [1, 3, 4])
       expect ["kind", "options", "chosen", "answer", "accepted", "ranges"]
-          .map(field => reported(seat, 3, field))
+          .map(field => seat.reported(3, field))
           .join(" ")
         == `"numerical" [] null {"value":2.600000} [] [{"from":2.450000,"to":2.550000}]`
     }
@@ -315,5 +309,27 @@ test "a paper shows each question's kind and a multiple one's `partial`, and not
       expect asha.paper.json_at("questions.{asha.question_position(index + 1) - 1}")
         == "\{\"text\":\"Question {index + 1}\",{fields}}"
     }
+  })
+}
+
+test "a run of questions of several kinds stays together, and is marked alike on every version" {
+  with_server(() => {
+    questions: List<Question> = [
+      samples.question(1, "Optics", 1),
+      Question { ..samples.multiple(2, "Optics"), keep_order: true, follows_previous: true },
+      Question { ..samples.numerical(3, "Optics"), follows_previous: true },
+      samples.question(4, "Optics", 4),
+    ]
+    hall = open_hall(questions, versions: 50)
+    var layouts = Set<List<Int>>()
+    for number in 1..=50 {
+      seat = hall.seat("s{number}")
+      _ = layouts.add(List.filled_by(4, index => seat.question_position(index + 1)))
+      expect [1, 2, 3, 4].all(option => seat.option_position(2, option) == option)
+      expect seat.upload([:answer(1, 1, 1), :tick(2, 2, [1, 3]), :enter(3, 3, 2.5)]).status() == 200
+    }
+
+    expect layouts.keys().sorted() == [[1, 2, 3, 4], [2, 3, 4, 1]]
+    expect hall.ranks().count(row => row.contains(" 10.00 ")) == 50
   })
 }

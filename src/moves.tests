@@ -139,6 +139,22 @@ test "a terminal stays cut off from the first move, until the student returns to
   })
 }
 
+test "a cut-off leaves stored events alone, and a return lets in those that it left out" {
+  with_server(() => {
+    asha = open_hall().seat("asha")
+    ahead = asha.event(:answer(600, 1, 1))
+    expect asha.send([ahead]).int_at("added") == 1
+    moved_at = asha.move_to(enroll("desk-2", "terminal")).seated_at()
+    expect asha.send([ahead, ahead]).body == `{"added":0,"late":0,"after_move":2}`
+    expect asha.ranked("score") == "4.00"
+
+    wrong = asha.event_at(moved_at, :answer(2, 2, 1))
+    expect asha.send([wrong]).body == `{"added":0,"late":0,"after_move":1}`
+    expect asha.move_to(asha.hall.desk).send([wrong]).body == `{"added":1,"late":0,"after_move":0}`
+    expect asha.ranked("score") == "3.00" and asha.ranked("terminals") == "2"
+  })
+}
+
 test "of terminals that seat one student at once, just one isn't cut off" {
   with_server(() => {
     first = open_hall().seat("asha")

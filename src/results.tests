@@ -39,6 +39,15 @@ test "a report has the percentile, the topics and the time that earned nothing" 
   })
 }
 
+test "of two views that tie, the student ends up on the teacher's higher number" {
+  with_server(() => {
+    asha = open_hall().seat("asha")
+    expect asha.upload([:view(10, 3), :view(10, 1), :view(40, 2)]).status() == 200
+    expect [1, 2, 3].map(question => asha.reported(question, "time_ms")) == ["0", "0", "30000"]
+    expect asha.report().int_at("unrewarded_ms") == 30_000
+  })
+}
+
 test "a correction reaches the report" {
   with_server(() => {
     hall = open_hall()

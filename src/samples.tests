@@ -8,6 +8,15 @@ pub fn question(number: Int, topic: Str, correct: OptionNumber) -> Question {
   Question { topic, text: "Question {number}", options, key: :accept([correct]) }
 }
 
+// Its key is options 1, 3 and 4, and each tick of part of that earns 1.
+pub fn multiple(number: Int, topic: Str) -> Question {
+  Question { ..question(number, topic, 1), kind: :multiple, key: :all([1, 3, 4]), partial: 1 }
+}
+
+pub fn numerical(number: Int, topic: Str, key: Range = Range { from: 2, to: 3 }) -> Question {
+  Question { topic, text: "Question {number}", kind: :numerical, key: :ranges([key]) }
+}
+
 // The key of question n is option n. Each is worth 4 marks, and a wrong answer costs 1.
 pub fn questions() -> List<Question> {
   [question(1, "Optics", 1), question(2, "Optics", 2), question(3, "Algebra", 3)]
@@ -36,19 +45,8 @@ pub fn mixed_questions() -> List<Question> {
 pub fn jee_questions() -> List<Question> {
   [
     question(1, "Mechanics", 2),
-    Question {
-      ..question(2, "Mechanics", 1),
-      kind: :multiple,
-      key: :all([1, 3, 4]),
-      penalty: 2,
-      partial: 1,
-    },
-    Question {
-      topic: "Mechanics",
-      text: "Question 3",
-      kind: :numerical,
-      key: :ranges([Range { from: 2.45, to: 2.55 }]),
-    },
+    Question { ..multiple(2, "Mechanics"), penalty: 2 },
+    numerical(3, "Mechanics", Range { from: 2.45, to: 2.55 }),
   ]
 }
 

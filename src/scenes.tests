@@ -43,6 +43,10 @@ pub fn is_wrong_token(reply: Reply) -> Bool {
     and not reply.contains("Question")
 }
 
+pub fn is_refused_as_released(reply: Reply) -> Bool {
+  reply.status() == 409 and reply.text_at("error") == "released"
+}
+
 pub fn now() -> Moment { Moment.from_ms(checkpoint().at) }
 
 // An exam that lasts an hour, with its teacher and a terminal.
@@ -233,6 +237,16 @@ pub fn Seat.ranked(self, field: Str) -> Text {
   }
 
   panic("they aren't ranked")
+}
+
+// The teacher's copy of the student's report.
+pub fn Seat.report(self) -> Reply {
+  @hall.teacher.get("/exams/{@hall.exam_id}/results/{@student.name}")
+}
+
+// A field of this question's line in that report, as JSON.
+pub fn Seat.reported(self, question: Int, field: Str) -> Text {
+  @report().json_at("questions.{@question_position(question) - 1}.{field}")
 }
 
 pub fn Hall.correct(self, question: Int, key_json: Str) -> Reply {
