@@ -73,7 +73,7 @@ pub fn Sitter.upload(
 ) -> Text {
   before = copy self
   last_here = @desks().find_last_where(it => it == desk) else return "other_terminal"
-  left_at = @later_seats.get(last_here)?.seated_at()  // This is the seating after that one.
+  cut_off = @later_seats.get(last_here)?.seated_at()  // This is the seating after that one.
   sent = acts.map(act => match act {
     :view(second, question) => Done { second, question, choice: none }
     :clear(second, question) => Done { second, question, choice: :blank }
@@ -83,7 +83,7 @@ pub fn Sitter.upload(
   })
 
   batch = sent.filter(done => {
-    @seat.hall.starts_at + 1s * done.second < (left_at else return true)
+    @seat.hall.starts_at + 1s * done.second < (cut_off else return true)
   })
 
   for done in batch { _ = @log.push_unique(done) }

@@ -5,6 +5,7 @@ import server/http { Request }
 import server/verbs { Verbs }
 import ./access { StudentToken, Terminal }
 import ./exam { Exam }
+import ./moves
 import ./names { Handle }
 import ./paper { ShownQuestion }
 import ./state { database, Sitting, State }
@@ -121,7 +122,7 @@ pub fn seat(
 
   var sitting =
     state.sittings.get((exam_id, student_id)) else new_sitting(state, exam_id, exam.value)
-  move_to(edit sitting, terminal_id, now)
+  moves.move_to(edit sitting, terminal_id, now)
   state.sittings.put((exam_id, student_id), sitting)
   Paper {
     title: exam.title,
@@ -130,27 +131,6 @@ pub fn seat(
     deadline: exam.deadline,
     questions: paper.questions(exam.value, exam.value.version(sitting.version)),
   }
-}
-
-fn move_to(edit sitting: Sitting, terminal_id: Str, now: Moment) {
-  claim every id: Text {
-    earlier = (old sitting).cut_offs.get(id)
-    sitting.cut_offs.get(id)
-      == if id == terminal_id {
-        none
-      } else if earlier is none and (old sitting).terminals.has(id) {
-        some(now)
-      } else {
-        earlier
-      }
-  }
-
-  for id in sitting.terminals {
-    if not sitting.cut_offs.has(id) { sitting.cut_offs[id] = now }
-  }
-
-  _ = sitting.cut_offs.swap_remove(terminal_id)
-  _ = sitting.terminals.push_unique(terminal_id)
 }
 
 // Versions are dealt in turn, so students who sit down one after another get different ones.
