@@ -1,5 +1,6 @@
 // What a student did on one question, and the final response that it comes to.
 import ./answer { Answer }
+import ./exam { Period }
 
 pub type Action = view | answer(Answer) | clear
 
@@ -18,8 +19,8 @@ fn Action.response(self) -> Response {
 }
 
 // A sign that the terminal's clock is wrong. A view earns nothing, so its time doesn't matter here.
-pub fn Event.is_mistimed(self, starts_at: Moment, deadline: Moment) -> Bool {
-  @action is not :view and not (starts_at <= @at < deadline)
+pub fn Event.is_mistimed(self, period: Period) -> Bool {
+  @action is not :view and not (period.starts_at <= @at < period.deadline)
 }
 
 // A faulty terminal can give two events one time and sequence. The higher answer then wins, so

@@ -136,6 +136,11 @@ pub fn random_version(questions: [Question], edit rng: random.Rng) -> Version {
 
 pub fn Exam.is_open(self, now: Moment) -> Bool { @starts_at <= now < @deadline }
 
+// The time that an exam takes, for code that has no business with its questions or keys.
+pub data Period { starts_at: Moment, deadline: Moment }
+
+pub fn Exam.period(self) -> Period { Period { starts_at: @starts_at, deadline: @deadline } }
+
 pub fn Exam.kinds(self) -> List<QuestionKind> { @questions.map(question => question.kind) }
 
 pub fn Exam.version(self, number: Int) -> read Version { @versions[number - 1] }

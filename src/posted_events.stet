@@ -183,11 +183,10 @@ pub spec fn is_kept(
     and if cut_off is some(moment) { event.at < moment }
 }
 
-pub spec fn is_grouped(
-  groups: Map<QuestionNumber, List<Event>>,
-  question: QuestionNumber,
-  event: Event,
-) -> Bool {
+// An upload's events, by their question.
+pub type Groups = Map<QuestionNumber, List<Event>>
+
+pub spec fn is_grouped(groups: Groups, question: QuestionNumber, event: Event) -> Bool {
   groups.get(question) is some(events) and events.has(event)
 }
 
@@ -197,7 +196,7 @@ pub fn by_question(
   cut_off: Moment?,
   version: Version,
   kinds: [QuestionKind],
-) -> Map<QuestionNumber, List<Event>> {
+) -> Groups {
   claim succeeds == every it in posted { is_possible(it, version, kinds) }
   claim if succeeds {
     result.values().sum(events => events.size)
@@ -212,7 +211,7 @@ pub fn by_question(
     }
   }
 
-  var groups = Map<QuestionNumber, List<Event>>()
+  var groups: Groups = Map()
   for index, each_event in posted {
     invariant every question: QuestionNumber {
       every event: Event {
