@@ -9,7 +9,7 @@ import ./exam { Period }
 import ./moves { is_after_move }
 import ./names { Handle }
 import ./posted_events { by_question, is_kept, is_possible, PostedEvent }
-import ./state { database, has_event, State }
+import ./state { comes_to, database, has_event, Sitting, State }
 import ./trails { count_mistimed, extend_trails }
 
 // Nine a second for three hours. It only keeps a broken terminal from filling the disk.
@@ -72,65 +72,38 @@ spec fn has_noted(before: State, after: State, exam_id: Str, student_id: Str, no
       == if sitting.responses == was.responses { was.last_changed_at } else { some(now) }
 }
 
-// Returns how many of the events weren't there already.
-fn record(
-  edit state: State,
-  exam_id: Str,
-  student_id: Str,
-  posted: [PostedEvent],
-  cut_off: Moment?,
-  now: Moment,
-) -> Int {
-  claim if succeeds { are_possible(old state, exam_id, student_id, posted) }
-  claim if succeeds {
-    has_recorded(old state, state, exam_id, student_id, posted, cut_off)
+// Whether the results are out, and no teacher has reopened this sitting.
+spec fn is_final(state: State, exam_id: Str, student_id: Str) -> Bool {
+  state.releases.row(exam_id) is not none
+    and state.sittings.row((exam_id, student_id))?.reopened == false
+}
+
+// Whether some trail has changed, and no longer comes to the response that was stored for it.
+spec fn changes_a_response(before: State, after: State, exam_id: Str, student_id: Str) -> Bool {
+  exam = before.exams.row(exam_id) else return false
+  was = before.sittings.row((exam_id, student_id)) else return false
+  any index, response in was.responses {
+    trail = after.trails.row((exam_id, student_id, index + 1))
+    not identical(trail, before.trails.row((exam_id, student_id, index + 1)))
+      and not comes_to(trail, exam.deadline, response)
   }
+}
 
-  claim if succeeds { has_noted(old state, state, exam_id, student_id, now) }
-
-  claim if succeeds and (old state).is_valid() { state.is_valid() }
-
-  // Only the events that were added use up the sitting's room.
-  claim if succeeds and (old state).sittings.row((exam_id, student_id)) is some(before) {
-    state.sittings.row((exam_id, student_id))?.event_count == before.event_count + result
-  }
-
-  // However late it is, an upload of possible events is only refused if the sitting is full.
-  claim if is_acceptable(old state, exam_id, student_id, posted) { succeeds }
-
-  exam = state.exam(exam_id)
-  var sitting = state.sitting(exam_id, student_id)
-  groups = by_question(posted, cut_off, exam.value.version(sitting.version), exam.value.kinds())
-  earlier = copy sitting.responses
-  added =
-    extend_trails(edit state.trails, edit sitting, exam_id, student_id, groups, exam.value.period())
-  if sitting.responses != earlier {
-    sitting.last_changed_at = now
-    if state.releases.has(exam_id) { sitting.changed_after_release = true }
-  }
-
+fn count_events(edit sitting: Sitting, added: Int) {
   sitting.event_count += added
   if sitting.event_count > max_events_per_sitting {
     fail error.conflict("a sitting can have at most 100,000 events", code: "too_many_events")
   }
-
-  if added > 0 { state.sittings.put((exam_id, student_id), sitting) }
-  prove if (old state).is_valid() {
-    every key: (Text, Text) {
-      if state.sittings.row(key) is some(row) and (key.0 != exam_id or key.1 != student_id) {
-        (old state).is_up_to_date(key.0, key.1, row) and state.is_up_to_date(key.0, key.1, row)
-      }
-    }
-  }
-
-  added
 }
 
-spec fn changes_final_response(before: State, after: State, exam_id: Str, student_id: Str) -> Bool {
-  was = before.sittings.row((exam_id, student_id)) else return false
-  before.releases.row(exam_id) is not none
-    and not was.reopened
-    and after.sittings.row((exam_id, student_id))?.responses != was.responses
+// Once the keys are out, an answer could be a copy of one, so a change needs a teacher's consent.
+fn accept_changed_responses(edit sitting: Sitting, is_released: Bool, now: Moment) {
+  if is_released and not sitting.reopened {
+    fail error.conflict("the results are out, so the answers are final", code: "released")
+  }
+
+  sitting.last_changed_at = now
+  if is_released { sitting.changed_after_release = true }
 }
 
 // `late` counts the events that are stamped at or after the deadline. They're kept, but not scored.
@@ -145,6 +118,7 @@ fn Receipt.new(added: Int, posted: [PostedEvent], cut_off: Moment?, deadline: Mo
   }
 }
 
+// A refusal may leave edits in `state`, which the store then discards.
 pub fn receive(
   edit state: State,
   terminal: Terminal,
@@ -160,6 +134,13 @@ pub fn receive(
       and has_noted(old state, state, exam_id, student_id, now)
   }
 
+  claim if succeeds and (old state).is_valid() { state.is_valid() }
+
+  // Only the events that were added use up the sitting's room.
+  claim if succeeds and (old state).sittings.row((exam_id, student_id)) is some(was) {
+    state.sittings.row((exam_id, student_id))?.event_count == was.event_count + result.added
+  }
+
   // An upload can't lift a cut-off or reopen a sitting, and so clear the way for the next.
   claim every key: (Text, Text) {
     (was, row) = ((old state).sittings.row(key), state.sittings.row(key))
@@ -171,26 +152,41 @@ pub fn receive(
     (old state).is_seated_at((exam_id, student_id), terminal.caller.id)
   }
 
-  // One that did is only refused for what its events would do to a released score. The store
-  // discards a refused upload's edits.
+  // However late it is, one that did is only refused for an impossible event, for a full sitting,
+  // or for what its events would do to a released score.
   claim if (old state).is_seated_at((exam_id, student_id), terminal.caller.id)
       and is_acceptable(old state, exam_id, student_id, body.events) {
     has_recorded(old state, state, exam_id, student_id, body.events, cut_off_in_force)
-      and fails == changes_final_response(old state, state, exam_id, student_id)
+      and fails
+        == (is_final(old state, exam_id, student_id)
+          and changes_a_response(old state, state, exam_id, student_id))
   }
 
-  sitting = state.sitting(exam_id, student_id)
+  var sitting = state.sitting(exam_id, student_id)
   terminal.require_seated(sitting)
-  deadline = state.exam(exam_id).deadline
+  exam = state.exam(exam_id)
+  version = exam.value.version(sitting.version)
+  period = exam.value.period()
   cut_off = sitting.cut_offs.get(terminal.caller.id)
-  added = record(edit state, exam_id, student_id, body.events, cut_off, now)
-  if state.releases.has(exam_id)
-      and not sitting.reopened
-      and state.sitting(exam_id, student_id).responses != sitting.responses {
-    fail error.conflict("the results are out, so the answers are final", code: "released")
+  groups = by_question(body.events, cut_off, version, exam.value.kinds())
+
+  earlier = copy sitting.responses
+  added = extend_trails(edit state.trails, edit sitting, exam_id, student_id, groups, period)
+  count_events(edit sitting, added)
+  if sitting.responses != earlier {
+    accept_changed_responses(edit sitting, state.releases.has(exam_id), now)
   }
 
-  Receipt(added, body.events, cut_off, deadline)
+  if added > 0 { state.sittings.put((exam_id, student_id), sitting) }
+  prove if (old state).is_valid() {
+    every key: (Text, Text) {
+      if state.sittings.row(key) is some(row) and (key.0 != exam_id or key.1 != student_id) {
+        (old state).is_up_to_date(key.0, key.1, row) and state.is_up_to_date(key.0, key.1, row)
+      }
+    }
+  }
+
+  Receipt(added, body.events, cut_off, period.deadline)
 }
 
 fn upload(
