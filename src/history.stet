@@ -1,9 +1,8 @@
 // How a student did in the exams that they sat before the one that a report is about.
 import ./access { ResultReader }
 import ./cohort
-import ./exam { Marks }
-import ./scoring { Outcome }
 import ./state { State }
+import ./topic_totals { Marked, marked_by, Totals }
 
 const max_exams = 5
 
@@ -103,24 +102,21 @@ fn earlier_exams(
   found
 }
 
-// How one question went.
-pub data Marked { topic: Text, outcome: Outcome, marks: Marks, max_marks: Marks }
+pub data EarlierQuestion { topic: Text, marked: Marked }
 
 // The student's questions in one exam, by the keys in force and in the teacher's order.
-pub spec fn marked(state: State, exam_id: Str, student_id: Str) -> [Marked] {
+pub spec fn marked(state: State, exam_id: Str, student_id: Str) -> [EarlierQuestion] {
   exam = state.exams.row(exam_id) else return []
   sitting = state.sittings.row((exam_id, student_id)) else return []
   scheme = cohort.scheme_in_force(state, exam_id)
-  range_list(0, min(exam.questions.size, sitting.responses.size)).map(index => Marked {
+  range_list(0, min(exam.questions.size, sitting.responses.size)).map(index => EarlierQuestion {
     topic: exam.questions[index].topic,
-    outcome: scoring.outcome_by(scheme[index].key, sitting.responses[index]),
-    marks: scheme[index].marks_for(sitting.responses[index]),
-    max_marks: scheme[index].best(),
+    marked: marked_by(scheme[index], sitting.responses[index]),
   })
 }
 
 // This reads just the one sitting, since nobody has to be ranked.
-fn load_marked(state: State, exam_id: Str, student_id: Str) -> List<Marked> {
+fn load_marked(state: State, exam_id: Str, student_id: Str) -> List<EarlierQuestion> {
   claim succeeds
     == (state.exams.row(exam_id) is not none
       and state.sittings.row((exam_id, student_id)) is not none)
@@ -128,66 +124,33 @@ fn load_marked(state: State, exam_id: Str, student_id: Str) -> List<Marked> {
 
   (exam, sitting) = (state.exam(exam_id), state.sitting(exam_id, student_id))
   scheme = cohort.current_scheme(state, exam_id)
-  List.filled_by(scheme.size, index => {
-    (marking, response) = (scheme[index], sitting.responses[index])
-    Marked {
-      topic: exam.questions[index].topic,
-      outcome: scoring.outcome_by(marking.key, response),
-      marks: marking.marks_for(response),
-      max_marks: marking.best(),
-    }
+  List.filled_by(scheme.size, index => EarlierQuestion {
+    topic: exam.questions[index].topic,
+    marked: Marked(scheme[index], sitting.responses[index]),
   })
 }
 
-pub data Totals {
-  score: Marks,
-  max_score: Marks,
-  correct: Int,
-  partial: Int,
-  wrong: Int,
-  blank: Int,
-}
-
-pub spec fn Totals.are_of(self, questions: [Marked]) -> Bool {
-  @score.units == questions.sum(it => it.marks.units)
-    and @max_score.units == questions.sum(it => it.max_marks.units)
-    and @correct == questions.count(it => it.outcome is :correct)
-    and @partial == questions.count(it => it.outcome is :partial)
-    and @wrong == questions.count(it => it.outcome is :wrong)
-    and @blank == questions.count(it => it.outcome is :blank)
-}
-
-fn Totals.new(questions: [Marked]) -> Totals {
-  claim result.are_of(questions)
-
-  Totals {
-    score: questions.sum(it => it.marks),
-    max_score: questions.sum(it => it.max_marks),
-    correct: questions.count(it => it.outcome is :correct),
-    partial: questions.count(it => it.outcome is :partial),
-    wrong: questions.count(it => it.outcome is :wrong),
-    blank: questions.count(it => it.outcome is :blank),
-  }
-}
-
 // Whether these are the totals of the questions on the topic, or none if there aren't any.
-pub spec fn are_totals_for(found: Totals?, topic: Str, questions: [Marked]) -> Bool {
+pub spec fn are_totals_for(found: Totals?, topic: Str, questions: [EarlierQuestion]) -> Bool {
   on_topic = questions.filter(it => it.topic == topic)
   totals = found else return on_topic.size == 0
-  on_topic.size > 0 and totals.are_of(on_topic)
+  on_topic.size > 0 and totals.are_of(on_topic.map(it => it.marked))
 }
 
-pub fn by_topic(questions: [Marked]) -> Map<Text, Totals> {
+pub fn by_topic(questions: [EarlierQuestion]) -> Map<Text, Totals> {
   claim every topic: Text { are_totals_for(result.get(topic), topic, questions) }
 
   var found = Map<Text, Totals>()
-  for topic, group in questions.group_by(it => it.topic) { found[topic] = Totals(group) }
+  for topic, group in questions.group_by(it => it.topic) {
+    found[topic] = Totals(group.map(it => it.marked))
+  }
+
   found
 }
 
-pub data History { exam_ids: List<Text>, questions: List<Marked> }
+pub data History { exam_ids: List<Text>, questions: List<EarlierQuestion> }
 
-pub spec fn all_marked(state: State, exam_ids: [Text], student_id: Str) -> [Marked] {
+pub spec fn all_marked(state: State, exam_ids: [Text], student_id: Str) -> [EarlierQuestion] {
   exam_ids.flat_map(id => marked(state, id, student_id))
 }
 
@@ -201,7 +164,7 @@ pub fn History.load(
   claim succeeds and result.questions == all_marked(state, result.exam_ids, student_id)
 
   exam_ids = earlier_exams(state, reader, student_id, before)
-  var questions = List<Marked>()
+  var questions = List<EarlierQuestion>()
   for at, id in exam_ids {
     invariant questions == all_marked(state, exam_ids[..at], student_id)
 

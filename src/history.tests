@@ -1,6 +1,6 @@
 import json
 import server/scenarios { move_clock, power_loss, Reply, start, TestClient }
-import ./exam { Question }
+import ./exam { Marks, Question }
 import ./samples
 import ./scenes { enroll, Hall, is_refused_as_released, Seat, with_server }
 

@@ -1,18 +1,20 @@
 // One student's results.
 part report_sums
 
+import format
 import json { Json }
 import ./access { ResultReader }
 import ./answer { ShownAnswer }
 import ./events { Response }
 import ./exam { Exam, Key, Marks, OptionNumber, QuestionKind, Range }
-import ./history { all_marked, History, Marked, marked, Totals }
+import ./history { all_marked, EarlierQuestion, History, marked }
 import ./paper
 import ./results
-import ./scoring { Marking, Outcome }
+import ./scoring { Marking }
 import ./shuffle { Order, order_keeps_sum }
 import ./standing { Percentile }
 import ./state { Sitting, State }
+import ./topic_totals { Marked, marked_by, Totals }
 
 // `question` is the teacher's number. All else is as the student's own paper had it. A single
 // question's response is in `chosen`, and another kind's is in `answer`.
@@ -27,23 +29,17 @@ data Line {
   answer: ShownAnswer?,
   accepted: List<Int>,
   ranges: List<Range>,
-  outcome: Outcome,
-  marks: Marks,
-  max_marks: Marks,
+  marked: format.Flat<Marked>,
   time_ms: Int,
 }
 
 Line is Json { writes_null = true }
 
-// `earlier` is none if the topic isn't in any of the report's earlier exams.
+// `totals` are for this exam. `earlier` is none if the topic isn't in any of the report's earlier
+// exams.
 pub data Topic {
   topic: Text,
-  score: Marks,
-  max_score: Marks,
-  correct: Int,
-  partial: Int,
-  wrong: Int,
-  blank: Int,
+  totals: format.Flat<Totals>,
   time_ms: Int,
   unrewarded_ms: Int,
   earlier: Totals?,
@@ -66,37 +62,27 @@ pub data Report is Json {
 }
 
 spec fn time_for_nothing(lines: [Line]) -> Int {
-  lines.filter(line => line.marks <= 0).sum(line => line.time_ms)
+  lines.filter(line => line.marked.value.marks <= 0).sum(line => line.time_ms)
 }
 
 fn unrewarded_ms(lines: [Line]) -> Int {
   claim result == time_for_nothing(lines)
 
-  lines.sum(line => if line.marks > 0 { 0 } else { line.time_ms })
+  lines.sum(line => if line.marked.value.marks > 0 { 0 } else { line.time_ms })
 }
 
-spec fn Topic.totals(self, lines: [Line]) -> Bool {
-  @score.units == lines.sum(line => line.marks.units)
-    and @max_score.units == lines.sum(line => line.max_marks.units)
-    and @correct == lines.count(line => line.outcome is :correct)
-    and @partial == lines.count(line => line.outcome is :partial)
-    and @wrong == lines.count(line => line.outcome is :wrong)
-    and @blank == lines.count(line => line.outcome is :blank)
+spec fn Topic.is_of(self, lines: [Line]) -> Bool {
+  @totals.value.are_of(lines.map(line => line.marked.value))
     and @time_ms == lines.sum(line => line.time_ms)
     and @unrewarded_ms == time_for_nothing(lines)
 }
 
 fn Topic.new(topic: Str, lines: [Line], earlier: Totals?) -> Topic {
-  claim result.topic == topic and result.totals(lines) and result.earlier == earlier
+  claim result.topic == topic and result.is_of(lines) and result.earlier == earlier
 
   Topic {
     topic,
-    score: lines.sum(line => line.marks),
-    max_score: lines.sum(line => line.max_marks),
-    correct: lines.count(line => line.outcome is :correct),
-    partial: lines.count(line => line.outcome is :partial),
-    wrong: lines.count(line => line.outcome is :wrong),
-    blank: lines.count(line => line.outcome is :blank),
+    totals: format.Flat(Totals(lines.map(line => line.marked.value))),
     time_ms: lines.sum(line => line.time_ms),
     unrewarded_ms: unrewarded_ms(lines),
     earlier,
@@ -105,24 +91,26 @@ fn Topic.new(topic: Str, lines: [Line], earlier: Totals?) -> Topic {
 
 // Each topic has the totals of its own questions, and each question is in just one topic.
 spec fn are_topics_of(found: [Topic], lines: [Line]) -> Bool {
-  (every it in found { it.totals(lines.filter(line => line.topic == it.topic)) })
+  (every it in found { it.is_of(lines.filter(line => line.topic == it.topic)) })
     and every line in lines { found.count(it => it.topic == line.topic) == 1 }
 }
 
 fn topics(lines: [Line], earlier: Map<Text, Totals>) -> List<Topic> {
   claim are_topics_of(result, lines)
   claim every it in result { it.earlier == earlier.get(it.topic) }
-  claim result.sum(it => it.score.units) == lines.sum(line => line.marks.units)
+  claim result.sum(it => it.totals.value.score.units)
+    == lines.sum(line => line.marked.value.marks.units)
 
   groups = lines.group_by(line => line.topic)
   found = groups.entry_list().map(entry => Topic(entry.key, entry.value, earlier.get(entry.key)))
-  proof sum_by_groups(lines, line => line.topic, groups, line => line.marks.units)
+  proof sum_by_groups(lines, line => line.topic, groups, line => line.marked.value.marks.units)
   prove every line in lines {
     groups.entry_list().count(entry => entry.key == line.topic) == 1
   }
 
   prove every line in lines { found.count(it => it.topic == line.topic) == 1 }
-  prove found.sum(it => it.score.units) == lines.sum(line => line.marks.units)
+  prove found.sum(it => it.totals.value.score.units)
+    == lines.sum(line => line.marked.value.marks.units)
   found.sorted_by(it => it.topic[..])
 }
 
@@ -199,9 +187,7 @@ spec fn Line.is_at(
     })
     and @shows_response(response, order)
     and @shows_key(marking.key, order)
-    and @outcome == scoring.outcome_by(marking.key, response)
-    and @marks == marking.marks_for(response)
-    and @max_marks == marking.best()
+    and @marked.value == marked_by(marking, response)
     and spent.get(@question - 1) == @time_ms
 }
 
@@ -218,14 +204,15 @@ proof fn lines_add_up(
   require every index, line in lines { line.is_at(index, exam, scheme, sitting, spent) }
 
   claim lines.sum(line => line.time_ms) == spent.sum()
-  claim lines.sum(line => line.marks.units) == scoring.total_units(scheme, sitting.responses)
+  claim lines.sum(line => line.marked.value.marks.units)
+    == scoring.total_units(scheme, sitting.responses)
 
   order = exam.versions[sitting.version - 1].questions
   order_keeps_sum(order, index => spent.get(index) else 0)
   order_keeps_sum(order, index => scoring.units_at(scheme, sitting.responses, index))
   prove range_list(0, spent.size).map(index => spent.get(index) else 0) == spent
   prove lines.map(line => line.time_ms) == order.numbers.map(number => spent.get(number - 1) else 0)
-  prove lines.map(line => line.marks.units)
+  prove lines.map(line => line.marked.value.marks.units)
     == order.numbers.map(number => scoring.units_at(scheme, sitting.responses, number - 1))
 }
 
@@ -242,7 +229,7 @@ pub spec fn Report.is_of(
     and (every index, line in @questions { line.is_at(index, exam, scheme, sitting, spent) })
     and are_topics_of(@topics, @questions)
     and @unrewarded_ms == time_for_nothing(@questions)
-    and @score.units == @topics.sum(it => it.score.units)
+    and @score.units == @topics.sum(it => it.totals.value.score.units)
     and @max_score.units == scoring.full_units(scheme)
     and @time_ms == @questions.sum(line => line.time_ms)
 }
@@ -292,9 +279,7 @@ pub fn Report.new(
       answer: shown_answer(response, order),
       accepted: accepted_positions(marking.key, order),
       ranges: if marking.key is :ranges(ranges) { ranges } else { [] },
-      outcome: scoring.outcome_by(marking.key, response),
-      marks: marking.marks_for(response),
-      max_marks: marking.best(),
+      marked: format.Flat(Marked(marking, response)),
       time_ms: spent[question - 1],
     })
   }

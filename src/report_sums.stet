@@ -14,11 +14,6 @@ spec fn of_totals(totals: Totals, figure: Figure) -> Int {
   }
 }
 
-spec fn of_topic(row: Topic, figure: Figure) -> Int {
-  Topic { score, max_score, correct, partial, wrong, blank, .. } = row
-  of_totals(Totals { score, max_score, correct, partial, wrong, blank }, figure)
-}
-
 spec fn of_question(question: Marked, figure: Figure) -> Int {
   match figure {
     :score => question.marks.units
@@ -30,37 +25,46 @@ spec fn of_question(question: Marked, figure: Figure) -> Int {
   }
 }
 
-spec fn sum_on(topic: Str, questions: [Marked], figure: Figure) -> Int {
-  questions.sum(it => if it.topic == topic { of_question(it, figure) } else { 0 })
+proof fn figure_is_sum(totals: Totals, questions: [Marked], figure: Figure) {
+  require totals.are_of(questions)
+  claim of_totals(totals, figure) == questions.sum(it => of_question(it, figure)) by {
+    cases figure
+  }
 }
 
-proof fn totals_are_sums(found: Totals?, topic: Str, questions: [Marked], figure: Figure) {
+// What one question adds to a figure of the `wanted` topic.
+spec fn adds_to(wanted: Str, figure: Figure, topic: Str, question: Marked) -> Int {
+  if topic == wanted { of_question(question, figure) } else { 0 }
+}
+
+spec fn sum_on(topic: Str, questions: [EarlierQuestion], figure: Figure) -> Int {
+  questions.sum(it => adds_to(topic, figure, it.topic, it.marked))
+}
+
+proof fn totals_are_sums(found: Totals?, topic: Str, questions: [EarlierQuestion], figure: Figure) {
   require history.are_totals_for(found, topic, questions)
   claim sum_on(topic, questions, figure)
     == if found is some(totals) { of_totals(totals, figure) } else { 0 }
 
-  on_topic = questions.filter(it => it.topic == topic)
+  on_topic = questions.filter(it => it.topic == topic).map(it => it.marked)
   prove sum_on(topic, questions, figure) == on_topic.sum(it => of_question(it, figure))
-  totals = found else return
-  prove of_totals(totals, figure) == on_topic.sum(it => of_question(it, figure)) by { cases figure }
+  if found is some(totals) { figure_is_sum(totals, on_topic, figure) }
 }
 
 // The figure that a report shows for a topic, or 0 if it doesn't have the topic.
 spec fn Report.shown_for(self, topic: Str, figure: Figure) -> Int {
   row = @topics.first_where(it => it.topic == topic) else return 0
-  of_topic(row, figure)
-}
-
-spec fn Line.marked(self) -> Marked {
-  Marked { topic: @topic, outcome: @outcome, marks: @marks, max_marks: @max_marks }
+  of_totals(row.totals.value, figure)
 }
 
 proof fn shows_sum_of_lines(found: Report, topic: Str, figure: Figure) {
   require are_topics_of(found.topics, found.questions)
   claim found.shown_for(topic, figure)
-      == sum_on(topic, found.questions.map(it => it.marked()), figure) by {
-    cases figure
-  }
+    == found.questions.sum(line => adds_to(topic, figure, line.topic, line.marked.value))
+
+  row = found.topics.first_where(it => it.topic == topic) else return
+  on_topic = found.questions.filter(line => line.topic == topic).map(line => line.marked.value)
+  figure_is_sum(row.totals.value, on_topic, figure)
 }
 
 // A report goes by the student's paper and a history by the teacher's order, but they agree.
@@ -81,16 +85,16 @@ proof fn shows_sum_of_marked(
   prove found.questions[0].position == 1 and 1 <= sitting.version <= exam.versions.size
   order = exam.versions[sitting.version - 1].questions
   prove every index, line in found.questions {
-    questions.get(order.numbers[index] - 1) == line.marked()
+    questions.get(order.numbers[index] - 1) is some(it)
+      and it.topic == line.topic
+      and it.marked == line.marked.value
   }
 
-  amounts = questions.map(it => if it.topic == topic { of_question(it, figure) } else { 0 })
+  amounts = questions.map(it => adds_to(topic, figure, it.topic, it.marked))
   order_keeps_sum(order, index => amounts.get(index) else 0)
   pigeonhole_in_range(order.numbers, number => number - 1, 0, questions.size)
   prove range_list(0, order.numbers.size).map(index => amounts.get(index) else 0) == amounts
-  prove found.questions
-      .map(it => it.marked())
-      .map(it => if it.topic == topic { of_question(it, figure) } else { 0 })
+  prove found.questions.map(line => adds_to(topic, figure, line.topic, line.marked.value))
     == order.numbers.map(number => amounts.get(number - 1) else 0)
   shows_sum_of_lines(found, topic, figure)
 }
