@@ -118,12 +118,10 @@ pub fn ResultReader.can_see(self, student_id: Str, is_released: Bool) -> Bool {
 pub fn ResultReader.require_may_see(self, student_id: Str, is_released: Bool) {
   claim succeeds == @may_see(student_id, is_released)
 
-  if @caller.role == level(:teacher) { return }
+  if @can_see(student_id, is_released) { return }
   if @caller.id != student_id {
     fail error.forbidden("those aren't your results", code: "not_yours")
   }
 
-  if not is_released {
-    fail error.forbidden("the results aren't out yet", code: "not_released")
-  }
+  fail error.forbidden("the results aren't out yet", code: "not_released")
 }

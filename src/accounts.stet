@@ -3,7 +3,7 @@ import codec
 import error
 import json { Json }
 import server/auth
-import server/http { Request, Response, Staff }
+import server/http { Request, Staff }
 import server/verbs { Verbs }
 import ./names { Handle, Label }
 import ./state { Account, database, Role, State }
@@ -16,7 +16,7 @@ pub fn add_routes(edit router: http.Router<Text>) {
 
 data Profile is Json { id: Handle, name: Label, role: Role }
 
-fn create(admin: Staff<Text>, request: Request, profile: Profile) -> Response {
+fn create(admin: Staff<Text>, request: Request, profile: Profile) -> http.Response {
   token = auth.new_token()
   account = Account { name: profile.name, role: profile.role, token_hash: codec.hex(token.hash) }
   database
@@ -31,7 +31,7 @@ fn create(admin: Staff<Text>, request: Request, profile: Profile) -> Response {
     .with_token("token", token)
 }
 
-fn replace_token(admin: Staff<Text>, request: Request, id: Handle) -> Response {
+fn replace_token(admin: Staff<Text>, request: Request, id: Handle) -> http.Response {
   token = auth.new_token()
   hash = codec.hex(token.hash)
   database
@@ -42,7 +42,7 @@ fn replace_token(admin: Staff<Text>, request: Request, id: Handle) -> Response {
     .with_token("token", token)
 }
 
-fn revoke_token(admin: Staff<Text>, request: Request, id: Handle) -> Response {
+fn revoke_token(admin: Staff<Text>, request: Request, id: Handle) -> http.Response {
   database.write(request, admin, (state, _) => {
     set_token_hash(edit state, id, none)
     http.empty(204)

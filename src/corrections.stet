@@ -1,7 +1,7 @@
 // The routes by which teachers append corrections to an exam's keys, and read them back.
 import error
 import json { Json }
-import server/http { Request, Response }
+import server/http { Request }
 import server/verbs { Verbs }
 import ./access { Teacher }
 import ./exam { Correction, Key, QuestionNumber, Reason }
@@ -19,7 +19,12 @@ const max_corrections = 2_000
 
 data NewCorrection is Json { question: QuestionNumber, key: Key, reason: Reason }
 
-fn append(teacher: Teacher, request: Request, exam_id: Handle, new: NewCorrection) -> Response {
+fn append(
+  teacher: Teacher,
+  request: Request,
+  exam_id: Handle,
+  new: NewCorrection,
+) -> http.Response {
   database.write(request, teacher.caller, (state, tx) => {
     exam = state.exam(exam_id)
     question = exam.questions.get(new.question - 1)
@@ -53,11 +58,11 @@ fn append(teacher: Teacher, request: Request, exam_id: Handle, new: NewCorrectio
   })
 }
 
-data History is Json { corrections: List<Correction> }
+data CorrectionList is Json { corrections: List<Correction> }
 
-fn list(_: Teacher, request: Request, exam_id: Handle) -> History {
+fn list(_: Teacher, request: Request, exam_id: Handle) -> CorrectionList {
   database.read(request, state => {
     _ = state.exam(exam_id)
-    History { corrections: state.corrections_of(exam_id) }
+    CorrectionList { corrections: state.corrections_of(exam_id) }
   })
 }

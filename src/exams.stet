@@ -3,7 +3,7 @@ import error
 import json { Json }
 import random
 import unicode
-import server/http { Request, Response, SignedIn }
+import server/http { Request, SignedIn }
 import server/verbs { Verbs }
 import ./access { Teacher }
 import ./exam { Exam, Question, Questions, random_version }
@@ -72,7 +72,7 @@ fn with_default_partial(question: Question) -> Question {
   Question { ..question, partial: question.partial else 0 }
 }
 
-fn create(teacher: Teacher, request: Request, new: NewExam) -> Response {
+fn create(teacher: Teacher, request: Request, new: NewExam) -> http.Response {
   NewExam { id, title, starts_at, deadline, .. } = new
   if deadline <= starts_at {
     fail error.with_field(error.bad_request("must be after starts_at"), "deadline")

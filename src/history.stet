@@ -59,6 +59,8 @@ pub proof fn earlier_exams_agree(
   require are_earlier_exams(other_ids, state, reader, student_id, before)
   claim ids == other_ids
 
+  // The lists agree at one place because they agree at all those before it. They have at most five
+  // places, so that induction is written out, with a step for each.
   prove ids.get(0) == other_ids.get(0)
   prove ids.get(1) == other_ids.get(1)
   prove ids.get(2) == other_ids.get(2)

@@ -12,7 +12,7 @@ import ./access
 import ./accounts
 import ./corrections
 import ./exams
-import ./privacy
+import ./privacy  // Nothing calls it, but proving this program only covers what it imports.
 import ./ranking
 import ./results
 import ./sittings

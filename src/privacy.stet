@@ -34,10 +34,10 @@ fn changed(state: State, exam_id: Str, secret: Secret) -> State {
 }
 
 // A refusal can give a key away too, so those are compared as well.
-type Outcome<T> = replied(T) | refused(error.Error)
+type Reply<T> = replied(T) | refused(error.Error)
 
-fn outcome<T>(reply: fn() -> T fails error.Error) -> Outcome<T> {
-  :replied(reply() catch refusal { return :refused(refusal) })
+fn reply_of<T>(make: fn() -> T fails error.Error) -> Reply<T> {
+  :replied(make() catch refusal { return :refused(refusal) })
 }
 
 pub fn paper_hides_keys(
@@ -53,10 +53,16 @@ pub fn paper_hides_keys(
   claim result
 
   var other = changed(state, secret_exam, secret)
-  first = outcome(() => sittings.seat(edit state, terminal_id, exam_id, student_id, token, now))
+  first = reply_of(() => sittings.seat(edit state, terminal_id, exam_id, student_id, token, now))
 
   // allow(lost-edit): only the reply is compared.
-  second = outcome(() => sittings.seat(edit other, terminal_id, exam_id, student_id, token, now))
+  second = reply_of(() => sittings.seat(edit other, terminal_id, exam_id, student_id, token, now))
+  prove if first is :replied(paper) and second is :replied(other_paper) {
+    paper.questions.size == other_paper.questions.size and every index, shown in paper.questions {
+      shown.options == other_paper.questions[index].options
+    }
+  }
+
   proof_only(identical(first, second))
 }
 
@@ -73,10 +79,10 @@ pub fn receipt_hides_keys(
   claim result
 
   var other = changed(state, secret_exam, secret)
-  first = outcome(() => uploads.receive(edit state, terminal, exam_id, student_id, body, now))
+  first = reply_of(() => uploads.receive(edit state, terminal, exam_id, student_id, body, now))
 
   // allow(lost-edit): only the reply is compared.
-  second = outcome(() => uploads.receive(edit other, terminal, exam_id, student_id, body, now))
+  second = reply_of(() => uploads.receive(edit other, terminal, exam_id, student_id, body, now))
   proof_only(identical(first, second))
 }
 
@@ -89,8 +95,8 @@ pub fn summary_hides_keys(
   claim result
 
   other = changed(state, secret_exam, secret)
-  first = outcome(() => exams.summary(state, exam_id, state.exam(exam_id).value))
-  second = outcome(() => exams.summary(other, exam_id, other.exam(exam_id).value))
+  first = reply_of(() => exams.summary(state, exam_id, state.exam(exam_id).value))
+  second = reply_of(() => exams.summary(other, exam_id, other.exam(exam_id).value))
   proof_only(identical(first, second))
 }
 
@@ -105,8 +111,8 @@ pub fn results_hide_keys(
 
   if state.releases.has(exam_id) { return proof_only(true) }
   other = changed(state, exam_id, secret)
-  first = outcome(() => results.report_for(state, reader, exam_id, student_id))
-  second = outcome(() => results.report_for(other, reader, exam_id, student_id))
+  first = reply_of(() => results.report_for(state, reader, exam_id, student_id))
+  second = reply_of(() => results.report_for(other, reader, exam_id, student_id))
   proof_only(not reader.is_student() or identical(first, second))
 }
 
@@ -159,10 +165,10 @@ pub fn refusal_hides_sittings(
 ) -> ProofOnly<Bool> fails nothing {
   claim result
 
-  first = outcome(() => results.report_for(state, reader, exam_id, student_id))
+  first = reply_of(() => results.report_for(state, reader, exam_id, student_id))
   state.sittings = copy elsewhere.sittings
   state.trails = copy elsewhere.trails
-  second = outcome(() => results.report_for(state, reader, exam_id, student_id))
+  second = reply_of(() => results.report_for(state, reader, exam_id, student_id))
   is_released = state.releases.has(exam_id)
   proof_only(reader.may_see(student_id, is_released) or identical(first, second))
 }

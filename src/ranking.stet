@@ -122,16 +122,19 @@ pub fn agrees_with_report(
   student_id: Str,
   offset: Size,
   limit: Int,
-) -> Bool {
+) -> ProofOnly<Bool> {
   claim if succeeds { result }
 
-  ranking =
-    Ranking.load(state, exam_id, Wanted { offset, limit: PageSize.of(limit) else return true })
+  page_size = PageSize.of(limit) else return proof_only(true)
+  ranking = Ranking.load(state, exam_id, Wanted { offset, limit: page_size })
   report = results.report_for(state, reader, exam_id, student_id)
-  ranking.candidates == report.candidates and ranking.ranks.all(row => {
-    row.student != student_id
-      or (row.score == report.score
-        and row.rank == report.rank
-        and row.percentile == report.percentile)
-  })
+  proof_only(
+    ranking.candidates == report.candidates and every row in ranking.ranks {
+      if row.student == student_id {
+        row.score == report.score
+          and row.rank == report.rank
+          and row.percentile == report.percentile
+      }
+    }
+  )
 }

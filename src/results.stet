@@ -1,6 +1,6 @@
 // The routes that release an exam's results, reopen a sitting, and show one student's results.
 import error
-import server/http { Request, Response }
+import server/http { Request }
 import server/verbs { Verbs }
 import ./access { ResultReader, Teacher }
 import ./cohort
@@ -18,7 +18,7 @@ pub fn add_routes(edit router: http.Router<Text>) {
   router.read("GET /exams/:exam_id/results/:student_id", show)
 }
 
-fn release(teacher: Teacher, request: Request, exam_id: Handle) -> Response {
+fn release(teacher: Teacher, request: Request, exam_id: Handle) -> http.Response {
   database.write(request, teacher.caller, (state, tx) => {
     if tx.now < state.exam(exam_id).deadline {
       fail error.conflict("the exam isn't over", code: "not_over")
@@ -29,11 +29,16 @@ fn release(teacher: Teacher, request: Request, exam_id: Handle) -> Response {
   })
 }
 
-fn reopen(teacher: Teacher, request: Request, exam_id: Handle, student_id: Handle) -> Response {
+fn reopen(
+  teacher: Teacher,
+  request: Request,
+  exam_id: Handle,
+  student_id: Handle,
+) -> http.Response {
   set_reopened(teacher, request, exam_id, student_id, true)
 }
 
-fn close(teacher: Teacher, request: Request, exam_id: Handle, student_id: Handle) -> Response {
+fn close(teacher: Teacher, request: Request, exam_id: Handle, student_id: Handle) -> http.Response {
   set_reopened(teacher, request, exam_id, student_id, false)
 }
 
@@ -43,7 +48,7 @@ fn set_reopened(
   exam_id: Str,
   student_id: Str,
   reopened: Bool,
-) -> Response {
+) -> http.Response {
   database.write(request, teacher.caller, (state, _) => {
     sitting = state.sitting(exam_id, student_id)
     state.sittings.put((exam_id, student_id), Sitting { ..sitting, reopened })

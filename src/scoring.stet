@@ -4,11 +4,11 @@ import ./events { Response }
 import ./selection { Selection }
 import ./exam { Award, Correction, Key, Marks, OptionNumber, Partial, Penalty, Question }
 
-// How one question is marked.
+// How one question is marked. A list of these, with one for each question, is a scheme.
 pub data Marking { key: Key, marks: Award, penalty: Penalty, partial: Partial = 0 }
 
 // `corrections` are in the order that they were appended.
-fn marking(number: Int, question: Question, corrections: [Correction]) -> Marking {
+fn marking_of(number: Int, question: Question, corrections: [Correction]) -> Marking {
   claim result.marks == question.marks and result.penalty == question.penalty
   claim result.partial == (question.partial else 0)
   claim if corrections.all(it => it.question != number) { result.key == question.key }
@@ -43,12 +43,8 @@ pub spec fn corrected(questions: [Question], corrections: [Correction]) -> [Mark
 
 pub fn markings(questions: [Question], corrections: [Correction]) -> List<Marking> {
   claim result == corrected(questions, corrections)
-  claim result.size == questions.size
-  claim every index, question in questions {
-    result[index] == marking(index + 1, question, corrections)
-  }
 
-  List.filled_by(questions.size, index => marking(index + 1, questions[index], corrections))
+  List.filled_by(questions.size, index => marking_of(index + 1, questions[index], corrections))
 }
 
 pub type Outcome = correct | partial | wrong | blank | bonus | dropped
@@ -135,19 +131,19 @@ pub fn Marking.best(self) -> Marks {
 // This holds for any key that the question could be given, first or corrected.
 pub proof fn only_whole_key_earns_full_marks(
   question: Question,
-  scheme: Marking,
+  marking: Marking,
   response: Response,
 ) {
-  require scheme.key is :all(_), scheme.key.fits(question.options.size)
-  require scheme.marks == question.marks, scheme.partial == (question.partial else 0)
+  require marking.key is :all(_), marking.key.fits(question.options.size)
+  require marking.marks == question.marks, marking.partial == (question.partial else 0)
 
-  claim scheme.marks_for(response) <= question.marks
-  claim (scheme.marks_for(response) == question.marks)
-    == (response is some(given) and is_right(given, scheme.key))
+  claim marking.marks_for(response) <= question.marks
+  claim (marking.marks_for(response) == question.marks)
+    == (response is some(given) and is_right(given, marking.key))
 
-  if scheme.key is :all(options)
+  if marking.key is :all(options)
       and response is some(:options(ticked))
-      and is_partial(:options(ticked), scheme.key) {
+      and is_partial(:options(ticked), marking.key) {
     left_out = options.first_where(option => not ticked.has(option)) else return
     selection.leaving_one_out(ticked, question.options.size, left_out)
   }
@@ -160,20 +156,21 @@ spec fn has_ticked(response: Response, option: OptionNumber) -> Bool {
 // It covers the first tick too, when `before` is a blank.
 pub proof fn right_tick_never_costs(
   question: Question,
-  scheme: Marking,
+  marking: Marking,
   before: Response,
   added: OptionNumber,
   after: Selection,
 ) {
-  require scheme.key is :all(options) and options.has(added), scheme.key.fits(question.options.size)
-  require scheme.marks == question.marks, scheme.partial == (question.partial else 0)
+  require marking.key is :all(options) and options.has(added),
+    marking.key.fits(question.options.size)
+  require marking.marks == question.marks, marking.partial == (question.partial else 0)
   require every option: OptionNumber {
     after.has(option) == (option == added or has_ticked(before, option))
   }
 
-  claim scheme.marks_for(:options(after)) >= scheme.marks_for(before)
+  claim marking.marks_for(:options(after)) >= marking.marks_for(before)
 
-  only_whole_key_earns_full_marks(question, scheme, before)
+  only_whole_key_earns_full_marks(question, marking, before)
   if before is some(:options(ticked)) { selection.more_ticks(ticked, after) }
 }
 
@@ -189,7 +186,6 @@ pub spec fn total_units(scheme: [Marking], responses: [Response]) -> Int {
 
 pub fn score(scheme: [Marking], responses: [Response]) -> Marks {
   require scheme.size == responses.size
-  claim result.units == range_list(0, scheme.size).sum(i => scheme[i].marks_for(responses[i]).units)
   claim result.units == total_units(scheme, responses)
 
   var total: Marks = 0
@@ -225,7 +221,7 @@ pub proof fn correction_moves_one_question(
   sum_differs_at(
     range_list(0, responses.size),
     changed,
-    i => after[i].marks_for(responses[i]).units,
-    i => before[i].marks_for(responses[i]).units,
+    index => units_at(after, responses, index),
+    index => units_at(before, responses, index),
   )
 }

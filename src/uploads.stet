@@ -1,7 +1,7 @@
 // The route by which terminals post what students did.
 import error
 import json { Json }
-import server/http { Request, Response }
+import server/http { Request }
 import server/verbs { Verbs }
 import ./access { Terminal }
 import ./events { Event }
@@ -195,7 +195,7 @@ fn upload(
   exam_id: Handle,
   student_id: Handle,
   body: Upload,
-) -> Response {
+) -> http.Response {
   database.write(request, terminal.caller, (state, tx) => {
     http.json_of(200, receive(edit state, terminal, exam_id, student_id, body, tx.now))
   })
