@@ -3,48 +3,128 @@
 import json
 import random
 import server/scenarios { move_clock, power_loss, start, TestClient }
-import ./exam { Key, OptionNumber, Range, Value }
+import ./exam { Key, OptionNumber, Question, Range, Value }
 import ./plain_exam { PlainExam, Sitter }
 import ./samples
-import ./scenes { Act, enroll, Hall, now, open_hall, with_server }
+import ./scenes { Act, enroll, Hall, now, with_server }
 
 with scenarios
 
-// So few values make steps meet. The deadline is at second 3,600.
-type Student = Int where 0 <= it <= 4
-type Question = Int where 1 <= it <= 3
-type Choice = Int where 1 <= it <= 4
+// Every test here draws its deeds and keys from the next few types. So few values make steps meet.
+type DrawnQuestion = Int where 1 <= it <= 3
+type DrawnOption = Int where 1 <= it <= 4
+
+// The deadline is at second 3,600.
 type Second = Int where 3_595 <= it <= 3_601
+type OpenSecond = Int where 3_595 <= it <= 3_599
 
-type Deed = view | answer(Choice) | clear
-type Batch = List<(Second, Question, Deed)>
-type NewKey = one(Choice) | either(Choice, Choice) | bonus | dropped
+// These are on, just outside and far from the first key's range.
+table Reading | value: Value {
+  least       | -999_999_999.999999
+  negative    | -2.5
+  zero        | 0
+  just_under  | 2.449999
+  low_end     | 2.45
+  inside      | 2.5
+  high_end    | 2.55
+  just_over   | 2.550001
+}
 
-// One exam's id begins with the other's.
-type Week = first | tenth
-type Step = upload(Week, Student, Batch) | correct(Week, Question, NewKey) | release(Week) | crash
-
-// One exam, on the server and in the model.
-data Pair { hall: Hall, model: PlainExam }
+// The makings of an answer or a key. Each kind of question takes the parts that fit it.
+data Guess { option: DrawnOption, also_ticked: [Bool; 4], reading: Reading, other_end: Reading }
 
 // Some questions have fewer than four options.
-fn Pair.option(self, question: Question, choice: Choice) -> OptionNumber {
-  (choice - 1) % @model.questions[question - 1].options.size + 1
+fn Guess.option_of(self, question: Question) -> OptionNumber {
+  (@option - 1) % question.options.size + 1
 }
 
-// Seats the student, unless they've been seated already or it's too late.
-fn Pair.seat(edit self, id: Str, student: TestClient, is_over: Bool) {
-  seat = @hall.seat_enrolled(student)
-  expect seat.paper.status() == if is_over { 409 } else { 200 }
-  if is_over or @model.sitters.any(it => it.id == id) { return }
+// `option` is listed first, so they aren't always ascending.
+fn Guess.ticks(self) -> List<Int> {
+  var options: List<Int> = [@option]
+  for index, is_ticked in @also_ticked {
+    if is_ticked { _ = options.push_unique(index + 1) }
+  }
+
+  options
+}
+
+fn Guess.range(self) -> Range {
+  (a, b) = (@reading.value, @other_end.value)
+  Range { from: min(a, b), to: max(a, b) }
+}
+
+type Deed = view | answer(Guess) | clear
+type Batch = List<(Second, DrawnQuestion, Deed)>
+
+fn Deed.act(self, second: Int, number: DrawnQuestion, questions: [Question]) -> Act {
+  question = questions[number - 1]
+  match (self, question.kind) {
+    (:view, _) => :view(second, number)
+    (:clear, _) => :clear(second, number)
+    (:answer(guess), :single) => :answer(second, number, guess.option_of(question))
+    (:answer(guess), :multiple) => :tick(second, number, guess.ticks())
+    (:answer(guess), :numerical) => :enter(second, number, guess.reading.value)
+  }
+}
+
+type NewKey = one(Guess) | both(Guess, Guess) | bonus | dropped
+
+fn NewKey.key_for(self, question: Question) -> Key {
+  guesses: List<Guess> = match self {
+    :one(guess) => [guess]
+    :both(first, second) => [first, second]
+    :bonus => return :bonus
+    :dropped => return :dropped
+  }
+
+  match question.kind {
+    :single => :accept(Set.of(guesses.map(it => it.option_of(question))).keys())
+    :multiple => :all(Set.of(guesses.flat_map(it => it.ticks())).map(it => OptionNumber(it)))
+    :numerical => :ranges(guesses.map(it => it.range()))
+  }
+}
+
+// One exam, on the server and in the model. Each method does one thing to both.
+data Pair { hall: Hall, model: PlainExam }
+
+fn Pair.open(hall: Hall, questions: List<Question>) -> Pair {
+  Pair { hall: hall.open(questions), model: PlainExam { questions } }
+}
+
+fn Pair.find(self, student: TestClient) -> Int? {
+  @model.sitters.find_where(it => it.id == student.name)
+}
+
+// Without a desk, it's at the hall's own. `is_in_time` says whether the server's clock is before
+// the deadline.
+fn Pair.seat(edit self, student: TestClient, desk: TestClient? = none, is_in_time: Bool = true) {
+  seat = @hall.at(desk else @hall.desk).seat_enrolled(student)
+  is_open = is_in_time and not @model.is_released
+  expect seat.paper.status() == if is_open { 200 } else { 409 }
+  if not is_open { return }
+  if @find(student) is some(index) { return @model.sitters[index].later_seats.push(seat) }
 
   expect seat.paper.int_at("version") == @model.sitters.size % 4 + 1
-  @model.sitters.push(Sitter { id, seat })
+  @model.sitters.push(Sitter { id: student.name, seat })
 }
 
-// Without a desk, it comes from the one that first seated the student.
-fn upload_to_both(edit sitter: Sitter, acts: [Act], is_released: Bool, desk: TestClient? = none) {
-  sender = desk else sitter.seat.hall.desk
+// The server's clock is at `second` just for this, so seatings' times come in any order. It's
+// otherwise an hour away, since the store's time ignores a step back of under a minute.
+fn Pair.seat_at(edit self, second: OpenSecond, student: TestClient, desk: TestClient) {
+  step = @hall.starts_at + 1s * second - now()
+  move_clock(step)
+  @seat(student, desk)
+  move_clock(-step)
+}
+
+fn Pair.acts(self, batch: Batch) -> List<Act> {
+  batch.map(((second, question, deed)) => deed.act(second, question, @model.questions))
+}
+
+// Does nothing for a student who has no paper to read.
+fn Pair.upload(edit self, student: TestClient, acts: [Act], desk: TestClient? = none) {
+  edit sitter = @model.sitters[@find(student) else return]
+  sender = desk else @hall.desk
   sent_at = now()
   reply = sitter.seat.at(sender).upload(acts)
   answered_at = now() + 1ms
@@ -53,28 +133,18 @@ fn upload_to_both(edit sitter: Sitter, acts: [Act], is_released: Bool, desk: Tes
   shown = json.decode<Moment?>(sitter.seat.ranked("last_changed_at")) else sent_at
   received_at = if sent_at <= shown <= answered_at { shown } else { sent_at }
   outcome = if reply.status() is 403 | 409 { reply.text_at("error") } else { reply.body }
-  expect outcome == sitter.upload(sender.name, acts, is_released, received_at)
+  expect outcome == sitter.upload(sender.name, acts, @model.is_released, received_at)
 }
 
-fn Pair.upload(edit self, id: Str, batch: Batch, desk: TestClient? = none) {
-  index = @model.sitters.find_where(it => it.id == id) else return
-  acts: List<Act> = batch.map(((second, question, deed)) => match deed {
-    :view => :view(second, question)
-    :answer(choice) => :answer(second, question, @option(question, choice))
-    :clear => :clear(second, question)
-  })
-
-  upload_to_both(edit @model.sitters[index], acts, @model.is_released, desk)
+// Sends each act twice, shuffled and in small batches.
+fn Pair.upload_in_disorder(edit self, student: TestClient, acts: [Act], seed: Int) {
+  var repeated = acts + acts, rng = random.new(seed)
+  rng.shuffle(edit repeated)
+  for batch in repeated.chunks(1 + rng.below(3)) { @upload(student, batch) }
 }
 
-fn Pair.correct(edit self, question: Question, new_key: NewKey) {
-  key: Key = match new_key {
-    :one(right) => :accept([@option(question, right)])
-    :either(a, b) => :accept(Set.of([@option(question, a), @option(question, b)]).keys())
-    :bonus => :bonus
-    :dropped => :dropped
-  }
-
+fn Pair.correct(edit self, question: DrawnQuestion, new_key: NewKey) {
+  key = new_key.key_for(@model.questions[question - 1])
   expect @hall.correct(question, json.encode(key)).status() == 201
   @model.corrections.push((question, key))
 }
@@ -82,6 +152,17 @@ fn Pair.correct(edit self, question: Question, new_key: NewKey) {
 fn Pair.release(edit self, is_over: Bool) {
   expect @hall.release().status() == if is_over { 204 } else { 409 }
   @model.is_released = is_over
+}
+
+fn Pair.set_reopened(edit self, student: TestClient, reopened: Bool) {
+  edit sitter = @model.sitters[@find(student) else return]
+  reply = if reopened { sitter.seat.reopen() } else { sitter.seat.close() }
+  expect reply.status() == 204
+  sitter.reopened = reopened
+}
+
+fn Pair.ranked(self, student: TestClient, field: Str) -> Text {
+  @model.sitters[@find(student) else panic("they didn't sit")].seat.ranked(field)
 }
 
 // `exams` has every exam that's been set.
@@ -99,8 +180,69 @@ fn Pair.compare(self, exams: [PlainExam]) {
   }
 }
 
-// An option for each question, or a blank. Steps alone seldom give enough answers to dispute a key.
-type Sheet = [Choice?; 3]
+// These are places in a Centre's lists. They wrap around if it has fewer, so a small one's steps
+// meet more often.
+type ExamIndex = Int where 0 <= it <= 1
+type StudentIndex = Int where 0 <= it <= 4
+type DeskIndex = Int where 0 <= it <= 2
+
+type Step =
+  | upload(ExamIndex, StudentIndex, DeskIndex, Batch)
+  | sign_in(ExamIndex, StudentIndex, DeskIndex, OpenSecond)
+  | reopen(ExamIndex, StudentIndex)
+  | close(ExamIndex, StudentIndex)
+  | correct(ExamIndex, DrawnQuestion, NewKey)
+  | release(ExamIndex)
+  | crash
+
+data Centre {
+  pairs: List<Pair>,
+  students: List<TestClient>,
+  desks: List<TestClient>,
+  is_over: Bool = false,
+}
+
+fn Centre.pair(self, index: ExamIndex) -> edit Pair { @pairs[index % @pairs.size] }
+
+fn Centre.student(self, index: StudentIndex) -> TestClient { @students[index % @students.size] }
+
+fn Centre.desk(self, index: DeskIndex) -> TestClient { @desks[index % @desks.size] }
+
+fn Centre.take_step(edit self, step: Step) {
+  match step {
+    :upload(exam, index, desk, batch) => {
+      (student, sender) = (@student(index), @desk(desk))
+      edit pair = @pair(exam)
+
+      // A newcomer needs a paper first. After the deadline, everyone asks and is refused.
+      if @is_over or pair.find(student) is none { pair.seat(student, sender, not @is_over) }
+      pair.upload(student, pair.acts(batch), sender)
+    }
+    :sign_in(exam, student, desk, second) =>
+      @pair(exam).seat_at(second, @student(student), @desk(desk))
+    :reopen(exam, student) => @pair(exam).set_reopened(@student(student), true)
+    :close(exam, student) => @pair(exam).set_reopened(@student(student), false)
+    :correct(exam, question, key) => @pair(exam).correct(question, key)
+    :release(exam) => @pair(exam).release(@is_over)
+    :crash => {
+      power_loss()
+      start([])
+    }
+  }
+}
+
+fn Centre.run_and_compare(edit self, steps: [Step]) {
+  for step in steps { @take_step(step) }
+  for pair in @pairs { pair.compare(@pairs.map(it => it.model)) }
+}
+
+fn Centre.pass_deadline(edit self) {
+  move_clock(2h)
+  @is_over = true
+}
+
+// An answer to each question, or a blank. Steps alone seldom give enough answers to dispute a key.
+type Sheet = [Guess?; 3]
 
 test "every result agrees with the model, whatever happens during two exams and after them" (
   sheets: [Sheet?; 5],
@@ -109,108 +251,53 @@ test "every result agrees with the model, whatever happens during two exams and 
 ) {
   set_time_limit(5m)
   with_server(() => {
-    hall = open_hall(samples.mixed_questions())
+    hall = Hall()
     var other_questions = samples.questions()
     other_questions[1].keep_order = true
-    other_hall = hall.for_exam("week-10").open(other_questions)
-    students = [0, 1, 2, 3, 4].map(student => enroll("s{student}", "student"))
-    var pairs = [
-      Pair { hall, model: PlainExam { questions: samples.mixed_questions() } },
-      Pair { hall: other_hall, model: PlainExam { questions: other_questions } },
-    ]
+    var centre = Centre {
+      // One exam's id begins with the other's.
+      pairs: [
+        Pair.open(hall, samples.mixed_questions()),
+        Pair.open(hall.for_exam("week-10"), other_questions),
+      ],
+      students: List.filled_by(5, index => enroll("s{index}", "student")),
+      desks: [hall.desk],
+    }
 
-    var opening = List<Step>()
     for student, sheet in reverse sheets {
-      choices = sheet else continue
+      guesses = sheet else continue
       batch: Batch = List.filled_by(3, index => {
-        deed: Deed = if choices[index] is some(choice) { :answer(choice) } else { :view }
-        (Second(3_595 + index), Question(index + 1), deed)
+        deed: Deed = if guesses[index] is some(guess) { :answer(guess) } else { :view }
+        (Second(3_595 + index), DrawnQuestion(index + 1), deed)
       })
 
-      opening.push(:upload(:first, student, batch))
+      centre.take_step(:upload(0, student, 0, batch))
     }
 
-    for (steps, is_over) in [(opening + during, false), (afterward, true)] {
-      if is_over { move_clock(1h) }
-      for step in steps {
-        match step {
-          :upload(week, student, batch) => {
-            pairs[Int(week)].seat("s{student}", students[student], is_over)
-            pairs[Int(week)].upload("s{student}", batch)
-          }
-          :correct(week, question, key) => pairs[Int(week)].correct(question, key)
-          :release(week) => pairs[Int(week)].release(is_over)
-          :crash => {
-            power_loss()
-            start([])
-          }
-        }
-      }
-
-      for pair in pairs { pair.compare(pairs.map(it => it.model)) }
-    }
+    centre.run_and_compare(during)
+    centre.pass_deadline()
+    centre.run_and_compare(afterward)
   })
 }
 
-type Candidate = asha | bala
-type Desk = first | second | third
-type OpenSecond = Int where 3_595 <= it <= 3_599
-
-type DeskStep =
-  | upload(Candidate, Desk, Batch)
-  | sign_in(Candidate, Desk, OpenSecond)
-  | reopen(Candidate)
-  | close(Candidate)
-  | crash
-
-// The server's clock is at `second` just for this, so seatings' times come in any order. It's
-// otherwise an hour away, since the store's time ignores a step back of under a minute.
-fn sign_in(edit sitter: Sitter, desk: TestClient, second: OpenSecond, is_released: Bool) {
-  step = sitter.seat.hall.starts_at + 1s * second - now()
-  move_clock(step)
-  seat = sitter.seat.move_to(desk)
-  move_clock(-step)
-  expect seat.paper.status() == if is_released { 409 } else { 200 }
-  if not is_released { sitter.later_seats.push(seat) }
-}
-
-fn set_reopened(edit sitter: Sitter, reopened: Bool) {
-  reply = if reopened { sitter.seat.reopen() } else { sitter.seat.close() }
-  expect reply.status() == 204
-  sitter.reopened = reopened
-}
-
 test "every result agrees with the model, through moves, the release and reopenings" (
-  before: List<DeskStep>,
-  afterward: List<DeskStep>,
+  before: List<Step>,
+  afterward: List<Step>,
 ) {
   set_time_limit(5m)
   with_server(() => {
-    var pair = Pair { hall: open_hall(), model: PlainExam { questions: samples.questions() } }
-    for it in Candidate.all { pair.seat(it.name, enroll(it.name, "student"), false) }
-    desks = [pair.hall.desk, enroll("desk-2", "terminal"), enroll("desk-3", "terminal")]
-    for (steps, is_released) in [(before, false), (afterward, true)] {
-      if is_released {
-        move_clock(2h)
-        pair.release(true)
-      }
-
-      for step in steps {
-        match step {
-          :upload(candidate, desk, batch) => pair.upload(candidate.name, batch, desks[Int(desk)])
-          :sign_in(candidate, desk, second) =>
-            sign_in(edit pair.model.sitters[Int(candidate)], desks[Int(desk)], second, is_released)
-          :reopen(candidate) => set_reopened(edit pair.model.sitters[Int(candidate)], true)
-          :close(candidate) => set_reopened(edit pair.model.sitters[Int(candidate)], false)
-          :crash => {
-            power_loss()
-            start([])
-          }
-        }
-      }
-
-      pair.compare([pair.model])
+    hall = Hall()
+    var centre = Centre {
+      pairs: [Pair.open(hall, samples.questions())],
+      students: [enroll("asha", "student"), enroll("bala", "student")],
+      desks: [hall.desk, enroll("desk-2", "terminal"), enroll("desk-3", "terminal")],
     }
+
+    for student in centre.students { centre.pairs[0].seat(student) }
+    centre.run_and_compare(before)
+    centre.pass_deadline()
+    centre.take_step(:release(0))
+    centre.run_and_compare(afterward)
   })
 }
 
@@ -222,7 +309,7 @@ table Stamp   | second: Int {
   hours_late  | 19_800
 }
 
-type StampedDeeds = List<(Stamp, Question, Deed)> where it.size <= 12
+type StampedDeeds = List<(Stamp, DrawnQuestion, Deed)> where it.size <= 12
 
 test "the ranking agrees with the model, whatever the stamps and however the events arrive" (
   drawn: StampedDeeds,
@@ -230,111 +317,45 @@ test "the ranking agrees with the model, whatever the stamps and however the eve
 ) {
   set_time_limit(5m)
   with_server(() => {
-    hall = open_hall()
-    var model = PlainExam {
-      questions: samples.questions(),
-      sitters: ["whole", "piecemeal"].map(id => Sitter { id, seat: hall.seat(id) }),
-    }
+    questions = samples.questions()
+    var pair = Pair.open(Hall(), questions)
+    (whole, piecemeal) = (enroll("whole", "student"), enroll("piecemeal", "student"))
+    for student in [whole, piecemeal] { pair.seat(student) }
 
-    acts: List<Act> = drawn.map(((stamp, question, deed)) => match deed {
-      :view => :view(stamp.second, question)
-      :answer(option) => :answer(stamp.second, question, option)
-      :clear => :clear(stamp.second, question)
-    })
+    acts = drawn.map(((stamp, question, deed)) => deed.act(stamp.second, question, questions))
+    pair.upload(whole, acts)
+    pair.upload_in_disorder(piecemeal, acts, seed)
 
-    upload_to_both(edit model.sitters[0], acts, false)
-
-    var repeated = acts + acts, rng = random.new(seed)
-    rng.shuffle(edit repeated)
-    for batch in repeated.chunks(1 + rng.below(3)) {
-      upload_to_both(edit model.sitters[1], batch, false)
-    }
-
-    expect hall.teacher.get("/exams/week-1/ranks").body == model.ranking(0, 100)
-    expect model.sitters[0].seat.ranked("mistimed") == model.sitters[1].seat.ranked("mistimed")
+    expect pair.hall.teacher.get("/exams/week-1/ranks").body == pair.model.ranking(0, 100)
+    expect pair.ranked(whole, "mistimed") == pair.ranked(piecemeal, "mistimed")
   })
 }
 
-// These are on, just outside and far from the first key's range.
-table Reading | value: Value {
-  least       | -999_999_999.999999
-  negative    | -2.5
-  zero        | 0
-  just_under  | 2.449999
-  low_end     | 2.45
-  inside      | 2.5
-  high_end    | 2.55
-  just_over   | 2.550001
-}
+// These are arrays because a list that's drawn so deep inside a value is nearly always short.
+type LaterDeeds = [(Second, Deed)?; 5]
+type NewKeys = [(DrawnQuestion, NewKey)?; 10]
 
-// An option, and any others. The first is listed first, so they aren't always ascending.
-type Ticks = (Choice, [Bool; 4])
+// A student answers every question, and may then change their mind about it.
+type Script = [(Guess, LaterDeeds); 3]
 
-fn options_in(ticks: Ticks) -> List<Int> {
-  var options: List<Int> = [ticks.0]
-  for index, is_ticked in ticks.1 {
-    if is_ticked { _ = options.push_unique(index + 1) }
+fn batch_of(script: Script) -> Batch {
+  var batch: Batch = []
+  for index, (first, later) in script {
+    batch.push((3_595, index + 1, :answer(first)))
+    for (second, deed) in later.filter_map(it => it) { batch.push((second, index + 1, deed)) }
   }
 
-  options
-}
-
-type JeeDeed = view(Question) | clear(Question) | choose(Choice) | tick(Ticks) | enter(Reading)
-type JeeDeeds = List<(Second, JeeDeed)> where it.size <= 6
-
-// A student answers every question, and may then change their mind.
-data Script { option: Choice, ticks: Ticks, reading: Reading, later: JeeDeeds }
-
-fn Script.acts(self) -> List<Act> {
-  first: List<Act> = [
-    :answer(3_595, 1, @option),
-    :tick(3_595, 2, options_in(@ticks)),
-    :enter(3_595, 3, @reading.value),
-  ]
-  later: List<Act> = @later.map(((second, deed)) => match deed {
-    :view(question) => :view(second, question)
-    :clear(question) => :clear(second, question)
-    :choose(option) => :answer(second, 1, option)
-    :tick(ticks) => :tick(second, 2, options_in(ticks))
-    :enter(reading) => :enter(second, 3, reading.value)
-  })
-
-  first + later
-}
-
-type JeeKey = all(Ticks) | ranges([(Reading, Reading); 2]) | bonus(Question) | dropped(Question)
-type JeeKeys = List<JeeKey> where it.size <= 3
-
-fn JeeKey.correction(self) -> (Int, Key) {
-  match self {
-    :all(ticks) => (2, :all(options_in(ticks).map(option => OptionNumber(option))))
-    :ranges(ends) => (
-      3,
-      :ranges(ends.map(((a, b)) => Range {
-        from: min(a.value, b.value),
-        to: max(a.value, b.value),
-      })),
-    )
-    :bonus(question) => (question, :bonus)
-    :dropped(question) => (question, :dropped)
-  }
+  batch
 }
 
 fn Pair.sit(edit self, student: TestClient, script: Script) {
-  @seat(student.name, student, false)
-  newest = @model.sitters.size - 1
-  upload_to_both(edit @model.sitters[newest], script.acts(), false)
-}
-
-fn Pair.correct_to(edit self, new_key: JeeKey) {
-  (question, key) = new_key.correction()
-  expect @hall.correct(question, json.encode(key)).status() == 201
-  @model.corrections.push((question, key))
+  @seat(student)
+  @upload(student, @acts(batch_of(script)))
 }
 
 test "a paper of every kind agrees with the model, whatever the shuffle and the order of uploads" (
   scripts: [Script; 7],
-  keys: JeeKeys,
+  keys: NewKeys,
   has_partial: Bool,
   seed: Int,
 ) {
@@ -342,20 +363,23 @@ test "a paper of every kind agrees with the model, whatever the shuffle and the 
   with_server(() => {
     var questions = samples.jee_questions()
     questions[1].partial = if has_partial { 1.33 } else { none }
-    var pair = Pair { hall: open_hall(questions), model: PlainExam { questions } }
-    for index, script in scripts { pair.sit(enroll("s{index}", "student"), script) }
+    var pair = Pair.open(Hall(), questions)
+    students = List.filled_by(scripts.size, index => enroll("s{index}", "student"))
+    for index, script in scripts { pair.sit(students[index], script) }
 
-    // The twin does what the first student did, on another version, and it arrives in disorder.
-    pair.seat("twin", enroll("twin", "student"), false)
-    var repeated = scripts[0].acts() + scripts[0].acts(), rng = random.new(seed)
-    rng.shuffle(edit repeated)
-    for batch in repeated.chunks(3) { upload_to_both(edit pair.model.sitters[7], batch, false) }
+    // The twin does what the first student did, on another version.
+    twin = enroll("twin", "student")
+    pair.seat(twin)
+    pair.upload_in_disorder(twin, pair.acts(batch_of(scripts[0])), seed)
 
-    for done in 0..=keys.size {
-      if done > 0 { pair.correct_to(keys[done - 1]) }
+    corrections = keys.filter_map(it => it)
+    for done in 0..=corrections.size {
+      if done > 0 {
+        pair.correct(corrections[done - 1].0, corrections[done - 1].1)
+      }
+
       pair.compare([pair.model])
-      expect pair.model.sitters[7].seat.ranked("score")
-        == pair.model.sitters[0].seat.ranked("score")
+      expect pair.ranked(twin, "score") == pair.ranked(students[0], "score")
     }
   })
 }
@@ -370,7 +394,7 @@ data Mock {
   topics: [TopicName; 3],
   regular: Script,
   casual: Script?,
-  keys: JeeKeys,
+  keys: NewKeys,
   is_released: Bool,
 }
 
@@ -388,9 +412,8 @@ test "reports agree with the model over a term, whichever exams were sat, correc
       for at, topic in mock.topics { questions[at].topic = topic.name }
 
       // The ids go past week-9, so their order isn't the one that they're set in.
-      starts_at = first_start + 1m * mock.start
-      hall = staff.for_exam("week-{index + 6}", starts_at).open(questions)
-      var pair = Pair { hall, model: PlainExam { questions } }
+      hall = staff.for_exam("week-{index + 6}", first_start + 1m * mock.start)
+      var pair = Pair.open(hall, questions)
       pair.sit(regular, mock.regular)
       if mock.casual is some(script) { pair.sit(casual, script) }
       pairs.push(pair)
@@ -399,7 +422,7 @@ test "reports agree with the model over a term, whichever exams were sat, correc
     move_clock(1h)
     for index, mock in mocks {
       if mock.is_released { pairs[index].release(true) }
-      for key in mock.keys { pairs[index].correct_to(key) }
+      for (question, key) in mock.keys.filter_map(it => it) { pairs[index].correct(question, key) }
     }
 
     exams = pairs.map(it => it.model)
