@@ -6,15 +6,14 @@ import os, pathlib, random, shutil, subprocess, sys, time
 sys.dont_write_bytecode = True
 from support import readme
 from support.operator_shell import serving
-from support.service import ADMIN, call, enroll, running, seat, stamp
+from support.service import ADMIN, START, call, enroll, question, running, seat, set_exam, stamp, upload
 
-START = int(time.time()) * 1000
+SITTING = "/exams/mock/sittings/asha"
 
 
-def answer(questions):
-    for question in questions:
-        event = dict(at=stamp(START), sequence=1, kind="answer", question=question, option=1)
-        call(desk, "POST", "/exams/mock/sittings/asha/events", {"events": [event]})
+def answer(positions):
+    for position in positions:
+        upload(desk, SITTING, [dict(at=stamp(START), sequence=1, kind="answer", question=position, option=1)])
 
 
 def score():
@@ -44,10 +43,8 @@ def exit_code(folder):
 
 with running():
     teacher, desk = enroll("rao", "teacher"), enroll("desk", "terminal")
-    question = {"topic": "Optics", "text": "Either", "options": ["A", "B"], "key": {"accept": [1, 2]}}
-    call(teacher, "POST", "/exams", {"id": "mock", "title": "Mock", "starts_at": stamp(START),
-                                     "deadline": stamp(START + 3600_000), "questions": [question] * 402}, 201)
-    seat(desk, enroll("asha", "student"), "/exams/mock/sittings/asha")
+    set_exam(teacher, "mock", [question("Either will do", key={"accept": [1, 2]})] * 402)
+    seat(desk, enroll("asha", "student"), SITTING)
     answer(range(1, 401))
 copy_with_journal_cut("killed")
 

@@ -1,14 +1,14 @@
 #!/usr/bin/env python3
 """Runs a 180-question exam through the built server, with two wrong keys planted in it, and checks
 ranks, statistics and reports against a plain calculation. STUDENTS sets how many sit it."""
-import concurrent.futures, fractions, os, random, sys, time
+import concurrent.futures, fractions, os, random, sys
 
 sys.dont_write_bytecode = True
-from support.service import call, enroll, running, seat, stamp, timed
+from support.service import (HOUR, START, call, correct, enroll, question, running, seat, set_exam, stamp, timed,
+                             upload)
 
 STUDENTS, QUESTIONS = int(os.environ.get("STUDENTS", 1000)), 180
-START = int(time.time()) * 1000
-DEADLINE = START + 3 * 3600_000
+DEADLINE = START + 3 * HOUR
 TRUTH = [number % 4 + 1 for number in range(QUESTIONS)]
 PLANTED = [17, 140]
 keys = [right % 4 + 1 if index + 1 in PLANTED else right for index, right in enumerate(TRUTH)]
@@ -41,7 +41,7 @@ def sit(student):
 
     rng.shuffle(events)
     batches = [events[:300], events[250:]]
-    assert sum(call(desk, "POST", f"{path}/events", {"events": b})["added"] for b in batches) == len(events)
+    assert sum(upload(desk, path, batch)["added"] for batch in batches) == len(events)
     return responses, spent
 
 
@@ -90,10 +90,9 @@ def check_results(suspects):
 
 with running():
     teacher, desk = enroll("rao", "teacher"), enroll("desk", "terminal")
-    questions = [{"topic": f"Topic {index % 12}", "text": str(index), "options": list("1234"),
-                  "key": {"accept": [key]}} for index, key in enumerate(keys)]
-    call(teacher, "POST", "/exams", {"id": "mock", "title": "Mock", "starts_at": stamp(START),
-                                     "deadline": stamp(DEADLINE), "questions": questions}, 201)
+    questions = [question(str(index), topic=f"Topic {index % 12}", options=list("1234"), key={"accept": [key]})
+                 for index, key in enumerate(keys)]
+    set_exam(teacher, "mock", questions, deadline=DEADLINE)
     with timed(f"{STUDENTS} sittings"), concurrent.futures.ThreadPoolExecutor(16) as pool:
         sat = list(pool.map(sit, range(STUDENTS)))
 
@@ -101,6 +100,5 @@ with running():
     check_results(PLANTED)
     for number in PLANTED:
         keys[number - 1] = TRUTH[number - 1]
-        correction = {"question": number, "key": {"accept": [keys[number - 1]]}, "reason": "Misprint"}
-        call(teacher, "POST", "/exams/mock/corrections", correction, 201)
+        correct(teacher, "mock", number, {"accept": [keys[number - 1]]})
     check_results([])

@@ -6,11 +6,10 @@ import concurrent.futures, itertools, os, signal, sys, time
 
 sys.dont_write_bytecode = True
 from support.operator_shell import serving
-from support.service import call, enroll, running, stamp, timed
+from support.service import call, correct, enroll, question, running, set_exam, timed
 from support.terminal import failures, Terminal
 
 TERMINALS, QUESTIONS = int(os.environ.get("TERMINALS", 1000)), 10
-START = int(time.time()) * 1000
 
 
 def rush(work):
@@ -29,8 +28,8 @@ def rush(work):
 
 
 def sit(number):
-    for question in range(QUESTIONS):
-        desks[number].answer(str(question), "Right" if question < number % QUESTIONS else "Wrong")
+    for index in range(QUESTIONS):
+        desks[number].answer(str(index), "Right" if index < number % QUESTIONS else "Wrong")
     return desks[number].upload()
 
 
@@ -40,10 +39,7 @@ def ranking():
 
 with running():
     teacher = enroll("rao", "teacher")
-    questions = [{"topic": "Optics", "text": str(number), "options": ["Right", "Wrong"], "key": {"accept": [1]}}
-                 for number in range(QUESTIONS)]
-    call(teacher, "POST", "/exams", {"id": "mock", "title": "Mock", "starts_at": stamp(START),
-                                     "deadline": stamp(START + 3600_000), "questions": questions}, 201)
+    set_exam(teacher, "mock", [question(str(index)) for index in range(QUESTIONS)])
     students = [enroll(f"s{number}", "student") for number in range(TERMINALS)]
     desks = [Terminal(enroll(f"desk-{number}", "terminal"), f"/exams/mock/sittings/s{number}")
              for number in range(TERMINALS)]
@@ -60,7 +56,7 @@ with serving() as shell:
     assert scores == {f"s{number}": 5 * (number % QUESTIONS) - QUESTIONS for number in range(TERMINALS)}
 
     assert "Backed up" in shell.follow("Backing up")
-    call(teacher, "POST", "/exams/mock/corrections", {"question": 1, "key": "bonus", "reason": "Misprint"}, 201)
+    correct(teacher, "mock", 1, "bonus")
     assert ranking() != before
     assert "Restored" in shell.follow("Restoring")
     assert ranking() == before

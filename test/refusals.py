@@ -4,18 +4,12 @@ any cause has been put right, the student's answers have to be scored."""
 import sys, time
 
 sys.dont_write_bytecode = True
-from support.service import ADMIN, call, enroll, running, seat, stamp
+from support.service import (ADMIN, HOUR, START, call, enroll, question, running, seat, set_exam, stamp, upload,
+                             wait_until)
 from support.terminal import ADVICE, Terminal
 
-START = int(time.time()) * 1000
-SOON, LATER = START + 20_000, START + 3600_000
-
-
-def set_exam(id, starts_at, deadline):
-    questions = [{"topic": "Optics", "text": text, "options": ["Right", "Wrong"], "key": {"accept": [1]}}
-                 for text in "AB"]
-    call(teacher, "POST", "/exams", {"id": id, "title": id, "starts_at": stamp(starts_at),
-                                     "deadline": stamp(deadline), "questions": questions}, 201)
+SOON, LATER = START + 20_000, START + HOUR
+QUESTIONS = [question("A"), question("B")]
 
 
 def seated(id, exam="mock"):
@@ -36,10 +30,10 @@ def views(count):
 
 with running():
     teacher, spare = enroll("rao", "teacher"), enroll("spare", "terminal")
-    set_exam("short", START, SOON)
+    set_exam(teacher, "short", QUESTIONS, deadline=SOON)
     offline, _ = seated("offline", "short")
-    set_exam("mock", START, LATER)
-    set_exam("next", LATER, LATER + 1)
+    set_exam(teacher, "mock", QUESTIONS)
+    set_exam(teacher, "next", QUESTIONS, LATER, LATER + 1)
 
     desk, student = seated("faulty")
     for fault in [dict(option=5), dict(at="noon"), dict(colour="red")]:
@@ -66,7 +60,7 @@ with running():
     desk, _ = seated("full")
     padding = views(100_000)
     for first in range(0, 100_000, 5_000):
-        call(desk.token, "POST", f"{desk.path}/events", {"events": padding[first:first + 5_000]})
+        upload(desk.token, desk.path, padding[first:first + 5_000])
     assert desk.upload() == "Hold" and len(desk.held) == 1
 
     # What someone else does at a desk that the student has left stays out, even when they return.
@@ -79,7 +73,7 @@ with running():
     desk.answer("B", "Right")
     assert desk.upload() == "Done" and score(desk) == 8
 
-    time.sleep(max(0, SOON / 1000 + 0.1 - time.time()))
+    wait_until(SOON)
     call(teacher, "POST", "/exams/short/release", status=204)
     assert offline.upload() == "Hold" and score(offline) == 0
     call(teacher, "PUT", f"{offline.path}/reopened", status=204)
