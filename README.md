@@ -6,38 +6,54 @@ scores, ranks and question statistics, and flags the keys that the strongest stu
 Teachers append corrections, and students see their percentile, their topics in this mock and their
 last five, and the time that earned nothing. NOTES.md has the rules in detail.
 
-## Running it
+## A first exam
+This takes one student through a one-question exam, in about ten seconds. It needs Stet, bash, curl
+7.82 or later, Python 3 and GNU date. Run it from the project's folder, while that has no data/ folder.
+
+First build the server, start it, and wait until it answers.
 
     stet build
     export ADMIN_TOKEN=$(python3 -c 'import secrets; print(secrets.token_hex(16))')
     tmp/main & SERVER=$!
+    URL=http://127.0.0.1:${PORT:-8080}
+    curl -s --retry 30 --retry-delay 1 --retry-connrefused $URL/healthz; echo
 
-It listens on `HOST` and `PORT` (127.0.0.1:8080), and keeps its data in `DATA` (data/). If it's
-reached by a domain name, list that in `HOSTS`. This session sits a one-question exam:
+The admin gives a teacher, a terminal and a student their tokens.
 
-    call() { curl -s -X "$2" "127.0.0.1:8080$3" -H "Authorization: Bearer $1" ${4:+--json "$4"}; echo; }
+    call() { curl -s -X "$2" "$URL$3" -H "Authorization: Bearer $1" ${4:+--json "$4"}; echo; }
+    pick() { python3 -c "import json, sys; reply = json.load(sys.stdin); print($1)"; }
     enroll() {
-      call $ADMIN_TOKEN POST /accounts '{"id":"'$1'","name":"'$1'","role":"'$2'"}' |
-        python3 -c 'import json, sys; print(json.load(sys.stdin)["token"])'
+      call $ADMIN_TOKEN POST /accounts '{"id":"'$1'","name":"'$1'","role":"'$2'"}' | pick 'reply["token"]'
     }
-    at() { date -u -d "$1 seconds" +%FT%TZ; }
     RAO=$(enroll rao teacher); DESK=$(enroll desk-1 terminal); ASHA=$(enroll asha student)
 
+The teacher sets an exam that lasts ten seconds, and gets its key wrong. The terminal seats Asha, finds
+where her shuffled paper has "Convex", and posts that as her answer.
+
+    START=$(date +%s); at() { date -u -d @$((START + $1)) +%FT%TZ; }
     call $RAO POST /exams '{"id":"week-1","title":"Week 1","starts_at":"'$(at 0)'","deadline":"'$(at 10)'",
       "questions":[{"topic":"Optics","text":"Which lens converges light?",
                     "options":["Concave","Convex"],"key":{"accept":[1]}}]}'
-    curl -s -X PUT 127.0.0.1:8080/exams/week-1/sittings/asha \
-      -H "Authorization: Bearer $DESK" -H "student-token: $ASHA"; echo
+    CONVEX=$(curl -s -X PUT $URL/exams/week-1/sittings/asha -H "Authorization: Bearer $DESK" \
+      -H "student-token: $ASHA" | pick 'reply["questions"][0]["options"].index("Convex") + 1')
     call $DESK POST /exams/week-1/sittings/asha/events '{"events":[
       {"at":"'$(at 0)'","sequence":1,"kind":"view","question":1},
-      {"at":"'$(at 3)'","sequence":2,"kind":"answer","question":1,"option":2}]}'
+      {"at":"'$(at 3)'","sequence":2,"kind":"answer","question":1,"option":'$CONVEX'}]}'
+
+After the deadline, the teacher reads the statistics, corrects the key and releases the results.
+
     sleep 10
     call $RAO GET /exams/week-1/statistics
     call $RAO POST /exams/week-1/corrections '{"question":1,"key":{"accept":[2]},"reason":"Misprint"}'
     call $RAO POST /exams/week-1/release
     call $ASHA GET /exams/week-1/results/asha
 
+The statistics have `"suspect_questions":[1]`, because Asha disputes the key. The last reply is her
+report, which has `"score":4.00` by the corrected key, `"rank":1` and `"time_ms":3000`. When you've
+finished, stop the server with `kill $SERVER`.
+
 ## Routes
+Each caller sends their token as `Authorization: Bearer …`, and bodies and replies are JSON.
 
 | Route | Who | What it does |
 |-|-|-|
