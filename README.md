@@ -1,10 +1,19 @@
 # Mock exam question analysis
 
-An HTTP service for a coaching institute's mock exams. Teachers set an exam, and the service
-shuffles it into versions. Terminals post every view, answer and clear. From those it works out
-scores, ranks and question statistics, and flags the keys that the strongest students dispute.
-Teachers append corrections, and students see their percentile, their topics in this mock and their
-last five, and the time that earned nothing. NOTES.md has the rules in detail.
+This is an HTTP service for a coaching institute's mock exams. A teacher sets an exam, and the service
+shuffles it into versions. Test terminals post every view, answer and cleared answer. From those it
+works out scores, ranks and question statistics, and flags the answer keys that the strongest students
+dispute. Teachers correct the keys and release the results. Each student then sees their percentile,
+how they did on each topic in this mock and their last five, and the time that earned nothing.
+
+| If you | Read |
+|-|-|
+| Are new here | [A first exam](#a-first-exam), and then [Routes](#routes) |
+| Set exams and release results | [For teachers](#for-teachers) |
+| Build the terminals' software | [For terminal builders](#for-terminal-builders) |
+| Run the server and keep its data | [For operators](#for-operators) |
+| Want to know how far to trust it | [What's proved](#whats-proved) and [What's only tested](#whats-only-tested) |
+| Change the code | [AGENTS.md](AGENTS.md) for its layout, and [NOTES.md](NOTES.md) for the finer rules |
 
 ## A first exam
 This takes one student through a one-question exam, in about ten seconds. It needs Stet, bash, curl
@@ -73,10 +82,13 @@ Each caller sends their token as `Authorization: Bearer …`, and bodies and rep
 | `GET /healthz` | anyone | Whether the server is up |
 
 Numbers count from 1. Terminals and students use positions on the student's own paper, and teachers
-use the order that they wrote. A key is one of its question's kind, `"bonus"` (full marks for all) or
-`"dropped"` (left out). An error is `{"error":"code","message":"…"}`.
+use the order that they wrote. An error is `{"error":"code","message":"…"}`.
+
+## For teachers
 
 ### Kinds of question
+A key, whether first or corrected, is `"bonus"` (full marks for all), `"dropped"` (left out) or one of
+its question's kind.
 
 | `kind` | Its key | An answer event has | What earns `marks` |
 |-|-|-|-|
@@ -84,7 +96,7 @@ use the order that they wrote. A key is one of its question's kind, `"bonus"` (f
 | `multiple` | `{"all":[1,3,4]}` | `"options":[1,3]` | Exactly the key. Ticking only some of it earns `partial` (0) for each tick |
 | `numerical` | `{"ranges":[{"from":2.45,"to":2.55}]}` | `"value":2.5` | A value in any of 1 to 10 ranges, which include their ends |
 
-Any other answer costs `penalty`. This sets a mixed paper:
+Any other answer costs `penalty`. Going on from the first exam, this sets a mixed paper:
 
     call $RAO POST /exams '{"id":"jee-1","title":"JEE 1","starts_at":"'$(at 0)'","deadline":"'$(at 3600)'",
       "questions":[
@@ -100,17 +112,7 @@ kinds, a report has `answer` in place of `chosen`, and the key in `accepted` or 
 statistics have `common_answers`, and `disputed_answer` in place of `disputed_option`. Replies write
 a value with all six places, as in `{"value":2.500000}`.
 
-### Earlier mocks
-A report's `earlier_exams` lists the five latest exams that the student sat and that started before
-this one, latest first. Each topic's `earlier` adds up their results on it in those exams, by the keys
-now in force. It's null if none of them has a topic with exactly that spelling.
-
-    "earlier":{"score":7.00,"max_score":12.00,"correct":2,"partial":0,"wrong":1,"blank":0}
-
-A student's own report skips any exam that isn't released, since its marks would give its keys away.
-A teacher's copy counts those too, so the two can differ until the release.
-
-### For teachers
+### Setting an exam
 - Set `"keep_order": true` on a question if any option depends on where the others are, such as
   "Both (1) and (2)" or "None of the above", or if its text refers to options by number. They then
   stand as written on every version. The service never guesses this, and an exam can't be edited.
@@ -119,7 +121,13 @@ A teacher's copy counts those too, so the two can differ until the release.
   questions on it, set it on 2, 3 and 4. They then stay together and in order on every version.
   Without it they're shuffled apart, even with one version, since the service never guesses this.
   The run can be anywhere on a paper, so don't refer to a question by its number.
-- Before you release results, look at these in the ranking. They don't affect any score.
+- A question that you drop before a student is seated is still on their paper, showing its marks. So
+  tell them, or they may spend time on it for nothing.
+
+### Releasing the results
+- Review the `suspect_questions` in the statistics, and correct any wrong key. A numerical key that's
+  too narrow or too wide may not be flagged, so also read each such question's `common_answers`.
+- Look at these in the ranking. They don't affect any score.
   - `mistimed` counts the student's answers and clears that are stamped before the start, or at or
     after the deadline. Many of them suggest a wrong clock. The late ones weren't scored.
   - `last_changed_at` is the server's time at the latest upload that changed any of their final
@@ -135,7 +143,26 @@ A teacher's copy counts those too, so the two can differ until the release.
   close the sitting. The student can read the keys meanwhile, so keep them away from their terminals.
   A sitting never closes by itself, and the ranking's `reopened` shows those that are open.
 
-### For terminals
+### Reading a report
+`unrewarded_ms` is the time on questions whose marks were zero or less, including dropped ones. An
+outage counts as time on the last question that the student was on, since no event says that they were
+away.
+
+A report's `earlier_exams` lists the five latest exams that the student sat and that started before
+this one, latest first. Each topic's `earlier` adds up their results on it in those exams, by the keys
+now in force. It's null if none of them has a topic with exactly that spelling.
+
+    "earlier":{"score":7.00,"max_score":12.00,"correct":2,"partial":0,"wrong":1,"blank":0}
+
+A student's own report skips any exam that isn't released, since its marks would give its keys away.
+A teacher's copy counts those too, so the two can differ until the release.
+
+## For terminal builders
+A terminal seats a student to get their paper, which it can do from the exam's start until its deadline.
+It then uploads their events. Each has its time (`at`), the terminal's own counter (`sequence`), a
+`kind` and a `question`, as in [A first exam](#a-first-exam). An answer also has the field that
+[Kinds of question](#kinds-of-question) gives.
+
 - Have the student sign in, and send their token in `student-token` with every seating, beside your
   own. Without their current one, the reply is 403 `wrong_student_token`. Uploads don't need it,
   so forget it once you have the paper: it also opens their results and their later exams.
@@ -151,15 +178,15 @@ A teacher's copy counts those too, so the two can differ until the release.
 - Post a closing `view` of the question on the screen when the student hands in or time runs out. No
   time counts after their last event, so without it their time on that question is lost.
 
-#### What to keep
+### What to keep
 - Save each event on your own disk, with its exam, its student and the paper's `version`, before you
   show it as done. Keep it until an upload that has it gets 200: through a restart, a sign-out, the
   deadline and the release.
 - Send it again exactly as it was, with the same `at` and `sequence`. A repeat is harmless, so leave
-  out the `idempotency-key` header, whose keys are rationed.
+  out the `idempotency-key` header. A terminal gets 429 after 100,000 such keys in a day.
 - Send a student's events oldest first, one upload at a time.
 
-#### When a request fails
+### When a request fails
 This goes for seatings and uploads. A busy server holds callers off, so expect 503 whenever a hall
 starts or ends together.
 
@@ -176,7 +203,7 @@ starts or ends together.
 | 409 `not_open` | **Wait** for the exam's `starts_at`, which `GET /exams` gives. If that has passed, the exam is over, but go on uploading |
 | 4xx | **Hold** any events on any other refusal, and tell the staff |
 
-#### When `after_move` isn't 0
+### When `after_move` isn't 0
 The student has signed in elsewhere. That many of the upload's events, those with the latest stamps,
 were left out, and the rest were stored.
 - Hide the paper, and take no more input until the student signs in here again. Go on sending what
@@ -186,21 +213,30 @@ were left out, and the rest were stored.
 - Whatever the last receipt said, send all that you can for a student before you seat them again. A
   seating lifts your cut-off, which would let in whatever was done here while they were away.
 
-### How many reports at once
-Each report rescores the whole exam. With 10,000 students and 180 questions on four cores, more than
-about 100 requests a second is too many, so announce results to a batch of students at a time.
+## For operators
+Build and start the server as in [A first exam](#a-first-exam). It needs `ADMIN_TOKEN`, of at least 16
+bytes. It listens on `HOST` and `PORT` (127.0.0.1:8080), and keeps its data in `DATA` (data/). If it's
+reached by a domain name, list that in `HOSTS`.
+
+### How much it can take
+These figures are for 10,000 students and 180 single questions, on four cores. The ranks or the
+statistics took under 0.2 s, and the server took 2,000 single-event uploads a second, in 100 MB.
+
+Each report rescores the whole exam, so it gives about 100 a second at best. Announce results to a
+batch of students at a time. Here the callers shared the server's cores:
 
 | 10,000 students ask within | What we measured |
 |-|-|
-| Two minutes | Each waits under 0.2 s |
-| One minute | All are answered, but on a slower machine some wait nearly 20 s |
-| Ten seconds | Most wait over 15 s, and from 7% to half get 503 and have to ask again |
+| Two minutes | All were answered. The slowest waited 3 s, or 20 s on a slower machine |
+| One minute | From 16% to 20% got 503 and had to ask again, or 39% to 54% on that slower one |
+| Ten seconds | From 69% to 89% got 503 |
 
-Those were single questions. With a third each of single, multiple (ten options) and numerical (ten
-ranges), the server gave a little over half as many reports a second. Earlier exams aren't rescored
-for anyone but the one student: with 500 exams saved, looking back added about 10% or less.
+With a third each of single, multiple (ten options) and numerical (ten ranges) questions, the server
+gave a little over half as many reports a second. The statistics then took 0.5 s, and 2 s for 500
+multiple and numerical questions. With 500 exams saved, looking back over a student's earlier ones
+added about 10% or less to a report.
 
-## Keeping the data safe
+### Keeping the data safe
 **Never copy the data of a server that's running or was killed.** It can't tell a broken copy of that
 from a crash, so it may start with answers missing. These steps are for the shell and the folder in
 which you started it. If something else runs it, use that to stop it (by SIGTERM) and start it. They
@@ -253,116 +289,63 @@ had. The server itself notices less:
 | The journal is cut short after a clean stop, or is missing or has changed in the middle. A `.table` file is cut short or missing | It refuses to start |
 
 ## What's proved
+The compiler proves these for every input.
 
-**Every route, including any that's added later,** keeps these rules. They're checked on each write
-too.
-- No event is removed, and corrections are only appended. An exam, a student's version and an
-  account's role never change. Results can't be released before the deadline, or withdrawn.
-- A student's stored response to a question always agrees with their stored events on it.
-- After the release, no sitting is added, and no response changes unless its sitting was reopened.
+**Stored data.** No route can break these rules, even one that's added later.
+- No event is removed, and corrections are only appended. An exam, a student's version and an account's
+  role never change. A stored response always agrees with the stored events.
+- Results can't be released before the deadline, or withdrawn. After the release, nobody is added to the
+  exam, and no response changes unless that sitting was reopened.
 
 **Sitting an exam**
-- A student is seated if, and only if, the terminal gives their current token while the exam is open
-  and unreleased. Seating gives no other terminal the right to upload, and a refusal stores nothing.
-- A seating cuts off each other terminal that has seated the student in that exam, at the paper's
-  `now`, unless it's cut off already. It lifts its own terminal's cut-off, and changes no other.
-- A paper is the student's stored version, with each question's own words, kind, marks, penalty and
-  `partial`. It's made afresh for each request, even a repeated one, and has the exam's own deadline.
-- A paper shows the options of a `keep_order` question as written, and a `follows_previous` question
-  directly after its previous one. Both rest on a check of the versions, which is made whenever an
-  exam is set.
-- Whatever the shuffle, an upload stores the question and options that the student saw, or the exact
-  value, and no other events. An answer has to be of its question's kind, and the order of its ticks
-  makes no difference.
-- An answer is read back as it was saved, and so is an option that an earlier build saved.
-- Only a terminal that seated the student can upload for them, and it still can after they move. Its
-  upload is accepted if every event fits the paper and the sitting has room, unless it would change a
-  response after the release and the sitting isn't reopened. Counting the events toward that limit of
-  100,000 is only tested.
-- An accepted upload stores all of its events that are stamped before its terminal's cut-off, and none
-  from then on. No upload changes a cut-off, and no upload or seating reopens or closes a sitting.
-- Only the last answer or clear before the deadline is scored, going by the terminal's stamps. The
-  order of arrival, repeats, views and late events make no difference.
-- An upload raises `mistimed` by one for each new answer or clear that's stamped outside the exam's
-  time. It sets `last_changed_at` when it changes a response, and only then. They start at 0 and
-  null, and seating the student again leaves them alone.
+- A student is seated if, and only if, they give their current token while the exam is open and
+  unreleased. Only a terminal that has seated them can upload for them.
+- A paper shows the student's own version, and keeps to `keep_order` and `follows_previous`. Those two
+  rest on a check that's made whenever an exam is set.
+- A seating cuts off the student's other terminals. An accepted upload stores just its events from
+  before its terminal's cut-off, as the questions and options that the student saw.
+- An upload from a terminal that seated the student is accepted if every event fits the paper and the
+  sitting has room, unless it would change a response that the release has made final.
+- Only the last answer or clear before the deadline is scored, whatever order they arrive in.
+- Each upload keeps `mistimed` and `last_changed_at` up to date.
 
-**Results,** which are worked out from all of that exam's stored sittings and corrections:
-- A right answer earns the marks, a wrong one costs the penalty, a blank never costs anything, and a
-  score is the sum. A question is marked by its latest correction, and changing its key changes no
-  other question's marks.
-- A value is right if it's in one of the key's ranges, and a selection if it's the whole key. Ticking
-  only some of the key earns `partial` for each tick, and any other answer is wrong.
-- On a multiple question that isn't `bonus` or `dropped`, only the whole key earns full marks,
-  nothing earns more, and one more right tick never lowers the marks. This needs a key that fits the
-  question. A first key always does, but refusing a correction that doesn't is only tested.
-- Equal scores have equal ranks and percentiles, a higher score is ahead in both, and ranks go
-  1, 2, 2, 4.
-- Each row of the ranking has that student's own name, version, score, rank, percentile, `mistimed`,
-  `last_changed_at` and `reopened`, and their report gives the same score, rank and percentile. Within
-  a page, higher scores come first and nobody appears twice. That the first page starts with the top
-  student, and that the pages together list everyone once, is only tested.
-- A report's lines follow the student's paper, and so do the positions of their answers and keys. Each
-  topic totals its own questions, the topics add up to the score, and `unrewarded_ms` is the time on
-  the questions that earned zero or less.
-- During the exam, the time from one event to the next goes to the first one's question. No time is
-  negative, and a student's total is at most the exam's length.
-- A student is strong for a question if fewer than 27% did better on the other questions, and weak if
-  fewer than 27% did worse. Facility is the share of all students who were fully right, and
-  discrimination is that share among the strong, less that among the weak. Both are to the nearest
-  thousandth.
-- A question is suspect if, and only if, more of the strong gave one and the same wrong or partial
-  answer than were fully right. The answer that's named is their commonest, and the lower in a tie.
-  A `bonus` or `dropped` question is never suspect.
-- A multiple or numerical question's `common_answers` has the five commonest, or all if there are
-  fewer, in order and with their counts.
-
-**Earlier mocks**
-- `earlier_exams` has the five latest exams that the student sat and that started before this one, or
-  all if there are fewer. Ties go by id. In a student's own copy, only released exams count.
-- Each figure of a topic's `earlier` is the sum of that figure in the student's reports of those
-  exams, whatever the shuffles and corrections. It's null when none of them has a question on the
-  topic, and only then.
-- Earlier exams don't affect the score, rank or percentile in this one.
+**Results**
+- Each question is marked as [Kinds of question](#kinds-of-question) says, by its latest correction,
+  and a score is the sum. A blank never costs anything, and a correction changes no other question.
+- If a multiple question's key is a valid list of its options, only the whole key earns full marks, and
+  one more right tick never lowers the marks.
+- Equal scores have equal ranks and percentiles, and a higher score is ahead in both. A student's report
+  has the same score, rank and percentile as their row in the ranking.
+- A report follows the student's own paper, and its topics and times add up from its questions.
+- Facility, discrimination, `common_answers` and which keys are suspect are as NOTES.md defines them.
+- `earlier_exams` has the right exams, and each topic's `earlier` is what the student's reports of those
+  add up to. They don't affect the score, rank or percentile.
 
 **Secrets**
-- Once an exam is set, its keys and corrections make no difference to a paper, an upload's receipt or
-  an exam's summary, or to a refusal of one. That the shuffle itself ignores the keys, so that an
-  option's place gives nothing away, is only tested.
-- A student gets a report only if it's their own and it's been released. The refusal doesn't depend
-  on who sat the exam or what they did, or before the release on its keys or corrections.
-- In a student's own report, `earlier_exams` and the marks behind `earlier` don't depend on the keys
-  or corrections of an exam that isn't released.
+- Once an exam is set, its keys and corrections make no difference to a paper, an upload's receipt, an
+  exam's summary or a refusal of one.
+- A student gets a report only if it's their own and it's been released. What it says of earlier exams
+  doesn't depend on the keys of an unreleased one.
 
 **Where the proofs stop.** A proof about a reply covers the function that makes it from the stored
 data. It doesn't rule out a panic, or a leak through how long the reply takes. The proofs assume that
 the store keeps its data, and that a terminal's stamps are true. So they don't stop a terminal from
 backdating an answer to before the deadline or a move, until the release or in a reopened sitting.
 
-**Only tested**
-- Reading a request, including its tokens, its time zones and its numbers (2.5 or 2.50), passing it
-  to the proved function and sending the answer. The whole server's receipts, rankings, statistics
-  and reports are compared with a plain model's, over two exams of single questions, one of every
-  kind, a term of eight, and students who move between terminals and are reopened.
-- Signing in, which roles may call which routes, and surviving crashes and races.
-- The order of a seating's or an upload's refusals, and that a refused upload stores nothing.
-- That a student's token isn't saved, logged or sent back.
-- Reopening and closing a sitting, and that `terminals` counts each terminal once.
-- That keys don't leak in another way, as through the list of exams, the rest of another exam's
-  report or a series of requests, and that a student's own report doesn't show another's answers. Two
-  servers that differ only in the secret have to send outsiders the same bytes.
-- The order of tied students, and which of two actions wins if they have the same time and sequence.
-- Dealing versions in turn, a receipt's counts, that a repeated event takes up no room in a sitting,
-  setting `changed_after_release`, and that an exam or a correction is saved as it was posted,
-  with a `partial` of 0 for a multiple question that has none.
-- That `last_changed_at` is by the server's clock, and that a correction doesn't move it.
-- That no question of a new exam has the same option twice, and that whatever isn't marked
-  `keep_order` or `follows_previous` is shuffled.
+## What's only tested
+- Reading a request and sending the reply are tested by comparing the whole server with a plain model,
+  over random exams, moves, corrections and crashes.
+- Tests cover signing in, which role may call which route, races, and that a student's token is never
+  saved, logged or sent back.
+- Other ways for a key or another student's answers to leak are tested with two servers that differ only
+  in that secret. That includes the shuffle itself ignoring the keys.
+- Tests check that exams and corrections are saved as they were posted, that a correction's key fits
+  its question, that a question's options differ, and that versions are shuffled and dealt in turn.
+- For uploads, they check the order of refusals, that a refused one stores nothing, a receipt's counts,
+  the limit of 100,000 events, reopening and closing, `changed_after_release` and `terminals`.
+- They also check that `last_changed_at` is by the server's clock, how ties between events and between
+  students are broken, and that the ranking's pages list everyone once, from the top.
 
 The scripts in test/ run the largest inputs, check a 1,000-student exam against a separate
-calculation, and open data that earlier builds saved. They also follow this page: its table for
-terminals, with 1,000 at once, and its steps for backups, on damaged ones too.
-
-With 10,000 students and 180 single questions on four cores, the ranks or the statistics took under
-0.2 s. The server gave about 100 students' reports or took 2,000 single-event uploads a second, in
-100 MB. The statistics took 0.5 s for that mixed paper, and 2 s for 500 questions of the new kinds.
+calculation, and open data that earlier builds saved. They also follow this page: its first exam, its
+table for terminals, with 1,000 at once, and its steps for backups, on damaged ones too.
