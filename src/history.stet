@@ -142,11 +142,19 @@ pub spec fn are_totals_for(found: Totals?, topic: Str, questions: [EarlierQuesti
 pub fn by_topic(questions: [EarlierQuestion]) -> Map<Text, Totals> {
   claim every topic: Text { are_totals_for(result.get(topic), topic, questions) }
 
-  var found = Map<Text, Totals>()
-  for topic, group in questions.group_by(it => it.topic) {
-    found[topic] = Totals(group.map(it => it.marked))
+  // Unlike `group_by`, this doesn't copy each question's topic.
+  var groups = Map<Text, List<Marked>>()
+  for done, question in questions {
+    invariant every topic: Text {
+      on_topic = questions[..done].filter(it => it.topic == topic).map(it => it.marked)
+      groups.has(topic) == (on_topic.size > 0) and (groups.get(topic) else []) == on_topic
+    }
+
+    groups.get_or_insert(question.topic, []).push(question.marked)
   }
 
+  var found = Map<Text, Totals>()
+  for topic, group in groups { found[topic] = Totals(group) }
   found
 }
 
