@@ -27,9 +27,7 @@ spec fn of_question(question: Marked, figure: Figure) -> Int {
 
 proof fn figure_is_sum(totals: Totals, questions: [Marked], figure: Figure) {
   require totals.are_of(questions)
-  claim of_totals(totals, figure) == questions.sum(it => of_question(it, figure)) by {
-    cases figure
-  }
+  claim of_totals(totals, figure) == questions.sum(it => of_question(it, figure))
 }
 
 // What one question adds to a figure of the `wanted` topic.
