@@ -57,6 +57,12 @@ pub fn paper_hides_keys(
 
   // allow(lost-edit): only the reply is compared.
   second = reply_of(() => sittings.seat(edit other, terminal_id, exam_id, student_id, token, now))
+
+  // The next two steps spare the prover a long search.
+  prove if first is :replied(_) and second is :replied(_) {
+    state.version_given(exam_id, student_id) == other.version_given(exam_id, student_id)
+  }
+
   prove if first is :replied(paper) and second is :replied(other_paper) {
     paper.questions.size == other_paper.questions.size and every index, shown in paper.questions {
       shown.options == other_paper.questions[index].options
