@@ -102,7 +102,11 @@ fn topics(lines: [Line], earlier: Map<Text, Totals>) -> List<Topic> {
     == lines.sum(line => line.marked.value.marks.units)
 
   groups = lines.group_by(line => line.topic)
-  found = groups.entry_list().map(entry => Topic(entry.key, entry.value, earlier.get(entry.key)))
+  found = groups.map((topic, group) => Topic(topic, group, earlier.get(topic)))
+  prove found.size == groups.size and every index, entry in groups.entry_list() {
+    found[index].topic == entry.key and found[index].is_of(entry.value)
+  }
+
   proof sum_by_groups(lines, line => line.topic, groups, line => line.marked.value.marks.units)
   prove every line in lines {
     groups.entry_list().count(entry => entry.key == line.topic) == 1
@@ -261,7 +265,7 @@ pub fn Report.new(
 
   version = exam.version(sitting.version)
   var lines = List<Line>()
-  for index, shown in paper.questions(exam, version) {
+  for index, shown in take paper.questions(exam, version) {
     invariant lines.size == index
     invariant every at, line in lines { line.is_at(at, exam, scheme, sitting, spent) }
 
