@@ -58,7 +58,7 @@ pub fn paper_hides_keys(
   // allow(lost-edit): only the reply is compared.
   second = reply_of(() => sittings.seat(edit other, terminal_id, exam_id, student_id, token, now))
 
-  // The next two steps spare the prover a long search.
+  // These two steps shorten the search for the proof.
   prove if first is :replied(_) and second is :replied(_) {
     state.version_given(exam_id, student_id) == other.version_given(exam_id, student_id)
   }
